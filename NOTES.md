@@ -1,0 +1,21 @@
+# Notes
+
+## Open questions about the spec
+- **What if only some participants have an earlier measurement?** The spec says "any measurement".
+  A participant without one still counts in full, and is treated as average for their stratum.
+- **What if a stratum is too thin to show its own noise?** The spec doesn't say. Such strata are
+  pooled and named in the result, since dropping them would change who the answer is about.
+- **How implausible is "implausibly"?** Sizes that a sound split would give less than once in a
+  thousand experiments. The caller can choose another rate.
+- **Who are the intervals about?** The participants in the experiment, with the mix of strata that
+  they had. They don't allow for a different mix arriving later.
+
+## Rules that must always hold
+1. Nobody is lost or counted twice. Participant counts are exact after any merge, and a record or a
+   merge that's refused changes nothing.
+2. I get the same answer however my records were ordered, split up and merged.
+3. A 95% interval holds the true difference about 95 times in 100, for ratios as well as averages.
+4. Every group is corrected by the same coefficient, and no group is corrected when the earlier
+   measurement doesn't vary.
+5. If the groups didn't fill as planned, I can't get a result without the warning.
+6. I'm never handed a NaN, an infinity or a backward interval as if it were an answer.

@@ -1,0 +1,2 @@
+# uplift
+Mergeable totals for comparing averages and ratios between the groups of an experiment.
