@@ -1,3 +1,187 @@
 // Mergeable totals for comparing averages and ratios between the groups of an experiment.
 
 pub module
+
+// Counts up to this are exact as floats too, which the arithmetic on them relies on.
+pub const max_participants = 1 << 53
+
+// A group, and its part of the planned split. Weights of 9 and 1 plan for 90% and 10%.
+pub data PlannedGroup { name: Text, weight: u32 = 1 }
+
+// All that's known of one participant.
+pub data Record { group: Str, stratum: Str = "" }
+
+pub type PlanError = too_few_groups | repeated_group(Text) | zero_weight(Text)
+pub type RecordError = unknown_group(Text) | too_many_participants
+pub type MergeError = different_plans | too_many_participants
+
+PlanError is Shown {
+  fn text(self) -> Text {
+    match self {
+      :too_few_groups => "a plan needs a control and at least one other group"
+      :repeated_group(name) => "the plan has two groups named \"{name}\""
+      :zero_weight(name) => "the group \"{name}\" has a weight of 0"
+    }
+  }
+}
+
+RecordError is Shown {
+  fn text(self) -> Text {
+    match self {
+      :unknown_group(name) => "the plan has no group named \"{name}\""
+      :too_many_participants => "a group can't have more than {max_participants} participants"
+    }
+  }
+}
+
+MergeError is Shown {
+  fn text(self) -> Text {
+    match self {
+      :different_plans => "only totals with the same plan can be merged"
+      :too_many_participants => "a group can't have more than {max_participants} participants"
+    }
+  }
+}
+
+// The running totals of an experiment. The groups are in the plan's order.
+pub type Totals { plan: List<PlannedGroup>, groups: List<Group> }
+  claim @groups.size == @plan.size and @plan.size >= 2
+
+type Group { size: Int = 0, strata: Map<Text, Size> = Map() }
+  claim 0 <= @size <= max_participants
+  claim @size == @strata.values().sum()
+
+// Starts an experiment with no participants. The plan's first group is the control.
+pub fn Totals.new(plan: [PlannedGroup]) -> Totals fails PlanError {
+  claim if succeeds { result.plan == plan }
+  claim if succeeds {
+    every group in result.groups { group.size == 0 }
+  }
+
+  if plan.size < 2 { fail :too_few_groups }
+  for at, group in plan {
+    if group.weight == 0 { fail :zero_weight(group.name) }
+    if plan[..at].any(other => other.name == group.name) { fail :repeated_group(group.name) }
+  }
+
+  Totals { plan, groups: List.filled(plan.size, Group {}) }
+}
+
+// Returns the number of participants in a group, or none if the plan has no such group.
+pub fn Totals.participants(self, group: Str) -> Int? { @groups[try @position(group)].size }
+
+// Returns the number of a group's participants in one stratum, or none if there's no such group.
+pub fn Totals.participants_in(self, group: Str, stratum: Str) -> Int? {
+  @groups[try @position(group)].count(stratum)
+}
+
+// Adds a participant. Totals keep no identities, so it's up to the caller to add each one once.
+pub fn Totals.add(edit self, record: Record) fails RecordError {
+  claim succeeds == ((old self).participants(record.group) is some(n) and n < max_participants)
+  claim if fails { identical(self, old self) }
+  claim if succeeds {
+    every group: Text {
+      has_grown((old self).participants(group), @participants(group), ones(group == record.group))
+    }
+  }
+
+  claim if succeeds {
+    every group: Text {
+      every stratum: Text {
+        has_grown(
+          (old self).participants_in(group, stratum),
+          @participants_in(group, stratum),
+          ones(group == record.group and stratum == record.stratum),
+        )
+      }
+    }
+  }
+
+  at = @position(record.group) else fail :unknown_group(record.group)
+  if @groups[at].size == max_participants { fail :too_many_participants }
+  @groups[at].add(record.stratum)
+}
+
+// Adds the participants of other totals, which must have the same plan.
+pub fn Totals.merge(edit self, other: Totals) fails MergeError {
+  claim succeeds == (old @plan == other.plan and (old self).has_room_for(other))
+  claim if fails { identical(self, old self) }
+  claim if succeeds {
+    every group: Text {
+      has_grown(
+        (old self).participants(group),
+        @participants(group),
+        other.participants(group) else 0,
+      )
+    }
+  }
+
+  claim if succeeds {
+    every group: Text {
+      every stratum: Text {
+        has_grown(
+          (old self).participants_in(group, stratum),
+          @participants_in(group, stratum),
+          other.participants_in(group, stratum) else 0,
+        )
+      }
+    }
+  }
+
+  if @plan != other.plan { fail :different_plans }
+  for at, group in @groups {
+    if group.size + other.groups[at].size > max_participants { fail :too_many_participants }
+  }
+
+  for at, group in other.groups { @groups[at].merge(group) }
+}
+
+fn Totals.position(self, group: Str) -> Size? { @plan.find_where(planned => planned.name == group) }
+
+fn Group.count(self, stratum: Str) -> Int { @strata.get(stratum) else 0 }
+
+fn Group.add(edit self, stratum: Str) {
+  require @size < max_participants
+
+  @strata.get_or_insert(stratum, 0) += 1
+  @size += 1
+}
+
+fn Group.merge(edit self, other: Group) {
+  require @size + other.size <= max_participants
+
+  claim @size == old @size + other.size
+  claim every stratum: Text {
+    @count(stratum) == (old self).count(stratum) + other.count(stratum)
+  }
+
+  var strata = replace(edit @strata, Map())
+  for stratum, count in other.strata {
+    invariant strata.values().sum() + _rest.entry_list().sum(entry => entry.value)
+      == @size + other.size
+    invariant every name: Text {
+      (strata.get(name) else 0) + (_rest.get(name) else 0)
+        == (old self).count(name) + other.count(name)
+    }
+
+    strata.get_or_insert(stratum, 0) += count
+  }
+
+  self = Group { size: @size + other.size, strata }
+}
+
+// The claims above are written in these terms.
+
+spec fn Totals.has_room_for(self, other: Totals) -> Bool {
+  @groups.size == other.groups.size
+    and every at, group in @groups { group.size + other.groups[at].size <= max_participants }
+}
+
+// A count has gone up by exactly this much, or else it's of a group that still isn't in the plan.
+spec fn has_grown(before: Int?, after: Int?, added: Int) -> Bool {
+  if before is some(was) { after is some(now) and now == was + added } else { after is none }
+}
+
+spec fn ones(is_counted: Bool) -> Int {
+  if is_counted { 1 } else { 0 }
+}
