@@ -2,6 +2,8 @@
 
 pub module
 
+import ./analysis/cell { Cell }
+
 // Counts up to this are exact as floats too, which the arithmetic on them relies on.
 pub const max_participants = 1 << 53
 
@@ -9,10 +11,29 @@ pub const max_participants = 1 << 53
 pub data PlannedGroup { name: Text, weight: u32 = 1 }
 
 // All that's known of one participant.
-pub data Record { group: Str, stratum: Str = "" }
+pub data Record {
+  group: Str,
+  // A class that the participant was in before the trial, such as a country or a field.
+  stratum: Str = "",
+  numerator: F64,
+  // Leave this as 1 to compare plain averages.
+  denominator: F64 = 1.0,
+  // A measurement from before the trial, which the participant's group can't have affected.
+  earlier: F64? = none,
+}
+
+fn Record.is_finite(self) -> Bool {
+  @numerator.is_finite() and @denominator.is_finite() and (@earlier else 0.0).is_finite()
+}
 
 pub type PlanError = too_few_groups | repeated_group(Text) | zero_weight(Text)
-pub type RecordError = unknown_group(Text) | too_many_participants
+
+pub type RecordError =
+  | unknown_group(Text)
+  | not_finite
+  | negative_denominator
+  | too_many_participants
+
 pub type MergeError = different_plans | too_many_participants
 
 PlanError is Shown {
@@ -29,6 +50,8 @@ RecordError is Shown {
   fn text(self) -> Text {
     match self {
       :unknown_group(name) => "the plan has no group named \"{name}\""
+      :not_finite => "a record can't hold a NaN or an infinity"
+      :negative_denominator => "a denominator can't be negative"
       :too_many_participants => "a group can't have more than {max_participants} participants"
     }
   }
@@ -47,9 +70,9 @@ MergeError is Shown {
 pub type Totals { plan: List<PlannedGroup>, groups: List<Group> }
   claim @groups.size == @plan.size and @plan.size >= 2
 
-type Group { size: Int = 0, strata: Map<Text, Size> = Map() }
+type Group { size: Int = 0, strata: Map<Text, Cell> = Map() }
   claim 0 <= @size <= max_participants
-  claim @size == @strata.values().sum()
+  claim @size == @strata.values().sum(cell => cell.count)
 
 // Starts an experiment with no participants. The plan's first group is the control.
 pub fn Totals.new(plan: [PlannedGroup]) -> Totals fails PlanError {
@@ -77,7 +100,9 @@ pub fn Totals.participants_in(self, group: Str, stratum: Str) -> Int? {
 
 // Adds a participant. Totals keep no identities, so it's up to the caller to add each one once.
 pub fn Totals.add(edit self, record: Record) fails RecordError {
-  claim succeeds == ((old self).participants(record.group) is some(n) and n < max_participants)
+  spec has_room = (old self).participants(record.group) is some(n) and n < max_participants
+
+  claim succeeds == (has_room and record.is_finite() and record.denominator >= 0.0)
   claim if fails { identical(self, old self) }
   claim if succeeds {
     every group: Text {
@@ -98,8 +123,12 @@ pub fn Totals.add(edit self, record: Record) fails RecordError {
   }
 
   at = @position(record.group) else fail :unknown_group(record.group)
+  if not record.is_finite() { fail :not_finite }
+
+  // Denominators that cancel out would give a ratio whose interval can't be trusted.
+  if record.denominator < 0.0 { fail :negative_denominator }
   if @groups[at].size == max_participants { fail :too_many_participants }
-  @groups[at].add(record.stratum)
+  @groups[at].add(record)
 }
 
 // Adds the participants of other totals, which must have the same plan.
@@ -138,12 +167,13 @@ pub fn Totals.merge(edit self, other: Totals) fails MergeError {
 
 fn Totals.position(self, group: Str) -> Size? { @plan.find_where(planned => planned.name == group) }
 
-fn Group.count(self, stratum: Str) -> Int { @strata.get(stratum) else 0 }
+fn Group.count(self, stratum: Str) -> Int { @strata.get(stratum)?.count else 0 }
 
-fn Group.add(edit self, stratum: Str) {
+fn Group.add(edit self, record: Record) {
   require @size < max_participants
 
-  @strata.get_or_insert(stratum, 0) += 1
+  edit cell = @strata.get_or_insert_by(record.stratum, () => Cell())
+  cell.add(record.numerator, record.denominator, record.earlier)
   @size += 1
 }
 
@@ -156,15 +186,16 @@ fn Group.merge(edit self, other: Group) {
   }
 
   var strata = replace(edit @strata, Map())
-  for stratum, count in other.strata {
-    invariant strata.values().sum() + _rest.entry_list().sum(entry => entry.value)
+  for stratum, cell in other.strata {
+    invariant strata.values().sum(mine => mine.count)
+        + _rest.entry_list().sum(entry => entry.value.count)
       == @size + other.size
     invariant every name: Text {
-      (strata.get(name) else 0) + (_rest.get(name) else 0)
+      (strata.get(name)?.count else 0) + (_rest.get(name)?.count else 0)
         == (old self).count(name) + other.count(name)
     }
 
-    strata.get_or_insert(stratum, 0) += count
+    strata.get_or_insert_by(stratum, () => Cell()).merge(cell)
   }
 
   self = Group { size: @size + other.size, strata }

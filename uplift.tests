@@ -12,9 +12,9 @@ test "a plan needs two groups, each with its own name and some weight" {
 
 test "participants are counted by group and by stratum" {
   var totals = even_split(), more = even_split()
-  totals.add(Record { group: "a", stratum: "north" })
-  more.add(Record { group: "a", stratum: "north" })
-  more.add(Record { group: "a", stratum: "south" })
+  totals.add(Record { group: "a", stratum: "north", numerator: 1.0 })
+  more.add(Record { group: "a", stratum: "north", numerator: 1.0 })
+  more.add(Record { group: "a", stratum: "south", numerator: 1.0 })
   totals.merge(more)
 
   expect totals.participants("a") == 3 and totals.participants("b") == 0
@@ -24,7 +24,18 @@ test "participants are counted by group and by stratum" {
 
 test "a group that isn't in the plan is refused" {
   var totals = even_split()
-  expect totals.add(Record { group: "A" }) fails :unknown_group("A")
+  expect totals.add(Record { group: "A", numerator: 1.0 }) fails :unknown_group("A")
+}
+
+test "a record with a bad number is refused, and isn't counted" {
+  var totals = even_split()
+  good = Record { group: "a", numerator: 1.0 }
+  bad = each(F64.nan(), F64.infinity(), -F64.infinity())
+  expect totals.add(Record { ..good, numerator: bad }) fails :not_finite
+  expect totals.add(Record { ..good, denominator: bad }) fails :not_finite
+  expect totals.add(Record { ..good, earlier: bad }) fails :not_finite
+  expect totals.add(Record { ..good, denominator: -1.0 }) fails :negative_denominator
+  expect totals.participants("a") == 0
 }
 
 test "totals with different plans don't merge" {
@@ -43,12 +54,12 @@ test "counts stay exact up to the limit, and go no further" {
   var totals = even_split()
   for _ in 0..53 {
     totals.merge(copy totals)
-    totals.add(Record { group: "b" })
+    totals.add(Record { group: "b", numerator: 1.0 })
   }
 
   expect totals.participants("b") == max_participants - 1
   expect totals.merge(copy totals) fails :too_many_participants
-  totals.add(Record { group: "b" })
-  expect totals.add(Record { group: "b" }) fails :too_many_participants
+  totals.add(Record { group: "b", numerator: 1.0 })
+  expect totals.add(Record { group: "b", numerator: 1.0 }) fails :too_many_participants
   expect totals.participants("b") == max_participants
 }
