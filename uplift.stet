@@ -2,10 +2,15 @@
 
 pub module
 
+part split
+
 import ./analysis/cell { Cell }
+import ./numerics/tails
 
 // Counts up to this are exact as floats too, which the arithmetic on them relies on.
 pub const max_participants = 1 << 53
+
+pub type Probability = F64 where 0.0 < it < 1.0
 
 // A group, and its part of the planned split. Weights of 9 and 1 plan for 90% and 10%.
 pub data PlannedGroup { name: Text, weight: u32 = 1 }

@@ -1,0 +1,53 @@
+// Checks that the groups filled as planned. When they didn't, something usually lost or misfiled
+// participants, and it's unlikely to have picked them at random.
+
+part of uplift
+
+pub const default_false_alarm_rate = 0.001
+
+// The groups' sizes are too far from the planned split to be put down to chance.
+pub data SplitWarning {
+  // A sound split would stray this far with no more than this probability.
+  p_value: F64,
+  // Every group, in the plan's order.
+  sizes: List<GroupSize>,
+}
+
+pub data GroupSize { group: Text, participants: Int, expected: F64 }
+
+SplitWarning is Shown {
+  fn text(self) -> Text {
+    sizes = @sizes.map(
+      size => "{size.group} has {size.participants}, expected {size.expected.to_fixed(1)}"
+    )
+    "the groups didn't fill as planned ({sizes.join("; ")})"
+  }
+}
+
+// Returns a warning if the groups' sizes are implausible. One look at a sound split gets a warning
+// with a probability of no more than the false alarm rate, however small the groups are.
+pub fn Totals.split_warning(
+  self,
+  false_alarm_rate: Probability = default_false_alarm_rate,
+) -> SplitWarning? {
+  everybody = @groups.sum(group => i128(group.size))
+  all_weight = @plan.sum(group => i128(group.weight))
+  var sizes = List<GroupSize>(), least_tail = 1.0
+  for at, planned in @plan {
+    size = @groups[at].size
+    inside = F64(size)
+    outside = F64(everybody - size)
+    weight = F64(planned.weight)
+    other_weight = F64(all_weight - planned.weight)
+    too_full = tails.binomial_tail(inside, outside, weight, other_weight)
+    too_empty = tails.binomial_tail(outside, inside, other_weight, weight)
+    least_tail = min(least_tail, min(too_full, too_empty))
+    expected = F64(everybody) * weight / F64(all_weight)
+    sizes.push(GroupSize { group: planned.name, participants: size, expected })
+  }
+
+  // Each tail is a chance of a false alarm. With two groups, one's tails are also the other's.
+  tail_count = if @plan.size == 2 { 2 } else { 2 * @plan.size }
+  p_value = least_tail * F64(tail_count)
+  if p_value < false_alarm_rate { SplitWarning { p_value, sizes } } else { none }
+}

@@ -1,0 +1,23 @@
+import uplift { PlannedGroup, Record, Totals }
+
+pub const group_names: List<Text> = ["a", "b", "c"]
+
+// Returns empty totals for the groups a, b and perhaps c.
+pub fn planned(weights: [u32]) -> Totals {
+  Totals(List.filled_by(weights.size, at => PlannedGroup {
+    name: group_names[at],
+    weight: weights[at],
+  }))
+}
+
+// Returns totals whose groups have these sizes. Their numerators are 0, 1, 2, 0 and so on.
+pub fn filled(weights: [u32], sizes: [Int]) -> Totals {
+  var totals = planned(weights)
+  for at, size in sizes {
+    for i in 0..size {
+      totals.add(Record { group: group_names[at], numerator: F64(i % 3) })
+    }
+  }
+
+  totals
+}
