@@ -1,0 +1,40 @@
+// Pools the strata that are too thin to be analyzed alone.
+
+import ./cell { Cell }
+
+// It takes two participants to show any noise.
+pub const min_cell_size = 2
+
+// There's a cell for each group, in the plan's order.
+pub data Stratum { name: Text, cells: List<Cell> }
+
+// Strata that all have enough of every group, and the names of those that were made into one.
+pub data Pooling { strata: List<Stratum>, pooled_names: List<Text> }
+
+// Pools every stratum that's no larger than the largest thin one, and the next smallest too if the
+// pool is still thin. Each group has to have enough participants overall.
+//
+// Pooling just the thin ones would bias an uneven split. A large stratum is only thin when the
+// small group was unlucky there, so in the pool that group would come mostly from the small strata.
+pub fn pool_thin(take strata: List<Stratum>) -> Pooling {
+  strata.sort_by(stratum => (stratum.size(), stratum.name[..]))
+  largest_thin = strata.last_where(stratum => stratum.is_thin())?.size()
+    else return Pooling { strata, pooled_names: [] }
+
+  var pool = Stratum { name: "", cells: strata[0].cells.map(_ => Cell()) }
+  var kept = List<Stratum>(), pooled_names = List<Text>()
+  for stratum in take strata {
+    if stratum.size() <= largest_thin or pool.is_thin() {
+      for group, cell in stratum.cells { pool.cells[group].merge(cell) }
+      pooled_names.push(stratum.name)
+    } else {
+      kept.push(stratum)
+    }
+  }
+
+  kept.push(pool)
+  Pooling { strata: kept, pooled_names: pooled_names.sorted() }
+}
+
+fn Stratum.size(self) -> i128 { @cells.sum(cell => i128(cell.count)) }
+fn Stratum.is_thin(self) -> Bool { @cells.any(cell => cell.count < min_cell_size) }
