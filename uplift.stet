@@ -2,10 +2,15 @@
 
 pub module
 
-part split
+part compare, split
 
 import ./analysis/cell { Cell }
+import ./analysis/fit { Fit }
+import ./analysis/sample { Sample }
+import ./analysis/strata { Stratum }
+import ./analysis/uncertain { Interval }
 import ./numerics/tails
+import ./numerics/wide { Wide }
 
 // Counts up to this are exact as floats too, which the arithmetic on them relies on.
 pub const max_participants = 1 << 53
@@ -44,7 +49,7 @@ pub type MergeError = different_plans | too_many_participants
 PlanError is Shown {
   fn text(self) -> Text {
     match self {
-      :too_few_groups => "a plan needs a control and at least one other group"
+      :too_few_groups => "a plan needs at least two groups"
       :repeated_group(name) => "the plan has two groups named \"{name}\""
       :zero_weight(name) => "the group \"{name}\" has a weight of 0"
     }
@@ -79,7 +84,7 @@ type Group { size: Int = 0, strata: Map<Text, Cell> = Map() }
   claim 0 <= @size <= max_participants
   claim @size == @strata.values().sum(cell => cell.count)
 
-// Starts an experiment with no participants. The plan's first group is the control.
+// Starts an experiment with no participants.
 pub fn Totals.new(plan: [PlannedGroup]) -> Totals fails PlanError {
   claim if succeeds { result.plan == plan }
   claim if succeeds {
@@ -190,20 +195,20 @@ fn Group.merge(edit self, other: Group) {
     @count(stratum) == (old self).count(stratum) + other.count(stratum)
   }
 
-  var strata = replace(edit @strata, Map())
+  var merged = replace(edit @strata, Map())
   for stratum, cell in other.strata {
-    invariant strata.values().sum(mine => mine.count)
+    invariant merged.values().sum(mine => mine.count)
         + _rest.entry_list().sum(entry => entry.value.count)
       == @size + other.size
     invariant every name: Text {
-      (strata.get(name)?.count else 0) + (_rest.get(name)?.count else 0)
+      (merged.get(name)?.count else 0) + (_rest.get(name)?.count else 0)
         == (old self).count(name) + other.count(name)
     }
 
-    strata.get_or_insert_by(stratum, () => Cell()).merge(cell)
+    merged.get_or_insert_by(stratum, () => Cell()).merge(cell)
   }
 
-  self = Group { size: @size + other.size, strata }
+  self = Group { size: @size + other.size, strata: merged }
 }
 
 // The claims above are written in these terms.

@@ -21,3 +21,19 @@ pub fn filled(weights: [u32], sizes: [Int]) -> Totals {
 
   totals
 }
+
+pub fn totals_of(records: [Record], weights: [u32] = [1, 1]) -> Totals {
+  var totals = planned(weights)
+  for record in records { totals.add(record) }
+  totals
+}
+
+// Returns a record for each value.
+pub fn values(group: Str, numerators: [F64], stratum: Str = "") -> List<Record> {
+  numerators.map(numerator => Record { group, stratum, numerator })
+}
+
+// Returns a record for each numerator and denominator.
+pub fn ratios(group: Str, pairs: [(F64, F64)]) -> List<Record> {
+  pairs.map(((numerator, denominator)) => Record { group, numerator, denominator })
+}
