@@ -9,6 +9,9 @@ pub data Comparison {
   confidence: F64,
   // The other group's ratio minus the baseline's.
   absolute: Estimate,
+  // The absolute difference as a fraction of the baseline's size, so 0.05 is 5% higher. It's none
+  // if the baseline can't be told from 0, since the fraction could then be of any size.
+  relative: Estimate?,
   // The standard error of the absolute difference.
   standard_error: F64,
   // The strata that were treated as one, because some had fewer than two of a group.
@@ -80,11 +83,13 @@ pub fn Totals.compare(
     model = @model()
     difference = model.fit.difference(first, second)
     critical = model.fit.critical_value(first, second, confidence)
+    relative = difference.relative_to(model.fit.ratio(first), critical)
     Comparison {
       baseline: @group_result(model, first),
       other: @group_result(model, second),
       confidence,
       absolute: estimate_of(difference.interval(critical)),
+      relative: relative.map(interval => estimate_of(interval)),
       standard_error: float_of(difference.variance().sqrt()),
       pooled_strata: model.pooled_names,
       warning: split,

@@ -1,0 +1,41 @@
+import uplift { Estimate }
+import ./helpers { totals_of, values }
+
+fn relative(first: [F64], second: [F64]) -> Estimate? {
+  totals_of(values("a", first) + values("b", second)).compare("a", "b").relative
+}
+
+test "against a baseline with no noise, the relative interval is the absolute one scaled" {
+  // The difference is 2, with a standard error of 1 and one degree of freedom.
+  found = relative([10.0, 10.0], [11.0, 13.0]) else panic("the baseline is 10")
+  expect found.value == 0.2
+  expect found.low.is_near(0.2 - 1.2706205, 1e-7) and found.high.is_near(0.2 + 1.2706205, 1e-7)
+}
+
+test "a noisy baseline makes the interval lopsided" {
+  // The baseline is 20, give or take 12.706205, and the other group is exactly 30.
+  found = relative([19.0, 21.0], [30.0, 30.0]) else panic("the baseline is above 7")
+  expect found.value == 0.5
+  expect found.low.is_near(30.0 / 32.706205 - 1.0, 1e-6)
+  expect found.high.is_near(30.0 / 7.293795 - 1.0, 1e-6)
+}
+
+test "a rise from a negative baseline is still a rise" {
+  found = relative([-19.0, -21.0], [-10.0, -10.0]) else panic("the baseline is below -7")
+  expect found.value == 0.5
+  expect found.low.is_near(1.0 - 10.0 / 7.293795, 1e-6)
+  expect found.high.is_near(1.0 - 10.0 / 32.706205, 1e-6)
+}
+
+test "there's no relative difference from a baseline that might be 0" {
+  baseline: List<F64> = each([0.0, 0.0, 0.0], [-1.0, 0.0, 1.0], [0.0, 0.0, 9.0])
+  expect relative(baseline, [5.0, 6.0, 7.0]) is none
+}
+
+test "the two intervals agree on whether there's a difference" (first: [u8; 6], second: [u8; 4]) {
+  records = values("a", first.map(n => F64(n))) + values("b", second.map(n => F64(n)))
+  result = totals_of(records).compare("a", "b")
+  found = result.relative else return
+  expect (found.low > 0.0) == (result.absolute.low > 0.0)
+  expect (found.high < 0.0) == (result.absolute.high < 0.0)
+}
