@@ -7,13 +7,19 @@ pub data Comparison {
   other: GroupResult,
   // The probability that each interval is meant to hold the truth.
   confidence: F64,
-  // The other group's ratio minus the baseline's.
+  // The other group's corrected ratio minus the baseline's.
   absolute: Estimate,
   // The absolute difference as a fraction of the baseline's size, so 0.05 is 5% higher. It's none
   // if the baseline can't be told from 0, since the fraction could then be of any size.
   relative: Estimate?,
   // The standard error of the absolute difference.
   standard_error: F64,
+  correction: Correction,
+  // The absolute difference as it would be without the correction.
+  uncorrected: Estimate,
+  // The fraction of the absolute difference's variance that the correction removed. It's below 0 if
+  // the correction cost more than it gained, and none if there was no noise to remove.
+  noise_removed: F64?,
   // The strata that were treated as one, because some had fewer than two of a group.
   pooled_strata: List<Text>,
   // If there's a warning, don't trust the rest until you know its cause.
@@ -25,7 +31,18 @@ pub data GroupResult {
   participants: Int,
   // Total numerator over total denominator, with the strata mixed as in the whole experiment.
   ratio: F64,
+  // The ratio that the group would be expected to have, if its earlier measurements were average.
+  corrected_ratio: F64,
 }
+
+// What was done about the earlier measurement. It's the same for every group.
+pub type Correction =
+  // Each group's ratio was lowered by this coefficient times its excess in the earlier measurement.
+  | applied(F64)
+  // No group has two different earlier measurements in one stratum.
+  | skipped_no_variation
+  // All of the variation is in one pair of participants, whom a line would fit perfectly.
+  | skipped_too_little_data
 
 // A best guess, and its confidence interval.
 pub data Estimate { value: F64, low: F64, high: F64 }
@@ -74,6 +91,11 @@ pub fn Totals.compare(
 
   claim if succeeds { result.baseline.participants == @participants(baseline) }
   claim if succeeds { result.other.participants == @participants(other) }
+  claim if succeeds and result.correction is not :applied(_) {
+    identical(result.absolute, result.uncorrected)
+      and identical(result.baseline.corrected_ratio, result.baseline.ratio)
+      and identical(result.other.corrected_ratio, result.other.ratio)
+  }
 
   split = @split_warning(false_alarm_rate)
   {
@@ -81,16 +103,23 @@ pub fn Totals.compare(
     second = @position(other) else fail Obstacle.unknown_group(other)
     if first == second { fail Obstacle.same_group }
     model = @model()
-    difference = model.fit.difference(first, second)
-    critical = model.fit.critical_value(first, second, confidence)
-    relative = difference.relative_to(model.fit.ratio(first), critical)
+    before = read_off(model.plain, first, second, confidence)
+    after = if model.corrected is some(refit) {
+      read_off(refit, first, second, confidence)
+    } else {
+      copy before
+    }
+
     Comparison {
-      baseline: @group_result(model, first),
-      other: @group_result(model, second),
+      baseline: @group_result(first, before.baseline, after.baseline),
+      other: @group_result(second, before.other, after.other),
       confidence,
-      absolute: estimate_of(difference.interval(critical)),
-      relative: relative.map(interval => estimate_of(interval)),
-      standard_error: float_of(difference.variance().sqrt()),
+      absolute: after.absolute,
+      relative: after.relative.map(interval => estimate_of(interval)),
+      standard_error: float_of(after.variance.sqrt()),
+      correction: model.correction,
+      uncorrected: before.absolute,
+      noise_removed: fraction_removed(before.variance, after.variance),
       pooled_strata: model.pooled_names,
       warning: split,
     }
@@ -100,7 +129,7 @@ pub fn Totals.compare(
 }
 
 // What all comparisons of the same totals have in common.
-type Model { fit: Fit, pooled_names: List<Text> }
+type Model { plain: Fit, corrected: Fit?, correction: Correction, pooled_names: List<Text> }
 
 fn Totals.model(self) -> Model fails Obstacle {
   if @groups.find_where(group => group.size < strata.min_cell_size) is some(at) {
@@ -113,7 +142,13 @@ fn Totals.model(self) -> Model fails Obstacle {
     samples.push(sample.of_group(pooling.strata, at) else fail :zero_denominator(planned.name))
   }
 
-  Model { fit: Fit(samples), pooled_names: pooling.pooled_names }
+  (corrected, correction): (Fit?, Correction) = match slope.of_samples(samples) {
+    :found(line) => (Fit(samples, line), :applied(float_of(line.coefficient)))
+    :no_variation => (none, :skipped_no_variation)
+    :too_little_data => (none, :skipped_too_little_data)
+  }
+
+  Model { plain: Fit(samples, none), corrected, correction, pooled_names: pooling.pooled_names }
 }
 
 fn Totals.by_stratum(self) -> List<Stratum> {
@@ -125,9 +160,28 @@ fn Totals.by_stratum(self) -> List<Stratum> {
   })
 }
 
-fn Totals.group_result(self, model: Model, at: Size) -> GroupResult fails Obstacle {
-  ratio = float_of(model.fit.ratio(at).value)
-  GroupResult { name: @plan[at].name, participants: @groups[at].size, ratio }
+// What one fit says about two groups.
+type Reading { baseline: F64, other: F64, absolute: Estimate, relative: Interval?, variance: Wide }
+
+fn read_off(fitted: Fit, baseline: Size, other: Size, confidence: F64) -> Reading fails Obstacle {
+  base = fitted.ratio(baseline)
+  difference = fitted.difference(baseline, other)
+  critical = fitted.critical_value(baseline, other, confidence)
+  Reading {
+    baseline: float_of(base.value),
+    other: float_of(fitted.ratio(other).value),
+    absolute: estimate_of(difference.interval(critical)),
+    relative: difference.relative_to(base, critical),
+    variance: difference.variance(),
+  }
+}
+
+fn Totals.group_result(self, at: Size, ratio: F64, corrected_ratio: F64) -> GroupResult {
+  GroupResult { name: @plan[at].name, participants: @groups[at].size, ratio, corrected_ratio }
+}
+
+fn fraction_removed(before: Wide, after: Wide) -> F64? fails Obstacle {
+  if before.is_zero() { none } else { float_of(before.sub(after).div(before)) }
 }
 
 fn estimate_of(interval: Interval) -> Estimate fails Obstacle {

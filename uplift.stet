@@ -7,6 +7,7 @@ part compare, split
 import ./analysis/cell { Cell }
 import ./analysis/fit { Fit }
 import ./analysis/sample { Sample }
+import ./analysis/slope
 import ./analysis/strata { Stratum }
 import ./analysis/uncertain { Interval }
 import ./numerics/tails

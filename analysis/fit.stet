@@ -1,56 +1,106 @@
-// Works out how noisy the groups' ratios are.
+// Corrects the groups' ratios for the earlier measurement, and works out how noisy they are.
 
 import ../numerics/tails
 import ../numerics/wide { Wide }
 import ./cell { Formula }
 import ./sample { Part, Sample }
+import ./slope { Slope }
 import ./uncertain { Uncertain }
 
-pub type Fit { groups: List<GroupFit> }
+// Quotients are rounded, so two ratios that agree this closely may really be equal.
+const resolution = wide.of_float(1.0.ldexp(28 - wide.precision))
 
-type GroupFit { ratio: Wide, cells: List<CellNoise> }
+pub type Fit { coefficient: Wide, groups: List<GroupFit> }
+
+type GroupFit { uncorrected: Wide, earlier_excess: Wide, cells: List<CellNoise> }
 
 type CellNoise {
   degrees_of_freedom: Wide,
-  // The variance that this cell gives its group's ratio.
+  // The cell's part in fitting the slope. Fitting takes one degree of freedom, which the cells give
+  // up in these shares.
+  leverage: Wide,
+  // The variance that this cell gives its group's ratio, and that it gives the slope.
   ratio_variance: Wide,
+  slope_variance: Wide,
 }
 
-pub fn Fit.new(samples: [Sample]) -> Fit {
-  groups = samples.map(group => {
-    GroupFit { ratio: group.ratio, cells: group.parts.map(part => noise_of(part, group.influence)) }
+// With no slope, the ratios are left as they are.
+pub fn Fit.new(samples: [Sample], line: Slope?) -> Fit {
+  groups = samples.map(group => GroupFit {
+    uncorrected: group.ratio,
+    earlier_excess: wide.sum(group.parts, part => part.weighted_total(part.earlier_excess)),
+    cells: group.parts.map(part => noise_of(part, group.influence, line)),
   })
 
-  Fit { groups }
+  Fit { coefficient: line?.coefficient else wide.zero, groups }
 }
 
-// Returns a group's ratio. Each group is a source of error.
-pub fn Fit.ratio(self, group: Size) -> Uncertain {
+// Returns a group's corrected ratio. Each group is a source of error, and the slope is the last.
+pub fn Fit.ratio(self, at: Size) -> Uncertain {
+  group = @groups[at]
   var errors = List.filled(@groups.size, wide.zero)
-  errors[group] = wide.sum(@groups[group].cells, cell => cell.ratio_variance).sqrt()
-  Uncertain { value: @groups[group].ratio, errors }
+  errors[at] = wide.sum(group.cells, cell => cell.ratio_variance).sqrt()
+  slope_variance =
+    wide.sum(@groups, any_group => wide.sum(any_group.cells, cell => cell.slope_variance))
+  errors.push(slope_variance.sqrt().mul(group.earlier_excess))
+  Uncertain { value: group.uncorrected.sub(@adjustment(at)), errors }
 }
 
 pub fn Fit.difference(self, baseline: Size, other: Size) -> Uncertain {
-  @ratio(other).minus(@ratio(baseline))
+  gap = @ratio(other).minus(@ratio(baseline))
+
+  // If the earlier measurement predicts the outcome perfectly, there's no noise left to hide the
+  // rounding, which would then look like a real difference.
+  scale =
+    wide.sum([baseline, other], at => @groups[at].uncorrected.abs().add(@adjustment(at).abs()))
+  if gap.value.abs().is_less(scale.mul(resolution)) {
+    Uncertain { ..gap, value: wide.zero }
+  } else {
+    gap
+  }
 }
 
-// Returns how many standard errors an interval for the difference of two groups has to reach. The
-// degrees of freedom are Welch and Satterthwaite's.
+// Returns how many standard errors an interval for the difference of two groups has to reach.
+//
+// The degrees of freedom are Satterthwaite's, allowing for the slope that the cells' residuals have
+// in common. They're at least 1, and with no slope they're Welch's.
 pub fn Fit.critical_value(self, baseline: Size, other: Size, confidence: F64) -> Wide {
-  cells = @groups[baseline].cells + @groups[other].cells
-  variance = wide.sum(cells, cell => cell.ratio_variance)
+  imbalance = @groups[other].earlier_excess.sub(@groups[baseline].earlier_excess).squared()
+  var variance = wide.zero, separate = wide.zero, common = wide.zero
+  for at, group in @groups {
+    for cell in group.cells {
+      direct = if at == baseline or at == other { cell.ratio_variance } else { wide.zero }
+      per_degree = direct.add(cell.slope_variance.mul(imbalance)).div(cell.degrees_of_freedom)
+      variance = variance.add(per_degree.mul(cell.degrees_of_freedom))
+      separate = separate.add(per_degree.squared().mul(cell.degrees_of_freedom.sub(cell.leverage)))
+      common = common.add(per_degree.mul(cell.leverage))
+    }
+  }
 
   // With no noise, an interval is a point however far it reaches.
   if variance.is_zero() { return wide.zero }
-  spread = wide.sum(cells, cell => cell.ratio_variance.squared().div(cell.degrees_of_freedom))
-  degrees = variance.squared().div(spread).to_float() else panic("it's less than the participants")
+  degrees = variance.squared().div(separate.add(common.squared())).to_float()
+    else panic("there are fewer degrees of freedom than participants")
   wide.of_float(tails.critical_t(confidence, degrees))
 }
 
-fn noise_of(part: Part, residual: Formula) -> CellNoise {
+fn Fit.adjustment(self, at: Size) -> Wide { @coefficient.mul(@groups[at].earlier_excess) }
+
+fn noise_of(part: Part, influence: Formula, line: Slope?) -> CellNoise {
+  var residual = influence, leverage = wide.zero, slope_share = wide.zero
+  if line is some(Slope { coefficient, scatter }) {
+    residual = influence.minus(part.earlier_excess.times(coefficient))
+    leverage = part.earlier_scatter().div(scatter)
+    slope_share = leverage.div(scatter)
+  }
+
   count = wide.of_int(part.moments.count)
-  degrees_of_freedom = count.sub(wide.one)
+  degrees_of_freedom = count.sub(wide.one).sub(leverage)
   variance = part.moments.scatter(residual, residual).div(degrees_of_freedom)
-  CellNoise { degrees_of_freedom, ratio_variance: variance.mul(count).mul(part.weight.squared()) }
+  CellNoise {
+    degrees_of_freedom,
+    leverage,
+    ratio_variance: variance.mul(count).mul(part.weight.squared()),
+    slope_variance: variance.mul(slope_share),
+  }
 }

@@ -15,14 +15,15 @@ pub data Sample {
 }
 
 // The group's participants in one stratum. Over a sample's participants, the weights add up to 1.
-pub data Part { moments: Moments, weight: Wide }
+pub data Part { moments: Moments, weight: Wide, earlier_excess: Formula }
 
 // Returns none if the group's denominators are all 0.
 pub fn of_group(strata: [Stratum], group: Size) -> Sample? {
   everybody = wide.sum(strata, stratum => size_of(stratum))
   parts = strata.map(stratum => {
     moments = stratum.cells[group].moments()
-    Part { moments, weight: size_of(stratum).div(everybody.mul(wide.of_int(moments.count))) }
+    weight = size_of(stratum).div(everybody.mul(wide.of_int(moments.count)))
+    Part { moments, weight, earlier_excess: stratum.earlier_excess() }
   })
 
   numerator = Variable.numerator.alone()
@@ -41,5 +42,7 @@ pub fn of_group(strata: [Stratum], group: Size) -> Sample? {
 }
 
 pub fn Part.weighted_total(self, formula: Formula) -> Wide { @moments.total(formula).mul(@weight) }
+
+pub fn Part.earlier_scatter(self) -> Wide { @moments.scatter(@earlier_excess, @earlier_excess) }
 
 fn size_of(stratum: Stratum) -> Wide { wide.sum(stratum.cells, cell => wide.of_int(cell.count)) }

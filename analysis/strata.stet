@@ -1,12 +1,26 @@
-// Pools the strata that are too thin to be analyzed alone.
+// Strata, and the pooling of those that are too thin to be analyzed alone.
 
-import ./cell { Cell }
+import ../numerics/wide
+import ./cell { Cell, Formula, Variable }
 
 // It takes two participants to show any noise.
 pub const min_cell_size = 2
 
 // There's a cell for each group, in the plan's order.
 pub data Stratum { name: Text, cells: List<Cell> }
+
+// How far a participant's earlier measurement is above the stratum's mean, taken over all groups.
+// It's 0 for a participant who has none, so they're neither dropped nor corrected.
+pub fn Stratum.earlier_excess(self) -> Formula {
+  var everybody = Cell()
+  for group in @cells { everybody.merge(group) }
+  moments = everybody.moments()
+  earlier = Variable.earlier.alone()
+  has_earlier = Variable.has_earlier.alone()
+  measured = moments.total(has_earlier)
+  mean = if measured.is_zero() { wide.zero } else { moments.total(earlier).div(measured) }
+  earlier.minus(has_earlier.times(mean))
+}
 
 // Strata that all have enough of every group, and the names of those that were made into one.
 pub data Pooling { strata: List<Stratum>, pooled_names: List<Text> }

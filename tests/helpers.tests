@@ -37,3 +37,8 @@ pub fn values(group: Str, numerators: [F64], stratum: Str = "") -> List<Record> 
 pub fn ratios(group: Str, pairs: [(F64, F64)]) -> List<Record> {
   pairs.map(((numerator, denominator)) => Record { group, numerator, denominator })
 }
+
+// Returns a record for each earlier measurement and numerator.
+pub fn measured(group: Str, pairs: [(F64, F64)], stratum: Str = "") -> List<Record> {
+  pairs.map(((earlier, numerator)) => Record { group, stratum, numerator, earlier })
+}

@@ -1,0 +1,32 @@
+// Finds how much of the outcome the earlier measurement predicts.
+
+import ../numerics/wide { Wide }
+import ./sample { Sample }
+
+pub data Slope {
+  // How much a ratio rises for each unit of the earlier measurement.
+  coefficient: Wide,
+  // The earlier measurement's scatter, added up over the cells.
+  scatter: Wide,
+}
+
+pub type Search = found(Slope) | no_variation | too_little_data
+
+// Fits one slope to all the groups by least squares. Each cell is measured from its own means, so
+// that neither the strata nor the treatment's effect can pass for a slope.
+pub fn of_samples(samples: [Sample]) -> Search {
+  if not samples.any(group => group.parts.any(part => part.moments.earlier_varies())) {
+    return :no_variation
+  }
+
+  varied =
+    samples.flat_map(group => group.parts.filter(part => not part.earlier_scatter().is_zero()))
+  if varied is [only] and only.moments.count == 2 { return :too_little_data }
+
+  scatter = wide.sum(varied, part => part.earlier_scatter())
+  shared = wide.sum(samples, group => {
+    wide.sum(group.parts, part => part.moments.scatter(group.influence, part.earlier_excess))
+  })
+
+  :found(Slope { coefficient: shared.div(scatter), scatter })
+}
