@@ -1,0 +1,114 @@
+// What has to hold for all data, however odd.
+
+import arrays
+import random
+import uplift { CompareError, Comparison, Estimate, Record, Totals }
+import ./helpers { group_names, planned, totals_of }
+
+type Finite = F64 where it.is_finite()
+type Pick = Int where 0 <= it <= 2
+type Small = Int where -3 <= it <= 3
+type Soil = clay | sand | loam
+
+// Any finite numbers at all.
+data Wild { soil: Soil, numerator: Finite, denominator: Finite, earlier: Finite? }
+
+// So few values that ties, constants and zeros are common.
+data Tame { soil: Soil, numerator: Small, denominator: Pick, earlier: Small? }
+
+// Gives the first six to each group in turn, so that most draws can be compared.
+fn records_of(first: [Wild; 6], rest: [(Pick, Wild)]) -> List<Record> {
+  people = List.filled_by(6, at => (at % 3, first[at])) + rest.map(((at, wild)) => (Int(at), wild))
+  people.map(((at, wild)) => Record {
+    group: group_names[at],
+    stratum: wild.soil.name,
+    numerator: wild.numerator,
+    denominator: wild.denominator.abs(),
+    earlier: wild.earlier,
+  })
+}
+
+fn tame_records(first: [Tame; 6], rest: [(Pick, Tame)], offset: F64 = 0.0) -> List<Record> {
+  widened = rest.map(((at, tame)) => (at, tame.widened(offset)))
+  records_of(arrays.map(first, tame => tame.widened(offset)), widened)
+}
+
+fn Tame.widened(self, offset: F64) -> Wild {
+  Wild {
+    soil: @soil,
+    numerator: F64(@numerator) + offset * F64(@denominator),
+    denominator: F64(@denominator),
+    earlier: @earlier.map(value => F64(value) + offset),
+  }
+}
+
+type Outcome = compared(Comparison) | refused(CompareError)
+
+fn outcome(totals: Totals, baseline: Str = "a", other: Str = "b") -> Outcome {
+  :compared(totals.compare(baseline, other) catch error { return :refused(error) })
+}
+
+// Shuffles the records, deals them to four totals, and merges those in a random order.
+fn scattered(take records: List<Record>, seed: Int) -> Totals {
+  var rng = random.new(seed), shards = List.filled(4, planned([1, 1, 1]))
+  rng.shuffle(edit records)
+  for record in records { shards[rng.below(4)].add(record) }
+  while shards.size > 1 {
+    taken = shards.swap_remove(rng.below(shards.size))
+    shards[rng.below(shards.size)].merge(taken)
+  }
+
+  shards[0]
+}
+
+fn is_sound(estimate: Estimate) -> Bool {
+  estimate.low.is_finite()
+    and estimate.high.is_finite()
+    and estimate.low <= estimate.value <= estimate.high
+}
+
+fn check(records: [Record], seed: Int) {
+  whole = outcome(totals_of(records, [1, 1, 1]))
+  expect outcome(scattered(records, seed)) == whole
+  :compared(result) = whole else return
+  expect is_sound(result.absolute) and is_sound(result.uncorrected)
+  if result.relative is some(found) { expect is_sound(found) }
+  expect result.standard_error >= 0.0 and (result.noise_removed else 0.0) <= 1.0
+  expect result.baseline.participants == records.count(record => record.group == "a")
+}
+
+test "any floats give a sound answer, whatever the merges" (
+  first: [Wild; 6],
+  rest: List<(Pick, Wild)>,
+  seed: Int,
+) {
+  check(records_of(first, rest), seed)
+}
+
+test "ties give a sound answer, whatever the merges" (
+  first: [Tame; 6],
+  rest: List<(Pick, Tame)>,
+  seed: Int,
+) {
+  check(tame_records(first, rest), seed)
+}
+
+test "swapping the groups turns the difference around" (
+  first: [Tame; 6],
+  rest: List<(Pick, Tame)>,
+) {
+  totals = totals_of(tame_records(first, rest), [1, 1, 1])
+  :compared(forward) = outcome(totals) else return
+  Estimate { value, low, high } = totals.compare("b", "a").absolute
+  expect forward.absolute == Estimate { value: -value, low: -high, high: -low }
+}
+
+test "a huge offset in the data changes no difference" (
+  first: [Tame; 6],
+  rest: List<(Pick, Tame)>,
+) {
+  :compared(near) = outcome(totals_of(tame_records(first, rest), [1, 1, 1])) else return
+  far = totals_of(tame_records(first, rest, offset: 1e12), [1, 1, 1]).compare("a", "b")
+  expect far.absolute.value.is_near(near.absolute.value, 1e-12)
+  expect far.standard_error.is_near(near.standard_error, 1e-12)
+}
