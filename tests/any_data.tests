@@ -112,3 +112,42 @@ test "a huge offset in the data changes no difference" (
   expect far.absolute.value.is_near(near.absolute.value, 1e-12)
   expect far.standard_error.is_near(near.standard_error, 1e-12)
 }
+
+// Generated floats seldom reach the ends of their range together, so this puts them there.
+test "data at the ends of a float's range gives a sound answer" {
+  var rng = random.new(each(0..2))
+  scales = [5e-324, 1e-160, 1.0, 1e160, 1e307]
+  (top, bottom, before) = (each(scales), each(scales), each(scales))
+  records = List.filled_by(24, at => Record {
+    group: group_names[at % 3],
+    stratum: Soil.all[rng.below(2)].name,
+    numerator: top * F64(rng.between(5, 9)),
+    denominator: bottom * F64(rng.between(1, 3)),
+    earlier: (if rng.chance(0.9) { before } else { 1.0 }) * F64(rng.between(-9, 9)),
+  })
+
+  check(records, 1)
+  if top == bottom and before >= 1.0 {
+    expect outcome(totals_of(records, [1, 1, 1])) is :compared(_)
+  }
+}
+
+test "scaling the data scales the answer, even if its squares overflow or underflow" {
+  scale = 1.0.ldexp(each(-1000, 1000))
+  records = List.filled_by(12, at => Record {
+    group: group_names[at % 2],
+    numerator: F64(50 + at * at % 7),
+    earlier: F64(at % 5),
+  })
+
+  usual = totals_of(records).compare("a", "b")
+  scaled = records.map(r => Record {
+    ..r,
+    numerator: r.numerator * scale,
+    earlier: r.earlier.map(x => x * scale),
+  })
+
+  result = totals_of(scaled).compare("a", "b")
+  expect result.absolute.high == usual.absolute.high * scale
+  expect result.relative == usual.relative and result.correction == usual.correction
+}
