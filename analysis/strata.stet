@@ -25,11 +25,12 @@ pub fn Stratum.earlier_excess(self) -> Formula {
 // Strata that all have enough of every group, and the names of those that were made into one.
 pub data Pooling { strata: List<Stratum>, pooled_names: List<Text> }
 
-// Pools every stratum that's no larger than the largest thin one, and the next smallest too if the
-// pool is still thin. Each group has to have enough participants overall.
+// Pools every stratum up to twice the size of the largest thin one, and the next smallest too if
+// the pool is still thin. Each group has to have enough participants overall.
 //
 // Pooling just the thin ones would bias an uneven split. A large stratum is only thin when the
 // small group was unlucky there, so in the pool that group would come mostly from the small strata.
+// Taking in the strata of about the same size lets the lucky ones balance the unlucky.
 pub fn pool_thin(take strata: List<Stratum>) -> Pooling {
   strata.sort_by(stratum => (stratum.size(), stratum.name[..]))
   largest_thin = strata.last_where(stratum => stratum.is_thin())?.size()
@@ -38,7 +39,7 @@ pub fn pool_thin(take strata: List<Stratum>) -> Pooling {
   var pool = Stratum { name: "", cells: strata[0].cells.map(_ => Cell()) }
   var kept = List<Stratum>(), pooled_names = List<Text>()
   for stratum in take strata {
-    if stratum.size() <= largest_thin or pool.is_thin() {
+    if stratum.size() <= 2 * largest_thin or pool.is_thin() {
       for group, cell in stratum.cells { pool.cells[group].merge(cell) }
       pooled_names.push(stratum.name)
     } else {

@@ -22,11 +22,11 @@ test "thin strata are pooled with each other" {
 }
 
 test "a pool that's still thin takes the smallest other stratum" {
-  expect pooling_of([(5, 5), (3, 3), (1, 2), (3, 3)]).pooled_names == ["1", "2"]
+  expect pooling_of([(5, 5), (3, 3), (1, 1), (3, 3)]).pooled_names == ["1", "2"]
 }
 
 test "strata are pooled by their size, and not by their luck" {
-  expect pooling_of([(5, 1), (3, 3), (2, 2), (4, 3)]).pooled_names == ["0", "1", "2"]
+  expect pooling_of([(3, 1), (4, 4), (2, 2), (4, 5)]).pooled_names == ["0", "1", "2"]
 }
 
 test "pooling loses nobody, and leaves no stratum thin" (sizes: List<(Few, Few)>) {
