@@ -2,9 +2,11 @@
 
 pub module
 
-part compare, split
+part compare, saving, split
 
-import ./analysis/cell { Cell }
+import bytes { Bytes }
+import json { Json }
+import ./analysis/cell { Cell, SavedCell }
 import ./analysis/fit { Fit }
 import ./analysis/sample { Sample }
 import ./analysis/slope

@@ -1,6 +1,9 @@
 // A cell is the participants of one group in one stratum. It keeps the cross products of their
 // variables, which are enough to give the mean and the variance of any weighted sum of those.
 
+part saved_cell
+
+import big
 import ../numerics/product_sum { ProductSum }
 import ../numerics/wide { FloatParts, Wide }
 

@@ -16,6 +16,17 @@ pub type ProductSum { first: Int = 0, bins: List<i128> = [] }
 
 pub fn ProductSum.new() -> ProductSum { ProductSum {} }
 
+pub fn ProductSum.starting_at(value: Wide) -> ProductSum {
+  var total = ProductSum {}
+  for at, limb in value.units.magnitude.limbs {
+    exponent = value.exponent + 64 * at
+    total.add_scaled(i128(limb & 0xffff_ffff) * value.sign(), exponent)
+    total.add_scaled(i128(limb >> 32) * value.sign(), exponent + 32)
+  }
+
+  total
+}
+
 pub fn ProductSum.add(edit self, a: FloatParts, b: FloatParts) {
   product = i128(a.units) * b.units
   exponent = a.exponent + b.exponent

@@ -33,3 +33,7 @@ test "there's room for 2^53 of the fullest products, at every alignment" {
   for _ in 0..53 { total.merge(copy total) }
   expect total.value() == plain_sum(pairs).mul(wide.of_int(1 << 53))
 }
+
+test "a sum can start where another left off" (pairs: List<(Finite, Finite)>) {
+  expect ProductSum.starting_at(plain_sum(pairs)).value() == plain_sum(pairs)
+}

@@ -7,7 +7,7 @@ import big
 pub const precision = 128
 
 // The value is units * 2^exponent. The units are odd unless the value is 0, so == compares values.
-pub type Wide { units: big.Integer, exponent: Int }
+pub type Wide { pub readonly units: big.Integer, pub readonly exponent: Int }
 
 pub const zero = of_int(0)
 pub const one = of_int(1)

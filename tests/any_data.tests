@@ -1,6 +1,8 @@
 // What has to hold for all data, however odd.
 
 import arrays
+import bytes
+import json
 import random
 import uplift { CompareError, Comparison, Estimate, Record, Totals }
 import ./helpers { group_names, planned, totals_of }
@@ -48,17 +50,23 @@ fn outcome(totals: Totals, baseline: Str = "a", other: Str = "b") -> Outcome {
   :compared(totals.compare(baseline, other) catch error { return :refused(error) })
 }
 
-// Shuffles the records, deals them to four totals, and merges those in a random order.
+// Shuffles the records, deals them to four totals, and merges those in a random order. Each is
+// saved and read back before it's merged.
 fn scattered(take records: List<Record>, seed: Int) -> Totals {
   var rng = random.new(seed), shards = List.filled(4, planned([1, 1, 1]))
   rng.shuffle(edit records)
   for record in records { shards[rng.below(4)].add(record) }
   while shards.size > 1 {
     taken = shards.swap_remove(rng.below(shards.size))
-    shards[rng.below(shards.size)].merge(taken)
+    shards[rng.below(shards.size)].merge(reloaded(taken, as_json: rng.chance(0.5)))
   }
 
   shards[0]
+}
+
+fn reloaded(totals: Totals, as_json: Bool) -> Totals {
+  if as_json { return json.decode<Totals>(json.encode(totals)) }
+  bytes.try_decode<Totals>(bytes.encode(totals)) else panic("saved totals read back")
 }
 
 fn is_sound(estimate: Estimate) -> Bool {
@@ -150,4 +158,21 @@ test "scaling the data scales the answer, even if its squares overflow or underf
   result = totals_of(scaled).compare("a", "b")
   expect result.absolute.high == usual.absolute.high * scale
   expect result.relative == usual.relative and result.correction == usual.correction
+}
+
+test "damaged totals are refused, or else give a sound answer" (
+  first: [Tame; 6],
+  rest: List<(Pick, Tame)>,
+  seed: Int,
+) {
+  var rng = random.new(seed)
+  saved = json.encode(totals_of(tame_records(first, rest), [1, 1, 1]))
+  for _ in 0..50 {
+    var damaged = copy saved.bytes
+    at = rng.below(damaged.size)
+    if not damaged[at].is_digit() { continue }
+    damaged[at] = '0' + u8(rng.below(10))
+    totals = json.decode<Totals>(damaged) catch _ { continue }
+    if outcome(totals) is :compared(result) { expect is_sound(result.absolute) }
+  }
 }

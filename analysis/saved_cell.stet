@@ -1,0 +1,67 @@
+// Saves a cell exactly, and checks one that's read back.
+
+part of cell
+
+// Each cross product as (units, exponent), for units * 2^exponent, in the order of pair_position.
+pub data SavedCell { products: List<(big.Integer, Int)> }
+
+// A product of two floats is a multiple of the first power of 2, and is less than the second.
+const lowest_exponent = -2148
+const highest_exponent = 2048
+
+pub fn Cell.saved(self) -> SavedCell {
+  SavedCell { products: @moments().products.map(product => (product.units, product.exponent)) }
+}
+
+// Returns none for numbers that the analysis can't work with, such as a negative variance. It can't
+// tell whether plausible ones have been altered.
+pub fn SavedCell.restored(self) -> Cell? {
+  if @products.size != pair_count { return none }
+
+  // This comes first, since arithmetic takes memory in proportion to the exponents.
+  if not @products.all(((_, exponent)) => lowest_exponent <= exponent <= 2 * highest_exponent) {
+    return none
+  }
+
+  products = @products.map(((units, exponent)) => wide.scaled(units, exponent))
+  size = products[pair_position(Int(Variable.one), Int(Variable.one))]
+  count = try Size.of(try (try size.to_float()).to_int())
+  if count == 0 or wide.of_int(count) != size { return none }
+
+  moments = Moments { count, products }
+  if not moments.is_possible() { return none }
+  Cell { count, products: products.map(product => ProductSum.starting_at(product)) }
+}
+
+fn Moments.is_possible(self) -> Bool {
+  limit = wide.scaled(big.Integer.from_int(@count), highest_exponent)
+  @products.all(product => product.abs().is_less(limit))
+    and @product(:denominator, :one).sign() >= 0
+    and @product(:has_earlier, :has_earlier) == @product(:has_earlier, :one)
+    and @product(:earlier, :has_earlier) == @product(:earlier, :one)
+    and @has_no_negative_square()
+}
+
+// Whether every formula's squares add up to 0 or more, which is to say that the matrix is positive
+// semidefinite. This is Gaussian elimination, with rows scaled up so that nothing is divided.
+fn Moments.has_no_negative_square(self) -> Bool {
+  var matrix = copy @products
+  for step in 0..variable_count {
+    column = List.filled_by(variable_count, row => matrix[pair_position(row, step)])
+    pivot = column[step]
+    if pivot.sign() < 0 { return false }
+    if pivot.is_zero() {
+      if column[step..].all(entry => entry.is_zero()) { continue }
+      return false
+    }
+
+    for a in step + 1..variable_count {
+      for b in step + 1..=a {
+        at = pair_position(a, b)
+        matrix[at] = matrix[at].mul(pivot).sub(column[a].mul(column[b]))
+      }
+    }
+  }
+
+  true
+}
