@@ -2,10 +2,11 @@
 
 pub module
 
-part compare, saving, split
+part compare, report, saving, split
 
 import bytes { Bytes }
 import json { Json }
+import printf
 import ./analysis/cell { Cell, SavedCell }
 import ./analysis/fit { Fit }
 import ./analysis/sample { Sample }

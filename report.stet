@@ -1,0 +1,52 @@
+// Writes a comparison for people to read.
+
+part of uplift
+
+Comparison is Shown {
+  fn text(self) -> Text {
+    var lines = List<Text>()
+    if @warning is some(warning) { lines.push("WARNING: {warning}") }
+    level = printf.format_double(100.0 * @confidence, 'g', 12)
+    lines.push("{@other.name} against {@baseline.name}, with {level}% intervals")
+    lines.push("  {describe_group(@baseline)}")
+    lines.push("  {describe_group(@other)}")
+    lines.push("  absolute difference: {describe_absolute(@absolute)}")
+    lines.push("  relative difference: {describe_relative(@relative)}")
+    lines.push("  correction: {describe_correction(@correction, @noise_removed)}")
+    if not @pooled_strata.is_empty() { lines.push("  pooled as one: {@pooled_strata.size} strata") }
+    lines.join("\n")
+  }
+}
+
+fn describe_group(group: GroupResult) -> Text {
+  ratios = "ratio {short(group.ratio)}, corrected {short(group.corrected_ratio)}"
+  "{group.name}: {group.participants} participants, {ratios}"
+}
+
+fn describe_absolute(found: Estimate) -> Text {
+  "{short(found.value)} ({short(found.low)} to {short(found.high)})"
+}
+
+fn describe_relative(relative: Estimate?) -> Text {
+  found = relative else return "unknown, since the baseline may be 0"
+  "{percent(found.value)} ({percent(found.low)} to {percent(found.high)})"
+}
+
+fn describe_correction(correction: Correction, noise_removed: F64?) -> Text {
+  match correction {
+    :applied(coefficient) => {
+      effect = match noise_removed {
+        none => "with no noise to remove"
+        some(fraction) if fraction < 0.0 => "which added {percent(-fraction)} to the variance"
+        some(fraction) => "which removed {percent(fraction)} of the variance"
+      }
+
+      "coefficient {short(coefficient)}, {effect}"
+    }
+    :skipped_no_variation => "skipped, since the earlier measurement doesn't vary"
+    :skipped_too_little_data => "skipped, since the earlier measurement only varies in one pair"
+  }
+}
+
+fn short(number: F64) -> Text { printf.format_double(number, 'g', 5) }
+fn percent(fraction: F64) -> Text { "{printf.format_double(100.0 * fraction, 'g', 4)}%" }

@@ -1,0 +1,40 @@
+import ./helpers { filled, measured, totals_of, values }
+
+test "a warning comes first in the text" {
+  result = filled([1, 1], [300, 150]).compare("a", "b", confidence: 0.9)
+  expect "{result}".lines()[..2] == [
+    "WARNING: the groups didn't fill as planned (a has 300, expected 225.0; b has 150, expected 225.0)",
+    "b against a, with 90% intervals",
+  ]
+}
+
+test "a failure's text has the warning too" {
+  _ = filled([1, 1], [20, 0]).compare("a", "b") catch error {
+    expect "{error}".starts_with(
+      `the group "b" has fewer than two participants, and the groups didn't`
+    )
+    return
+  }
+
+  panic("an empty group can't be compared")
+}
+
+test "the text says what was left out or pooled" {
+  records = values("a", [-1.0, 1.0], "x") + values("b", [3.0, 3.0], "y")
+  expect "{totals_of(records).compare("a", "b")}" == """
+    b against a, with 95% intervals
+      a: 2 participants, ratio 0, corrected 0
+      b: 2 participants, ratio 3, corrected 3
+      absolute difference: 3 (-9.7062 to 15.706)
+      relative difference: unknown, since the baseline may be 0
+      correction: skipped, since the earlier measurement doesn't vary
+      pooled as one: 2 strata
+    """
+}
+
+test "the text owns up to a correction that did harm" {
+  first = measured("a", [(0.0, 1.0), (1.0, 0.0), (2.0, 5.0)])
+  second = measured("b", [(2.0, 8.0), (3.0, 7.0), (4.0, 12.0)])
+  text = "{totals_of(first + second).compare("a", "b")}"
+  expect text.ends_with("correction: coefficient 2, which added 42.86% to the variance")
+}
