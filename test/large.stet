@@ -1,0 +1,52 @@
+// Runs a large experiment through the package: many participants, and then many strata.
+
+import json
+import random
+import uplift { PlannedGroup, Record, Totals }
+
+const plan: List<PlannedGroup> = [PlannedGroup { name: "a" }, PlannedGroup { name: "b" }]
+const shard_count = 4
+const effect = 0.25
+
+data WrongAnswer { problem: Text }
+
+// The groups take turns, and the earlier measurement explains half of the variance.
+fn shard(seed: Int, size: Int, stratum_names: [Text]) -> Totals {
+  var rng = random.new(seed), totals = Totals(plan)
+  for at in 0..size {
+    earlier = rng.normal()
+    totals.add(Record {
+      group: plan[at % 2].name,
+      stratum: stratum_names[at / 2 % stratum_names.size],
+      numerator: 10.0 + effect * F64(at % 2) + earlier + rng.normal(),
+      earlier,
+    })
+  }
+
+  totals
+}
+
+fn run(participants: Int, strata: Int) {
+  started = Clock.monotonic()
+  names = List.filled_by(strata, at => "stratum {at}")
+  var totals = Totals(plan)
+  for seed in 0..shard_count {
+    totals.merge(json.decode<Totals>(json.encode(shard(seed, participants / shard_count, names))))
+  }
+
+  merged = Clock.monotonic()
+  result = totals.compare("a", "b", confidence: 0.999)
+  Console.print("{participants} participants in {strata} strata")
+  Console.print("totaled in {merged - started}, compared in {Clock.monotonic() - merged}")
+  is_right = result.other.participants == participants / 2
+    and result.absolute.low < effect < result.absolute.high
+    and result.noise_removed is some(removed)
+    and removed.is_near(0.5, 0.02)
+    and result.warning is none
+  if not is_right { fail WrongAnswer { problem: "{result}" } }
+}
+
+fn main() {
+  run(participants: 10_000_000, strata: 10)
+  run(participants: 200_000, strata: 10_000)
+}
