@@ -1,4 +1,7 @@
 // Mergeable totals for comparing averages and ratios between the groups of an experiment.
+//
+// Make `Totals` from a plan, `add` a record for each participant, `merge` totals that were kept
+// apart, and then `compare` two groups. README.md has an example, and describes the method.
 
 pub module
 
@@ -105,7 +108,11 @@ pub fn Totals.new(plan: [PlannedGroup]) -> Totals fails PlanError {
 }
 
 // Returns the number of participants in a group, or none if the plan has no such group.
-pub fn Totals.participants(self, group: Str) -> Int? { @groups[try @position(group)].size }
+pub fn Totals.participants(self, group: Str) -> Int? {
+  claim (result is not none) == @plan.any(planned => planned.name == group)
+
+  @groups[try @position(group)].size
+}
 
 // Returns the number of a group's participants in one stratum, or none if there's no such group.
 pub fn Totals.participants_in(self, group: Str, stratum: Str) -> Int? {
