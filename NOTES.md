@@ -19,3 +19,12 @@
    measurement doesn't vary.
 5. If the groups didn't fill as planned, I can't get a result without the warning.
 6. I'm never handed a NaN, an infinity or a backward interval as if it were an answer.
+
+## Other rules
+- Plans only match if they list the same groups, with the same weights, in the same order.
+- Names of groups and strata are compared exactly. A record with no stratum is in the one named "".
+- A denominator of 0 is allowed, as for a shopper who never visited, and the participant counts.
+- The correction is also skipped if the earlier measurement only differs between strata or groups.
+- A difference is reported as exactly 0 if the two ratios agree to 100 bits.
+- Saved totals with impossible numbers, such as a negative variance, are refused when they're read.
+  They have no checksum, so damage that leaves them plausible isn't noticed.

@@ -1,2 +1,100 @@
 # uplift
-Mergeable totals for comparing averages and ratios between the groups of an experiment.
+A Stet package that compares averages and ratios, such as purchases per visit, between the groups of
+an experiment. It keeps small totals that merge exactly, uses a measurement from before the trial to
+cut noise, and warns you if the groups didn't fill as planned.
+
+Add it with `stet add PATH local/uplift`, where PATH is this folder.
+
+```stet
+import local/uplift { PlannedGroup, Record, Totals }
+
+fn main() {
+  var totals = Totals.new([PlannedGroup { name: "usual" }, PlannedGroup { name: "new" }])
+
+  // Each plot's fertilizer, its tonnes and hectares, and last year's tonnes per hectare.
+  plots = [
+    ("usual", 8.2, 2.0, 4.0), ("usual", 5.1, 1.0, 5.2), ("usual", 13.8, 3.0, 4.5),
+    ("usual", 7.0, 2.0, 3.6), ("new", 9.6, 2.0, 4.3), ("new", 5.5, 1.0, 5.0),
+    ("new", 12.6, 3.0, 3.7), ("new", 10.4, 2.0, 4.6),
+  ]
+
+  for (group, tonnes, hectares, last_year) in plots {
+    totals.add(Record { group, numerator: tonnes, denominator: hectares, earlier: last_year })
+  }
+
+  // The text begins with result.warning, if there is one. Check it yourself if you use the fields.
+  result = totals.compare("usual", "new")
+  Console.print("{result}")
+}
+```
+```text
+new against usual, with 95% intervals
+  usual: 4 participants, ratio 4.2625, corrected 4.294
+  new: 4 participants, ratio 4.7625, corrected 4.731
+  absolute difference: 0.43696 (-0.11682 to 0.99074)
+  relative difference: 10.18% (-2.517% to 25.2%)
+  correction: coefficient 0.84049, which removed 74.42% of the variance
+```
+demo/main.stet is a larger example, with strata and with totals from two servers.
+
+## The calls
+| Call | What it does |
+|-|-|
+| `Totals.new(plan)` | Starts with the planned groups. Each has a `weight`, so 9 and 1 plan for 90% and 10%. |
+| `add(record)` | Adds a participant. Only `group` and `numerator` are required. `stratum` and `earlier` have to be things that the trial can't have affected. It refuses an unknown group, a NaN, an infinity or a negative denominator. |
+| `merge(other)` | Adds other totals with the same plan. To send or save totals, use `json` or `bytes`. |
+| `compare(baseline, other)` | Compares any two groups. It also takes a `confidence` (0.95) and a `false_alarm_rate` (0.001), which have to be between 0 and 1. |
+| `split_warning()` | Checks just the split. |
+| `participants(group)`, `participants_in(group, stratum)` | Return exact counts. A group can have up to 2^53. |
+
+A comparison has each group's ratio, the `absolute` and `relative` differences with their intervals,
+the `correction` that was used, the fraction of the variance that it removed (`noise_removed`), the
+`uncorrected` difference and the `warning`. `relative` is none if the baseline can't be told from 0.
+
+`compare` fails unless every planned group has two participants and a denominator above 0, or if an
+answer is too large for a float. Its failure carries the warning too.
+
+## The method
+- **Ratios.** A group's ratio is its total numerator over its total denominator. Its variance is
+  taken between participants, by the delta method, so one person's visits needn't be independent.
+- **Strata.** Every group is weighted to the mix of strata in the whole experiment. If a stratum has
+  fewer than two of some group, all strata up to twice its size are treated as one, along with the
+  next smallest if that's still too few. The result lists them in `pooled_strata`.
+- **The correction** is CUPED, with one least-squares slope fitted within all groups and strata. A
+  participant with no earlier measurement counts as average for their stratum. It's skipped if the
+  measurement doesn't vary within any group's stratum, or only does in one that has two participants.
+- **Intervals** use Student's t with Satterthwaite's degrees of freedom, and allow for the error in
+  the slope. The relative one is Fieller's.
+- **The split** gets an exact binomial test for each group, with Bonferroni's correction.
+
+## What to watch for
+- Add each participant once. The totals hold no identities, so a repeated record or merge counts twice.
+- Each interval is for one look at one pair of groups. If you stop as soon as one looks good, or pick
+  the best of many, you'll be wrong more often than the confidence says.
+- Intervals rely on means being roughly normal. With only a handful of purchases they're too narrow,
+  and if nobody in either group differs, they shrink to a point.
+- The planned split has to be the same in every stratum. Only the groups' overall sizes are checked.
+
+Adding a record takes about 0.15 µs. Memory and the time to compare grow with the number of strata
+and groups, and not of participants. Two groups in 10,000 strata compare in about 0.4 s.
+
+## What's proved
+- An added record raises the counts of its group, and of its stratum in that group, by one. A merge
+  raises every count by exactly the other totals' count. No other count changes.
+- A valid record or merge is always accepted, up to the limit, and a refused one changes nothing.
+- A comparison reports those counts. It has whatever warning `split_warning` gives, and so does a
+  failure to compare.
+- Every comparison of the same totals reports the same correction. If that was skipped, the ratios
+  and the absolute difference are the uncorrected ones.
+
+## What's only tested
+All of the arithmetic is, and so is when the warning is given and when the correction is skipped.
+- Results match a plain version that keeps the records, a published t-test and examples worked by
+  hand. Those also show that the reported coefficient is the one applied to each group.
+- Results are the same to the last bit however the records are ordered, merged and saved, and are
+  finite and in order for data at the ends of a float's range.
+- In simulated experiments with 12 to 400 participants, 95% intervals hold the truth about 95% of
+  the time.
+- Pooling loses nobody, and a sound split raises no more false alarms than the chosen rate.
+
+Indexes, overflow and the range of `confidence` and `false_alarm_rate` are checked at run time.
