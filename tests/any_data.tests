@@ -1,6 +1,5 @@
 // What has to hold for all data, however odd.
 
-import arrays
 import bytes
 import json
 import random
@@ -18,9 +17,10 @@ data Wild { soil: Soil, numerator: Finite, denominator: Finite, earlier: Finite?
 // So few values that ties, constants and zeros are common.
 data Tame { soil: Soil, numerator: Small, denominator: Pick, earlier: Small? }
 
-// Gives the first six to each group in turn, so that most draws can be compared.
-fn records_of(first: [Wild; 6], rest: [(Pick, Wild)]) -> List<Record> {
-  people = List.filled_by(6, at => (at % 3, first[at])) + rest.map(((at, wild)) => (Int(at), wild))
+// Deals `first` to each group in turn, so that most draws can be compared.
+fn records_of(first: [Wild], rest: [(Pick, Wild)]) -> List<Record> {
+  people = List.filled_by(first.size, at => (at % 3, first[at]))
+    + rest.map(((at, wild)) => (Int(at), wild))
   people.map(((at, wild)) => Record {
     group: group_names[at],
     stratum: wild.soil.name,
@@ -32,7 +32,7 @@ fn records_of(first: [Wild; 6], rest: [(Pick, Wild)]) -> List<Record> {
 
 fn tame_records(first: [Tame; 6], rest: [(Pick, Tame)], offset: F64 = 0.0) -> List<Record> {
   widened = rest.map(((at, tame)) => (at, tame.widened(offset)))
-  records_of(arrays.map(first, tame => tame.widened(offset)), widened)
+  records_of(first.map(tame => tame.widened(offset)), widened)
 }
 
 fn Tame.widened(self, offset: F64) -> Wild {
