@@ -1,10 +1,14 @@
 // Rules about more than one call. This file is only here for its proofs.
 
-import ./uplift { Correction, Totals }
+import ./uplift { Correction, Probability, Totals }
 
-// Whichever two groups are compared, the correction and its coefficient are the same.
-pub fn corrections(totals: Totals, a: Str, b: Str, c: Str, d: Str) -> (Correction, Correction) {
+pub data Question { baseline: Text, other: Text, confidence: Probability, rate: Probability }
+
+// Whichever two groups are compared, and however, the correction and its coefficient are the same.
+pub fn corrections(totals: Totals, a: Question, b: Question) -> (Correction, Correction) {
   claim if succeeds { identical(result.0, result.1) }
 
-  (totals.compare(a, b).correction, totals.compare(c, d).correction)
+  first = totals.compare(a.baseline, a.other, a.confidence, a.rate)
+  second = totals.compare(b.baseline, b.other, b.confidence, b.rate)
+  (first.correction, second.correction)
 }
