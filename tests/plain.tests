@@ -1,49 +1,198 @@
-// Checks comparisons against a plain version, which keeps the records and makes several passes over
-// them in floats. It doesn't pool strata or skip the correction, so its data needs neither.
+// Checks comparisons against a plain version, which keeps the records and works in floats. It gives
+// each participant a weight in each estimate, and takes variances and degrees of freedom from their
+// definitions. It doesn't pool strata or skip the correction, so its data needs neither.
 
+import math { pi }
 import random
-import uplift { Record }
+import uplift { Estimate, Record }
 import ./helpers { group_names, totals_of }
 
 const stratum_names: List<Text> = ["north", "south", "west"]
-
-// A participant's values, each measured from the mean of their cell.
-data Point { outcome: F64, earlier: F64 }
-data PlainCell { share: F64, earlier_mean: F64, points: List<Point> }
-data PlainGroup { ratio: F64, cells: List<PlainCell> }
 
 fn mean(records: [Record], value: fn(Record) -> F64) -> F64 {
   records.sum(value) / F64(records.size)
 }
 
-fn plain_group(records: [Record], group: Str) -> PlainGroup {
-  var top = 0.0, bottom = 0.0
-  for name in stratum_names {
-    stratum = records.filter(r => r.stratum == name)
-    cell = stratum.filter(r => r.group == group)
-    top += F64(stratum.size) / F64(records.size) * mean(cell, r => r.numerator)
-    bottom += F64(stratum.size) / F64(records.size) * mean(cell, r => r.denominator)
-  }
-
-  ratio = top / bottom
-  cells = stratum_names.map(name => {
-    stratum = records.filter(r => r.stratum == name)
-    cell = stratum.filter(r => r.group == group)
-    usual = mean(stratum.filter(r => r.earlier is not none), r => r.earlier else 0.0)
-    earlier_mean = mean(cell, r => (r.earlier else usual) - usual)
-    outcome_mean = mean(cell, r => (r.numerator - ratio * r.denominator) / bottom)
-    points = cell.map(r => Point {
-      outcome: (r.numerator - ratio * r.denominator) / bottom - outcome_mean,
-      earlier: (r.earlier else usual) - usual - earlier_mean,
-    })
-
-    PlainCell { share: F64(stratum.size) / F64(records.size), earlier_mean, points }
-  })
-
-  PlainGroup { ratio, cells }
+fn stratum_of(records: [Record], person: Record) -> List<Record> {
+  records.filter(r => r.stratum == person.stratum)
 }
 
-fn PlainGroup.excess(self) -> F64 { @cells.sum(cell => cell.share * cell.earlier_mean) }
+fn cell_of(records: [Record], person: Record) -> List<Record> {
+  records.filter(r => r.stratum == person.stratum and r.group == person.group)
+}
+
+// A participant's weight in their group's means.
+fn share_of(records: [Record], person: Record) -> F64 {
+  F64(stratum_of(records, person).size) / F64(records.size) / F64(cell_of(records, person).size)
+}
+
+fn group_mean(records: [Record], group: Str, value: fn(Record) -> F64) -> F64 {
+  records.filter(r => r.group == group).sum(r => share_of(records, r) * value(r))
+}
+
+fn ratio_of(records: [Record], group: Str) -> F64 {
+  group_mean(records, group, r => r.numerator) / group_mean(records, group, r => r.denominator)
+}
+
+fn excess_of(records: [Record], person: Record) -> F64 {
+  earlier = person.earlier else return 0.0
+  measured = stratum_of(records, person).filter_map(r => r.earlier)
+  earlier - measured.sum() / F64(measured.size)
+}
+
+// A participant. The outcome and the earlier measurement are measured from the cell's means.
+data Point { group: Text, stratum: Text, cell_size: Int, share: F64, outcome: F64, earlier: F64 }
+
+fn Point.is_with(self, other: Point) -> Bool { @group == other.group and @stratum == other.stratum }
+
+fn point_of(records: [Record], person: Record) -> Point {
+  cell = cell_of(records, person)
+  ratio = ratio_of(records, person.group)
+  surplus = person.numerator
+    - ratio * person.denominator
+    - mean(cell, r => r.numerator - ratio * r.denominator)
+  Point {
+    group: person.group,
+    stratum: person.stratum,
+    cell_size: cell.size,
+    share: share_of(records, person),
+    outcome: surplus / group_mean(records, person.group, r => r.denominator),
+    earlier: excess_of(records, person) - mean(cell, r => excess_of(records, r)),
+  }
+}
+
+// A least-squares fit. `pull` is each participant's weight in the slope, and is 0 if there's none.
+data PlainFit { points: List<Point>, pull: List<F64>, slope: F64 }
+
+fn fit_of(records: [Record], is_corrected: Bool) -> PlainFit {
+  points = records.map(person => point_of(records, person))
+  scatter = points.sum(p => p.earlier * p.earlier)
+  pull = points.map(p => if is_corrected { p.earlier / scatter } else { 0.0 })
+  slope = List.filled_by(points.size, i => pull[i] * points[i].outcome).sum()
+  PlainFit { points, pull, slope }
+}
+
+// How much of j's noise is left in i's residual, once the cell's mean and the slope are fitted.
+fn PlainFit.left(self, i: Int, j: Int) -> F64 {
+  own = if i == j { 1.0 } else { 0.0 }
+  in_mean = if @points[i].is_with(@points[j]) { 1.0 / F64(@points[i].cell_size) } else { 0.0 }
+  own - in_mean - @points[i].earlier * @pull[j]
+}
+
+// Adds up a term for each participant in i's cell.
+fn PlainFit.over_cell(self, i: Int, term: fn(Int) -> F64) -> F64 {
+  var total = 0.0
+  for j, point in @points {
+    if point.is_with(@points[i]) { total += term(j) }
+  }
+
+  total
+}
+
+// The variance of one participant in i's cell.
+fn PlainFit.noise(self, i: Int) -> F64 {
+  @over_cell(i, j => (@points[j].outcome - @slope * @points[j].earlier).powi(2))
+    / @over_cell(i, j => @left(j, j))
+}
+
+// An estimate, and each participant's weight in its error.
+data Guess { value: F64, weights: List<F64> }
+
+fn Guess.minus(self, other: Guess, times: F64 = 1.0) -> Guess {
+  Guess {
+    value: @value - times * other.value,
+    weights: List.filled_by(@weights.size, i => @weights[i] - times * other.weights[i]),
+  }
+}
+
+fn PlainFit.ratio(self, records: [Record], group: Str) -> Guess {
+  excess = group_mean(records, group, r => excess_of(records, r))
+  weights = List.filled_by(@points.size, i => {
+    (if @points[i].group == group { @points[i].share } else { 0.0 }) - excess * @pull[i]
+  })
+
+  Guess { value: ratio_of(records, group) - @slope * excess, weights }
+}
+
+fn PlainFit.variance(self, guess: Guess) -> F64 {
+  List.filled_by(@points.size, i => guess.weights[i].powi(2) * @noise(i)).sum()
+}
+
+// The variance is a weighted sum of squared residuals. Satterthwaite's degrees of freedom are those
+// of the chi-squared distribution that has that sum's mean and spread.
+fn PlainFit.degrees_of_freedom(self, guess: Guess) -> F64 {
+  parts = List.filled_by(@points.size, i => {
+    @noise(i) * @over_cell(i, j => guess.weights[j].powi(2)) / @over_cell(i, j => @left(j, j))
+  })
+
+  var spread = 0.0
+  for i, first in parts {
+    for j, second in parts { spread += first * second * @left(i, j).powi(2) }
+  }
+
+  @variance(guess).powi(2) / spread
+}
+
+// Returns Student's probability between -t and t, by Simpson's rule on the angle whose tangent is
+// t / sqrt(degrees).
+fn probability_within(t: F64, degrees: F64) -> F64 {
+  steps = 2000
+  width = (t / degrees.sqrt()).atan() / F64(steps)
+  height = ((degrees + 1.0) / 2.0).gamma() / (degrees / 2.0).gamma() / pi.sqrt()
+  var area = 0.0
+  for step in 0..=steps {
+    weight = if step == 0 or step == steps { 1.0 } else if step % 2 == 1 { 4.0 } else { 2.0 }
+    area += weight * (F64(step) * width).cos().pow(degrees - 1.0)
+  }
+
+  2.0 * height * area * width / 3.0
+}
+
+// Checks an absolute interval, and returns how many standard errors it reaches.
+fn PlainFit.check_interval(self, found: Estimate, gap: Guess, confidence: F64) -> F64 {
+  reach = (found.high - gap.value) / @variance(gap).sqrt()
+  expect found.value.is_near(gap.value, 1e-11)
+  expect (found.value - found.low).is_near(found.high - found.value, 1e-11)
+  expect probability_within(reach, @degrees_of_freedom(gap)).is_near(confidence, 1e-9)
+  reach
+}
+
+// Fieller's interval ends at the two fractions of the baseline that are just out of the gap's
+// reach.
+fn PlainFit.check_relative(self, relative: Estimate?, gap: Guess, base: Guess, reach: F64) {
+  expect (relative is not none) == (base.value.abs() > reach * @variance(base).sqrt())
+  found = relative else return
+  expect found.value.is_near(gap.value / base.value.abs(), 1e-11)
+  for (end, side) in [(found.low, 1.0), (found.high, -1.0)] {
+    rest = gap.minus(base, times: if base.value < 0.0 { -end } else { end })
+    expect (rest.value / @variance(rest).sqrt()).is_near(side * reach, 1e-9)
+  }
+}
+
+fn check(records: [Record], baseline: Str, other: Str, confidence: F64) {
+  result = totals_of(records, [1, 1, 1]).compare(baseline, other, confidence)
+  expect result.confidence == confidence
+  expect result.baseline.name == baseline and result.other.name == other
+
+  before = fit_of(records, is_corrected: false)
+  plain_gap = before.ratio(records, other).minus(before.ratio(records, baseline))
+  _ = before.check_interval(result.uncorrected, plain_gap, confidence)
+
+  after = fit_of(records, is_corrected: true)
+  expect result.correction is :applied(coefficient) and coefficient.is_near(after.slope, 1e-11)
+  for group in [result.baseline, result.other] {
+    expect group.ratio.is_near(ratio_of(records, group.name), 1e-11)
+    expect group.corrected_ratio.is_near(after.ratio(records, group.name).value, 1e-11)
+  }
+
+  base = after.ratio(records, baseline)
+  gap = after.ratio(records, other).minus(base)
+  reach = after.check_interval(result.absolute, gap, confidence)
+  after.check_relative(result.relative, gap, base, reach)
+  expect result.standard_error.is_near(after.variance(gap).sqrt(), 1e-11)
+  expect result.noise_removed is some(removed)
+    and removed.is_near(1.0 - after.variance(gap) / before.variance(plain_gap), 1e-11)
+}
 
 fn drawn_records(seed: Int) -> List<Record> {
   var rng = random.new(seed), records = List<Record>()
@@ -64,35 +213,6 @@ fn drawn_records(seed: Int) -> List<Record> {
 
 test "a comparison agrees with the plain version" {
   records = drawn_records(each(0..20))
-  (baseline, other) = each((0, 1), (2, 0))
-  groups = group_names.map(name => plain_group(records, name))
-  points = groups.flat_map(group => group.cells.flat_map(cell => cell.points))
-  scatter = points.sum(p => p.earlier * p.earlier)
-  slope = points.sum(p => p.earlier * p.outcome) / scatter
-  imbalance = groups[other].excess() - groups[baseline].excess()
-
-  var before = 0.0, after = 0.0
-  for at, group in groups {
-    for cell in group.cells {
-      n = F64(cell.points.size)
-      leverage = cell.points.sum(p => p.earlier * p.earlier) / scatter
-      left = cell.points.sum(p => (p.outcome - slope * p.earlier).powi(2)) / (n - 1.0 - leverage)
-      after += left * imbalance * imbalance * leverage / scatter
-      if at != baseline and at != other { continue }
-      before += cell.share * cell.share / n * cell.points.sum(p => p.outcome.powi(2)) / (n - 1.0)
-      after += cell.share * cell.share / n * left
-    }
-  }
-
-  gap = groups[other].ratio - groups[baseline].ratio
-  base = groups[baseline].ratio - slope * groups[baseline].excess()
-  result = totals_of(records, [1, 1, 1]).compare(group_names[baseline], group_names[other])
-  expect result.correction is :applied(coefficient) and coefficient.is_near(slope, 1e-11)
-  expect result.baseline.corrected_ratio.is_near(base, 1e-11)
-  expect result.uncorrected.value.is_near(gap, 1e-11)
-  expect result.absolute.value.is_near(gap - slope * imbalance, 1e-11)
-  expect result.relative is some(found)
-    and found.value.is_near((gap - slope * imbalance) / base, 1e-11)
-  expect result.standard_error.is_near(after.sqrt(), 1e-11)
-  expect result.noise_removed is some(removed) and removed.is_near(1.0 - after / before, 1e-11)
+  (baseline, other, confidence) = each(("a", "b", 0.95), ("c", "a", 0.8), ("b", "c", 0.999))
+  check(records, baseline, other, confidence)
 }
