@@ -1,3 +1,4 @@
+import random
 import uplift { PlannedGroup, Record, Totals }
 
 pub const group_names: List<Text> = ["a", "b", "c"]
@@ -41,4 +42,29 @@ pub fn ratios(group: Str, pairs: [(F64, F64)]) -> List<Record> {
 // Returns a record for each earlier measurement and numerator.
 pub fn measured(group: Str, pairs: [(F64, F64)], stratum: Str = "") -> List<Record> {
   pairs.map(((earlier, numerator)) => Record { group, stratum, numerator, earlier })
+}
+
+// Returns an untidy experiment on a, b and c. Its strata are often thin, and its earlier
+// measurements are small whole numbers that are often missing, or the same in most cells.
+pub fn sparse_records(seed: Int) -> List<Record> {
+  var rng = random.new(seed), records = List<Record>()
+  missing = [0.0, 0.0, 0.3][rng.below(3)]
+  varying = [0.0, 0.15, 0.15, 1.0][rng.below(4)]
+  idle = [0.0, 0.0, 0.4][rng.below(3)]
+  for stratum in ["w", "x", "y", "z"][rng.below(4)..] {
+    (least, most) = [(0, 2), (1, 3), (2, 3), (2, 3), (2, 7)][rng.below(5)]
+    for group in group_names {
+      usual = rng.below(3)
+      spread = if rng.chance(varying) { 4 } else { 1 }
+      for _ in 0..rng.between(least, most) {
+        earlier: F64? = if rng.chance(missing) { none } else { F64(usual + rng.below(spread)) }
+        denominator = if rng.chance(idle) { 0.0 } else { F64(rng.between(1, 4)) }
+        numerator = denominator * (5.0 + (earlier else 1.0)) + rng.normal()
+        records.push(Record { group, stratum, numerator, denominator, earlier })
+      }
+    }
+  }
+
+  rng.shuffle(edit records)
+  records
 }
