@@ -1,11 +1,11 @@
 // Checks comparisons against a plain version, which keeps the records and works in floats. It gives
 // each participant a weight in each estimate, and takes variances and degrees of freedom from their
-// definitions. It doesn't pool strata or skip the correction, so its data needs neither.
+// definitions. It's told which strata to pool and whether to correct, which decisions.tests checks.
 
 import math { pi }
 import random
-import uplift { Estimate, Record }
-import ./helpers { group_names, totals_of }
+import uplift { Comparison, Estimate, Record }
+import ./helpers { group_names, sparse_records, totals_of }
 
 const stratum_names: List<Text> = ["north", "south", "west"]
 
@@ -169,17 +169,20 @@ fn PlainFit.check_relative(self, relative: Estimate?, gap: Guess, base: Guess, r
   }
 }
 
-fn check(records: [Record], baseline: Str, other: Str, confidence: F64) {
-  result = totals_of(records, [1, 1, 1]).compare(baseline, other, confidence)
-  expect result.confidence == confidence
-  expect result.baseline.name == baseline and result.other.name == other
+fn check(given: [Record], result: Comparison) {
+  confidence = result.confidence
+  (baseline, other) = (result.baseline.name, result.other.name)
+  records = given.map(r => Record {
+    ..r,
+    stratum: if result.pooled_strata.has(r.stratum) { "the pool" } else { r.stratum },
+  })
 
   before = fit_of(records, is_corrected: false)
   plain_gap = before.ratio(records, other).minus(before.ratio(records, baseline))
   _ = before.check_interval(result.uncorrected, plain_gap, confidence)
 
-  after = fit_of(records, is_corrected: true)
-  expect result.correction is :applied(coefficient) and coefficient.is_near(after.slope, 1e-11)
+  after = fit_of(records, is_corrected: result.correction is :applied(_))
+  if result.correction is :applied(coefficient) { expect coefficient.is_near(after.slope, 1e-11) }
   for group in [result.baseline, result.other] {
     expect group.ratio.is_near(ratio_of(records, group.name), 1e-11)
     expect group.corrected_ratio.is_near(after.ratio(records, group.name).value, 1e-11)
@@ -214,5 +217,15 @@ fn drawn_records(seed: Int) -> List<Record> {
 test "a comparison agrees with the plain version" {
   records = drawn_records(each(0..20))
   (baseline, other, confidence) = each(("a", "b", 0.95), ("c", "a", 0.8), ("b", "c", 0.999))
-  check(records, baseline, other, confidence)
+  result = totals_of(records, [1, 1, 1]).compare(baseline, other, confidence)
+  expect result.baseline.name == baseline and result.other.name == other
+  expect result.confidence == confidence
+  expect result.correction is :applied(_) and result.pooled_strata.is_empty()
+  check(records, result)
+}
+
+test "so does one with pooled strata, tiny cells, a skipped correction or a negative baseline" {
+  sign = each(1.0, -1.0)
+  records = sparse_records(each(0..200)).map(r => Record { ..r, numerator: sign * r.numerator })
+  check(records, totals_of(records, [1, 1, 1]).compare("c", "b", 0.9) catch _ { return })
 }
