@@ -9,13 +9,42 @@ pub data SavedCell { products: List<(big.Integer, Int)> }
 const lowest_exponent = -2148
 const highest_exponent = 2048
 
+// The first product is 1 * 1 for everybody, so it's the number of participants.
+pub spec fn SavedCell.count(self) -> Int {
+  (units, exponent) = @products.first() else return 0
+  units.value() * big.power(2, exponent) / big.power(2, -exponent)
+}
+
 pub fn Cell.saved(self) -> SavedCell {
-  SavedCell { products: @moments().products.map(product => (product.units, product.exponent)) }
+  claim result.count() == @count
+
+  // The count is written from its own field, so that it doesn't rest on the arithmetic of floats.
+  others = @products[1..].map(product => product.value())
+  SavedCell {
+    products: [saved_count(@count)] + others.map(product => (product.units, product.exponent)),
+  }
+}
+
+// The units are odd, as every other product's are.
+fn saved_count(count: Size) -> (big.Integer, Int) {
+  claim result.1 >= 0 and result.0.value() * big.power(2, result.1) == count
+
+  var units: Int = count, exponent = 0
+  while units > 0 and units % 2 == 0 {
+    invariant exponent >= 0 and units * big.power(2, exponent) == count
+
+    units /= 2
+    exponent += 1
+  }
+
+  (big.Integer.from_int(units), exponent)
 }
 
 // Returns none for numbers that the analysis can't work with, such as a negative variance. It can't
 // tell whether plausible ones have been altered.
 pub fn SavedCell.restored(self) -> Cell? {
+  claim if result is some(cell) { cell.count == @count() }
+
   if @products.size != pair_count { return none }
 
   // This comes first, since arithmetic takes memory in proportion to the exponents.
@@ -24,9 +53,9 @@ pub fn SavedCell.restored(self) -> Cell? {
   }
 
   products = @products.map(((units, exponent)) => wide.scaled(units, exponent))
-  size = products[pair_position(Int(Variable.one), Int(Variable.one))]
-  count = try Size.of(try (try size.to_float()).to_int())
-  if count == 0 or wide.of_int(count) != size { return none }
+  (units, exponent) = @products[0]
+  count = try Size.of(try units.shl(max(exponent, 0)).shr(max(-exponent, 0)).to_int())
+  if count == 0 or wide.of_int(count) != products[0] { return none }
 
   moments = Moments { count, products }
   if not moments.is_possible() { return none }

@@ -1,10 +1,9 @@
 // What has to hold for all data, however odd.
 
-import bytes
 import json
 import random
 import uplift { CompareError, Comparison, Estimate, Record, Totals }
-import ./helpers { group_names, planned, totals_of }
+import ./helpers { group_names, planned, reloaded, totals_of }
 
 type Finite = F64 where it.is_finite()
 type Pick = Int where 0 <= it <= 2
@@ -62,11 +61,6 @@ fn scattered(take records: List<Record>, seed: Int) -> Totals {
   }
 
   shards[0]
-}
-
-fn reloaded(totals: Totals, as_json: Bool) -> Totals {
-  if as_json { return json.decode<Totals>(json.encode(totals)) }
-  bytes.try_decode<Totals>(bytes.encode(totals)) else panic("saved totals read back")
 }
 
 fn is_sound(estimate: Estimate) -> Bool {

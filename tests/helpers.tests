@@ -1,3 +1,5 @@
+import bytes
+import json
 import random
 import uplift { PlannedGroup, Record, Totals }
 
@@ -27,6 +29,12 @@ pub fn totals_of(records: [Record], weights: [u32] = [1, 1]) -> Totals {
   var totals = planned(weights)
   for record in records { totals.add(record) }
   totals
+}
+
+// Saves the totals and reads them back.
+pub fn reloaded(totals: Totals, as_json: Bool) -> Totals {
+  if as_json { return json.decode<Totals>(json.encode(totals)) }
+  bytes.try_decode<Totals>(bytes.encode(totals)) else panic("saved totals read back")
 }
 
 // Returns a record for each value.
