@@ -136,7 +136,7 @@ fn Totals.model(self) -> Model fails Obstacle {
     fail :too_few_participants(@plan[at].name)
   }
 
-  pooling = strata.pool_thin(@by_stratum())
+  pooling = @pooling()
   var samples = List<Sample>()
   for at, planned in @plan {
     samples.push(sample.of_group(pooling.strata, at) else fail :zero_denominator(planned.name))
@@ -151,13 +151,57 @@ fn Totals.model(self) -> Model fails Obstacle {
   Model { plain: Fit(samples, none), corrected, correction, pooled_names: pooling.pooled_names }
 }
 
+// Returns the strata that a comparison is worked out from.
+fn Totals.pooling(self) -> Pooling {
+  claim strata.has_cells(result.strata, @plan.size)
+
+  // They have each group's exact count, and none is thin unless a whole group is.
+  claim every at, group in @groups { strata.members(result.strata, at) == group.size }
+  claim if every group in @groups { group.size >= 2 } {
+    every stratum in result.strata {
+      every cell in stratum.cells { cell.count >= 2 }
+    }
+  }
+
+  strata.pool_thin(@by_stratum())
+}
+
 fn Totals.by_stratum(self) -> List<Stratum> {
+  claim strata.has_cells(result, @plan.size)
+  claim every at, group in @groups { strata.members(result, at) == group.size }
+
   var names = Set<Text>()
   for group in @groups { names.extend(group.strata.keys()) }
-  names.map(name => Stratum {
+  found = names.map(name => Stratum {
     name,
     cells: @groups.map(group => group.strata.get(name) else Cell()),
   })
+
+  prove every group in @groups {
+    every name, _ in group.strata { names.has(name) }
+  }
+
+  prove every at, group in @groups { strata.members(found, at) == group.size } by {
+    counted_by_name(group, names.keys())
+    prove every i, name in names.keys() { found[i].count(at) == group.count(name) }
+    prove strata.members(found, at) == names.keys().sum(name => group.count(name))
+  }
+
+  found
+}
+
+// Counting a group's strata by name finds everybody whose stratum is among the names.
+proof fn counted_by_name(group: Group, names: [Text]) {
+  require names.all_distinct(name => name)
+
+  claim names.sum(name => group.count(name))
+    == group.strata.entry_list()
+      .sum(entry => if names.has(entry.key) { entry.value.count } else { 0 })
+
+  last = names.last() else return
+  counted_by_name(group, names[..names.size - 1])
+  prove group.count(last)
+    == group.strata.entry_list().sum(entry => if entry.key == last { entry.value.count } else { 0 })
 }
 
 // What one fit says about two groups.

@@ -14,7 +14,7 @@ import ./analysis/cell { Cell, SavedCell }
 import ./analysis/fit { Fit }
 import ./analysis/sample { Sample }
 import ./analysis/slope
-import ./analysis/strata { Stratum }
+import ./analysis/strata { Pooling, Stratum }
 import ./analysis/uncertain { Interval }
 import ./numerics/tails
 import ./numerics/wide { Wide }
