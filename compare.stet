@@ -97,6 +97,10 @@ pub fn Totals.compare(
       and identical(result.other.corrected_ratio, result.other.ratio)
   }
 
+  // The correction is skipped if the earlier measurement doesn't vary. If it does, it's applied,
+  // unless one pair has all the variation.
+  claim if succeeds { @calls_for(result.correction) }
+
   split = @split_warning(false_alarm_rate)
   {
     first = @position(baseline) else fail Obstacle.unknown_group(baseline)
@@ -132,16 +136,17 @@ pub fn Totals.compare(
 type Model { plain: Fit, corrected: Fit?, correction: Correction, pooled_names: List<Text> }
 
 fn Totals.model(self) -> Model fails Obstacle {
+  claim if succeeds { @calls_for(result.correction) }
+  claim if succeeds {
+    (result.corrected is not none) == (result.correction is :applied(_))
+  }
+
   if @groups.find_where(group => group.size < strata.min_cell_size) is some(at) {
     fail :too_few_participants(@plan[at].name)
   }
 
   pooling = @pooling()
-  var samples = List<Sample>()
-  for at, planned in @plan {
-    samples.push(sample.of_group(pooling.strata, at) else fail :zero_denominator(planned.name))
-  }
-
+  samples = @samples(pooling.strata)
   (corrected, correction): (Fit?, Correction) = match slope.of_samples(samples) {
     :found(line) => (Fit(samples, line), :applied(float_of(line.coefficient)))
     :no_variation => (none, :skipped_no_variation)
@@ -149,6 +154,28 @@ fn Totals.model(self) -> Model fails Obstacle {
   }
 
   Model { plain: Fit(samples, none), corrected, correction, pooled_names: pooling.pooled_names }
+}
+
+fn Totals.samples(self, pooled: [Stratum]) -> List<Sample> fails Obstacle {
+  claim if succeeds and strata.has_cells(pooled, @plan.size) {
+    slope.has_variation(result) == earlier_varies_in(pooled)
+  }
+
+  var samples = List<Sample>()
+  for at, planned in @plan {
+    invariant samples.size == at
+    invariant every group, found in samples {
+      found.parts.size == pooled.size and every i, stratum in pooled {
+        group < stratum.cells.size
+          and found.parts[i].moments.earlier_varies()
+            == stratum.cells[group].moments().earlier_varies()
+      }
+    }
+
+    samples.push(sample.of_group(pooled, at) else fail :zero_denominator(planned.name))
+  }
+
+  samples
 }
 
 // Returns the strata that a comparison is worked out from.
@@ -237,3 +264,19 @@ fn estimate_of(interval: Interval) -> Estimate fails Obstacle {
 }
 
 fn float_of(number: Wide) -> F64 fails Obstacle { number.to_float() else fail :too_large }
+
+spec fn earlier_varies_in(pooled: [Stratum]) -> Bool {
+  any stratum in pooled {
+    any cell in stratum.cells { cell.moments().earlier_varies() }
+  }
+}
+
+spec fn Totals.calls_for(self, correction: Correction) -> Bool {
+  pooled = @pooling().strata
+  if not earlier_varies_in(pooled) { return correction is :skipped_no_variation }
+  if @samples(pooled) returns samples and slope.is_all_in_one_pair(samples) {
+    correction is :skipped_too_little_data
+  } else {
+    correction is :applied(_)
+  }
+}

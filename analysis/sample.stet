@@ -19,6 +19,12 @@ pub data Part { moments: Moments, weight: Wide, earlier_excess: Formula }
 
 // Returns none if the group's denominators are all 0.
 pub fn of_group(strata: [Stratum], group: Size) -> Sample? {
+  claim if result is some(found) {
+    found.parts.size == strata.size and every at, stratum in strata {
+      identical(found.parts[at].moments, stratum.cells[group].moments())
+    }
+  }
+
   everybody = wide.sum(strata, stratum => size_of(stratum))
   parts = strata.map(stratum => {
     moments = stratum.cells[group].moments()

@@ -15,6 +15,9 @@ pub type Search = found(Slope) | no_variation | too_little_data
 // Fits one slope to all the groups by least squares. Each cell is measured from its own means, so
 // that neither the strata nor the treatment's effect can pass for a slope.
 pub fn of_samples(samples: [Sample]) -> Search {
+  claim (result is :no_variation) == not has_variation(samples)
+  claim (result is :too_little_data) == (has_variation(samples) and is_all_in_one_pair(samples))
+
   if not samples.any(group => group.parts.any(part => part.moments.earlier_varies())) {
     return :no_variation
   }
@@ -29,4 +32,18 @@ pub fn of_samples(samples: [Sample]) -> Search {
   })
 
   :found(Slope { coefficient: shared.div(scatter), scatter })
+}
+
+// Some cell has two earlier measurements that differ.
+pub spec fn has_variation(samples: [Sample]) -> Bool {
+  any group in samples {
+    any part in group.parts { part.moments.earlier_varies() }
+  }
+}
+
+// Just one cell has any scatter to fit a line to, and it has two participants.
+pub spec fn is_all_in_one_pair(samples: [Sample]) -> Bool {
+  uneven =
+    samples.flat_map(group => group.parts.filter(part => not part.earlier_scatter().is_zero()))
+  uneven.size == 1 and uneven[0].moments.count == 2
 }
