@@ -97,6 +97,12 @@ pub fn Totals.compare(
       and identical(result.other.corrected_ratio, result.other.ratio)
   }
 
+  // It's only refused for a reason that's true, and no group that's too small gets through.
+  claim if fails CompareError { reason, .. } { @bears_out(reason, baseline, other) }
+  claim if succeeds {
+    baseline != other and every group in @groups { group.size >= 2 }
+  }
+
   // The correction is skipped if the earlier measurement doesn't vary. If it does, it's applied,
   // unless one pair has all the variation.
   claim if succeeds { @calls_for(result.correction) }
@@ -136,6 +142,15 @@ pub fn Totals.compare(
 type Model { plain: Fit, corrected: Fit?, correction: Correction, pooled_names: List<Text> }
 
 fn Totals.model(self) -> Model fails Obstacle {
+  claim if fails reason {
+    reason is :zero_denominator(_) | :too_large
+      or (reason is :too_few_participants(name) and @is_too_small(name))
+  }
+
+  claim if succeeds {
+    every group in @groups { group.size >= 2 }
+  }
+
   claim if succeeds { @calls_for(result.correction) }
   claim if succeeds {
     (result.corrected is not none) == (result.correction is :applied(_))
@@ -157,6 +172,7 @@ fn Totals.model(self) -> Model fails Obstacle {
 }
 
 fn Totals.samples(self, pooled: [Stratum]) -> List<Sample> fails Obstacle {
+  claim if fails reason { reason is :zero_denominator(_) }
   claim if succeeds and strata.has_cells(pooled, @plan.size) {
     slope.has_variation(result) == earlier_varies_in(pooled)
   }
@@ -235,6 +251,8 @@ proof fn counted_by_name(group: Group, names: [Text]) {
 type Reading { baseline: F64, other: F64, absolute: Estimate, relative: Interval?, variance: Wide }
 
 fn read_off(fitted: Fit, baseline: Size, other: Size, confidence: F64) -> Reading fails Obstacle {
+  claim if fails reason { reason is :too_large }
+
   base = fitted.ratio(baseline)
   difference = fitted.difference(baseline, other)
   critical = fitted.critical_value(baseline, other, confidence)
@@ -279,4 +297,18 @@ spec fn Totals.calls_for(self, correction: Correction) -> Bool {
   } else {
     correction is :applied(_)
   }
+}
+
+// Whether the denominators are all 0, or a result is too large, is left to the tests.
+spec fn Totals.bears_out(self, reason: Obstacle, baseline: Str, other: Str) -> Bool {
+  match reason {
+    :unknown_group(name) => (name == baseline or name == other) and @participants(name) is none
+    :same_group => baseline == other
+    :too_few_participants(name) => @is_too_small(name)
+    :zero_denominator(_) | :too_large => true
+  }
+}
+
+spec fn Totals.is_too_small(self, name: Str) -> Bool {
+  any at, group in @groups { group.size < 2 and @plan[at].name == name }
 }

@@ -53,7 +53,8 @@ test "every comparison has the split's warning, even of groups that are the righ
 }
 
 test "a comparison that can't be made says why" {
-  expect filled([1, 1], [5, 5]).compare("a", "c") fails CompareError {
+  (baseline, other) = each(("a", "c"), ("c", "a"))
+  expect filled([1, 1], [5, 5]).compare(baseline, other) fails CompareError {
     reason: :unknown_group("c"),
     ..,
   }
