@@ -30,6 +30,15 @@ pub fn Totals.split_warning(
   self,
   false_alarm_rate: Probability = default_false_alarm_rate,
 ) -> SplitWarning? {
+  // A warning names every group with its exact count.
+  claim if result is some(warning) {
+    warning.p_value < false_alarm_rate
+      and warning.sizes.size == @plan.size
+      and every at, size in warning.sizes {
+        size.group == @plan[at].name and size.participants == @groups[at].size
+      }
+  }
+
   everybody = @groups.sum(group => i128(group.size))
   all_weight = @plan.sum(group => i128(group.weight))
   var sizes = List<GroupSize>(), least_tail = 1.0

@@ -1,4 +1,4 @@
-import uplift { GroupSize }
+import uplift { GroupSize, PlannedGroup, Record, Totals, max_participants }
 import ./helpers { filled }
 
 test "sizes that chance explains get no warning" {
@@ -54,4 +54,74 @@ test "over every way that 30 participants could fall, false alarms keep to their
   }
 
   expect 0.01 < alarms <= 0.05
+}
+
+type Weight = u32 where 1 <= it <= 9
+type Count = Int where 0 <= it <= 30
+
+// Returns totals with a group for each weight and size. Doubling reaches any size quickly.
+fn grown(groups: [(u32, Int)]) -> Totals {
+  var totals =
+    Totals(List.filled_by(groups.size, at => PlannedGroup { name: "{at}", weight: groups[at].0 }))
+  for bit in reverse 0..=53 {
+    totals.merge(copy totals)
+    for at, (_, size) in groups {
+      if (size >> bit) % 2 == 1 { totals.add(Record { group: "{at}", numerator: 1.0 }) }
+    }
+  }
+
+  totals
+}
+
+// Adds up the binomial's terms from `low` to `high`.
+fn chance_between(low: Int, high: Int, tries: Int, share: F64) -> F64 {
+  var total = 0.0
+  for hits in low..=high {
+    ways = factorial(tries) / factorial(hits) / factorial(tries - hits)
+    total += ways * share.powi(hits) * (1.0 - share).powi(tries - hits)
+  }
+
+  total
+}
+
+test "a split of two to five groups gets the warning that adding up its chances gives" (
+  drawn: [(Weight, Count); 5],
+) {
+  groups = drawn[..each(2..=5)].map(((weight, size)) => (u32(weight), Int(size)))
+  everybody = groups.sum(group => group.1)
+  shares = groups.map(((weight, _)) => F64(weight) / F64(groups.sum(group => group.0)))
+  var tails = List<F64>()
+  for at, (_, size) in groups {
+    tails.push(chance_between(0, size, everybody, shares[at]))
+    tails.push(chance_between(size, everybody, everybody, shares[at]))
+  }
+
+  // The second of two groups is no further test.
+  p_value = tails.sorted_by(tail => tail)[0] * F64(if groups.size == 2 { 2 } else { tails.size })
+  totals = grown(groups)
+  if p_value < 1.0 { expect totals.split_warning(p_value * 0.999999) is none }
+  if p_value > 0.99 {
+    if p_value > 1.0 { expect totals.split_warning(0.999999) is none }
+    return
+  }
+
+  warning = totals.split_warning(p_value * 1.000001) else panic("the rate is above the probability")
+  expect warning.p_value.is_near(p_value, 1e-9 * p_value)
+  for at, size in warning.sizes {
+    expect size.expected.is_near(F64(everybody) * shares[at], 1e-9)
+  }
+}
+
+test "the default rate is one in a thousand" {
+  // These come up once in 999 tries and once in 1001, counting both tails.
+  expect grown([(1997, 0), (1, 1)]).split_warning() is none
+  expect grown([(2001, 0), (1, 1)]).split_warning() is not none
+}
+
+test "a group that loses a twentieth of its participants is noticed, however large the experiment" {
+  size = each(100_000, 1 << 32, max_participants)
+  var groups = List.filled(each(2, 3, 10), (each(u32(1), 0xffff_ffff), size))
+  expect grown(groups).split_warning() is none
+  groups[each(0, groups.size - 1)].1 = each(0, size - size / 20)
+  expect grown(groups).split_warning() is some(warning) and warning.p_value >= 0.0
 }
