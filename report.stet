@@ -49,4 +49,12 @@ fn describe_correction(correction: Correction, noise_removed: F64?) -> Text {
 }
 
 fn short(number: F64) -> Text { printf.format_double(number, 'g', 5) }
-fn percent(fraction: F64) -> Text { "{printf.format_double(100.0 * fraction, 'g', 4)}%" }
+
+fn percent(fraction: F64) -> Text {
+  if (100.0 * fraction).is_finite() { return "{printf.format_double(100.0 * fraction, 'g', 4)}%" }
+
+  // No float holds the percentage, so the exponent is raised in the text.
+  text = printf.format_double(fraction, 'g', 4)
+  (digits, exponent) = text.cut('+')
+  "{digits}+{(exponent?.to_int() else panic("a huge float has an exponent")) + 2}%"
+}

@@ -2,7 +2,7 @@
 
 import json
 import random
-import uplift { CompareError, Comparison, Estimate, Record, Totals }
+import uplift { CompareError, Comparison, Estimate, Probability, Record, Totals }
 import ./helpers { group_names, planned, reloaded, totals_of }
 
 type Finite = F64 where it.is_finite()
@@ -69,6 +69,10 @@ fn is_sound(estimate: Estimate) -> Bool {
     and estimate.low <= estimate.value <= estimate.high
 }
 
+fn is_within(inner: Estimate, outer: Estimate) -> Bool {
+  is_sound(inner) and is_sound(outer) and outer.low <= inner.low and inner.high <= outer.high
+}
+
 fn check(records: [Record], seed: Int) {
   whole = outcome(totals_of(records, [1, 1, 1]))
   expect outcome(scattered(records, seed)) == whole
@@ -76,6 +80,11 @@ fn check(records: [Record], seed: Int) {
   expect is_sound(result.absolute) and is_sound(result.uncorrected)
   if result.relative is some(found) { expect is_sound(found) }
   expect result.standard_error >= 0.0 and (result.noise_removed else 0.0) <= 1.0
+  for group in [result.baseline, result.other] {
+    expect group.ratio.is_finite() and group.corrected_ratio.is_finite()
+  }
+
+  expect not "{result}".contains("inf") and not "{result}".contains("nan")
   expect result.baseline.participants == records.count(record => record.group == "a")
 }
 
@@ -93,6 +102,24 @@ test "ties give a sound answer, whatever the merges" (
   seed: Int,
 ) {
   check(tame_records(first, rest), seed)
+}
+
+test "at any confidence, intervals are sound, and a higher one never narrows them" (
+  first: [Tame; 6],
+  rest: List<(Pick, Tame)>,
+) {
+  totals = totals_of(tame_records(first, rest), [1, 1, 1])
+  if outcome(totals) is :refused(_) { return }
+  levels: List<Probability> = [5e-324, 1e-9, 0.5, 0.95, 0.999999, 1.0 - F64.epsilon() / 2.0]
+  results = levels.map(level => totals.compare("a", "b", level))
+  for at in 1..results.size {
+    (narrow, wide) = (results[at - 1], results[at])
+    expect is_within(narrow.absolute, wide.absolute)
+    expect is_within(narrow.uncorrected, wide.uncorrected)
+    if wide.relative is some(outer) {
+      expect narrow.relative is some(inner) and is_within(inner, outer)
+    }
+  }
 }
 
 test "swapping the groups turns the difference around" (

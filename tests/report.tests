@@ -38,3 +38,11 @@ test "the text owns up to a correction that did harm" {
   text = "{totals_of(first + second).compare("a", "b")}"
   expect text.ends_with("correction: coefficient 2, which added 42.86% to the variance")
 }
+
+test "a fraction whose percentage is too large for a float isn't shown as infinite" {
+  sign = each(1.0, -1.0)
+  result = totals_of(values("a", [1.0, 1.0]) + values("b", [sign * 1.5e308, sign * 1.5e308]))
+    .compare("a", "b")
+  shown = if sign < 0.0 { "-1.5e+310%" } else { "1.5e+310%" }
+  expect "{result}".contains("relative difference: {shown} ({shown} to {shown})")
+}
