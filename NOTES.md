@@ -1,6 +1,10 @@
 # Notes
 
 ## Open questions about the spec
+- **What should happen when the data is too sparse or skewed for rule 3?** The rule is broken there
+  today, with no warning: README.md has cases where a 95% interval holds 82% to 93% of the time, and
+  one where it shrinks to a point. Wider intervals would change other users' answers, and a refusal
+  needs a threshold that the spec doesn't give, so the method is unchanged until the owner chooses.
 - **What if only some participants have an earlier measurement?** The spec says "any measurement".
   A participant without one still counts in full, and is treated as average for their stratum.
 - **What if a stratum is too thin to show its own noise?** The spec doesn't say. Such strata are

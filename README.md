@@ -71,12 +71,37 @@ answer is too large for a float. Its failure carries the warning too.
 - Add each participant once. The totals hold no identities, so a repeated record or merge counts twice.
 - Each interval is for one look at one pair of groups. If you stop as soon as one looks good, or pick
   the best of many, you'll be wrong more often than the confidence says.
-- Intervals rely on means being roughly normal. With only a handful of purchases they're too narrow,
-  and if nobody in either group differs, they shrink to a point.
+- Intervals are too narrow when a few participants make up most of a group's noise. See below.
 - The planned split has to be the same in every stratum. Only the groups' overall sizes are checked.
 
 Adding a record takes about 0.15 µs. Memory and the time to compare grow with the number of strata
 and groups, and not of participants. Two groups in 10,000 strata compare in about 0.4 s.
+
+## Where 95% isn't 95%
+The intervals are approximate. They take each group's noise from its own participants, and its mean
+to be roughly normal. **When that fails they're too narrow, and the result has no warning of it.**
+This is how often a 95% absolute interval holds the truth, when the groups don't really differ. A
+relative interval, if there is one, holds 0 just when the absolute one does.
+
+| Data | Group sizes | Holds the truth |
+|-|-|-|
+| 2% of shoppers buy | 1,000 and 1,000 | 95% |
+| | 1,900 and 100 | **86.5%** |
+| | 9,500 and 500 | 93% |
+| | 28,500 and 1,500 | 94.5% |
+| Yield per hectare, with areas that are lognormal with a sigma of 0.3 | 6 and 6 | 95% |
+| The same with a sigma of 0.8, so the largest of six is about 8 times the smallest | 6 and 6 | **about 90%** |
+| | 20 and 20 | 92% |
+| | 100 and 100 | 94.5% |
+| Spending that's lognormal with a sigma of 1.5 | 380 and 20 | **82%** |
+
+These are examples, and not the worst cases. Plan for at least 30 buyers in the smaller group, split
+evenly if the outcome is skewed, and use plots of similar size or a hundred in each group.
+
+A group in which nobody differs seems to have no noise, however small it is. So 38 buyers of 1,900
+against 0 of 100 gives an absolute interval that excludes 0, and a relative one that's just the point
+-100%, though a group of 100 has no buyers 13% of the time by chance. If nobody differs in either
+group, both intervals are points. Don't read a point as certainty.
 
 ## What's proved
 - An added record raises the counts of its group, and of its stratum in that group, by one. A merge
