@@ -100,8 +100,9 @@ evenly if the outcome is skewed, and use plots of similar size or a hundred in e
 
 A group in which nobody differs seems to have no noise, however small it is. So 38 buyers of 1,900
 against 0 of 100 gives an absolute interval that excludes 0, and a relative one that's just the point
--100%, though a group of 100 has no buyers 13% of the time by chance. If nobody differs in either
-group, both intervals are points. Don't read a point as certainty.
+-100%, though a group of 100 has no buyers 13% of the time by chance. The text says that there's no
+interval then, but `relative` has the point. If nobody differs in either group, both intervals are
+points. Don't read a point as certainty.
 
 ## What's proved
 - An added record raises the counts of its group, and of its stratum in that group, by one. A merge

@@ -11,7 +11,7 @@ Comparison is Shown {
     lines.push("  {describe_group(@baseline)}")
     lines.push("  {describe_group(@other)}")
     lines.push("  absolute difference: {describe_absolute(@absolute)}")
-    lines.push("  relative difference: {describe_relative(@relative)}")
+    lines.push("  relative difference: {@describe_relative()}")
     lines.push("  correction: {describe_correction(@correction, @noise_removed)}")
     if not @pooled_strata.is_empty() { lines.push("  pooled as one: {@pooled_strata.size} strata") }
     lines.join("\n")
@@ -27,8 +27,14 @@ fn describe_absolute(found: Estimate) -> Text {
   "{short(found.value)} ({short(found.low)} to {short(found.high)})"
 }
 
-fn describe_relative(relative: Estimate?) -> Text {
-  found = relative else return "unknown, since the baseline may be 0"
+fn Comparison.describe_relative(self) -> Text {
+  found = @relative else return "unknown, since the baseline may be 0"
+
+  // A group of zeros is 100% below any baseline, so the interval is a point however few they are.
+  if @other.ratio == 0.0 and found.low == found.high {
+    return "{percent(found.value)}, with no interval, since {@other.name} shows no noise"
+  }
+
   "{percent(found.value)} ({percent(found.low)} to {percent(found.high)})"
 }
 

@@ -46,3 +46,13 @@ test "a fraction whose percentage is too large for a float isn't shown as infini
   shown = if sign < 0.0 { "-1.5e+310%" } else { "1.5e+310%" }
   expect "{result}".contains("relative difference: {shown} ({shown} to {shown})")
 }
+
+test "a group with no buyers isn't said to be certainly 100% worse" {
+  usual = values("a", List.filled(38, 1.0) + List.filled(1862, 0.0))
+  text = "{totals_of(usual + values("b", List.filled(100, 0.0)), [19, 1]).compare("a", "b")}"
+  expect text.contains("relative difference: -100%, with no interval, since b shows no noise\n")
+
+  // Refunds that cancel the purchases do show noise.
+  refunded = values("b", [1.0, -1.0] + List.filled(98, 0.0))
+  expect "{totals_of(usual + refunded, [19, 1]).compare("a", "b")}".contains("difference: -100% (")
+}
