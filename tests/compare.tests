@@ -46,6 +46,14 @@ test "groups with one and the same ratio throughout don't differ at all" {
     == Estimate { value: 0.0, low: 0.0, high: 0.0 }
 }
 
+test "a difference is only rounded to 0 if the ratios agree to 100 bits" {
+  // b's mean is above a's by 2^-bits of their size.
+  bits = each(52, 98, 102)
+  tiny = 1.0.ldexp(-bits)
+  result = totals_of(values("a", [2.0, 0.0]) + values("b", [2.0, 2.0 * tiny])).compare("a", "b")
+  expect result.absolute.value == if bits < 100 { tiny } else { 0.0 }
+}
+
 test "every comparison has the split's warning, even of groups that are the right size" {
   (baseline, other) = each(("a", "b"), ("b", "a"), ("a", "c"), ("c", "b"))
   expect filled([1, 1, 1], [500, 500, 300]).compare(baseline, other).warning is not none

@@ -1,3 +1,4 @@
+import uplift { Record }
 import ./helpers { filled, measured, totals_of, values }
 
 test "a warning comes first in the text" {
@@ -55,4 +56,33 @@ test "a group with no buyers isn't said to be certainly 100% worse" {
   // Refunds that cancel the purchases do show noise.
   refunded = values("b", [1.0, -1.0] + List.filled(98, 0.0))
   expect "{totals_of(usual + refunded, [19, 1]).compare("a", "b")}".contains("difference: -100% (")
+}
+
+test "the text of README.md's example has each number in its place" {
+  plots = [
+    ("a", 8.2, 2.0, 4.0),
+    ("a", 5.1, 1.0, 5.2),
+    ("a", 13.8, 3.0, 4.5),
+    ("a", 7.0, 2.0, 3.6),
+    ("b", 9.6, 2.0, 4.3),
+    ("b", 5.5, 1.0, 5.0),
+    ("b", 12.6, 3.0, 3.7),
+    ("b", 10.4, 2.0, 4.6),
+  ]
+
+  records = plots.map(((group, numerator, denominator, earlier)) => Record {
+    group,
+    numerator,
+    denominator,
+    earlier,
+  })
+
+  expect "{totals_of(records).compare("a", "b")}" == """
+    b against a, with 95% intervals
+      a: 4 participants, ratio 4.2625, corrected 4.294
+      b: 4 participants, ratio 4.7625, corrected 4.731
+      absolute difference: 0.43696 (-0.11682 to 0.99074)
+      relative difference: 10.18% (-2.517% to 25.2%)
+      correction: coefficient 0.84049, which removed 74.42% of the variance
+    """
 }
