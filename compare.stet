@@ -97,7 +97,7 @@ pub fn Totals.compare(
       and identical(result.other.corrected_ratio, result.other.ratio)
   }
 
-  // It's only refused for a reason that's true, and no group that's too small gets through.
+  // A refusal over a group's name or size is true, and no group that's too small gets through.
   claim if fails CompareError { reason, .. } { @bears_out(reason, baseline, other) }
   claim if succeeds {
     baseline != other and every group in @groups { group.size >= 2 }
@@ -282,6 +282,8 @@ fn estimate_of(interval: Interval) -> Estimate fails Obstacle {
 }
 
 fn float_of(number: Wide) -> F64 fails Obstacle { number.to_float() else fail :too_large }
+
+// The claims above are written in these terms.
 
 spec fn earlier_varies_in(pooled: [Stratum]) -> Bool {
   any stratum in pooled {

@@ -31,6 +31,7 @@ fn saved_count(count: Size) -> (big.Integer, Int) {
 
   var units: Int = count, exponent = 0
   while units > 0 and units % 2 == 0 {
+    // Each halving is made up for in the exponent.
     invariant exponent >= 0 and units * big.power(2, exponent) == count
 
     units /= 2

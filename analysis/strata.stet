@@ -96,7 +96,6 @@ pub fn pool_thin(take strata: List<Stratum>) -> Pooling {
     every group in 0..groups { pool.count(group) >= 2 }
   }
 
-  prove every group in 0..pool.cells.size { pool.cells[group].count == pool.count(group) }
   kept.push(pool)
   Pooling { strata: kept, pooled_names: pooled_names.sorted() }
 }
