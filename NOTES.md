@@ -29,6 +29,9 @@
 - Names of groups and strata are compared exactly. A record with no stratum is in the one named "".
 - A denominator of 0 is allowed, as for a shopper who never visited, and the participant counts.
 - The correction is also skipped if the earlier measurement only differs between strata or groups.
+  Pooled strata count as one, so a difference between those is corrected for.
+- A missing earlier measurement never starts a correction. But a pair doesn't have all the variation
+  if, in some other group or stratum, a missing one that counts as average differs from a known one.
 - A difference is reported as exactly 0 if the two ratios agree to 100 bits.
 - Saved totals with impossible numbers, such as a negative variance, are refused when they're read.
   They have no checksum, so damage that leaves them plausible isn't noticed.

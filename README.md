@@ -105,22 +105,38 @@ interval then, but `relative` has the point. If nobody differs in either group, 
 points. Don't read a point as certainty.
 
 ## What's proved
-- An added record raises the counts of its group, and of its stratum in that group, by one. A merge
-  raises every count by exactly the other totals' count. No other count changes.
-- A valid record or merge is always accepted, up to the limit, and a refused one changes nothing.
-- A comparison reports those counts. It has whatever warning `split_warning` gives, and so does a
-  failure to compare.
-- Every comparison of the same totals reports the same correction. If that was skipped, the ratios
-  and the absolute difference are the uncorrected ones.
+Each of these is about calls that return. That no call panics is only tested.
+- **Counts.** An added record raises the counts of its group, and of its stratum in that group, by
+  one. A merge raises every count by exactly the other totals' count. No other count changes. A valid
+  record or merge is always accepted, up to the limit, and a refused one changes nothing.
+- **Saving.** If totals are turned into their saved form and it's accepted back, they have the same
+  plan and counts. That it's accepted, that the other sums survive, and the step between that form
+  and JSON or bytes are only tested.
+- **Pooling.** The strata that a comparison is worked out from add up to each group's exact count,
+  which it reports, and each has two of every group. Which ones are pooled is only tested.
+- **The warning.** A comparison has whatever warning `split_warning` gives, and so does a failure to
+  compare. A warning has every group's exact count, and a `p_value` under the rate. Working out that
+  probability is only tested, and so is that an implausible split gets a warning at all.
+- **The correction.** Every comparison of the same totals reports the same one. After pooling, it's
+  skipped if no group's stratum is found to vary in the earlier measurement, or if one pair is found
+  to have all the variation. Otherwise it's applied. If it was skipped, the ratios and the absolute
+  difference are the uncorrected ones. Finding that variation from the sums is only tested, and so
+  is that the reported coefficient is the one applied to each group.
+- **Refusals.** `compare` only says that a group is unknown, the same or too small when that's true.
+  Its refusals for zero denominators and for results that are too large are only tested.
 
 ## What's only tested
-All of the arithmetic is, and so is when the warning is given and when the correction is skipped.
-- Results match a plain version that keeps the records, a published t-test and examples worked by
-  hand. Those also show that the reported coefficient is the one applied to each group.
-- Results are the same to the last bit however the records are ordered, merged and saved, and are
-  finite and in order for data at the ends of a float's range.
-- In simulated experiments with 12 to 400 participants, 95% intervals hold the truth about 95% of
-  the time.
-- Pooling loses nobody, and a sound split raises no more false alarms than the chosen rate.
+All of the arithmetic is, along with the parts named above.
+- Results match a plain version that keeps the records, including both ends of each interval, at
+  several confidences and with a third group. They also match a published t-test and examples
+  worked by hand.
+- What's refused, pooled and corrected matches the rules above, worked out from the records of a
+  thousand untidy experiments. The warning matches a plain sum of chances for two to five groups,
+  and a sound split raises no more false alarms than the chosen rate.
+- Results are the same to the last bit however the records are ordered, merged and saved. They're
+  finite and in order at any confidence, and for data at the ends of a float's range.
+- 95% intervals hold the truth 93% to 97% of the time in four simulated experiments with friendly
+  data and 12 to 400 participants. The tests also measure each rate in "Where 95% isn't 95%".
 
-Indexes, overflow and the range of `confidence` and `false_alarm_rate` are checked at run time.
+Indexes, overflow and the range of `confidence` and `false_alarm_rate` are checked at run time, and
+saved totals are checked as they're read.
