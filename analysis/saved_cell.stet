@@ -66,10 +66,16 @@ pub fn SavedCell.restored(self) -> Cell? {
 fn Moments.is_possible(self) -> Bool {
   limit = wide.scaled(big.Integer.from_int(@count), highest_exponent)
   @products.all(product => product.abs().is_less(limit))
-    and @product(:denominator, :one).sign() >= 0
+    and @could_be_nonnegative(:denominator)
     and @product(:has_earlier, :has_earlier) == @product(:has_earlier, :one)
     and @product(:earlier, :has_earlier) == @product(:earlier, :one)
     and @has_no_negative_square()
+}
+
+// If no value is negative, their total isn't, and its square is at least the total of their squares.
+fn Moments.could_be_nonnegative(self, variable: Variable) -> Bool {
+  total = @product(variable, :one)
+  total.sign() >= 0 and not total.squared().is_less(@product(variable, variable))
 }
 
 // Whether every formula's squares add up to 0 or more, which is to say that the matrix is positive

@@ -94,7 +94,7 @@ test "each kind of impossible participant is refused" {
   expect json.decode<Totals>(forged([usual, [1, 7, 3, 0, 0]])).participants("a") == 2
 
   // A denominator is negative, a measurement counts twice, or a missing one has a value.
-  odd = each([1, 7, -3, 0, 0], [1, 7, 3, 0, 2], [1, 7, 3, 4, 0])
+  odd = each([1, 7, -3, 0, 0], [1, 7, -1, 0, 0], [1, 7, 3, 0, 2], [1, 7, 3, 4, 0])
   expect json.decode<Totals>(forged([usual, odd])) fails json.Error { .. }
 }
 
