@@ -28,6 +28,7 @@
 - Plans only match if they list the same groups, with the same weights, in the same order.
 - Names of groups and strata are compared exactly. A record with no stratum is in the one named "".
 - A denominator of 0 is allowed, as for a shopper who never visited, and the participant counts.
+  In a single stratum with no correction, participants with 0 over 0 change no interval.
 - The correction is also skipped if the earlier measurement only differs between strata or groups.
   Pooled strata count as one, so a difference between those is corrected for.
 - A missing earlier measurement never starts a correction. But a pair doesn't have all the variation

@@ -31,9 +31,9 @@ fn main() {
 new against usual, with 95% intervals
   usual: 4 participants, ratio 4.2625, corrected 4.294
   new: 4 participants, ratio 4.7625, corrected 4.731
-  absolute difference: 0.43696 (-0.11682 to 0.99074)
-  relative difference: 10.18% (-2.517% to 25.2%)
-  correction: coefficient 0.84049, which removed 74.42% of the variance
+  absolute difference: 0.43696 (-0.15613 to 1.0301)
+  relative difference: 10.18% (-3.347% to 26.37%)
+  correction: coefficient 0.84049, which removed 74.43% of the variance
 ```
 demo/main.stet is a larger example, with strata and with totals from two servers.
 
@@ -51,12 +51,14 @@ A comparison has each group's ratio, the `absolute` and `relative` differences w
 the `correction` that was used, the fraction of the variance that it removed (`noise_removed`), the
 `uncorrected` difference and the `warning`. `relative` is none if the baseline can't be told from 0.
 
-`compare` fails unless every planned group has two participants and a denominator above 0, or if an
+`compare` fails unless every planned group has two participants with denominators above 0, or if an
 answer is too large for a float. Its failure carries the warning too.
 
 ## The method
 - **Ratios.** A group's ratio is its total numerator over its total denominator. Its variance is
   taken between participants, by the delta method, so one person's visits needn't be independent.
+  Where denominators are uneven, the variance and its degrees of freedom go by the group's effective
+  size (Kish's), so five orders count as five however many shoppers had none.
 - **Strata.** Every group is weighted to the mix of strata in the whole experiment. If a stratum has
   fewer than two of some group, all strata up to twice its size are treated as one, along with the
   next smallest if that's still too few. The result lists them in `pooled_strata`.
@@ -90,13 +92,14 @@ relative interval, if there is one, holds 0 just when the absolute one does.
 | | 9,500 and 500 | 93% |
 | | 28,500 and 1,500 | 94.5% |
 | Yield per hectare, with areas that are lognormal with a sigma of 0.3 | 6 and 6 | 95% |
-| The same with a sigma of 0.8, so the largest of six is about 8 times the smallest | 6 and 6 | **about 90%** |
-| | 20 and 20 | 92% |
+| The same with a sigma of 0.8, so the largest of six is about 8 times the smallest | 6 and 6 | 95% |
+| | 20 and 20 | 93% |
 | | 100 and 100 | 94.5% |
+| The same, if a large plot's harvest is no noisier than a small one's | 6 and 6 | 98.5% |
 | Spending that's lognormal with a sigma of 1.5 | 380 and 20 | **82%** |
 
-These are examples, and not the worst cases. Plan for at least 30 buyers in the smaller group, split
-evenly if the outcome is skewed, and use plots of similar size or a hundred in each group.
+These are examples, and not the worst cases. Plan for at least 30 buyers in the smaller group, and
+split evenly if the outcome is skewed.
 
 A group in which nobody differs seems to have no noise, however small it is. So 38 buyers of 1,900
 against 0 of 100 gives an absolute interval that excludes 0, and a relative one that's just the point
@@ -136,7 +139,8 @@ All of the arithmetic is, along with the parts named above.
 - Results are the same to the last bit however the records are ordered, merged and saved. They're
   finite and in order at any confidence, and for data at the ends of a float's range.
 - 95% intervals hold the truth 93% to 97% of the time in four simulated experiments with friendly
-  data and 12 to 400 participants. The tests also measure each rate in "Where 95% isn't 95%".
+  data and 12 to 400 participants, and in four with rare orders or uneven plots. The tests also
+  measure each rate in "Where 95% isn't 95%".
 
 Indexes, overflow and the range of `confidence` and `false_alarm_rate` are checked at run time, and
 saved totals are checked as they're read.

@@ -54,6 +54,7 @@ pub type Obstacle =
   | unknown_group(Text)
   | same_group
   | too_few_participants(Text)
+  // All of the group's denominators are 0, or all but one.
   | zero_denominator(Text)
   | too_large
 
@@ -63,7 +64,7 @@ Obstacle is Shown {
       :unknown_group(name) => "the plan has no group named \"{name}\""
       :same_group => "a group can't be compared with itself"
       :too_few_participants(name) => "the group \"{name}\" has fewer than two participants"
-      :zero_denominator(name) => "every denominator in the group \"{name}\" is 0"
+      :zero_denominator(name) => "the group \"{name}\" has fewer than two denominators above 0"
       :too_large => "a result is too large for a float"
     }
   }
@@ -76,7 +77,7 @@ CompareError is Shown {
 }
 
 // Says how the other group differs from the baseline. All of the plan's groups go into the answer,
-// so each needs two participants and a denominator above 0.
+// so each needs two participants whose denominators are above 0.
 pub fn Totals.compare(
   self,
   baseline: Str,
@@ -301,7 +302,7 @@ spec fn Totals.calls_for(self, correction: Correction) -> Bool {
   }
 }
 
-// Whether the denominators are all 0, or a result is too large, is left to the tests.
+// Whether too many denominators are 0, or a result is too large, is left to the tests.
 spec fn Totals.bears_out(self, reason: Obstacle, baseline: Str, other: Str) -> Bool {
   match reason {
     :unknown_group(name) => (name == baseline or name == other) and @participants(name) is none

@@ -94,7 +94,8 @@ fn Moments.product(self, a: Variable, b: Variable) -> read Wide {
   @products[pair_position(Int(a), Int(b))]
 }
 
-fn Moments.product_total(self, a: Formula, b: Formula) -> Wide {
+// Returns the sum over the participants of a * b.
+pub fn Moments.product_total(self, a: Formula, b: Formula) -> Wide {
   wide.sum(a.terms, ((left, left_weight)) => {
     wide.sum(b.terms, ((right, weight)) => @product(left, right).mul(weight)).mul(left_weight)
   })

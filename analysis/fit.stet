@@ -2,7 +2,6 @@
 
 import ../numerics/tails
 import ../numerics/wide { Wide }
-import ./cell { Formula }
 import ./sample { Part, Sample }
 import ./slope { Slope }
 import ./uncertain { Uncertain }
@@ -12,7 +11,14 @@ const resolution = wide.of_float(1.0.ldexp(28 - wide.precision))
 
 pub type Fit { coefficient: Wide, groups: List<GroupFit> }
 
-type GroupFit { uncorrected: Wide, earlier_excess: Wide, cells: List<CellNoise> }
+type GroupFit {
+  uncorrected: Wide,
+  earlier_excess: Wide,
+  lost_freedom: Wide,
+  cells: List<CellNoise>,
+}
+
+fn GroupFit.variance(self) -> Wide { wide.sum(@cells, cell => cell.ratio_variance) }
 
 type CellNoise {
   degrees_of_freedom: Wide,
@@ -29,7 +35,8 @@ pub fn Fit.new(samples: [Sample], line: Slope?) -> Fit {
   groups = samples.map(group => GroupFit {
     uncorrected: group.ratio,
     earlier_excess: wide.sum(group.parts, part => part.weighted_total(part.earlier_excess)),
-    cells: group.parts.map(part => noise_of(part, group.influence, line)),
+    lost_freedom: group.unevenness.lost_freedom,
+    cells: group.parts.map(part => noise_of(part, group, line)),
   })
 
   Fit { coefficient: line?.coefficient else wide.zero, groups }
@@ -39,7 +46,7 @@ pub fn Fit.new(samples: [Sample], line: Slope?) -> Fit {
 pub fn Fit.ratio(self, at: Size) -> Uncertain {
   group = @groups[at]
   var errors = List.filled(@groups.size, wide.zero)
-  errors[at] = wide.sum(group.cells, cell => cell.ratio_variance).sqrt()
+  errors[at] = group.variance().sqrt()
   slope_variance =
     wide.sum(@groups, any_group => wide.sum(any_group.cells, cell => cell.slope_variance))
   errors.push(slope_variance.sqrt().mul(group.earlier_excess))
@@ -63,7 +70,7 @@ pub fn Fit.difference(self, baseline: Size, other: Size) -> Uncertain {
 // Returns how many standard errors an interval for the difference of two groups has to reach.
 //
 // The degrees of freedom are Satterthwaite's, allowing for the slope that the cells' residuals have
-// in common. They're at least 1, and with no slope they're Welch's.
+// in common, and for uneven denominators. For plain averages with no slope, they're Welch's.
 pub fn Fit.critical_value(self, baseline: Size, other: Size, confidence: F64) -> Wide {
   imbalance = @groups[other].earlier_excess.sub(@groups[baseline].earlier_excess).squared()
   var variance = wide.zero, separate = wide.zero, common = wide.zero
@@ -77,19 +84,26 @@ pub fn Fit.critical_value(self, baseline: Size, other: Size, confidence: F64) ->
     }
   }
 
+  uneven = wide.sum(
+    [baseline, other],
+    at => @groups[at].variance().squared().mul(@groups[at].lost_freedom),
+  )
+
   // With no noise, an interval is a point however far it reaches.
   if variance.is_zero() { return wide.zero }
-  degrees = variance.squared().div(separate.add(common.squared())).to_float()
+  degrees = variance.squared().div(separate.add(common.squared()).add(uneven)).to_float()
     else panic("there are fewer degrees of freedom than participants")
-  wide.of_float(tails.critical_t(confidence, degrees))
+
+  // An effective size can be less than 2, but any two participants give one degree of freedom.
+  wide.of_float(tails.critical_t(confidence, max(degrees, 1.0)))
 }
 
 fn Fit.adjustment(self, at: Size) -> Wide { @coefficient.mul(@groups[at].earlier_excess) }
 
-fn noise_of(part: Part, influence: Formula, line: Slope?) -> CellNoise {
-  var residual = influence, leverage = wide.zero, slope_share = wide.zero
+fn noise_of(part: Part, group: Sample, line: Slope?) -> CellNoise {
+  var residual = group.influence, leverage = wide.zero, slope_share = wide.zero
   if line is some(Slope { coefficient, scatter }) {
-    residual = influence.minus(part.earlier_excess.times(coefficient))
+    residual = group.influence.minus(part.earlier_excess.times(coefficient))
     leverage = part.earlier_scatter().div(scatter)
     slope_share = leverage.div(scatter)
   }
@@ -100,7 +114,10 @@ fn noise_of(part: Part, influence: Formula, line: Slope?) -> CellNoise {
   CellNoise {
     degrees_of_freedom,
     leverage,
-    ratio_variance: variance.mul(count).mul(part.weight.squared()),
+    ratio_variance: variance
+      .mul(count)
+      .mul(part.weight.squared())
+      .mul(group.unevenness.variance_factor),
     slope_variance: variance.mul(slope_share),
   }
 }

@@ -11,13 +11,23 @@ pub data Sample {
   // How each participant moves the ratio, to first order. The ratio's error is the error in this
   // formula's weighted mean, which is what's known as the delta method.
   influence: Formula,
+  unevenness: Unevenness,
   parts: List<Part>,
+}
+
+// A ratio leans toward the participants with large denominators, so it rests on fewer people than
+// the group has, and hides some of their noise. This allows for both.
+pub data Unevenness {
+  // What the ratio's variance has to be multiplied by.
+  variance_factor: Wide,
+  // What has to be added to 1 over that variance's degrees of freedom.
+  lost_freedom: Wide,
 }
 
 // The group's participants in one stratum. Over a sample's participants, the weights add up to 1.
 pub data Part { moments: Moments, weight: Wide, earlier_excess: Formula }
 
-// Returns none if the group's denominators are all 0.
+// Returns none unless two of the group's denominators are above 0.
 pub fn of_group(strata: [Stratum], group: Size) -> Sample? {
   claim if result is some(found) {
     found.parts.size == strata.size and every at, stratum in strata {
@@ -36,14 +46,37 @@ pub fn of_group(strata: [Stratum], group: Size) -> Sample? {
   denominator = Variable.denominator.alone()
   top = wide.sum(parts, part => part.weighted_total(numerator))
   bottom = wide.sum(parts, part => part.weighted_total(denominator))
-  if bottom.is_zero() { return none }
+  unevenness = try unevenness_of(parts, bottom)
 
   // Dividing last keeps this exactly 0 when every participant has the same ratio.
   residual = numerator.times(bottom).minus(denominator.times(top))
   Sample {
     ratio: top.div(bottom),
     influence: residual.times(wide.one.div(bottom.squared())),
+    unevenness,
     parts,
+  }
+}
+
+// A group's effective size is Kish's: the square of its total denominator, over the total of the
+// squares. This compares that size with the one it would have if each cell's denominators were
+// even. Returns none if one participant has it all, since their ratio alone shows no noise.
+fn unevenness_of(parts: [Part], total: Wide) -> Unevenness? {
+  denominator = Variable.denominator.alone()
+  var squares = wide.zero, scatter = wide.zero
+  for part in parts {
+    weight = part.weight.squared()
+    squares = squares.add(part.moments.product_total(denominator, denominator).mul(weight))
+    scatter = scatter.add(part.moments.scatter(denominator, denominator).mul(weight))
+  }
+
+  // The effective size is 1 + rest / squares, and `rest` is exact.
+  rest = total.squared().sub(squares)
+  if rest.is_zero() { return none }
+  (even_squares, even_rest) = (squares.sub(scatter), rest.add(scatter))
+  Unevenness {
+    variance_factor: even_rest.div(rest),
+    lost_freedom: squares.div(rest).sub(even_squares.div(even_rest)),
   }
 }
 

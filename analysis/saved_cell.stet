@@ -72,7 +72,7 @@ fn Moments.is_possible(self) -> Bool {
     and @has_no_negative_square()
 }
 
-// If no value is negative, their total isn't, and its square is at least the total of their squares.
+// If no value is negative, their total isn't, and its square is at least their squares' total.
 fn Moments.could_be_nonnegative(self, variable: Variable) -> Bool {
   total = @product(variable, :one)
   total.sign() >= 0 and not total.squared().is_less(@product(variable, variable))

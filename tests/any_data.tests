@@ -16,17 +16,26 @@ data Wild { soil: Soil, numerator: Finite, denominator: Finite, earlier: Finite?
 // So few values that ties, constants and zeros are common.
 data Tame { soil: Soil, numerator: Small, denominator: Pick, earlier: Small? }
 
-// Deals `first` to each group in turn, so that most draws can be compared.
+// Deals `first` to each group in turn, and repeats a participant who has all of a group's
+// denominator, so that most draws can be compared.
 fn records_of(first: [Wild], rest: [(Pick, Wild)]) -> List<Record> {
   people = List.filled_by(first.size, at => (at % 3, first[at]))
     + rest.map(((at, wild)) => (Int(at), wild))
-  people.map(((at, wild)) => Record {
+  var records = people.map(((at, wild)) => Record {
     group: group_names[at],
     stratum: wild.soil.name,
     numerator: wild.numerator,
     denominator: wild.denominator.abs(),
     earlier: wild.earlier,
   })
+
+  for group in group_names {
+    if records.filter(r => r.group == group and r.denominator > 0.0) is [only] {
+      records.push(only)
+    }
+  }
+
+  records
 }
 
 fn tame_records(first: [Tame; 6], rest: [(Pick, Tame)], offset: F64 = 0.0) -> List<Record> {

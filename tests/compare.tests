@@ -13,13 +13,14 @@ test "plain averages give Welch's interval" {
 }
 
 test "a ratio is of the totals, and its noise is between participants" {
-  // In b, the ratio is 6/12. The residuals are -1, -1 and 2, so its variance is 3 / (3 * 4^2).
+  // In b, the ratio is 6/12, and the residuals are -1, -1 and 2. Its effective size is 12^2 / 56,
+  // or 18/7, so its variance is 6 / 12^2 * 18/11, and it has 11/7 degrees of freedom.
   steady = ratios("a", [(1.0, 4.0), (2.0, 8.0), (0.0, 0.0)])
   noisy = ratios("b", [(0.0, 2.0), (2.0, 6.0), (4.0, 4.0)])
   result = totals_of(steady + noisy).compare("a", "b")
   expect result.baseline.ratio == 0.25 and result.other.ratio == 0.5
-  expect result.standard_error == 0.25
-  expect result.absolute.high.is_near(0.25 + 0.25 * 4.302653, 1e-6)
+  expect result.standard_error == (3.0 / 44.0).sqrt()
+  expect result.absolute.high.is_near(0.25 + result.standard_error * 5.648191, 1e-6)
 }
 
 test "strata undo Simpson's paradox" {
@@ -78,6 +79,6 @@ test "a comparison that can't be made says why" {
   first = values("a", [1.0, 2.0])
   expect totals_of(first + ratios("b", [(1.0, 0.0), (0.0, 0.0)]))
     .compare("a", "b") fails CompareError { reason: :zero_denominator("b"), .. }
-  expect totals_of(first + ratios("b", [(1e300, 1e-300), (1.0, 0.0)]))
+  expect totals_of(first + ratios("b", [(1e300, 1e-300), (1.0, 1e-300)]))
     .compare("a", "b") fails CompareError { reason: :too_large, .. }
 }

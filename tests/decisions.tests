@@ -11,7 +11,7 @@ fn plain_obstacle(records: [Record]) -> Obstacle? {
   }
 
   for group in group_names {
-    if records.all(r => r.group != group or r.denominator == 0.0) {
+    if records.count(r => r.group == group and r.denominator > 0.0) < 2 {
       return :zero_denominator(group)
     }
   }

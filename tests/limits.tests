@@ -78,14 +78,24 @@ fn harvest_and_area(edit rng: Rng, sigma: F64) -> (F64, F64) {
   (area * (40.0 + 4.0 * rng.normal()), area)
 }
 
-test "plots of very different areas need to be many" {
+test "plots of very different areas fall a little short" {
   set_time_limit(120s)
-  (sigma, plots, rate) = each((0.3, 6, 0.95), (0.8, 6, 0.90), (0.8, 20, 0.92), (0.8, 100, 0.945))
+  (sigma, plots, rate) = each((0.3, 6, 0.95), (0.8, 6, 0.95), (0.8, 20, 0.93), (0.8, 100, 0.945))
   expect rate_held(plots, plots, (edit rng) => harvest_and_area(edit rng, sigma))
     .is_near(rate, 0.012)
 }
 
-test "so do the small group's participants, if a few spend far more than the rest" {
+test "their intervals are too wide if a large plot's harvest is no noisier than a small one's" {
+  set_time_limit(120s)
+  rate = rate_held(6, 6, (edit rng) => {
+    area = (0.8 * rng.normal()).exp()
+    (40.0 * area + 4.0 * rng.normal(), area)
+  })
+
+  expect rate.is_near(0.985, 0.006)
+}
+
+test "the small group needs many participants, if a few spend far more than the rest" {
   set_time_limit(120s)
   expect rate_held(380, 20, (edit rng) => ((1.5 * rng.normal()).exp(), 1.0)).is_near(0.82, 0.015)
 }

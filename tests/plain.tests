@@ -40,8 +40,18 @@ fn excess_of(records: [Record], person: Record) -> F64 {
   earlier - measured.sum() / F64(measured.size)
 }
 
-// A participant. The outcome and the earlier measurement are measured from the cell's means.
-data Point { group: Text, stratum: Text, cell_size: Int, share: F64, outcome: F64, earlier: F64 }
+// A participant. The outcome and the earlier measurement are measured from the cell's means. `mass`
+// is their part of the group's denominator, and `even_mass` is the mean of that over their cell.
+data Point {
+  group: Text,
+  stratum: Text,
+  cell_size: Int,
+  share: F64,
+  outcome: F64,
+  earlier: F64,
+  mass: F64,
+  even_mass: F64,
+}
 
 fn Point.is_with(self, other: Point) -> Bool { @group == other.group and @stratum == other.stratum }
 
@@ -51,13 +61,17 @@ fn point_of(records: [Record], person: Record) -> Point {
   surplus = person.numerator
     - ratio * person.denominator
     - mean(cell, r => r.numerator - ratio * r.denominator)
+  bottom = group_mean(records, person.group, r => r.denominator)
+  share = share_of(records, person)
   Point {
     group: person.group,
     stratum: person.stratum,
     cell_size: cell.size,
-    share: share_of(records, person),
-    outcome: surplus / group_mean(records, person.group, r => r.denominator),
+    share,
+    outcome: surplus / bottom,
     earlier: excess_of(records, person) - mean(cell, r => excess_of(records, r)),
+    mass: share * person.denominator / bottom,
+    even_mass: share * mean(cell, r => r.denominator) / bottom,
   }
 }
 
@@ -95,6 +109,12 @@ fn PlainFit.noise(self, i: Int) -> F64 {
     / @over_cell(i, j => @left(j, j))
 }
 
+// A group's effective size, and what that would be if each cell's denominators were even.
+fn PlainFit.effective_sizes(self, group: Str) -> (F64, F64) {
+  members = @points.filter(p => p.group == group)
+  (1.0 / members.sum(p => p.mass.powi(2)), 1.0 / members.sum(p => p.even_mass.powi(2)))
+}
+
 // An estimate, and each participant's weight in its error.
 data Guess { value: F64, weights: List<F64> }
 
@@ -107,8 +127,10 @@ fn Guess.minus(self, other: Guess, times: F64 = 1.0) -> Guess {
 
 fn PlainFit.ratio(self, records: [Record], group: Str) -> Guess {
   excess = group_mean(records, group, r => excess_of(records, r))
+  (size, even_size) = @effective_sizes(group)
+  boost = (size / (size - 1.0) * (even_size - 1.0) / even_size).sqrt()
   weights = List.filled_by(@points.size, i => {
-    (if @points[i].group == group { @points[i].share } else { 0.0 }) - excess * @pull[i]
+    (if @points[i].group == group { boost * @points[i].share } else { 0.0 }) - excess * @pull[i]
   })
 
   Guess { value: ratio_of(records, group) - @slope * excess, weights }
@@ -130,7 +152,20 @@ fn PlainFit.degrees_of_freedom(self, guess: Guess) -> F64 {
     for j, second in parts { spread += first * second * @left(i, j).powi(2) }
   }
 
-  @variance(guess).powi(2) / spread
+  // Each group's own noise rests on its effective size. The slope's weights add up to 0 in a cell,
+  // so the mean of a cell's weights is the part that's the group's own.
+  for group in group_names {
+    (size, even_size) = @effective_sizes(group)
+    var own = 0.0
+    for i, point in @points {
+      if point.group != group { continue }
+      own += @noise(i) * (@over_cell(i, j => guess.weights[j]) / F64(point.cell_size)).powi(2)
+    }
+
+    spread += own * own * (1.0 / (size - 1.0) - 1.0 / (even_size - 1.0))
+  }
+
+  max(@variance(guess).powi(2) / spread, 1.0)
 }
 
 // Returns Student's probability between -t and t, by Simpson's rule on the angle whose tangent is

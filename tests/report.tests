@@ -81,8 +81,8 @@ test "the text of README.md's example has each number in its place" {
     b against a, with 95% intervals
       a: 4 participants, ratio 4.2625, corrected 4.294
       b: 4 participants, ratio 4.7625, corrected 4.731
-      absolute difference: 0.43696 (-0.11682 to 0.99074)
-      relative difference: 10.18% (-2.517% to 25.2%)
-      correction: coefficient 0.84049, which removed 74.42% of the variance
+      absolute difference: 0.43696 (-0.15613 to 1.0301)
+      relative difference: 10.18% (-3.347% to 26.37%)
+      correction: coefficient 0.84049, which removed 74.43% of the variance
     """
 }
