@@ -125,3 +125,9 @@ test "a group that loses a twentieth of its participants is noticed, however lar
   groups[each(0, groups.size - 1)].1 = each(0, size - size / 20)
   expect grown(groups).split_warning() is some(warning) and warning.p_value >= 0.0
 }
+
+test "ten groups of twenty that each lose a fifth of their participants are noticed" {
+  // Chi-squared is 288 with 19 degrees of freedom, which has a probability of about 1e-49.
+  expect grown(List.filled(10, (u32(1), 1120)) + List.filled(10, (u32(1), 880))).split_warning()
+    is not none
+}
