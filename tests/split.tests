@@ -1,3 +1,4 @@
+import random
 import uplift { GroupSize, PlannedGroup, Record, Totals, max_participants }
 import ./helpers { filled }
 
@@ -130,4 +131,48 @@ test "ten groups of twenty that each lose a fifth of their participants are noti
   // Chi-squared is 288 with 19 degrees of freedom, which has a probability of about 1e-49.
   expect grown(List.filled(10, (u32(1), 1120)) + List.filled(10, (u32(1), 880))).split_warning()
     is not none
+}
+
+// This goes by Pearson's chi-squared, which the package doesn't use. Laurent and Massart's bound
+// says where its tail is under one in a billion.
+fn is_wildly_implausible(groups: [(u32, Int)]) -> Bool {
+  per_weight = F64(groups.sum(group => group.1)) / F64(groups.sum(group => group.0))
+  chi_squared = groups.sum(((weight, size)) => {
+    (F64(size) - per_weight * F64(weight)).powi(2) / (per_weight * F64(weight))
+  })
+
+  (degrees, rarity) = (F64(groups.size - 1), 1e9.ln())
+  chi_squared >= degrees + 2.0 * (degrees * rarity).sqrt() + 2.0 * rarity
+}
+
+test "a wildly implausible split gets a warning, however it's spread over the groups" {
+  var rng = random.new(each(0..10)), wild = 0
+  for _ in 0..30 {
+    (reach, share_off) = (2.0 + 2.0 * rng.float(), 0.3 + rng.float())
+    groups = List.filled_by(rng.between(3, 40), _ => {
+      weight = rng.between(1, 9)
+      expected = 1000.0 * F64(weight)
+      errors = if rng.chance(share_off) { reach * F64(2 * rng.below(2) - 1) } else { 0.0 }
+      (u32(weight), (expected + errors * expected.sqrt()).to_int() else panic("a small size"))
+    })
+
+    if not is_wildly_implausible(groups) { continue }
+    wild += 1
+    expect grown(groups).split_warning() is not none
+  }
+
+  expect wild >= 5
+}
+
+test "sound splits of many groups keep to the rate of false alarms" {
+  set_time_limit(120s)
+  (count, rate) = (each(5, 20), each(0.05, 0.5))
+  var rng = random.new(2027), alarms = 0
+  for _ in 0..300 {
+    var groups = List.filled(count, (u32(1), 0))
+    for _ in 0..100 * count { groups[rng.below(count)].1 += 1 }
+    if grown(groups).split_warning(rate) is not none { alarms += 1 }
+  }
+
+  expect 0 < alarms and F64(alarms) <= 300.0 * rate
 }
