@@ -10,7 +10,8 @@
 - **What if a stratum is too thin to show its own noise?** The spec doesn't say. Such strata are
   pooled and named in the result, since dropping them would change who the answer is about.
 - **How implausible is "implausibly"?** Sizes that a sound split would give less than once in a
-  thousand experiments. The caller can choose another rate.
+  thousand experiments. The caller can choose another rate. With three or more groups the check is
+  cautious, so a split can be some way past that rate and get no warning.
 - **Who are the intervals about?** The participants in the experiment, with the mix of strata that
   they had. They don't allow for a different mix arriving later.
 
@@ -26,6 +27,7 @@
 
 ## Other rules
 - Plans only match if they list the same groups, with the same weights, in the same order.
+- With three or more groups, a warning's `p_value` can depend on the plan's order.
 - Names of groups and strata are compared exactly. A record with no stratum is in the one named "".
 - A denominator of 0 is allowed, as for a shopper who never visited, and the participant counts.
   In a single stratum with no correction, participants with 0 over 0 change no interval.

@@ -67,7 +67,8 @@ answer is too large for a float. Its failure carries the warning too.
   measurement doesn't vary within any group's stratum, or only does in one that has two participants.
 - **Intervals** use Student's t with Satterthwaite's degrees of freedom, and allow for the error in
   the slope. The relative one is Fieller's.
-- **The split** gets an exact binomial test for each group, with Bonferroni's correction.
+- **The split** gets an exact binomial test for each group. Three or more groups are also tested
+  together, by Fisher's method, and the tests share the false alarm rate by Bonferroni's correction.
 
 ## What to watch for
 - Add each participant once. The totals hold no identities, so a repeated record or merge counts twice.
@@ -135,7 +136,8 @@ All of the arithmetic is, along with the parts named above.
   worked by hand.
 - What's refused, pooled and corrected matches the rules above, worked out from the records of a
   thousand untidy experiments. The warning matches a plain sum of chances for two to five groups,
-  and a sound split raises no more false alarms than the chosen rate.
+  and a sound split raises no more false alarms than the chosen rate. Drawn splits of up to 40 groups
+  get a warning whenever chi-squared puts them under one in a billion.
 - Results are the same to the last bit however the records are ordered, merged and saved. They're
   finite and in order at any confidence, and for data at the ends of a float's range.
 - 95% intervals hold the truth 93% to 97% of the time in four simulated experiments with friendly

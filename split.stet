@@ -44,19 +44,41 @@ pub fn Totals.split_warning(
   var sizes = List<GroupSize>(), least_tail = 1.0
   for at, planned in @plan {
     size = @groups[at].size
-    inside = F64(size)
-    outside = F64(everybody - size)
-    weight = F64(planned.weight)
-    other_weight = F64(all_weight - planned.weight)
-    too_full = tails.binomial_tail(inside, outside, weight, other_weight)
-    too_empty = tails.binomial_tail(outside, inside, other_weight, weight)
-    least_tail = min(least_tail, min(too_full, too_empty))
-    expected = F64(everybody) * weight / F64(all_weight)
+    least_tail = min(least_tail, smaller_tail(size, everybody, planned.weight, all_weight))
+    expected = F64(everybody) * F64(planned.weight) / F64(all_weight)
     sizes.push(GroupSize { group: planned.name, participants: size, expected })
   }
 
-  // Each tail is a chance of a false alarm. With two groups, one's tails are also the other's.
-  tail_count = if @plan.size == 2 { 2 } else { 2 * @plan.size }
-  p_value = least_tail * F64(tail_count)
+  // Each tail is a chance of a false alarm. With two groups, one's tails are the only ones.
+  p_value = if @plan.size == 2 {
+    2.0 * least_tail
+  } else {
+    F64(2 * @plan.size + 1) * min(least_tail, @joint_tail(everybody, all_weight))
+  }
+
   if p_value < false_alarm_rate { SplitWarning { p_value, sizes } } else { none }
+}
+
+// Many groups can each be a little off, in a way that's only implausible when they're taken
+// together. So each is tested against just the groups after it, which is sound whatever those
+// before it got.
+fn Totals.joint_tail(self, everybody: i128, all_weight: i128) -> F64 {
+  var people_left = everybody, weight_left = all_weight, p_values = List<F64>()
+  for at, planned in @plan[..@plan.size - 1] {
+    size = @groups[at].size
+    p_values.push(min(2.0 * smaller_tail(size, people_left, planned.weight, weight_left), 1.0))
+    people_left -= size
+    weight_left -= planned.weight
+  }
+
+  tails.product_tail(p_values)
+}
+
+// Returns the chance of a group being this full or this empty, whichever is less.
+fn smaller_tail(size: Int, everybody: i128, weight: u32, all_weight: i128) -> F64 {
+  (inside, outside) = (F64(size), F64(everybody - size))
+  (own_weight, other_weight) = (F64(weight), F64(all_weight - weight))
+  too_full = tails.binomial_tail(inside, outside, own_weight, other_weight)
+  too_empty = tails.binomial_tail(outside, inside, other_weight, own_weight)
+  min(too_full, too_empty)
 }

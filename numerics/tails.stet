@@ -1,5 +1,5 @@
 // The tails of Student's t and the binomial distribution, which both come from the incomplete beta
-// function.
+// function, and of a product of p-values.
 
 import math { tau }
 
@@ -24,6 +24,20 @@ pub fn critical_t(confidence: F64, degrees_of_freedom: F64) -> F64 {
 // Returns the probability of at least `hits` hits, in `hits + misses` tries at the given odds.
 pub fn binomial_tail(hits: F64, misses: F64, odds_for: F64, odds_against: F64) -> F64 {
   if hits == 0.0 { 1.0 } else { incomplete_beta(hits, misses + 1.0, odds_for, odds_against) }
+}
+
+// Returns the probability that as many uniform numbers have a product this small, which is Fisher's
+// way to combine tests. It's worked out in logarithms, since a product of hundreds underflows.
+pub fn product_tail(p_values: [F64]) -> F64 {
+  if p_values.has(0.0) { return 0.0 }
+  surprise = -p_values.sum(p => p.ln())
+  var log_term = -surprise, total = 0.0
+  for count in 1..=p_values.size {
+    total += log_term.exp()
+    log_term += (surprise / F64(count)).ln()
+  }
+
+  total
 }
 
 fn t_tails(t: F64, degrees_of_freedom: F64) -> F64 {

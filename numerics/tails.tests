@@ -78,3 +78,14 @@ test "a tail and the rest add up to 1" (hits: Count, misses: Count, odds_for: Od
   more = binomial_tail(F64(hits + 1), F64(misses - 1), F64(odds_for), F64(against))
   expect 0.0 <= at_most <= 1.0 and (at_most + more).is_near(1.0, 1e-6)
 }
+
+test "a product of p-values has the tail of chi-squared" {
+  // The printed 5% points, for twice as many degrees of freedom as there are p-values.
+  (count, printed) = each((1, 5.991465), (2, 9.487729), (10, 31.410433), (50, 124.342113))
+  expect product_tail(List.filled(count, (-printed / F64(2 * count)).exp())).is_near(0.05, 1e-7)
+}
+
+test "its ends are exact, and thousands of ordinary p-values don't underflow" {
+  expect product_tail([1.0, 1.0, 1.0]) == 1.0 and product_tail([1.0, 0.0, 0.5]) == 0.0
+  expect product_tail(List.filled(5000, (-1.0).exp())).is_near(0.498, 0.001)
+}

@@ -85,6 +85,19 @@ fn chance_between(low: Int, high: Int, tries: Int, share: F64) -> F64 {
   total
 }
 
+// Tests each group against those after it, and combines the results by Fisher's method.
+fn joint_chance(groups: [(u32, Int)]) -> F64 {
+  var product = 1.0
+  for at, (weight, size) in groups[..groups.size - 1] {
+    tries = groups[at..].sum(group => group.1)
+    share = F64(weight) / F64(groups[at..].sum(group => group.0))
+    tail = min(chance_between(0, size, tries, share), chance_between(size, tries, tries, share))
+    product *= min(2.0 * tail, 1.0)
+  }
+
+  product * List.filled_by(groups.size - 1, n => (-product.ln()).powi(n) / factorial(n)).sum()
+}
+
 test "a split of two to five groups gets the warning that adding up its chances gives" (
   drawn: [(Weight, Count); 5],
 ) {
@@ -97,7 +110,8 @@ test "a split of two to five groups gets the warning that adding up its chances 
     tails.push(chance_between(size, everybody, everybody, shares[at]))
   }
 
-  // The second of two groups is no further test.
+  // The second of two groups is no further test, and nor are the two together.
+  if groups.size > 2 { tails.push(joint_chance(groups)) }
   p_value = tails.sorted_by(tail => tail)[0] * F64(if groups.size == 2 { 2 } else { tails.size })
   totals = grown(groups)
   if p_value < 1.0 { expect totals.split_warning(p_value * 0.999999) is none }
