@@ -32,6 +32,14 @@ test "there's no relative difference from a baseline that might be 0" {
   expect relative(baseline, [5.0, 6.0, 7.0]) is none
 }
 
+test "nor from a baseline whose strata cancel out" {
+  // Two thirds of the participants are in x, so the baseline is 2/3 * 1 - 1/3 * 2.
+  first = values("a", [1.0, 1.0, 1.0], "x") + values("a", [-2.0, -2.0], "y")
+  second = values("b", [2.0, 3.0, 4.0, 4.0, 4.0], "x") + values("b", [1.0, 2.0], "y")
+  result = totals_of(first + second).compare("a", "b")
+  expect result.relative is none and result.baseline.ratio == 0.0
+}
+
 test "the two intervals agree on whether there's a difference" (first: [u8; 6], second: [u8; 4]) {
   records = values("a", first.map(n => F64(n))) + values("b", second.map(n => F64(n)))
   result = totals_of(records).compare("a", "b")
