@@ -35,6 +35,6 @@
   Pooled strata count as one, so a difference between those is corrected for.
 - A missing earlier measurement never starts a correction. But a pair doesn't have all the variation
   if, in some other group or stratum, a missing one that counts as average differs from a known one.
-- A difference is reported as exactly 0 if the two ratios agree to 100 bits.
+- A ratio or a difference is reported as exactly 0 if the terms that make it up cancel to 100 bits.
 - Saved totals with impossible numbers, such as a negative variance, are refused when they're read.
   They have no checksum, so damage that leaves them plausible isn't noticed.

@@ -6,13 +6,15 @@ import ./sample { Part, Sample }
 import ./slope { Slope }
 import ./uncertain { Uncertain }
 
-// Quotients are rounded, so two ratios that agree this closely may really be equal.
+// Quotients are rounded, so terms that cancel this closely may really add up to 0.
 const resolution = wide.of_float(1.0.ldexp(28 - wide.precision))
 
-pub type Fit { coefficient: Wide, groups: List<GroupFit> }
+pub type Fit { groups: List<GroupFit> }
 
 type GroupFit {
-  uncorrected: Wide,
+  corrected: Wide,
+  // The total size of the terms that went into that ratio, which its rounding is in proportion to.
+  gross: Wide,
   earlier_excess: Wide,
   lost_freedom: Wide,
   cells: List<CellNoise>,
@@ -32,14 +34,21 @@ type CellNoise {
 
 // With no slope, the ratios are left as they are.
 pub fn Fit.new(samples: [Sample], line: Slope?) -> Fit {
-  groups = samples.map(group => GroupFit {
-    uncorrected: group.ratio,
-    earlier_excess: wide.sum(group.parts, part => part.weighted_total(part.earlier_excess)),
-    lost_freedom: group.unevenness.lost_freedom,
-    cells: group.parts.map(part => noise_of(part, group, line)),
+  coefficient = line?.coefficient else wide.zero
+  groups = samples.map(group => {
+    excesses = group.parts.map(part => part.weighted_total(part.earlier_excess))
+    earlier_excess = wide.sum(excesses, excess => excess)
+    gross = group.gross_ratio.add(wide.sum(excesses, excess => excess.mul(coefficient).abs()))
+    GroupFit {
+      corrected: without_residue(group.ratio.sub(coefficient.mul(earlier_excess)), gross),
+      gross,
+      earlier_excess,
+      lost_freedom: group.unevenness.lost_freedom,
+      cells: group.parts.map(part => noise_of(part, group, line)),
+    }
   })
 
-  Fit { coefficient: line?.coefficient else wide.zero, groups }
+  Fit { groups }
 }
 
 // Returns a group's corrected ratio. Each group is a source of error, and the slope is the last.
@@ -50,21 +59,13 @@ pub fn Fit.ratio(self, at: Size) -> Uncertain {
   slope_variance =
     wide.sum(@groups, any_group => wide.sum(any_group.cells, cell => cell.slope_variance))
   errors.push(slope_variance.sqrt().mul(group.earlier_excess))
-  Uncertain { value: group.uncorrected.sub(@adjustment(at)), errors }
+  Uncertain { value: group.corrected, errors }
 }
 
 pub fn Fit.difference(self, baseline: Size, other: Size) -> Uncertain {
   gap = @ratio(other).minus(@ratio(baseline))
-
-  // If the earlier measurement predicts the outcome perfectly, there's no noise left to hide the
-  // rounding, which would then look like a real difference.
-  scale =
-    wide.sum([baseline, other], at => @groups[at].uncorrected.abs().add(@adjustment(at).abs()))
-  if gap.value.abs().is_less(scale.mul(resolution)) {
-    Uncertain { ..gap, value: wide.zero }
-  } else {
-    gap
-  }
+  gross = @groups[baseline].gross.add(@groups[other].gross)
+  Uncertain { ..gap, value: without_residue(gap.value, gross) }
 }
 
 // Returns how many standard errors an interval for the difference of two groups has to reach.
@@ -98,7 +99,12 @@ pub fn Fit.critical_value(self, baseline: Size, other: Size, confidence: F64) ->
   wide.of_float(tails.critical_t(confidence, max(degrees, 1.0)))
 }
 
-fn Fit.adjustment(self, at: Size) -> Wide { @coefficient.mul(@groups[at].earlier_excess) }
+// Returns 0 for a sum that may be nothing but its terms' rounding. If there's no noise to hide
+// that, as when the earlier measurement predicts the outcome perfectly, it would pass for a real
+// value.
+fn without_residue(sum: Wide, gross: Wide) -> Wide {
+  if sum.abs().is_less(gross.mul(resolution)) { wide.zero } else { sum }
+}
 
 fn noise_of(part: Part, group: Sample, line: Slope?) -> CellNoise {
   var residual = group.influence, leverage = wide.zero, slope_share = wide.zero

@@ -8,6 +8,8 @@ import ./strata { Stratum }
 pub data Sample {
   // The weighted total of the numerators, over that of the denominators.
   ratio: Wide,
+  // What the ratio's size would be if no strata canceled out.
+  gross_ratio: Wide,
   // How each participant moves the ratio, to first order. The ratio's error is the error in this
   // formula's weighted mean, which is what's known as the delta method.
   influence: Formula,
@@ -52,6 +54,7 @@ pub fn of_group(strata: [Stratum], group: Size) -> Sample? {
   residual = numerator.times(bottom).minus(denominator.times(top))
   Sample {
     ratio: top.div(bottom),
+    gross_ratio: wide.sum(parts, part => part.weighted_total(numerator).abs()).div(bottom),
     influence: residual.times(wide.one.div(bottom.squared())),
     unevenness,
     parts,

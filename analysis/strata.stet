@@ -18,8 +18,12 @@ pub fn Stratum.earlier_excess(self) -> Formula {
   earlier = Variable.earlier.alone()
   has_earlier = Variable.has_earlier.alone()
   measured = moments.total(has_earlier)
-  mean = if measured.is_zero() { wide.zero } else { moments.total(earlier).div(measured) }
-  earlier.minus(has_earlier.times(mean))
+  if measured.is_zero() { return earlier }
+
+  // Dividing last keeps a total of these exactly 0 when its participants are average.
+  earlier.times(measured)
+    .minus(has_earlier.times(moments.total(earlier)))
+    .times(wide.one.div(measured))
 }
 
 // Strata that all have enough of every group, and the names of those that were made into one.
