@@ -1,4 +1,4 @@
-// Runs a large experiment through the package: many participants, and then many strata.
+// Runs a large experiment through the package: many participants, many strata and many groups.
 
 import json
 import random
@@ -46,7 +46,39 @@ fn run(participants: Int, strata: Int) {
   if not is_right { fail WrongAnswer { problem: "{result}" } }
 }
 
+// Returns how long a comparison takes with two participants in every cell.
+fn time_to_compare(groups: Int, strata: Int) -> Duration {
+  var rng = random.new(1)
+  var totals = Totals(List.filled_by(groups, at => PlannedGroup { name: "{at}" }))
+  for at in 0..2 * groups * strata {
+    totals.add(Record {
+      group: "{at % groups}",
+      stratum: "{at / groups % strata}",
+      numerator: rng.normal(),
+      earlier: rng.normal(),
+    })
+  }
+
+  started = Clock.monotonic()
+  _ = totals.compare("0", "1")
+  took = Clock.monotonic() - started
+  Console.print("{groups} groups in {strata} strata compared in {took}")
+  took
+}
+
+// The time has to go by the number of cells, however they're laid out. Timing one layout against
+// another keeps the machine's speed out of it, and the margin allows for a busy one.
+fn check_layouts() {
+  usual = time_to_compare(groups: 2, strata: 4000)
+  for (groups, strata) in [(2000, 4)] {
+    if time_to_compare(groups, strata) > usual * 10 {
+      fail WrongAnswer { problem: "{groups} groups take over ten times as long as two" }
+    }
+  }
+}
+
 fn main() {
   run(participants: 10_000_000, strata: 10)
   run(participants: 200_000, strata: 10_000)
+  check_layouts()
 }
