@@ -70,7 +70,7 @@ fn time_to_compare(groups: Int, strata: Int) -> Duration {
 // another keeps the machine's speed out of it, and the margin allows for a busy one.
 fn check_layouts() {
   usual = time_to_compare(groups: 2, strata: 4000)
-  for (groups, strata) in [(2000, 4)] {
+  for (groups, strata) in [(20, 400), (200, 40), (2000, 4), (8000, 1)] {
     if time_to_compare(groups, strata) > usual * 10 {
       fail WrongAnswer { problem: "{groups} groups take over ten times as long as two" }
     }
