@@ -178,6 +178,7 @@ fn Totals.samples(self, pooled: [Stratum]) -> List<Sample> fails Obstacle {
     slope.has_variation(result) == earlier_varies_in(pooled)
   }
 
+  profiles = pooled.map(stratum => Profile(stratum))
   var samples = List<Sample>()
   for at, planned in @plan {
     invariant samples.size == at
@@ -189,7 +190,7 @@ fn Totals.samples(self, pooled: [Stratum]) -> List<Sample> fails Obstacle {
       }
     }
 
-    samples.push(sample.of_group(pooled, at) else fail :zero_denominator(planned.name))
+    samples.push(sample.of_group(pooled, profiles, at) else fail :zero_denominator(planned.name))
   }
 
   samples

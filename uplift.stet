@@ -12,7 +12,7 @@ import json { Json }
 import printf
 import ./analysis/cell { Cell, SavedCell }
 import ./analysis/fit { Fit }
-import ./analysis/sample { Sample }
+import ./analysis/sample { Profile, Sample }
 import ./analysis/slope
 import ./analysis/strata { Pooling, Stratum }
 import ./analysis/uncertain { Interval }

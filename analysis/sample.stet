@@ -29,19 +29,30 @@ pub data Unevenness {
 // The group's participants in one stratum. Over a sample's participants, the weights add up to 1.
 pub data Part { moments: Moments, weight: Wide, earlier_excess: Formula }
 
-// Returns none unless two of the group's denominators are above 0.
-pub fn of_group(strata: [Stratum], group: Size) -> Sample? {
+// What a stratum is like over all groups. It's worked out once, since that takes a pass over them.
+pub type Profile { size: Wide, earlier_excess: Formula }
+
+pub fn Profile.new(stratum: Stratum) -> Profile {
+  Profile {
+    size: wide.sum(stratum.cells, cell => wide.of_int(cell.count)),
+    earlier_excess: stratum.earlier_excess(),
+  }
+}
+
+// Takes a profile for each stratum. Returns none unless two of the group's denominators are
+// above 0.
+pub fn of_group(strata: [Stratum], profiles: [Profile], group: Size) -> Sample? {
   claim if result is some(found) {
     found.parts.size == strata.size and every at, stratum in strata {
       identical(found.parts[at].moments, stratum.cells[group].moments())
     }
   }
 
-  everybody = wide.sum(strata, stratum => size_of(stratum))
-  parts = strata.map(stratum => {
-    moments = stratum.cells[group].moments()
-    weight = size_of(stratum).div(everybody.mul(wide.of_int(moments.count)))
-    Part { moments, weight, earlier_excess: stratum.earlier_excess() }
+  everybody = wide.sum(profiles, profile => profile.size)
+  parts = List.filled_by(strata.size, at => {
+    moments = strata[at].cells[group].moments()
+    weight = profiles[at].size.div(everybody.mul(wide.of_int(moments.count)))
+    Part { moments, weight, earlier_excess: profiles[at].earlier_excess }
   })
 
   numerator = Variable.numerator.alone()
@@ -86,5 +97,3 @@ fn unevenness_of(parts: [Part], total: Wide) -> Unevenness? {
 pub fn Part.weighted_total(self, formula: Formula) -> Wide { @moments.total(formula).mul(@weight) }
 
 pub fn Part.earlier_scatter(self) -> Wide { @moments.scatter(@earlier_excess, @earlier_excess) }
-
-fn size_of(stratum: Stratum) -> Wide { wide.sum(stratum.cells, cell => wide.of_int(cell.count)) }
