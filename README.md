@@ -111,13 +111,13 @@ points. Don't read a point as certainty.
 ## What's proved
 Each of these is about calls that return. That no call panics is only tested.
 - **Counts.** An added record raises the counts of its group, and of its stratum in that group, by
-  one. A merge raises every count by exactly the other totals' count. No other count changes. A valid
-  record or merge is always accepted, up to the limit, and a refused one changes nothing.
+  one. A merge raises every count by exactly the other totals' count. No other count changes, and
+  nor does the plan. A valid record or merge is always accepted, up to the limit, and a refused one changes nothing.
 - **Saving.** If totals are turned into their saved form and it's accepted back, they have the same
   plan and counts. That it's accepted, that the other sums survive, and the step between that form
   and JSON or bytes are only tested.
 - **Pooling.** The strata that a comparison is worked out from add up to each group's exact count,
-  which it reports, and each has two of every group. Which ones are pooled is only tested.
+  which it reports under the group's name, and each has two of every group. Which ones are pooled is only tested.
 - **The warning.** A comparison has whatever warning `split_warning` gives, and so does a failure to
   compare. A warning has every group's exact count, and a `p_value` under the rate. Working out that
   probability is only tested, and so is that an implausible split gets a warning at all.

@@ -90,6 +90,10 @@ pub fn Totals.compare(
     identical(warning, @split_warning(false_alarm_rate))
   }
 
+  claim if succeeds {
+    result.baseline.name == baseline and result.other.name == other
+  }
+
   claim if succeeds { result.baseline.participants == @participants(baseline) }
   claim if succeeds { result.other.participants == @participants(other) }
   claim if succeeds and result.correction is not :applied(_) {

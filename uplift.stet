@@ -124,6 +124,7 @@ pub fn Totals.add(edit self, record: Record) fails RecordError {
   spec has_room = (old self).participants(record.group) is some(n) and n < max_participants
 
   claim succeeds == (has_room and record.is_finite() and record.denominator >= 0.0)
+  claim @plan == old @plan
   claim if fails { identical(self, old self) }
   claim if succeeds {
     every group: Text {
@@ -155,6 +156,7 @@ pub fn Totals.add(edit self, record: Record) fails RecordError {
 // Adds the participants of other totals, which must have the same plan.
 pub fn Totals.merge(edit self, other: Totals) fails MergeError {
   claim succeeds == (old @plan == other.plan and (old self).has_room_for(other))
+  claim @plan == old @plan
   claim if fails { identical(self, old self) }
   claim if succeeds {
     every group: Text {
@@ -186,7 +188,11 @@ pub fn Totals.merge(edit self, other: Totals) fails MergeError {
   for at, group in other.groups { @groups[at].merge(group) }
 }
 
-fn Totals.position(self, group: Str) -> Size? { @plan.find_where(planned => planned.name == group) }
+fn Totals.position(self, group: Str) -> Size? {
+  claim if result is some(at) { at < @plan.size and @plan[at].name == group }
+
+  @plan.find_where(planned => planned.name == group)
+}
 
 fn Group.count(self, stratum: Str) -> Int { @strata.get(stratum)?.count else 0 }
 
