@@ -1,17 +1,25 @@
 # Notes
 
 ## Open questions about the spec
-- **What should happen when the data is too sparse or skewed for rule 3?** The rule is broken there
+- **What should happen when the outcome is too rare or skewed for rule 3?** The rule is broken there
   today, with no warning: README.md has cases where a 95% interval holds 82% to 93% of the time, and
-  one where it shrinks to a point. Wider intervals would change other users' answers, and a refusal
-  needs a threshold that the spec doesn't give, so the method is unchanged until the owner chooses.
+  one where it shrinks to a point. A refusal or a warning needs a threshold that the spec doesn't
+  give. Never using less than the groups' pooled variance needs none, but it overshoots to over 99%.
 - **What if only some participants have an earlier measurement?** The spec says "any measurement".
   A participant without one still counts in full, and is treated as average for their stratum.
 - **What if a stratum is too thin to show its own noise?** The spec doesn't say. Such strata are
   pooled and named in the result, since dropping them would change who the answer is about.
+  That can give a false difference or a far wider interval, as README.md shows. The alternatives are
+  to refuse, or to borrow the noise from other strata, which would also suit blocks of single plots.
+- **Should the split be checked in each stratum?** Only overall sizes are, so 600 to 400 on phones
+  and 400 to 600 on desktops gets no warning. Checking would also warn those who meant it.
+- **Should a third group that's too small stop a comparison of two others?** It does, since every
+  group goes into the coefficient and the mix of strata. The alternative is to leave it out of both.
 - **How implausible is "implausibly"?** Sizes that a sound split would give less than once in a
   thousand experiments. The caller can choose another rate. With three or more groups the check is
   cautious, so a split can be some way past that rate and get no warning.
+- **Should saved totals have a checksum?** They don't, so a changed digit that leaves them plausible
+  changes the answer unnoticed. Adding one would change the saved form.
 - **Who are the intervals about?** The participants in the experiment, with the mix of strata that
   they had. They don't allow for a different mix arriving later.
 
@@ -37,4 +45,3 @@
   if, in some other group or stratum, a missing one that counts as average differs from a known one.
 - A ratio or a difference is reported as exactly 0 if the terms that make it up cancel to 100 bits.
 - Saved totals with impossible numbers, such as a negative variance, are refused when they're read.
-  They have no checksum, so damage that leaves them plausible isn't noticed.

@@ -58,7 +58,7 @@ answer is too large for a float. Its failure carries the warning too.
 - **Ratios.** A group's ratio is its total numerator over its total denominator. Its variance is
   taken between participants, by the delta method, so one person's visits needn't be independent.
   Where denominators are uneven, the variance and its degrees of freedom go by the group's effective
-  size (Kish's), so five orders count as five however many shoppers had none.
+  size (Kish's), so shoppers with no orders don't make an order's value look better known.
 - **Strata.** Every group is weighted to the mix of strata in the whole experiment. If a stratum has
   fewer than two of some group, all strata up to twice its size are treated as one, along with the
   next smallest if that's still too few. The result lists them in `pooled_strata`.
@@ -78,7 +78,7 @@ answer is too large for a float. Its failure carries the warning too.
 - The planned split has to be the same in every stratum. Only the groups' overall sizes are checked.
 
 Adding a record takes about 0.15 µs. Memory and the time to compare grow with the number of strata
-and groups, and not of participants. Two groups in 10,000 strata compare in about 0.4 s.
+times groups, and not with participants. Two groups in 10,000 strata compare in about 0.4 s.
 
 ## Where 95% isn't 95%
 The intervals are approximate. They take each group's noise from its own participants, and its mean
@@ -108,16 +108,23 @@ against 0 of 100 gives an absolute interval that excludes 0, and a relative one 
 interval then, but `relative` has the point. If nobody differs in either group, both intervals are
 points. Don't read a point as certainty.
 
+Pooled strata aren't adjusted for, so look at `pooled_strata`. If the small group has nobody from a
+rare stratum of big spenders, their spending passes for a difference between the groups. And in ten
+blocks with two plots for each fertilizer, one lost plot pools them all, which can make the interval
+25 times as wide. Blocks with one plot for each are always pooled.
+
 ## What's proved
 Each of these is about calls that return. That no call panics is only tested.
 - **Counts.** An added record raises the counts of its group, and of its stratum in that group, by
   one. A merge raises every count by exactly the other totals' count. No other count changes, and
-  nor does the plan. A valid record or merge is always accepted, up to the limit, and a refused one changes nothing.
+  nor does the plan. A valid record or merge is always accepted, up to the limit, and a refused one
+  changes nothing.
 - **Saving.** If totals are turned into their saved form and it's accepted back, they have the same
   plan and counts. That it's accepted, that the other sums survive, and the step between that form
   and JSON or bytes are only tested.
 - **Pooling.** The strata that a comparison is worked out from add up to each group's exact count,
-  which it reports under the group's name, and each has two of every group. Which ones are pooled is only tested.
+  which it reports under the group's name, and each has two of every group. Which ones are pooled is
+  only tested.
 - **The warning.** A comparison has whatever warning `split_warning` gives, and so does a failure to
   compare. A warning has every group's exact count, and a `p_value` under the rate. Working out that
   probability is only tested, and so is that an implausible split gets a warning at all.
@@ -136,8 +143,8 @@ All of the arithmetic is, along with the parts named above.
   worked by hand.
 - What's refused, pooled and corrected matches the rules above, worked out from the records of a
   thousand untidy experiments. The warning matches a plain sum of chances for two to five groups,
-  and a sound split raises no more false alarms than the chosen rate. Drawn splits of up to 40 groups
-  get a warning whenever chi-squared puts them under one in a billion.
+  and a sound split raises no more false alarms than the chosen rate. Drawn splits of up to 40
+  groups get a warning whenever chi-squared puts them under one in a billion.
 - Results are the same to the last bit however the records are ordered, merged and saved. They're
   finite and in order at any confidence, and for data at the ends of a float's range.
 - 95% intervals hold the truth 93% to 97% of the time in four simulated experiments with friendly

@@ -4,7 +4,7 @@
 
 import random { Rng }
 import uplift { Estimate, Record, Totals }
-import ./helpers { planned }
+import ./helpers { planned, totals_of, values }
 
 fn holds_zero(estimate: Estimate) -> Bool { estimate.low <= 0.0 <= estimate.high }
 
@@ -106,4 +106,27 @@ test "a group with no buyers seems to have no noise" {
   result = totals.compare("a", "b")
   expect not holds_zero(result.absolute)
   expect result.relative == Estimate { value: -1.0, low: -1.0, high: -1.0 }
+}
+
+test "a small group that has nobody from a rare stratum is compared as if it did" {
+  usual = List.filled_by(100, i => F64(9 + i % 3))
+  var records = values("a", List.filled(18, 1000.0), "wholesale") + values("b", usual, "retail")
+  for _ in 0..9 { records += values("a", usual, "retail") }
+  result = totals_of(records, [9, 1]).compare("a", "b")
+  expect result.pooled_strata == ["retail", "wholesale"] and result.warning is none
+  expect not holds_zero(result.absolute)
+}
+
+test "one lost plot pools all of a trial's blocks, and the interval takes in their differences" {
+  var records = List<Record>()
+  blocks = List.filled_by(10, at => "block {at}")
+  for at, block in blocks {
+    harvests = [10.0 * F64(at), 10.0 * F64(at) + 1.5]
+    records += values("a", harvests, block) + values("b", harvests, block)
+  }
+
+  whole = totals_of(records).compare("a", "b")
+  short = totals_of(records[1..]).compare("a", "b")
+  expect short.pooled_strata.size == 10
+  expect short.standard_error > 25.0 * whole.standard_error
 }
