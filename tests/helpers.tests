@@ -42,6 +42,16 @@ pub fn values(group: Str, numerators: [F64], stratum: Str = "") -> List<Record> 
   numerators.map(numerator => Record { group, stratum, numerator })
 }
 
+// Returns `size` records, of which `buyers` have a numerator of 1 and the rest 0.
+pub fn bought(group: Str, buyers: Int, size: Int, stratum: Str = "") -> List<Record> {
+  values(group, List.filled(buyers, 1.0) + List.filled(size - buyers, 0.0), stratum)
+}
+
+// Returns `size` records, half of them 1 below the middle and half 1 above. An odd one is above.
+pub fn around(group: Str, middle: F64, size: Int, stratum: Str = "") -> List<Record> {
+  values(group, List.filled_by(size, i => middle + if i % 2 == 0 { 1.0 } else { -1.0 }), stratum)
+}
+
 // Returns a record for each numerator and denominator.
 pub fn ratios(group: Str, pairs: [(F64, F64)]) -> List<Record> {
   pairs.map(((numerator, denominator)) => Record { group, numerator, denominator })
