@@ -1,0 +1,104 @@
+// False certainty must come with a caution. These tests go by how the data were made, and know
+// nothing of the rule that gives one.
+
+import random { Rng }
+import uplift { Comparison, Record }
+import ./helpers { group_names, totals_of }
+
+fn caution_line(result: Comparison) -> Text {
+  "{result}".lines().first_where(line => line.starts_with("CAUTION:")) else ""
+}
+
+const strata: List<Text> = ["x", "y", "z"]
+
+// What accounts for all the differences between a quiet group's numerators.
+type Cause =
+  | nothing
+  | denominator
+  | stratum
+  | denominator_and_stratum
+  | earlier
+  | earlier_and_stratum
+
+// Returns an experiment in which every group but one has noise. Participants come in twins, whose
+// noise is opposite, and the strata's levels cancel out, so neither moves a ratio or the slope.
+// Ratios and slopes are in thirds and sevenths, which no binary number holds exactly.
+fn with_quiet_group(quiet: Str, cause: Cause, scale: F64, seed: Int) -> List<Record> {
+  var rng = random.new(seed), records = List<Record>()
+  twins = strata.map(_ => group_names.map(_ => rng.between(2, 6)))
+  (ratio, slope) = (F64(rng.between(-5, 5)), F64(rng.between(1, 5)))
+  for at, stratum in strata {
+    level = F64(twins[(at + 1) % 3].sum() - twins[(at + 2) % 3].sum())
+    for position, group in group_names {
+      for i in 0..twins[at][position] {
+        step = F64(1 + if i < 2 { i } else { rng.below(9) })
+        (numerator, denominator, earlier): (F64, F64, F64?) = match cause {
+          // The other groups' noise follows the earlier measurement, and is corrected for.
+          :nothing => (if group == quiet { ratio } else { step }, 3.0, step)
+          :denominator => (ratio * step, 3.0 * step, none)
+          :stratum => (ratio + level, 3.0, none)
+          :denominator_and_stratum => (ratio * step + level, 3.0 * step, none)
+          :earlier => (ratio + slope * step, 3.0, 7.0 * step)
+          :earlier_and_stratum => (level + slope * step, 3.0, 7.0 * step + level)
+        }
+
+        noise = if group == quiet { 0.0 } else { F64(rng.between(1, 9)) }
+        for value in [numerator - noise, numerator + noise] {
+          records.push(Record { group, stratum, numerator: scale * value, denominator, earlier })
+        }
+      }
+    }
+  }
+
+  records
+}
+
+test "a compared group that shows no noise is named in a caution, whatever the cause" (seed: Int) {
+  scale = 1.0.ldexp(each(0, -900, 900))
+  totals = totals_of(with_quiet_group("b", each(Cause.all), scale, seed), [1, 1, 1])
+  expect caution_line(totals.compare("a", "b")).contains(`"b"`)
+  expect caution_line(totals.compare("b", "c")).contains(`"b"`)
+  expect not caution_line(totals.compare("a", "c")).contains(`"b"`)
+}
+
+type Outcome = rare | nearly_certain | skewed | skewed_and_measured | rare_stratum | order_values
+
+fn Outcome.participant(self, group: Str, edit rng: Rng) -> Record {
+  match self {
+    :rare => Record { group, numerator: if rng.chance(0.02) { 1.0 } else { 0.0 } }
+    :nearly_certain => Record { group, numerator: if rng.chance(0.9) { 1.0 } else { 0.0 } }
+    :skewed => Record { group, numerator: (1.5 * rng.normal()).exp() }
+    :skewed_and_measured => {
+      earlier = 10.0 * rng.normal()
+      Record { group, numerator: earlier + (1.5 * rng.normal()).exp(), earlier }
+    }
+    :rare_stratum => {
+      (stratum, usual) = if rng.chance(0.03) { ("big", 200.0) } else { ("small", 10.0) }
+      Record { group, stratum, numerator: usual + rng.normal() }
+    }
+    :order_values => {
+      orders = F64(rng.between(1, 3))
+      Record { group, numerator: orders * rng.normal().exp(), denominator: orders }
+    }
+  }
+}
+
+// Over this many runs, a rate of 0.05 is measured with a standard error of 0.007.
+const runs = 1000
+
+test "with rare or skewed data, at most about 5 results in 100 miss with no caution" {
+  set_time_limit(120s)
+  (outcome, (first, second)) = (each(Outcome.all), each((380, 20), (5, 200), (150, 50)))
+  var rng = random.new(2027), silent_misses = 0
+  for _ in 0..runs {
+    records = List.filled_by(
+      first + second,
+      at => outcome.participant(if at < first { "a" } else { "b" }, edit rng),
+    )
+    result = totals_of(records, [u32(first), u32(second)]).compare("a", "b")
+    holds = result.absolute.low <= 0.0 <= result.absolute.high
+    if not holds and caution_line(result).is_empty() { silent_misses += 1 }
+  }
+
+  expect F64(silent_misses) / F64(runs) <= 0.07
+}
