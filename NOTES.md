@@ -1,10 +1,6 @@
 # Notes
 
 ## Open questions about the spec
-- **What should happen when the outcome is too rare or skewed for rule 3?** The rule is broken there
-  today, with no warning: README.md has cases where a 95% interval holds 82% to 93% of the time, and
-  one where it shrinks to a point. A refusal or a warning needs a threshold that the spec doesn't
-  give. Never using less than the groups' pooled variance needs none, but it overshoots to over 99%.
 - **What if only some participants have an earlier measurement?** The spec says "any measurement".
   A participant without one still counts in full, and is treated as average for their stratum.
 - **What if a stratum is too thin to show its own noise?** The spec doesn't say. Such strata are
@@ -28,10 +24,12 @@
    merge that's refused changes nothing.
 2. I get the same answer however my records were ordered, split up and merged.
 3. A 95% interval holds the true difference about 95 times in 100, for ratios as well as averages.
+   Where the data are too rare or skewed for that, at most about 5 results in 100 miss with no caution.
 4. Every group is corrected by the same coefficient, and no group is corrected when the earlier
    measurement doesn't vary.
 5. If the groups didn't fill as planned, I can't get a result without the warning.
 6. I'm never handed a NaN, an infinity or a backward interval as if it were an answer.
+7. If either compared group shows no noise, I can't get a result without the caution.
 
 ## Other rules
 - Plans only match if they list the same groups, with the same weights, in the same order.
@@ -44,4 +42,6 @@
 - A missing earlier measurement never starts a correction. But a pair doesn't have all the variation
   if, in some other group or stratum, a missing one that counts as average differs from a known one.
 - A ratio or a difference is reported as exactly 0 if the terms that make it up cancel to 100 bits.
+- So, for the caution, a group has no noise if its denominators or the correction account for its
+  outcomes to 100 bits, and the two sides of the smaller group's rule are equal if they agree that far.
 - Saved totals with impossible numbers, such as a negative variance, are refused when they're read.

@@ -22,7 +22,7 @@ fn main() {
     totals.add(Record { group, numerator: tonnes, denominator: hectares, earlier: last_year })
   }
 
-  // The text begins with result.warning, if there is one. Check it yourself if you use the fields.
+  // The text begins with any warning and caution. Check those yourself if you use the fields.
   result = totals.compare("usual", "new")
   Console.print("{result}")
 }
@@ -49,7 +49,8 @@ demo/main.stet is a larger example, with strata and with totals from two servers
 
 A comparison has each group's ratio, the `absolute` and `relative` differences with their intervals,
 the `correction` that was used, the fraction of the variance that it removed (`noise_removed`), the
-`uncorrected` difference and the `warning`. `relative` is none if the baseline can't be told from 0.
+`uncorrected` difference, the `caution` and the `warning`. `relative` is none if the baseline can't be
+told from 0.
 
 `compare` fails unless every planned group has two participants with denominators above 0, or if an
 answer is too large for a float. Its failure carries the warning too.
@@ -67,6 +68,10 @@ answer is too large for a float. Its failure carries the warning too.
   measurement doesn't vary within any group's stratum, or only does in one that has two participants.
 - **Intervals** use Student's t with Satterthwaite's degrees of freedom, and allow for the error in
   the slope. The relative one is Fieller's.
+- **The caution** names the compared groups that may show too little noise, baseline first. Say that
+  their ratios have variances V and W, and that they have n and m participants. It names each group
+  whose variance is 0, and the smaller group if V·n/m + W·m/n is more than 2(V + W). That's tried
+  without the correction, and again with it, leaving out the error in the slope. It changes no number.
 - **The split** gets an exact binomial test for each group. Three or more groups are also tested
   together, by Fisher's method, and the tests share the false alarm rate by Bonferroni's correction.
 
@@ -82,7 +87,9 @@ times groups, and not with participants. Two groups in 10,000 strata compare in 
 
 ## Where 95% isn't 95%
 The intervals are approximate. They take each group's noise from its own participants, and its mean
-to be roughly normal. **When that fails they're too narrow, and the result has no warning of it.**
+to be roughly normal. When that fails they're too narrow, which is what the caution is for. **It's
+a rule of thumb, which can mark a sound result and overlook a poor one.**
+
 This is how often a 95% absolute interval holds the truth, when the groups don't really differ. A
 relative interval, if there is one, holds 0 just when the absolute one does.
 
@@ -106,7 +113,7 @@ A group in which nobody differs seems to have no noise, however small it is. So 
 against 0 of 100 gives an absolute interval that excludes 0, and a relative one that's just the point
 -100%, though a group of 100 has no buyers 13% of the time by chance. The text says that there's no
 interval then, but `relative` has the point. If nobody differs in either group, both intervals are
-points. Don't read a point as certainty.
+points. Such a group always gets the caution. Don't read a point as certainty.
 
 Pooled strata aren't adjusted for, so look at `pooled_strata`. If the small group has nobody from a
 rare stratum of big spenders, their spending passes for a difference between the groups. And in ten

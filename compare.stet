@@ -22,6 +22,9 @@ pub data Comparison {
   noise_removed: F64?,
   // The strata that were treated as one, because some had fewer than two of a group.
   pooled_strata: List<Text>,
+  // The compared groups that may show too little noise, with the baseline first. If there are any,
+  // the intervals may be too narrow.
+  caution: List<Text>,
   // If there's a warning, don't trust the rest until you know its cause.
   warning: SplitWarning?,
 }
@@ -136,6 +139,7 @@ pub fn Totals.compare(
       uncorrected: before.absolute,
       noise_removed: fraction_removed(before.variance, after.variance),
       pooled_strata: model.pooled_names,
+      caution: @caution(model, first, second),
       warning: split,
     }
   } catch reason {
@@ -273,6 +277,18 @@ fn read_off(fitted: Fit, baseline: Size, other: Size, confidence: F64) -> Readin
 
 fn Totals.group_result(self, at: Size, ratio: F64, corrected_ratio: F64) -> GroupResult {
   GroupResult { name: @plan[at].name, participants: @groups[at].size, ratio, corrected_ratio }
+}
+
+fn Totals.caution(self, model: Model, baseline: Size, other: Size) -> List<Text> {
+  var names = List<Text>()
+  if model.is_too_quiet(baseline, other) { names.push(@plan[baseline].name) }
+  if model.is_too_quiet(other, baseline) { names.push(@plan[other].name) }
+  names
+}
+
+// The correction can lend noise to a group that has none, or uncover how little it has.
+fn Model.is_too_quiet(self, at: Size, other: Size) -> Bool {
+  @plain.is_too_quiet(at, other) or (@corrected is some(refit) and refit.is_too_quiet(at, other))
 }
 
 fn fraction_removed(before: Wide, after: Wide) -> F64? fails Obstacle {

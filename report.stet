@@ -6,6 +6,7 @@ Comparison is Shown {
   fn text(self) -> Text {
     var lines = List<Text>()
     if @warning is some(warning) { lines.push("WARNING: {warning}") }
+    if not @caution.is_empty() { lines.push("CAUTION: {describe_caution(@caution)}") }
     level = printf.format_double(100.0 * @confidence, 'g', 12)
     lines.push("{@other.name} against {@baseline.name}, with {level}% intervals")
     lines.push("  {describe_group(@baseline)}")
@@ -16,6 +17,11 @@ Comparison is Shown {
     if not @pooled_strata.is_empty() { lines.push("  pooled as one: {@pooled_strata.size} strata") }
     lines.join("\n")
   }
+}
+
+fn describe_caution(groups: [Text]) -> Text {
+  names = groups.map(name => "\"{name}\"").join(" and ")
+  "{names} may show too little noise, so the intervals may be too narrow"
 }
 
 fn describe_group(group: GroupResult) -> Text {

@@ -12,15 +12,25 @@ const resolution = wide.of_float(1.0.ldexp(28 - wide.precision))
 pub type Fit { groups: List<GroupFit> }
 
 type GroupFit {
+  participants: Int,
   corrected: Wide,
   // The total size of the terms that went into that ratio, which its rounding is in proportion to.
   gross: Wide,
+  // The variance that the denominators would give the ratio, if the numerators didn't follow them.
+  denominator_variance: Wide,
   earlier_excess: Wide,
   lost_freedom: Wide,
   cells: List<CellNoise>,
 }
 
 fn GroupFit.variance(self) -> Wide { wide.sum(@cells, cell => cell.ratio_variance) }
+
+// The ratio and the slope are rounded, so where they account for all of a group's outcomes, they
+// still leave it a trace of the variance that they took out.
+fn GroupFit.shows_no_noise(self) -> Bool {
+  taken_out = @denominator_variance.add(wide.sum(@cells, cell => cell.predicted_variance))
+  @variance().is_zero() or @variance().is_less(taken_out.mul(resolution.squared()))
+}
 
 type CellNoise {
   degrees_of_freedom: Wide,
@@ -30,6 +40,8 @@ type CellNoise {
   // The variance that this cell gives its group's ratio, and that it gives the slope.
   ratio_variance: Wide,
   slope_variance: Wide,
+  // The variance that it would give the ratio, if its outcomes were just what the slope predicts.
+  predicted_variance: Wide,
 }
 
 // With no slope, the ratios are left as they are.
@@ -40,8 +52,10 @@ pub fn Fit.new(samples: [Sample], line: Slope?) -> Fit {
     earlier_excess = wide.sum(excesses, excess => excess)
     gross = group.gross_ratio.add(wide.sum(excesses, excess => excess.mul(coefficient).abs()))
     GroupFit {
+      participants: group.parts.sum(part => part.moments.count),
       corrected: without_residue(group.ratio.sub(coefficient.mul(earlier_excess)), gross),
       gross,
+      denominator_variance: group.gross_ratio.squared().mul(group.unevenness.spread),
       earlier_excess,
       lost_freedom: group.unevenness.lost_freedom,
       cells: group.parts.map(part => noise_of(part, group, line)),
@@ -99,6 +113,21 @@ pub fn Fit.critical_value(self, baseline: Size, other: Size, confidence: F64) ->
   wide.of_float(tails.critical_t(confidence, max(degrees, 1.0)))
 }
 
+// Whether a group may show too little noise for its comparison with another to be trusted. That's
+// if it shows none, or if the variance of their difference would more than double, were each
+// group's participants as noisy as the other's. The slope's own error is left out.
+pub fn Fit.is_too_quiet(self, at: Size, other: Size) -> Bool {
+  (group, rival) = (@groups[at], @groups[other])
+  if group.shows_no_noise() { return true }
+  if group.participants >= rival.participants { return false }
+
+  // Both sides are multiplied by both sizes, so that nothing is divided.
+  (own_size, rival_size) = (wide.of_int(group.participants), wide.of_int(rival.participants))
+  swapped = group.variance().mul(own_size.squared()).add(rival.variance().mul(rival_size.squared()))
+  doubled = group.variance().add(rival.variance()).mul(wide.of_int(2)).mul(own_size).mul(rival_size)
+  without_residue(swapped.sub(doubled), doubled).sign() > 0
+}
+
 // Returns 0 for a sum that may be nothing but its terms' rounding. If there's no noise to hide
 // that, as when the earlier measurement predicts the outcome perfectly, it would pass for a real
 // value.
@@ -108,22 +137,24 @@ fn without_residue(sum: Wide, gross: Wide) -> Wide {
 
 fn noise_of(part: Part, group: Sample, line: Slope?) -> CellNoise {
   var residual = group.influence, leverage = wide.zero, slope_share = wide.zero
+  var predicted = wide.zero
   if line is some(Slope { coefficient, scatter }) {
     residual = group.influence.minus(part.earlier_excess.times(coefficient))
-    leverage = part.earlier_scatter().div(scatter)
+    earlier_scatter = part.earlier_scatter()
+    leverage = earlier_scatter.div(scatter)
     slope_share = leverage.div(scatter)
+    predicted = earlier_scatter.mul(coefficient.squared())
   }
 
   count = wide.of_int(part.moments.count)
   degrees_of_freedom = count.sub(wide.one).sub(leverage)
   variance = part.moments.scatter(residual, residual).div(degrees_of_freedom)
+  to_ratio = count.mul(part.weight.squared()).mul(group.unevenness.variance_factor)
   CellNoise {
     degrees_of_freedom,
     leverage,
-    ratio_variance: variance
-      .mul(count)
-      .mul(part.weight.squared())
-      .mul(group.unevenness.variance_factor),
+    ratio_variance: variance.mul(to_ratio),
     slope_variance: variance.mul(slope_share),
+    predicted_variance: predicted.div(degrees_of_freedom).mul(to_ratio),
   }
 }

@@ -24,6 +24,8 @@ pub data Unevenness {
   variance_factor: Wide,
   // What has to be added to 1 over that variance's degrees of freedom.
   lost_freedom: Wide,
+  // About the variance of the group's total denominator, as a fraction of that total's square.
+  spread: Wide,
 }
 
 // The group's participants in one stratum. Over a sample's participants, the weights add up to 1.
@@ -91,6 +93,7 @@ fn unevenness_of(parts: [Part], total: Wide) -> Unevenness? {
   Unevenness {
     variance_factor: even_rest.div(rest),
     lost_freedom: squares.div(rest).sub(even_squares.div(even_rest)),
+    spread: scatter.div(rest),
   }
 }
 

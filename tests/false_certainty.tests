@@ -2,12 +2,8 @@
 // nothing of the rule that gives one.
 
 import random { Rng }
-import uplift { Comparison, Record }
+import uplift { Record }
 import ./helpers { group_names, totals_of }
-
-fn caution_line(result: Comparison) -> Text {
-  "{result}".lines().first_where(line => line.starts_with("CAUTION:")) else ""
-}
 
 const strata: List<Text> = ["x", "y", "z"]
 
@@ -56,9 +52,9 @@ fn with_quiet_group(quiet: Str, cause: Cause, scale: F64, seed: Int) -> List<Rec
 test "a compared group that shows no noise is named in a caution, whatever the cause" (seed: Int) {
   scale = 1.0.ldexp(each(0, -900, 900))
   totals = totals_of(with_quiet_group("b", each(Cause.all), scale, seed), [1, 1, 1])
-  expect caution_line(totals.compare("a", "b")).contains(`"b"`)
-  expect caution_line(totals.compare("b", "c")).contains(`"b"`)
-  expect not caution_line(totals.compare("a", "c")).contains(`"b"`)
+  expect totals.compare("a", "b").caution.has("b")
+  expect totals.compare("b", "c").caution.has("b")
+  expect not totals.compare("a", "c").caution.has("b")
 }
 
 type Outcome = rare | nearly_certain | skewed | skewed_and_measured | rare_stratum | order_values
@@ -97,7 +93,7 @@ test "with rare or skewed data, at most about 5 results in 100 miss with no caut
     )
     result = totals_of(records, [u32(first), u32(second)]).compare("a", "b")
     holds = result.absolute.low <= 0.0 <= result.absolute.high
-    if not holds and caution_line(result).is_empty() { silent_misses += 1 }
+    if not holds and result.caution.is_empty() { silent_misses += 1 }
   }
 
   expect F64(silent_misses) / F64(runs) <= 0.07

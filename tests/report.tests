@@ -1,5 +1,5 @@
 import uplift { Record }
-import ./helpers { filled, measured, totals_of, values }
+import ./helpers { bought, filled, measured, totals_of, values }
 
 test "a warning comes first in the text" {
   result = filled([1, 1], [300, 150]).compare("a", "b", confidence: 0.9)
@@ -7,6 +7,15 @@ test "a warning comes first in the text" {
     "WARNING: the groups didn't fill as planned (a has 300, expected 225.0; b has 150, expected 225.0)",
     "b against a, with 90% intervals",
   ]
+}
+
+test "a caution comes next, and names its groups" {
+  expect "{totals_of(bought("a", 0, 300) + bought("b", 0, 150)).compare("a", "b")}".lines()[..3]
+    == [
+      "WARNING: the groups didn't fill as planned (a has 300, expected 225.0; b has 150, expected 225.0)",
+      `CAUTION: "a" and "b" may show too little noise, so the intervals may be too narrow`,
+      "b against a, with 95% intervals",
+    ]
 }
 
 test "a failure's text has the warning too" {
@@ -23,6 +32,7 @@ test "a failure's text has the warning too" {
 test "the text says what was left out or pooled" {
   records = values("a", [-1.0, 1.0], "x") + values("b", [3.0, 3.0], "y")
   expect "{totals_of(records).compare("a", "b")}" == """
+    CAUTION: "b" may show too little noise, so the intervals may be too narrow
     b against a, with 95% intervals
       a: 2 participants, ratio 0, corrected 0
       b: 2 participants, ratio 3, corrected 3
