@@ -1,7 +1,7 @@
 // A result gets a caution when a group may show too little noise for the intervals to be trusted.
 
 import uplift { Record }
-import ./helpers { around, bought, measured, totals_of, values }
+import ./helpers { around, bought, measured, ratios, totals_of, values }
 
 test "100 successes of 100 aren't a clear win over 98%" {
   result = totals_of(bought("a", 1862, 1900) + bought("b", 100, 100), [19, 1]).compare("a", "b")
@@ -37,7 +37,11 @@ test "so is one that only shows too little noise once it's corrected" {
     [(0.0, -3.0), (0.0, 3.0), (1.0, 7.0), (1.0, 13.0)],
     [(0.0, -0.5), (0.0, 0.5), (1.0, 9.5), (1.0, 10.5)],
   )
-  var records = measured("b", quiet)
+
+  // If b's earlier measurements are far from a's, most of its error is the slope's, which is left
+  // out.
+  shift = each(0.0, 100.0)
+  var records = measured("b", quiet.map(((earlier, value)) => (earlier + shift, value)))
   for _ in 0..10 { records += measured("a", noisy) }
   expect totals_of(records, [10, 1]).compare("a", "b").caution == ["b"]
 
@@ -55,10 +59,10 @@ test "the caution starts where swapping the groups' noise would double the varia
 }
 
 test "exactly double isn't more than double, however the variances are rounded" {
-  // V is 5/3 and W is 1, times the scale's square, so 3V + W/3 is 2(V + W).
-  scale = F64(each(1..30))
-  first = values("a", [-5.0, 0.0, 0.0, 0.0, 0.0, 5.0].map(value => scale * value))
-  second = values("b", [-scale, scale])
+  // V is 5/3 and W is 1, over the denominator's square, so 3V + W/3 is 2(V + W).
+  denominator = F64(each(1..30))
+  first = ratios("a", [-5.0, 0.0, 0.0, 0.0, 0.0, 5.0].map(value => (value, denominator)))
+  second = ratios("b", [(-1.0, denominator), (1.0, denominator)])
   expect totals_of(first + second, [3, 1]).compare("a", "b").caution.is_empty()
 }
 

@@ -204,6 +204,27 @@ fn PlainFit.check_relative(self, relative: Estimate?, gap: Guess, base: Guess, r
   }
 }
 
+// The variance of a group's ratio, without the slope's own error.
+fn PlainFit.own_variance(self, records: [Record], group: Str) -> F64 {
+  known_slope = PlainFit { ..self, pull: @pull.map(_ => 0.0) }
+  @variance(known_slope.ratio(records, group))
+}
+
+// Any noise in these tests is about 1, so a variance that's tiny is the rounding of 0.
+fn PlainFit.cautioned(self, records: [Record], baseline: Str, other: Str) -> List<Str> {
+  (v, w) = (@own_variance(records, baseline), @own_variance(records, other))
+  n = F64(records.count(r => r.group == baseline))
+  m = F64(records.count(r => r.group == other))
+  var names = List<Str>()
+  if v < 1e-24 { names.push(baseline) }
+  if w < 1e-24 { names.push(other) }
+  if v * n / m + w * m / n > 2.0 * (v + w) {
+    names.push(if n < m { baseline } else { other })
+  }
+
+  names
+}
+
 fn check(given: [Record], result: Comparison) {
   confidence = result.confidence
   (baseline, other) = (result.baseline.name, result.other.name)
@@ -230,6 +251,9 @@ fn check(given: [Record], result: Comparison) {
   expect result.standard_error.is_near(after.variance(gap).sqrt(), 1e-11)
   expect result.noise_removed is some(removed)
     and removed.is_near(1.0 - after.variance(gap) / before.variance(plain_gap), 1e-11)
+
+  named = before.cautioned(records, baseline, other) + after.cautioned(records, baseline, other)
+  expect result.caution == [baseline, other].filter(name => named.has(name))
 }
 
 fn drawn_records(seed: Int) -> List<Record> {
@@ -263,4 +287,27 @@ test "so does one with pooled strata, tiny cells, a skipped correction or a nega
   sign = each(1.0, -1.0)
   records = sparse_records(each(0..200)).map(r => Record { ..r, numerator: sign * r.numerator })
   check(records, totals_of(records, [1, 1, 1]).compare("c", "b", 0.9) catch _ { return })
+}
+
+test "so does one of a small group with a large one, with a caution or without" {
+  set_time_limit(120s)
+  (baseline, other) = each(("a", "b"), ("b", "a"))
+  var cautions = 0
+  for seed in 0..30 {
+    var rng = random.new(seed), records = List<Record>()
+    shrink = 1.0 + 2.0 * rng.float()
+    for record in drawn_records(seed) {
+      if record.group != "b" {
+        records.push(record)
+      } else if records.count(r => r.group == "b" and r.stratum == record.stratum) < 3 {
+        records.push(Record { ..record, numerator: record.numerator / shrink })
+      }
+    }
+
+    result = totals_of(records, [3, 1, 3]).compare(baseline, other)
+    check(records, result)
+    if not result.caution.is_empty() { cautions += 1 }
+  }
+
+  expect 5 <= cautions <= 25
 }
