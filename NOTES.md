@@ -1,6 +1,9 @@
 # Notes
 
 ## Open questions about the spec
+- **What if the treatment itself makes the outcome skewed?** Rule 3 is still broken there, since the
+  caution's rule passes any two noisy groups of about the same size. In the last row of README.md's
+  table, 13 results in 100 miss with no caution. The totals keep no cubes, so they can't show skew.
 - **What if only some participants have an earlier measurement?** The spec says "any measurement".
   A participant without one still counts in full, and is treated as average for their stratum.
 - **What if a stratum is too thin to show its own noise?** The spec doesn't say. Such strata are

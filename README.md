@@ -90,24 +90,27 @@ The intervals are approximate. They take each group's noise from its own partici
 to be roughly normal. When that fails they're too narrow, which is what the caution is for. **It's
 a rule of thumb, which can mark a sound result and overlook a poor one.**
 
-This is how often a 95% absolute interval holds the truth, when the groups don't really differ. A
-relative interval, if there is one, holds 0 just when the absolute one does.
+The table is of 95% absolute intervals, when the true difference is 0. Each rate is out of all
+results. A relative interval, if there is one, holds 0 just when the absolute one does.
 
-| Data | Group sizes | Holds the truth |
-|-|-|-|
-| 2% of shoppers buy | 1,000 and 1,000 | 95% |
-| | 1,900 and 100 | **86.5%** |
-| | 9,500 and 500 | 93% |
-| | 28,500 and 1,500 | 94.5% |
-| Yield per hectare, with areas that are lognormal with a sigma of 0.3 | 6 and 6 | 95% |
-| The same with a sigma of 0.8, so the largest of six is about 8 times the smallest | 6 and 6 | 95% |
-| | 20 and 20 | 93% |
-| | 100 and 100 | 94.5% |
-| The same, if a large plot's harvest is no noisier than a small one's | 6 and 6 | 98.5% |
-| Spending that's lognormal with a sigma of 1.5 | 380 and 20 | **82%** |
+| Data | Group sizes | Holds the truth | Has a caution | Misses with no caution |
+|-|-|-|-|-|
+| 2% of shoppers buy | 1,000 and 1,000 | 95% | 0% | 5% |
+| | 1,900 and 100 | **86.5%** | 19.5% | 0.2% |
+| | 9,500 and 500 | 93% | 3% | 4% |
+| | 28,500 and 1,500 | 94.5% | 0.05% | 5.5% |
+| Yield per hectare, with areas that are lognormal with a sigma of 0.3 | 6 and 6 | 95% | 0% | 5% |
+| The same with a sigma of 0.8, so the largest of six is about 8 times the smallest | 6 and 6 | 95% | 0% | 5% |
+| | 20 and 20 | 94% | 0% | 6% |
+| | 100 and 100 | 94.5% | 0% | 5.5% |
+| The same, if a large plot's harvest is no noisier than a small one's | 6 and 6 | 98.5% | 0% | 1.5% |
+| Spending that's lognormal with a sigma of 1.5 | 380 and 20 | **81%** | 60.5% | under 0.1% |
+| The same in one group, and a sigma of 0.5 in the other | 100 and 100 | **87%** | 0% | **13%** |
 
 These are examples, and not the worst cases. Plan for at least 30 buyers in the smaller group, and
-split evenly if the outcome is skewed.
+split evenly if the outcome is skewed. Unless one group is more than twice the size of the other, only
+a group with no noise at all gets the caution. So it overlooks the last row, where the treatment
+itself makes the outcome skewed.
 
 A group in which nobody differs seems to have no noise, however small it is. So 38 buyers of 1,900
 against 0 of 100 gives an absolute interval that excludes 0, and a relative one that's just the point

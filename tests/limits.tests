@@ -1,12 +1,28 @@
-// Measures where 95% intervals stop holding the truth 95% of the time. The groups never really
-// differ here. README.md quotes these rates, so if one changes, even for the better, change it
-// there.
+// Measures where 95% intervals stop holding the truth 95% of the time, and how much of that the
+// caution catches. The true difference is always 0. README.md quotes these rates, so if one
+// changes, even for the better, change it there.
 
 import random { Rng }
-import uplift { Estimate, Record, Totals }
+import uplift { Comparison, Estimate, Record, Totals }
 import ./helpers { planned, totals_of, values }
 
 fn holds_zero(estimate: Estimate) -> Bool { estimate.low <= 0.0 <= estimate.high }
+
+// The fractions of all results that hold the truth, that have a caution, and that do neither.
+data Rates { held: F64 = 0.0, cautioned: F64 = 0.0, missed_silently: F64 = 0.0 }
+
+fn Rates.count(edit self, result: Comparison, chance: F64) {
+  (holds, has_caution) = (holds_zero(result.absolute), not result.caution.is_empty())
+  if holds { @held += chance }
+  if has_caution { @cautioned += chance }
+  if not holds and not has_caution { @missed_silently += chance }
+}
+
+fn Rates.is_near(self, held: F64, cautioned: F64, missed_silently: F64, tolerance: F64) -> Bool {
+  @held.is_near(held, tolerance)
+    and @cautioned.is_near(cautioned, tolerance)
+    and @missed_silently.is_near(missed_silently, tolerance)
+}
 
 // Returns totals with this many copies of one participant.
 fn copies(group: Str, numerator: F64, count: Int) -> Totals {
@@ -39,38 +55,44 @@ fn outcomes(group: Str, size: Int) -> List<(F64, Totals)> {
 
 test "with rare purchases and an uneven split, the small group needs tens of buyers" {
   set_time_limit(120s)
-  (large, small, rate) =
-    each((1000, 1000, 0.95), (1900, 100, 0.865), (9500, 500, 0.93), (28_500, 1500, 0.945))
-  var held = 0.0
+  (large, small, held, cautioned, missed_silently) = each(
+    (1000, 1000, 0.95, 0.0, 0.05),
+    (1900, 100, 0.865, 0.195, 0.002),
+    (9500, 500, 0.93, 0.03, 0.04),
+    (28_500, 1500, 0.945, 0.0005, 0.055),
+  )
+
+  var found = Rates {}
   seconds = outcomes("b", small)
   for (first_chance, first) in outcomes("a", large) {
     for (second_chance, second) in seconds {
       var totals = copy first
       totals.merge(second)
-      if holds_zero(totals.compare("a", "b").absolute) { held += first_chance * second_chance }
+      found.count(totals.compare("a", "b"), first_chance * second_chance)
     }
   }
 
-  expect held.is_near(rate, 0.005)
+  expect found.is_near(held, cautioned, missed_silently, 0.005)
 }
 
 // Over this many runs, a rate of 0.9 is measured with a standard error of 0.005.
 const runs = 4000
 
-// `draw` gives a participant's numerator and denominator.
-fn rate_held(first: Int, second: Int, draw: fn(edit Rng) -> (F64, F64)) -> F64 {
-  var rng = random.new(2027), held = 0
+// `draw` gives the numerator and denominator of a participant in some group.
+fn rates_of(first: Int, second: Int, draw: fn(Str, edit Rng) -> (F64, F64)) -> Rates {
+  var rng = random.new(2027), found = Rates {}
   for _ in 0..runs {
     var totals = planned([u32(first), u32(second)])
     for at in 0..first + second {
-      (numerator, denominator) = draw(edit rng)
-      totals.add(Record { group: if at < first { "a" } else { "b" }, numerator, denominator })
+      group = if at < first { "a" } else { "b" }
+      (numerator, denominator) = draw(group, edit rng)
+      totals.add(Record { group, numerator, denominator })
     }
 
-    if holds_zero(totals.compare("a", "b").absolute) { held += 1 }
+    found.count(totals.compare("a", "b"), 1.0 / F64(runs))
   }
 
-  F64(held) / F64(runs)
+  found
 }
 
 fn harvest_and_area(edit rng: Rng, sigma: F64) -> (F64, F64) {
@@ -80,24 +102,35 @@ fn harvest_and_area(edit rng: Rng, sigma: F64) -> (F64, F64) {
 
 test "plots of very different areas fall a little short" {
   set_time_limit(120s)
-  (sigma, plots, rate) = each((0.3, 6, 0.95), (0.8, 6, 0.95), (0.8, 20, 0.93), (0.8, 100, 0.945))
-  expect rate_held(plots, plots, (edit rng) => harvest_and_area(edit rng, sigma))
-    .is_near(rate, 0.012)
+  (sigma, plots, rate) = each((0.3, 6, 0.95), (0.8, 6, 0.95), (0.8, 20, 0.94), (0.8, 100, 0.945))
+  found = rates_of(plots, plots, (_, edit rng) => harvest_and_area(edit rng, sigma))
+  expect found.is_near(rate, 0.0, 1.0 - rate, 0.012)
 }
 
 test "their intervals are too wide if a large plot's harvest is no noisier than a small one's" {
   set_time_limit(120s)
-  rate = rate_held(6, 6, (edit rng) => {
+  found = rates_of(6, 6, (_, edit rng) => {
     area = (0.8 * rng.normal()).exp()
     (40.0 * area + 4.0 * rng.normal(), area)
   })
 
-  expect rate.is_near(0.985, 0.006)
+  expect found.is_near(0.985, 0.0, 0.015, 0.006)
 }
 
 test "the small group needs many participants, if a few spend far more than the rest" {
   set_time_limit(120s)
-  expect rate_held(380, 20, (edit rng) => ((1.5 * rng.normal()).exp(), 1.0)).is_near(0.82, 0.015)
+  found = rates_of(380, 20, (_, edit rng) => ((1.5 * rng.normal()).exp(), 1.0))
+  expect found.is_near(0.81, 0.605, 0.0, 0.015) and found.missed_silently < 0.001
+}
+
+test "the caution overlooks an even split in which only one group has big spenders" {
+  set_time_limit(120s)
+  found = rates_of(100, 100, (group, edit rng) => {
+    sigma = if group == "a" { 0.5 } else { 1.5 }
+    ((sigma * rng.normal() - sigma * sigma / 2.0).exp(), 1.0)
+  })
+
+  expect found.is_near(0.87, 0.0, 0.13, 0.015)
 }
 
 test "a group with no buyers seems to have no noise" {
