@@ -25,6 +25,32 @@ pub fn filled(weights: [u32], sizes: [Int]) -> Totals {
   totals
 }
 
+// Returns totals with a group for each weight and size. Doubling reaches any size quickly.
+pub fn grown(groups: [(u32, Int)], stratum: Str = "") -> Totals {
+  var totals =
+    Totals(List.filled_by(groups.size, at => PlannedGroup { name: "{at}", weight: groups[at].0 }))
+  for bit in reverse 0..=53 {
+    totals.merge(copy totals)
+    for at, (_, size) in groups {
+      if (size >> bit) % 2 == 1 { totals.add(Record { group: "{at}", stratum, numerator: 1.0 }) }
+    }
+  }
+
+  totals
+}
+
+// This goes by Pearson's chi-squared, which the package doesn't use. Laurent and Massart's bound
+// says where its tail is under one in a billion.
+pub fn is_wildly_implausible(groups: [(u32, Int)]) -> Bool {
+  per_weight = F64(groups.sum(group => group.1)) / F64(groups.sum(group => group.0))
+  chi_squared = groups.sum(((weight, size)) => {
+    (F64(size) - per_weight * F64(weight)).powi(2) / (per_weight * F64(weight))
+  })
+
+  (degrees, rarity) = (F64(groups.size - 1), 1e9.ln())
+  chi_squared >= degrees + 2.0 * (degrees * rarity).sqrt() + 2.0 * rarity
+}
+
 pub fn totals_of(records: [Record], weights: [u32] = [1, 1]) -> Totals {
   var totals = planned(weights)
   for record in records { totals.add(record) }

@@ -1,6 +1,6 @@
 import random
-import uplift { GroupSize, PlannedGroup, Record, Totals, max_participants }
-import ./helpers { filled }
+import uplift { GroupSize, max_participants }
+import ./helpers { filled, grown, is_wildly_implausible }
 
 test "sizes that chance explains get no warning" {
   expect filled([1, 1], [0, 0]).split_warning() is none
@@ -59,20 +59,6 @@ test "over every way that 30 participants could fall, false alarms keep to their
 
 type Weight = u32 where 1 <= it <= 9
 type Count = Int where 0 <= it <= 30
-
-// Returns totals with a group for each weight and size. Doubling reaches any size quickly.
-fn grown(groups: [(u32, Int)]) -> Totals {
-  var totals =
-    Totals(List.filled_by(groups.size, at => PlannedGroup { name: "{at}", weight: groups[at].0 }))
-  for bit in reverse 0..=53 {
-    totals.merge(copy totals)
-    for at, (_, size) in groups {
-      if (size >> bit) % 2 == 1 { totals.add(Record { group: "{at}", numerator: 1.0 }) }
-    }
-  }
-
-  totals
-}
 
 // Adds up the binomial's terms from `low` to `high`.
 fn chance_between(low: Int, high: Int, tries: Int, share: F64) -> F64 {
@@ -145,18 +131,6 @@ test "ten groups of twenty that each lose a fifth of their participants are noti
   // Chi-squared is 288 with 19 degrees of freedom, which has a probability of about 1e-49.
   expect grown(List.filled(10, (u32(1), 1120)) + List.filled(10, (u32(1), 880))).split_warning()
     is not none
-}
-
-// This goes by Pearson's chi-squared, which the package doesn't use. Laurent and Massart's bound
-// says where its tail is under one in a billion.
-fn is_wildly_implausible(groups: [(u32, Int)]) -> Bool {
-  per_weight = F64(groups.sum(group => group.1)) / F64(groups.sum(group => group.0))
-  chi_squared = groups.sum(((weight, size)) => {
-    (F64(size) - per_weight * F64(weight)).powi(2) / (per_weight * F64(weight))
-  })
-
-  (degrees, rarity) = (F64(groups.size - 1), 1e9.ln())
-  chi_squared >= degrees + 2.0 * (degrees * rarity).sqrt() + 2.0 * rarity
 }
 
 test "a wildly implausible split gets a warning, however it's spread over the groups" {
