@@ -10,8 +10,6 @@
   pooled and named in the result, since dropping them would change who the answer is about.
   That can give a false difference or a far wider interval, as README.md shows. The alternatives are
   to refuse, or to borrow the noise from other strata, which would also suit blocks of single plots.
-- **Should the split be checked in each stratum?** Only overall sizes are, so 600 to 400 on phones
-  and 400 to 600 on desktops gets no warning. Checking would also warn those who meant it.
 - **Should a third group that's too small stop a comparison of two others?** It does, since every
   group goes into the coefficient and the mix of strata. The alternative is to leave it out of both.
 - **How implausible is "implausibly"?** Sizes that a sound split would give less than once in a
@@ -30,7 +28,8 @@
    Where the data are too rare or skewed for that, at most about 5 results in 100 miss with no caution.
 4. Every group is corrected by the same coefficient, and no group is corrected when the earlier
    measurement doesn't vary.
-5. If the groups didn't fill as planned, I can't get a result without the warning.
+5. If the groups didn't fill as planned, overall or in any one stratum, I can't get a result without
+   the warning, and a sound split still gets one no more often than my false alarm rate.
 6. I'm never handed a NaN, an infinity or a backward interval as if it were an answer.
 7. If either compared group shows no noise, I can't get a result without the caution.
 

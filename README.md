@@ -44,7 +44,7 @@ demo/main.stet is a larger example, with strata and with totals from two servers
 | `add(record)` | Adds a participant. Only `group` and `numerator` are required. `stratum` and `earlier` have to be things that the trial can't have affected. It refuses an unknown group, a NaN, an infinity or a negative denominator. |
 | `merge(other)` | Adds other totals with the same plan. To send or save totals, use `json` or `bytes`. |
 | `compare(baseline, other)` | Compares any two groups. It also takes a `confidence` (0.95) and a `false_alarm_rate` (0.001), which have to be between 0 and 1. |
-| `split_warning()` | Checks just the split. |
+| `split_warning()` | Checks just the split, overall and in each stratum. A warning has the overall `sizes`, and lists the `strata` that are off, in order of name. Its text shows the first three. |
 | `participants(group)`, `participants_in(group, stratum)` | Return exact counts. A group can have up to 2^53. |
 
 A comparison has each group's ratio, the `absolute` and `relative` differences with their intervals,
@@ -74,13 +74,16 @@ answer is too large for a float. Its failure carries the warning too.
   without the correction, and again with it, leaving out the error in the slope. It changes no number.
 - **The split** gets an exact binomial test for each group. Three or more groups are also tested
   together, by Fisher's method, and the tests share the false alarm rate by Bonferroni's correction.
+  With participants in K strata, two or more, each is tested too, before any pooling. The overall
+  p-value is then multiplied by 2 and each stratum's by 2K, and a warning's `p_value` is the least.
 
 ## What to watch for
 - Add each participant once. The totals hold no identities, so a repeated record or merge counts twice.
 - Each interval is for one look at one pair of groups. If you stop as soon as one looks good, or pick
   the best of many, you'll be wrong more often than the confidence says.
 - Intervals are too narrow when a few participants make up most of a group's noise. See below.
-- The planned split has to be the same in every stratum. Only the groups' overall sizes are checked.
+- The planned split has to be the same in every stratum. One that's split another way on purpose
+  gets the warning too.
 
 Adding a record takes about 0.15 µs. Memory and the time to compare grow with the number of strata
 times groups, and not with participants. Two groups in 10,000 strata compare in about 0.4 s.

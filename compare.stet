@@ -223,16 +223,11 @@ fn Totals.by_stratum(self) -> List<Stratum> {
   claim strata.has_cells(result, @plan.size)
   claim every at, group in @groups { strata.members(result, at) == group.size }
 
-  var names = Set<Text>()
-  for group in @groups { names.extend(group.strata.keys()) }
+  names = @stratum_names()
   found = names.map(name => Stratum {
     name,
     cells: @groups.map(group => group.strata.get(name) else Cell()),
   })
-
-  prove every group in @groups {
-    every name, _ in group.strata { names.has(name) }
-  }
 
   prove every at, group in @groups { strata.members(found, at) == group.size } by {
     counted_by_name(group, names.keys())

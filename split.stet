@@ -9,23 +9,39 @@ pub const default_false_alarm_rate = 0.001
 pub data SplitWarning {
   // A sound split would stray this far with no more than this probability.
   p_value: F64,
-  // Every group, in the plan's order.
+  // Every group's overall size, in the plan's order.
   sizes: List<GroupSize>,
+  // The strata whose own sizes are implausible, in order of name. A lone stratum is never listed.
+  strata: List<StratumSizes>,
 }
+
+pub data StratumSizes { name: Text, sizes: List<GroupSize> }
 
 pub data GroupSize { group: Text, participants: Int, expected: F64 }
 
 SplitWarning is Shown {
   fn text(self) -> Text {
-    sizes = @sizes.map(
-      size => "{size.group} has {size.participants}, expected {size.expected.to_fixed(1)}"
-    )
-    "the groups didn't fill as planned ({sizes.join("; ")})"
+    overall = "the groups didn't fill as planned ({describe_sizes(@sizes)})"
+    if @strata.is_empty() { return overall }
+    var shown = @strata.first_items(strata_shown)
+      .map(stratum => { "\"{stratum.name}\" ({describe_sizes(stratum.sizes)})" })
+
+    if @strata.size > strata_shown { shown.push("and {@strata.size - strata_shown} more") }
+    "{overall}, with strata that are off: {shown.join(", ")}"
   }
 }
 
-// Returns a warning if the groups' sizes are implausible. One look at a sound split gets a warning
-// with a probability of no more than the false alarm rate, however small the groups are.
+const strata_shown = 3
+
+fn describe_sizes(sizes: [GroupSize]) -> Text {
+  sizes
+    .map(size => "{size.group} has {size.participants}, expected {size.expected.to_fixed(1)}")
+    .join("; ")
+}
+
+// Returns a warning if the groups' sizes are implausible, overall or in any stratum. One look at a
+// sound split gets a warning with a probability of no more than the false alarm rate, however small
+// the groups are.
 pub fn Totals.split_warning(
   self,
   false_alarm_rate: Probability = default_false_alarm_rate,
@@ -39,33 +55,62 @@ pub fn Totals.split_warning(
       }
   }
 
-  everybody = @groups.sum(group => i128(group.size))
+  overall = @groups.map(group => group.size)
+  names = @stratum_names().keys().sorted()
+  var p_value = @split_p_value(overall), implausible = List<StratumSizes>()
+
+  // The whole experiment gets half of the false alarm rate, and the strata share the other half.
+  if names.size >= 2 {
+    p_value *= 2.0
+    for name in names {
+      counts = @groups.map(group => group.count(name))
+      own_p_value = F64(2 * names.size) * @split_p_value(counts)
+      if own_p_value < false_alarm_rate {
+        implausible.push(StratumSizes { name, sizes: @group_sizes(counts) })
+        p_value = min(p_value, own_p_value)
+      }
+    }
+  }
+
+  if p_value < false_alarm_rate {
+    SplitWarning { p_value, sizes: @group_sizes(overall), strata: implausible }
+  } else {
+    none
+  }
+}
+
+// Takes a count for each group, in the plan's order, as the functions below do.
+fn Totals.group_sizes(self, counts: [Int]) -> List<GroupSize> {
+  everybody = counts.sum(count => i128(count))
   all_weight = @plan.sum(group => i128(group.weight))
-  var sizes = List<GroupSize>(), least_tail = 1.0
+  List.filled_by(@plan.size, at => GroupSize {
+    group: @plan[at].name,
+    participants: counts[at],
+    expected: F64(everybody) * F64(@plan[at].weight) / F64(all_weight),
+  })
+}
+
+// Returns a bound on the chance that a sound split would stray as far as these counts.
+fn Totals.split_p_value(self, counts: [Int]) -> F64 {
+  everybody = counts.sum(count => i128(count))
+  all_weight = @plan.sum(group => i128(group.weight))
+  var least_tail = 1.0
   for at, planned in @plan {
-    size = @groups[at].size
-    least_tail = min(least_tail, smaller_tail(size, everybody, planned.weight, all_weight))
-    expected = F64(everybody) * F64(planned.weight) / F64(all_weight)
-    sizes.push(GroupSize { group: planned.name, participants: size, expected })
+    least_tail = min(least_tail, smaller_tail(counts[at], everybody, planned.weight, all_weight))
   }
 
   // Each tail is a chance of a false alarm. With two groups, one's tails are the only ones.
-  p_value = if @plan.size == 2 {
-    2.0 * least_tail
-  } else {
-    F64(2 * @plan.size + 1) * min(least_tail, @joint_tail(everybody, all_weight))
-  }
-
-  if p_value < false_alarm_rate { SplitWarning { p_value, sizes } } else { none }
+  if @plan.size == 2 { return 2.0 * least_tail }
+  F64(2 * @plan.size + 1) * min(least_tail, @joint_tail(counts, everybody, all_weight))
 }
 
 // Many groups can each be a little off, in a way that's only implausible when they're taken
 // together. So each is tested against just the groups after it, which is sound whatever those
 // before it got.
-fn Totals.joint_tail(self, everybody: i128, all_weight: i128) -> F64 {
+fn Totals.joint_tail(self, counts: [Int], everybody: i128, all_weight: i128) -> F64 {
   var people_left = everybody, weight_left = all_weight, p_values = List<F64>()
   for at, planned in @plan[..@plan.size - 1] {
-    size = @groups[at].size
+    size = counts[at]
     p_values.push(min(2.0 * smaller_tail(size, people_left, planned.weight, weight_left), 1.0))
     people_left -= size
     weight_left -= planned.weight

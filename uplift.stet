@@ -194,6 +194,17 @@ fn Totals.position(self, group: Str) -> Size? {
   @plan.find_where(planned => planned.name == group)
 }
 
+// Returns the strata that have participants, as the records name them.
+fn Totals.stratum_names(self) -> Set<Text> {
+  claim every group in @groups {
+    every name, _ in group.strata { result.has(name) }
+  }
+
+  var names = Set<Text>()
+  for group in @groups { names.extend(group.strata.keys()) }
+  names
+}
+
 fn Group.count(self, stratum: Str) -> Int { @strata.get(stratum)?.count else 0 }
 
 fn Group.add(edit self, record: Record) {

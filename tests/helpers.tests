@@ -32,7 +32,9 @@ pub fn grown(groups: [(u32, Int)], stratum: Str = "") -> Totals {
   for bit in reverse 0..=53 {
     totals.merge(copy totals)
     for at, (_, size) in groups {
-      if (size >> bit) % 2 == 1 { totals.add(Record { group: "{at}", stratum, numerator: 1.0 }) }
+      if (size >> bit) % 2 == 1 {
+        totals.add(Record { group: "{at}", stratum, numerator: 1.0 })
+      }
     }
   }
 
