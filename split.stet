@@ -64,6 +64,7 @@ pub fn Totals.split_warning(
     p_value *= 2.0
     for name in names {
       counts = @groups.map(group => group.count(name))
+      if @is_plainly_sound(counts) { continue }
       own_p_value = F64(2 * names.size) * @split_p_value(counts)
       if own_p_value < false_alarm_rate {
         implausible.push(StratumSizes { name, sizes: @group_sizes(counts) })
@@ -88,6 +89,15 @@ fn Totals.group_sizes(self, counts: [Int]) -> List<GroupSize> {
     participants: counts[at],
     expected: F64(everybody) * F64(@plan[at].weight) / F64(all_weight),
   })
+}
+
+// A tail is slow to work out near the mean of a huge count, so this spares two groups that are
+// within a standard error of it. By Berry and Esseen's bound their tails are over 1/8, which makes
+// the p-value of one stratum among several over 1.
+fn Totals.is_plainly_sound(self, counts: [Int]) -> Bool {
+  [first, second] = @group_sizes(counts) else return false
+  variance = first.expected * second.expected / (first.expected + second.expected)
+  variance >= 10_000.0 and (F64(first.participants) - first.expected).powi(2) <= variance
 }
 
 // Returns a bound on the chance that a sound split would stray as far as these counts.

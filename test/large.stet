@@ -46,8 +46,8 @@ fn run(participants: Int, strata: Int) {
   if not is_right { fail WrongAnswer { problem: "{result}" } }
 }
 
-// Returns how long a comparison takes with two participants in every cell.
-fn time_to_compare(groups: Int, strata: Int) -> Duration {
+// Returns how long a comparison takes with two participants in every cell, and then doubled.
+fn time_to_compare(groups: Int, strata: Int, doublings: Int = 0) -> Duration {
   var rng = random.new(1)
   var totals = Totals(List.filled_by(groups, at => PlannedGroup { name: "{at}" }))
   for at in 0..2 * groups * strata {
@@ -59,10 +59,11 @@ fn time_to_compare(groups: Int, strata: Int) -> Duration {
     })
   }
 
+  for _ in 0..doublings { totals.merge(copy totals) }
   started = Clock.monotonic()
   _ = totals.compare("0", "1")
   took = Clock.monotonic() - started
-  Console.print("{groups} groups in {strata} strata compared in {took}")
+  Console.print("{groups} groups in {strata} strata of {2 << doublings} each compared in {took}")
   took
 }
 
@@ -77,8 +78,17 @@ fn check_layouts() {
   }
 }
 
+// Nor may it go by the number of participants, though every stratum's split is checked.
+fn check_sizes() {
+  usual = time_to_compare(groups: 2, strata: 10_000)
+  if time_to_compare(groups: 2, strata: 10_000, doublings: 38) > usual * 10 {
+    fail WrongAnswer { problem: "full strata take over ten times as long as small ones" }
+  }
+}
+
 fn main() {
   run(participants: 10_000_000, strata: 10)
   run(participants: 200_000, strata: 10_000)
   check_layouts()
+  check_sizes()
 }

@@ -211,3 +211,13 @@ test "each stratum is checked as if it were alone, and they share the rate" (see
   expect warning.p_value == least and warning.strata == listed
   expect warning.sizes.map(size => size.participants) == overall.sizes
 }
+
+test "so is a huge stratum, on either side of where it's too near its plan to need working out" {
+  (weight, variance) = (each(u32(1), 999), each(9000, 11_000, 1 << 40))
+  per_weight = variance * (weight + 1) / weight
+  excess = variance.isqrt() * each(-30..=30) / 20
+  counts = Counts { stratum: "x", sizes: [per_weight * weight + excess, per_weight - excess] }
+  totals = stratified([weight, 1], [counts, Counts { stratum: "y", sizes: [1, 0] }])
+  is_listed = totals.split_warning(0.999999) is some(warning) and not warning.strata.is_empty()
+  expect is_listed == (4.0 * lone_p_value([weight, 1], counts) < 0.999999)
+}
