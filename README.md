@@ -139,8 +139,14 @@ Each of these is about calls that return. That no call panics is only tested.
   which it reports under the group's name, and each has two of every group. Which ones are pooled is
   only tested.
 - **The warning.** A comparison has whatever warning `split_warning` gives, and so does a failure to
-  compare. A warning has every group's exact count, and a `p_value` under the rate. Working out that
-  probability is only tested, and so is that an implausible split gets a warning at all.
+  compare. There's one just when the overall p-value or some stratum's is under the rate, and with two
+  or more strata, it lists just those strata. It has every group's exact count, overall and in each
+  listed stratum, and a `p_value` under the rate. Working out the p-values and the expected counts is
+  only tested, and so are that `p_value` is the least of them, and the warning's text.
+- **The caution.** It only names the compared groups, each once, with the baseline first. A group
+  whose variance is found to be exactly 0, with the correction or without, is always named. Finding
+  the variance is only tested, and so are a 0 that rounding hides, the rule for the smaller group,
+  that other results get no caution, and its text.
 - **The correction.** Every comparison of the same totals reports the same one. After pooling, it's
   skipped if no group's stratum is found to vary in the earlier measurement, or if one pair is found
   to have all the variation. Otherwise it's applied. If it was skipped, the ratios and the absolute
@@ -158,6 +164,11 @@ All of the arithmetic is, along with the parts named above.
   thousand untidy experiments. The warning matches a plain sum of chances for two to five groups,
   and a sound split raises no more false alarms than the chosen rate. Drawn splits of up to 40
   groups get a warning whenever chi-squared puts them under one in a billion.
+- With several strata, the warning matches a check of each by itself, and false alarms still keep to
+  the rate. A drawn stratum that chi-squared puts under one in a billion gets a warning.
+- The caution matches the plain version's, and names a group that's built to have no noise in any of
+  six ways. For six rare or skewed outcomes at three uneven splits, no more than 7 results in 100 miss
+  with no caution.
 - Results are the same to the last bit however the records are ordered, merged and saved. They're
   finite and in order at any confidence, and for data at the ends of a float's range.
 - 95% intervals hold the truth 93% to 97% of the time in four simulated experiments with friendly

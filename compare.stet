@@ -115,6 +115,17 @@ pub fn Totals.compare(
   // unless one pair has all the variation.
   claim if succeeds { @calls_for(result.correction) }
 
+  // The caution only names the compared groups, once each, with the baseline first.
+  claim if succeeds {
+    result.caution.is_empty()
+      or (result.caution is [only] and (only == baseline or only == other))
+      or (result.caution is [one, two] and one == baseline and two == other)
+  }
+
+  // A compared group whose variance is 0, with the correction or without it, is always named.
+  claim if succeeds and @has_no_variance(baseline) { result.caution.has(baseline) }
+  claim if succeeds and @has_no_variance(other) { result.caution.has(other) }
+
   split = @split_warning(false_alarm_rate)
   {
     first = @position(baseline) else fail Obstacle.unknown_group(baseline)
@@ -316,6 +327,13 @@ spec fn Totals.calls_for(self, correction: Correction) -> Bool {
   } else {
     correction is :applied(_)
   }
+}
+
+spec fn Totals.has_no_variance(self, group: Str) -> Bool {
+  @position(group) is some(at)
+    and @model() returns model
+    and (model.plain.has_no_variance(at)
+      or (model.corrected is some(refit) and refit.has_no_variance(at)))
 }
 
 // Whether too many denominators are 0, or a result is too large, is left to the tests.

@@ -55,6 +55,27 @@ pub fn Totals.split_warning(
       }
   }
 
+  // So does each stratum that it lists.
+  claim if result is some(warning) {
+    every stratum in warning.strata { @is_counted_by(stratum) }
+  }
+
+  // There's a warning just when some p-value is under the rate, and it lists just those strata.
+  spec all_names = @stratum_names().keys().sorted()
+  spec flagged = all_names.filter(name => @stratum_p_value(name, all_names.size) < false_alarm_rate)
+  spec alone = @split_p_value(@groups.map(group => group.size))
+
+  claim (result is not none)
+    == if all_names.size >= 2 {
+      alone * 2.0 < false_alarm_rate or not flagged.is_empty()
+    } else {
+      alone < false_alarm_rate
+    }
+
+  claim if all_names.size >= 2 and result is some(warning) {
+    warning.strata.map(stratum => stratum.name) == flagged
+  }
+
   overall = @groups.map(group => group.size)
   names = @stratum_names().keys().sorted()
   var p_value = @split_p_value(overall), implausible = List<StratumSizes>()
@@ -62,13 +83,17 @@ pub fn Totals.split_warning(
   // The whole experiment gets half of the false alarm rate, and the strata share the other half.
   if names.size >= 2 {
     p_value *= 2.0
-    for name in names {
-      counts = @groups.map(group => group.count(name))
-      if @is_plainly_sound(counts) { continue }
-      own_p_value = F64(2 * names.size) * @split_p_value(counts)
+    for at, name in names {
+      invariant (p_value < false_alarm_rate)
+        == (alone * 2.0 < false_alarm_rate or not implausible.is_empty())
+      invariant every stratum in implausible { @is_counted_by(stratum) }
+      invariant implausible.map(stratum => stratum.name)
+        == names[..at].filter(done => @stratum_p_value(done, names.size) < false_alarm_rate)
+
+      own_p_value = @stratum_p_value(name, names.size)
       if own_p_value < false_alarm_rate {
-        implausible.push(StratumSizes { name, sizes: @group_sizes(counts) })
-        p_value = min(p_value, own_p_value)
+        implausible.push(StratumSizes { name, sizes: @group_sizes(@counts_in(name)) })
+        p_value = p_value.min_ignoring_nan(own_p_value)
       }
     }
   }
@@ -78,6 +103,14 @@ pub fn Totals.split_warning(
   } else {
     none
   }
+}
+
+fn Totals.counts_in(self, stratum: Str) -> List<Int> { @groups.map(group => group.count(stratum)) }
+
+// Returns the p-value of one stratum among two or more.
+fn Totals.stratum_p_value(self, stratum: Str, strata_count: Size) -> F64 {
+  counts = @counts_in(stratum)
+  if @is_plainly_sound(counts) { 1.0 } else { F64(2 * strata_count) * @split_p_value(counts) }
 }
 
 // Takes a count for each group, in the plan's order, as the functions below do.
@@ -136,4 +169,12 @@ fn smaller_tail(size: Int, everybody: i128, weight: u32, all_weight: i128) -> F6
   too_full = tails.binomial_tail(inside, outside, own_weight, other_weight)
   too_empty = tails.binomial_tail(outside, inside, other_weight, own_weight)
   min(too_full, too_empty)
+}
+
+// The claims above are written in these terms.
+
+spec fn Totals.is_counted_by(self, stratum: StratumSizes) -> Bool {
+  stratum.sizes.size == @plan.size and every at, size in stratum.sizes {
+    size.group == @plan[at].name and size.participants == @groups[at].count(stratum.name)
+  }
 }

@@ -158,3 +158,8 @@ fn noise_of(part: Part, group: Sample, line: Slope?) -> CellNoise {
     predicted_variance: predicted.div(degrees_of_freedom).mul(to_ratio),
   }
 }
+
+// Claims about the caution are written in this term.
+pub spec fn Fit.has_no_variance(self, at: Size) -> Bool {
+  at < @groups.size and @groups[at].variance().is_zero()
+}
