@@ -24,7 +24,7 @@ SplitWarning is Shown {
     overall = "the groups didn't fill as planned ({describe_sizes(@sizes)})"
     if @strata.is_empty() { return overall }
     var shown = @strata.first_items(strata_shown)
-      .map(stratum => { "\"{stratum.name}\" ({describe_sizes(stratum.sizes)})" })
+      .map(stratum => "\"{stratum.name}\" ({describe_sizes(stratum.sizes)})")
 
     if @strata.size > strata_shown { shown.push("and {@strata.size - strata_shown} more") }
     "{overall}, with strata that are off: {shown.join(", ")}"
