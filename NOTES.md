@@ -4,21 +4,6 @@
 - **What if the treatment itself makes the outcome skewed?** Rule 3 is still broken there, since the
   caution's rule passes any two noisy groups of about the same size. In the last row of README.md's
   table, 13 results in 100 miss with no caution. The totals keep no cubes, so they can't show skew.
-- **What if only some participants have an earlier measurement?** The spec says "any measurement".
-  A participant without one still counts in full, and is treated as average for their stratum.
-- **What if a stratum is too thin to show its own noise?** The spec doesn't say. Such strata are
-  pooled and named in the result, since dropping them would change who the answer is about.
-  That can give a false difference or a far wider interval, as README.md shows. The alternatives are
-  to refuse, or to borrow the noise from other strata, which would also suit blocks of single plots.
-- **Should a third group that's too small stop a comparison of two others?** It does, since every
-  group goes into the coefficient and the mix of strata. The alternative is to leave it out of both.
-- **How implausible is "implausibly"?** Sizes that a sound split would give less than once in a
-  thousand experiments. The caller can choose another rate. With three or more groups the check is
-  cautious, so a split can be some way past that rate and get no warning.
-- **Should saved totals have a checksum?** They don't, so a changed digit that leaves them plausible
-  changes the answer unnoticed. Adding one would change the saved form.
-- **Who are the intervals about?** The participants in the experiment, with the mix of strata that
-  they had. They don't allow for a different mix arriving later.
 
 ## Rules that must always hold
 1. Nobody is lost or counted twice. Participant counts are exact after any merge, and a record or a
@@ -35,8 +20,13 @@
 
 ## Other rules
 - Plans only match if they list the same groups, with the same weights, in the same order.
-- With three or more groups, a warning's `p_value` can depend on the plan's order.
-- Names of groups and strata are compared exactly. A record with no stratum is in the one named "".
+- The intervals are about the participants in the experiment, with the mix of strata that they had.
+  They don't allow for a different mix arriving later.
+- With three or more groups, a warning's `p_value` can depend on the plan's order. The check is also
+  cautious then, so a split can be some way past the false alarm rate and get no warning.
+- Names of groups and strata are compared exactly, and strata are listed in the order of their bytes.
+  A record with no stratum is in the one named "".
+- If everybody is in one stratum, a warning lists no strata.
 - A denominator of 0 is allowed, as for a shopper who never visited, and the participant counts.
   In a single stratum with no correction, participants with 0 over 0 change no interval.
 - The correction is also skipped if the earlier measurement only differs between strata or groups.

@@ -1,7 +1,7 @@
 # uplift
 A Stet package that compares averages and ratios, such as purchases per visit, between the groups of
 an experiment. It keeps small totals that merge exactly, uses a measurement from before the trial to
-cut noise, and warns you if the groups didn't fill as planned.
+cut noise, and warns you if the groups didn't fill as planned, or if one shows too little noise.
 
 Add it with `stet add PATH local/uplift`, where PATH is this folder.
 
@@ -79,6 +79,7 @@ answer is too large for a float. Its failure carries the warning too.
 
 ## What to watch for
 - Add each participant once. The totals hold no identities, so a repeated record or merge counts twice.
+- Saved totals have no checksum. A changed digit that leaves them plausible changes the answer unnoticed.
 - Each interval is for one look at one pair of groups. If you stop as soon as one looks good, or pick
   the best of many, you'll be wrong more often than the confidence says.
 - Intervals are too narrow when a few participants make up most of a group's noise. See below.
@@ -86,7 +87,8 @@ answer is too large for a float. Its failure carries the warning too.
   gets the warning too.
 
 Adding a record takes about 0.15 µs. Memory and the time to compare grow with the number of strata
-times groups, and not with participants. Two groups in 10,000 strata compare in about 0.4 s.
+times groups, and not with participants. Two groups in 10,000 strata compare in about 0.5 s. With
+three or more groups, checking the split does slow down once each stratum has millions.
 
 ## Where 95% isn't 95%
 The intervals are approximate. They take each group's noise from its own participants, and its mean
@@ -122,9 +124,9 @@ interval then, but `relative` has the point. If nobody differs in either group, 
 points. Such a group always gets the caution. Don't read a point as certainty.
 
 Pooled strata aren't adjusted for, so look at `pooled_strata`. If the small group has nobody from a
-rare stratum of big spenders, their spending passes for a difference between the groups. And in ten
-blocks with two plots for each fertilizer, one lost plot pools them all, which can make the interval
-25 times as wide. Blocks with one plot for each are always pooled.
+rare stratum of big spenders, their spending passes for a difference between the groups, and only the
+caution may tell you. And in ten blocks with two plots for each fertilizer, one lost plot pools them
+all, which can make the interval 25 times as wide. Blocks with one plot for each are always pooled.
 
 ## What's proved
 Each of these is about calls that return. That no call panics is only tested.
@@ -141,8 +143,8 @@ Each of these is about calls that return. That no call panics is only tested.
 - **The warning.** A comparison has whatever warning `split_warning` gives, and so does a failure to
   compare. There's one just when the overall p-value or some stratum's is under the rate, and with two
   or more strata, it lists just those strata. It has every group's exact count, overall and in each
-  listed stratum, and a `p_value` under the rate. Working out the p-values and the expected counts is
-  only tested, and so are that `p_value` is the least of them, and the warning's text.
+  listed stratum, and a `p_value` under the rate. Counting the strata, and working out the p-values
+  and the expected counts, are only tested. So are that `p_value` is the least, and the text.
 - **The caution.** It only names the compared groups, each once, with the baseline first. A group
   whose variance is found to be exactly 0, with the correction or without, is always named. Finding
   the variance is only tested, and so are a 0 that rounding hides, the rule for the smaller group,
