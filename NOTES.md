@@ -1,27 +1,32 @@
 # Notes
 
 ## Open questions about the spec
-- **What if the treatment itself makes the outcome skewed?** Rule 3 is still broken there, since the
-  caution's rule passes any two noisy groups of about the same size. In the last row of README.md's
-  table, 13 results in 100 miss with no caution. The totals keep no cubes, so they can't show skew.
+None.
 
 ## Rules that must always hold
+Rules 1 to 7 are for both `compare` and `compare_by_blocks`.
+
 1. Nobody is lost or counted twice. Participant counts are exact after any merge, and a record or a
    merge that's refused changes nothing.
 2. I get the same answer however my records were ordered, split up and merged.
 3. A 95% interval holds the true difference about 95 times in 100, for ratios as well as averages.
-   Where the data are too rare or skewed for that, at most about 5 results in 100 miss with no caution.
+   Where the data are too rare or skewed for that, at most about 5 results in 100 miss with no caution,
+   unless the treatment itself skews the outcome.
 4. Every group is corrected by the same coefficient, and no group is corrected when the earlier
    measurement doesn't vary.
 5. If the groups didn't fill as planned, overall or in any one stratum, I can't get a result without
    the warning, and a sound split still gets one no more often than my false alarm rate.
 6. I'm never handed a NaN, an infinity or a backward interval as if it were an answer.
 7. If either compared group shows no noise, I can't get a result without the caution.
+8. By blocks, good or bad soil can't pass for a difference. Adding one amount to every group's ratio
+   in a block moves neither the absolute difference nor its interval.
+9. By blocks, each participant of a compared group is either in a used block or listed as left out,
+   and never both.
 
 ## Other rules
 - Plans only match if they list the same groups, with the same weights, in the same order.
-- The intervals are about the participants in the experiment, with the mix of strata that they had.
-  They don't allow for a different mix arriving later.
+- `compare`'s intervals are about the participants in the experiment, with the mix of strata that they
+  had. They don't allow for a different mix arriving later.
 - With three or more groups, a warning's `p_value` can depend on the plan's order. The check is also
   cautious then, so a split can be some way past the false alarm rate and get no warning.
 - Names of groups and strata are compared exactly, and strata are listed in the order of their bytes.
@@ -29,11 +34,18 @@
 - If everybody is in one stratum, a warning lists no strata.
 - A denominator of 0 is allowed, as for a shopper who never visited, and the participant counts.
   In a single stratum with no correction, participants with 0 over 0 change no interval.
-- The correction is also skipped if the earlier measurement only differs between strata or groups.
+- `compare` also skips the correction if the earlier measurement only differs between strata or groups.
   Pooled strata count as one, so a difference between those is corrected for.
-- A missing earlier measurement never starts a correction. But a pair doesn't have all the variation
-  if, in some other group or stratum, a missing one that counts as average differs from a known one.
+- In `compare`, a missing earlier measurement never starts a correction. But a pair doesn't have all
+  the variation if, in some other group or stratum, a missing one that counts as average differs from
+  a known one.
+- By blocks, a missing one can start a correction, since it changes the gap between the groups' excesses.
+- By blocks, everybody in a block goes into its mean earlier measurement, and into whether it holds two
+  different ones, even if their denominator is 0 or their group isn't present. Unused blocks count too.
+- By blocks, the relative interval has the absolute one's degrees of freedom, which also divide the
+  baseline's sum of squares. The coefficient's variance is s²/E.
 - A ratio or a difference is reported as exactly 0 if the terms that make it up cancel to 100 bits.
 - So, for the caution, a group has no noise if its denominators or the correction account for its
   outcomes to 100 bits, and the two sides of the smaller group's rule are equal if they agree that far.
+  By blocks, ratios and their differences are compared exactly, so only the correction gets that margin.
 - Saved totals with impossible numbers, such as a negative variance, are refused when they're read.
