@@ -269,12 +269,22 @@ type Reading { baseline: F64, other: F64, absolute: Estimate, relative: Interval
 fn read_off(fitted: Fit, baseline: Size, other: Size, confidence: F64) -> Reading fails Obstacle {
   claim if fails reason { reason is :too_large }
 
-  base = fitted.ratio(baseline)
-  difference = fitted.difference(baseline, other)
-  critical = fitted.critical_value(baseline, other, confidence)
+  reading_of(
+    fitted.ratio(baseline),
+    fitted.ratio(other),
+    fitted.difference(baseline, other),
+    fitted.critical_value(baseline, other, confidence),
+  )
+}
+
+// The intervals reach `critical` standard errors.
+fn reading_of(base: Uncertain, other: Uncertain, difference: Uncertain, critical: Wide) -> Reading
+    fails Obstacle {
+  claim if fails reason { reason is :too_large }
+
   Reading {
     baseline: float_of(base.value),
-    other: float_of(fitted.ratio(other).value),
+    other: float_of(other.value),
     absolute: estimate_of(difference.interval(critical)),
     relative: difference.relative_to(base, critical),
     variance: difference.variance(),

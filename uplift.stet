@@ -15,7 +15,7 @@ import ./analysis/fit { Fit }
 import ./analysis/sample { Profile, Sample }
 import ./analysis/slope
 import ./analysis/strata { Pooling, Stratum }
-import ./analysis/uncertain { Interval }
+import ./analysis/uncertain { Interval, Uncertain }
 import ./numerics/tails
 import ./numerics/wide { Wide }
 

@@ -2,12 +2,10 @@
 
 import ../numerics/tails
 import ../numerics/wide { Wide }
+import ./noise { Noise, without_residue }
 import ./sample { Part, Sample }
 import ./slope { Slope }
 import ./uncertain { Uncertain }
-
-// Quotients are rounded, so terms that cancel this closely may really add up to 0.
-const resolution = wide.of_float(1.0.ldexp(28 - wide.precision))
 
 pub type Fit { groups: List<GroupFit> }
 
@@ -25,11 +23,9 @@ type GroupFit {
 
 fn GroupFit.variance(self) -> Wide { wide.sum(@cells, cell => cell.ratio_variance) }
 
-// The ratio and the slope are rounded, so where they account for all of a group's outcomes, they
-// still leave it a trace of the variance that they took out.
-fn GroupFit.shows_no_noise(self) -> Bool {
+fn GroupFit.noise(self) -> Noise {
   taken_out = @denominator_variance.add(wide.sum(@cells, cell => cell.predicted_variance))
-  @variance().is_zero() or @variance().is_less(taken_out.mul(resolution.squared()))
+  Noise { variance: @variance(), taken_out }
 }
 
 type CellNoise {
@@ -113,26 +109,9 @@ pub fn Fit.critical_value(self, baseline: Size, other: Size, confidence: F64) ->
   wide.of_float(tails.critical_t(confidence, max(degrees, 1.0)))
 }
 
-// Whether a group may show too little noise for its comparison with another to be trusted. That's
-// if it shows none, or if the variance of their difference would more than double, were each
-// group's participants as noisy as the other's. The slope's own error is left out.
 pub fn Fit.is_too_quiet(self, at: Size, other: Size) -> Bool {
   (group, rival) = (@groups[at], @groups[other])
-  if group.shows_no_noise() { return true }
-  if group.participants >= rival.participants { return false }
-
-  // Both sides are multiplied by both sizes, so that nothing is divided.
-  (own_size, rival_size) = (wide.of_int(group.participants), wide.of_int(rival.participants))
-  swapped = group.variance().mul(own_size.squared()).add(rival.variance().mul(rival_size.squared()))
-  doubled = group.variance().add(rival.variance()).mul(wide.of_int(2)).mul(own_size).mul(rival_size)
-  without_residue(swapped.sub(doubled), doubled).sign() > 0
-}
-
-// Returns 0 for a sum that may be nothing but its terms' rounding. If there's no noise to hide
-// that, as when the earlier measurement predicts the outcome perfectly, it would pass for a real
-// value.
-fn without_residue(sum: Wide, gross: Wide) -> Wide {
-  if sum.abs().is_less(gross.mul(resolution)) { wide.zero } else { sum }
+  noise.is_too_quiet(group.noise(), group.participants, rival.noise(), rival.participants)
 }
 
 fn noise_of(part: Part, group: Sample, line: Slope?) -> CellNoise {

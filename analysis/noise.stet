@@ -1,0 +1,40 @@
+// Tells noise from rounding, and decides whether a group shows too little of it.
+
+import ../numerics/wide { Wide }
+
+// Quotients are rounded, so terms that cancel this closely may really add up to 0.
+const resolution = wide.of_float(1.0.ldexp(28 - wide.precision))
+
+// Returns 0 for a sum that may be nothing but its terms' rounding. If there's no noise to hide
+// that, as when the earlier measurement predicts the outcome perfectly, it would pass for a real
+// value.
+pub fn without_residue(sum: Wide, gross: Wide) -> Wide {
+  if sum.abs().is_less(gross.mul(resolution)) { wide.zero } else { sum }
+}
+
+pub data Noise {
+  // An estimate's variance, without the slope's own error.
+  variance: Wide,
+  // The variance that the denominators and the correction were found to account for.
+  taken_out: Wide,
+}
+
+// The ratio and the slope are rounded, so where they account for all of the outcomes, they still
+// leave a trace of the variance that they took out.
+pub fn Noise.is_absent(self) -> Bool {
+  @variance.is_zero() or @variance.is_less(@taken_out.mul(resolution.squared()))
+}
+
+// Whether a group may show too little noise for its comparison with a rival to be trusted. That's
+// if it shows none, or if the variance of their difference would more than double, were each
+// group's participants as noisy as the other's.
+pub fn is_too_quiet(own: Noise, own_count: Int, rival: Noise, rival_count: Int) -> Bool {
+  if own.is_absent() { return true }
+  if own_count >= rival_count { return false }
+
+  // Both sides are multiplied by both sizes, so that nothing is divided.
+  (own_size, rival_size) = (wide.of_int(own_count), wide.of_int(rival_count))
+  swapped = own.variance.mul(own_size.squared()).add(rival.variance.mul(rival_size.squared()))
+  doubled = own.variance.add(rival.variance).mul(wide.of_int(2)).mul(own_size).mul(rival_size)
+  without_residue(swapped.sub(doubled), doubled).sign() > 0
+}
