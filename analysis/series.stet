@@ -1,0 +1,33 @@
+// A number from each of some blocks, split into their mean and their deviations from it.
+
+import ../numerics/fraction { Fraction }
+import ../numerics/wide { Wide }
+import ./noise { without_residue }
+
+pub data Series {
+  mean: Wide,
+  // The total size of the terms that went into the mean, which its rounding is in proportion to.
+  gross: Wide,
+  deviations: List<Wide>,
+}
+
+pub fn Series.new(values: [Fraction]) -> Series {
+  require not values.is_empty()
+
+  count = wide.of_int(values.size)
+  terms = values.map(value => value.rounded())
+  gross = wide.sum(terms, term => term.abs()).div(count)
+
+  // Rounding after the subtraction keeps the deviations accurate however far the mean is from 0.
+  // They're all 0 just when the values are all equal.
+  offsets = values.map(value => value.minus(values[0]).rounded())
+  center = wide.sum(offsets, offset => offset).div(count)
+  Series {
+    mean: without_residue(wide.sum(terms, term => term).div(count), gross),
+    gross,
+    deviations: offsets.map(offset => offset.sub(center)),
+  }
+}
+
+// Returns the sum of squares about the mean.
+pub fn Series.scatter(self) -> Wide { wide.sum(@deviations, deviation => deviation.squared()) }
