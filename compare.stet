@@ -27,12 +27,15 @@ pub data Comparison {
   caution: List<Text>,
   // If there's a warning, don't trust the rest until you know its cause.
   warning: SplitWarning?,
+  // It's none unless the comparison is by blocks.
+  blocks: Blocks? = none,
 }
 
 pub data GroupResult {
   name: Text,
   participants: Int,
-  // Total numerator over total denominator, with the strata mixed as in the whole experiment.
+  // Total numerator over total denominator, with the strata mixed as in the whole experiment. By
+  // blocks, it's the mean of the group's ratios in the used blocks.
   ratio: F64,
   // The ratio that the group would be expected to have, if its earlier measurements were average.
   corrected_ratio: F64,
@@ -60,6 +63,8 @@ pub type Obstacle =
   // All of the group's denominators are 0, or all but one.
   | zero_denominator(Text)
   | too_large
+  // Fewer than two blocks have both of the groups present.
+  | too_few_blocks
 
 Obstacle is Shown {
   fn text(self) -> Text {
@@ -69,6 +74,7 @@ Obstacle is Shown {
       :too_few_participants(name) => "the group \"{name}\" has fewer than two participants"
       :zero_denominator(name) => "the group \"{name}\" has fewer than two denominators above 0"
       :too_large => "a result is too large for a float"
+      :too_few_blocks => "fewer than two blocks have both groups"
     }
   }
 }
@@ -235,10 +241,7 @@ fn Totals.by_stratum(self) -> List<Stratum> {
   claim every at, group in @groups { strata.members(result, at) == group.size }
 
   names = @stratum_names()
-  found = names.map(name => Stratum {
-    name,
-    cells: @groups.map(group => group.strata.get(name) else Cell()),
-  })
+  found = names.map(name => Stratum { name, cells: @cells_in(name) })
 
   prove every at, group in @groups { strata.members(found, at) == group.size } by {
     counted_by_name(group, names.keys())
@@ -247,6 +250,10 @@ fn Totals.by_stratum(self) -> List<Stratum> {
   }
 
   found
+}
+
+fn Totals.cells_in(self, stratum: Str) -> List<Cell> {
+  @groups.map(group => group.strata.get(stratum) else Cell())
 }
 
 // Counting a group's strata by name finds everybody whose stratum is among the names.
@@ -353,6 +360,7 @@ spec fn Totals.bears_out(self, reason: Obstacle, baseline: Str, other: Str) -> B
     :same_group => baseline == other
     :too_few_participants(name) => @is_too_small(name)
     :zero_denominator(_) | :too_large => true
+    :too_few_blocks => false
   }
 }
 

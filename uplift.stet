@@ -1,17 +1,20 @@
 // Mergeable totals for comparing averages and ratios between the groups of an experiment.
 //
 // Make `Totals` from a plan, `add` a record for each participant, `merge` totals that were kept
-// apart, and then `compare` two groups. README.md has an example, and describes the method.
+// apart, and then `compare` two groups, or `compare_by_blocks`. README.md has examples, and
+// describes the methods.
 
 pub module
 
-part compare, report, saving, split
+part by_blocks, compare, report, saving, split
 
 import bytes { Bytes }
 import json { Json }
 import printf
+import ./analysis/block { Block }
 import ./analysis/cell { Cell, SavedCell }
 import ./analysis/fit { Fit }
+import ./analysis/paired { PairedFit }
 import ./analysis/sample { Profile, Sample }
 import ./analysis/slope
 import ./analysis/strata { Pooling, Stratum }

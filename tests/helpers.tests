@@ -1,9 +1,11 @@
 import bytes
 import json
+import printf
 import random
-import uplift { PlannedGroup, Record, Totals }
+import uplift { Estimate, PlannedGroup, Record, Totals }
 
 pub const group_names: List<Text> = ["a", "b", "c"]
+pub const block_names: List<Text> = List.filled_by(100, at => "{at + 1}")
 
 // Returns empty totals for the groups a, b and perhaps c.
 pub fn planned(weights: [u32]) -> Totals {
@@ -113,4 +115,21 @@ pub fn sparse_records(seed: Int) -> List<Record> {
 
   rng.shuffle(edit records)
   records
+}
+
+// Returns a record for each of the blocks "1", "2" and so on. A none is a lost plot.
+pub fn plots(group: Str, yields: [F64?], earlier: [F64?] = []) -> List<Record> {
+  var records = List<Record>()
+  for at, found in yields {
+    numerator = found else continue
+    before: F64? = if earlier.is_empty() { none } else { earlier[at] }
+    records.push(Record { group, stratum: block_names[at], numerator, earlier: before })
+  }
+
+  records
+}
+
+// Returns an estimate as text, to five significant digits.
+pub fn rounded(estimate: Estimate) -> Text {
+  [estimate.value, estimate.low, estimate.high].map(x => printf.format_double(x, 'g', 5)).join(" ")
 }

@@ -1,0 +1,77 @@
+// Compares two groups by blocks.
+
+part of uplift
+
+// The blocks that a comparison by blocks was worked out from, and those that it couldn't use.
+pub data Blocks {
+  // How many blocks have both compared groups present.
+  used: Int,
+  // The other blocks that have participants of either group, in order of name.
+  left_out: List<LeftOutBlock>,
+}
+
+// A block, with its number of participants from each compared group.
+pub data LeftOutBlock { name: Text, baseline: Int, other: Int }
+
+// Says how the other group differs from the baseline, with each stratum as a block. It uses the
+// blocks where both groups' denominators add up to more than 0, and counts each of them equally.
+pub fn Totals.compare_by_blocks(
+  self,
+  baseline: Str,
+  other: Str,
+  confidence: Probability = 0.95,
+  false_alarm_rate: Probability = default_false_alarm_rate,
+) -> Comparison fails CompareError {
+  split = @split_warning(false_alarm_rate)
+  {
+    first = @position(baseline) else fail Obstacle.unknown_group(baseline)
+    second = @position(other) else fail Obstacle.unknown_group(other)
+    if first == second { fail Obstacle.same_group }
+    blocks = @blocks()
+    used = blocks.filter(block => block.has(first) and block.has(second))
+    if used.size < 2 { fail Obstacle.too_few_blocks }
+    found = read_off_blocks(PairedFit(used, first, second), confidence)
+    Comparison {
+      baseline: @group_result(first, found.baseline, found.baseline),
+      other: @group_result(second, found.other, found.other),
+      confidence,
+      absolute: found.absolute,
+      relative: found.relative.map(interval => estimate_of(interval)),
+      standard_error: float_of(found.variance.sqrt()),
+      correction: :skipped_no_variation,
+      uncorrected: found.absolute,
+      noise_removed: fraction_removed(found.variance, found.variance),
+      pooled_strata: [],
+      caution: [],
+      warning: split,
+      blocks: Blocks { used: used.size, left_out: left_out(blocks, first, second) },
+    }
+  } catch reason {
+    fail CompareError { reason, warning: split }
+  }
+}
+
+// They're in order of name, so that no rounding depends on the order of the records.
+fn Totals.blocks(self) -> List<Block> {
+  @stratum_names().keys().sorted().map(name => Block(name, @cells_in(name)))
+}
+
+fn left_out(blocks: [Block], baseline: Size, other: Size) -> List<LeftOutBlock> {
+  blocks
+    .filter(block => not (block.has(baseline) and block.has(other)))
+    .map(block => LeftOutBlock {
+      name: block.name,
+      baseline: block.counts[baseline],
+      other: block.counts[other],
+    })
+    .filter(block => block.baseline > 0 or block.other > 0)
+}
+
+fn read_off_blocks(fitted: PairedFit, confidence: F64) -> Reading fails Obstacle {
+  reading_of(
+    fitted.mean(fitted.baseline),
+    fitted.mean(fitted.other),
+    fitted.mean(fitted.difference),
+    fitted.critical_value(confidence),
+  )
+}
