@@ -8,13 +8,21 @@ Comparison is Shown {
     if @warning is some(warning) { lines.push("WARNING: {warning}") }
     if not @caution.is_empty() { lines.push("CAUTION: {describe_caution(@caution)}") }
     level = printf.format_double(100.0 * @confidence, 'g', 12)
-    lines.push("{@other.name} against {@baseline.name}, with {level}% intervals")
+    method = if @blocks is none { "" } else { " by blocks" }
+    lines.push("{@other.name} against {@baseline.name}{method}, with {level}% intervals")
     lines.push("  {describe_group(@baseline)}")
     lines.push("  {describe_group(@other)}")
     lines.push("  absolute difference: {describe_absolute(@absolute)}")
     lines.push("  relative difference: {@describe_relative()}")
     lines.push("  correction: {describe_correction(@correction, @noise_removed)}")
     if not @pooled_strata.is_empty() { lines.push("  pooled as one: {@pooled_strata.size} strata") }
+    if @blocks is some(blocks) {
+      lines.push("  blocks used: {blocks.used}")
+      if not blocks.left_out.is_empty() {
+        lines.push("  left out: {@describe_left_out(blocks.left_out)}")
+      }
+    }
+
     lines.join("\n")
   }
 }
@@ -58,6 +66,21 @@ fn describe_correction(correction: Correction, noise_removed: F64?) -> Text {
     :skipped_no_variation => "skipped, since the earlier measurement doesn't vary"
     :skipped_too_little_data => "skipped, since the earlier measurement only varies in one pair"
   }
+}
+
+fn Comparison.describe_left_out(self, blocks: [LeftOutBlock]) -> Text {
+  first_few(blocks, block => {
+    "\"{block.name}\" ({@baseline.name} has {block.baseline}; {@other.name} has {block.other})"
+  })
+}
+
+const strata_shown = 3
+
+// Describes the first few strata, and says how many more there are.
+fn first_few<T: Any>(listed: [T], describe: fn(T) -> Text) -> Text {
+  var shown = listed.first_items(strata_shown).map(describe)
+  if listed.size > strata_shown { shown.push("and {listed.size - strata_shown} more") }
+  shown.join(", ")
 }
 
 fn short(number: F64) -> Text { printf.format_double(number, 'g', 5) }

@@ -23,15 +23,10 @@ SplitWarning is Shown {
   fn text(self) -> Text {
     overall = "the groups didn't fill as planned ({describe_sizes(@sizes)})"
     if @strata.is_empty() { return overall }
-    var shown = @strata.first_items(strata_shown)
-      .map(stratum => "\"{stratum.name}\" ({describe_sizes(stratum.sizes)})")
-
-    if @strata.size > strata_shown { shown.push("and {@strata.size - strata_shown} more") }
-    "{overall}, with strata that are off: {shown.join(", ")}"
+    shown = first_few(@strata, stratum => "\"{stratum.name}\" ({describe_sizes(stratum.sizes)})")
+    "{overall}, with strata that are off: {shown}"
   }
 }
-
-const strata_shown = 3
 
 fn describe_sizes(sizes: [GroupSize]) -> Text {
   sizes

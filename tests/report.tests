@@ -1,5 +1,5 @@
 import uplift { Record }
-import ./helpers { bought, filled, measured, totals_of, values }
+import ./helpers { bought, filled, measured, plots, totals_of, values }
 
 test "a warning comes first in the text" {
   result = filled([1, 1], [300, 150]).compare("a", "b", confidence: 0.9)
@@ -95,4 +95,24 @@ test "the text of README.md's example has each number in its place" {
       relative difference: 10.18% (-3.347% to 26.37%)
       correction: coefficient 0.84049, which removed 74.43% of the variance
     """
+}
+
+test "the text says that it's by blocks, and how many it used" {
+  records = plots("a", [6.0, 8.0, 10.0, 7.0]) + plots("b", [7.0, 8.5, 11.0, 7.5])
+  lines = "{totals_of(records).compare_by_blocks("a", "b")}".lines()
+  expect lines.first() == "b against a by blocks, with 95% intervals"
+  expect lines.last() == "  blocks used: 4"
+}
+
+test "it shows the first three blocks that were left out, and how many more there are" {
+  (more, ending) = each((0, ""), (1, ", and 1 more"), (4, ", and 4 more"))
+  records = plots("a", [6.0, 8.0, 1.0, none, 1.0])
+    + plots("b", [7.0, 8.5, none, 1.0])
+    + values("b", [1.0], "4")
+  others =
+    ["w", "x", "y", "z"][..more].map(stratum => Record { group: "b", stratum, numerator: 1.0 })
+  expect "{totals_of(others + records).compare_by_blocks("a", "b")}".lines().last_items(2) == [
+    "  blocks used: 2",
+    `  left out: "3" (a has 1; b has 0), "4" (a has 0; b has 2), "5" (a has 1; b has 0)` + ending,
+  ]
 }
