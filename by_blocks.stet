@@ -30,7 +30,8 @@ pub fn Totals.compare_by_blocks(
     blocks = @blocks()
     used = blocks.filter(block => block.has(first) and block.has(second))
     if used.size < 2 { fail Obstacle.too_few_blocks }
-    found = read_off_blocks(PairedFit(used, first, second), confidence)
+    plain = PairedFit(used, first, second)
+    found = read_off_blocks(plain, confidence)
     Comparison {
       baseline: @group_result(first, found.baseline, found.baseline),
       other: @group_result(second, found.other, found.other),
@@ -42,7 +43,7 @@ pub fn Totals.compare_by_blocks(
       uncorrected: found.absolute,
       noise_removed: fraction_removed(found.variance, found.variance),
       pooled_strata: [],
-      caution: [],
+      caution: names_of(plain.too_quiet(), baseline, other),
       warning: split,
       blocks: Blocks { used: used.size, left_out: left_out(blocks, first, second) },
     }
@@ -65,6 +66,13 @@ fn left_out(blocks: [Block], baseline: Size, other: Size) -> List<LeftOutBlock> 
       other: block.counts[other],
     })
     .filter(block => block.baseline > 0 or block.other > 0)
+}
+
+fn names_of(quiet: Quiet, baseline: Str, other: Str) -> List<Text> {
+  var names = List<Text>()
+  if quiet.baseline { names.push(baseline) }
+  if quiet.other { names.push(other) }
+  names
 }
 
 fn read_off_blocks(fitted: PairedFit, confidence: F64) -> Reading fails Obstacle {

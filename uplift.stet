@@ -14,7 +14,7 @@ import printf
 import ./analysis/block { Block }
 import ./analysis/cell { Cell, SavedCell }
 import ./analysis/fit { Fit }
-import ./analysis/paired { PairedFit }
+import ./analysis/paired { PairedFit, Quiet }
 import ./analysis/sample { Profile, Sample }
 import ./analysis/slope
 import ./analysis/strata { Pooling, Stratum }

@@ -3,6 +3,7 @@
 import ../numerics/tails
 import ../numerics/wide { Wide }
 import ./block { Block, Observation }
+import ./noise { Noise }
 import ./series { Series }
 import ./uncertain { Uncertain }
 
@@ -11,6 +12,9 @@ pub type PairedFit {
   pub readonly other: Column,
   pub readonly difference: Column,
   degrees_of_freedom: Wide,
+  // The groups' participants in those blocks.
+  baseline_count: Int,
+  other_count: Int,
 }
 
 // One group's ratio in each block, or the difference between two groups' ratios.
@@ -20,6 +24,9 @@ fn Column.new(observations: [Observation]) -> Column {
   Column { ratios: Series(observations.map(observation => observation.ratio)) }
 }
 
+// Sums of squares stand in for variances, since a fit's columns would all have the same divisor.
+fn Column.noise(self) -> Noise { Noise { variance: @ratios.scatter(), taken_out: wide.zero } }
+
 // Takes two or more blocks, which each have both groups.
 pub fn PairedFit.new(used: [Block], baseline: Size, other: Size) -> PairedFit {
   PairedFit {
@@ -27,6 +34,8 @@ pub fn PairedFit.new(used: [Block], baseline: Size, other: Size) -> PairedFit {
     other: Column(used.map(block => block.observation(other))),
     difference: Column(used.map(block => block.difference(baseline, other))),
     degrees_of_freedom: wide.of_int(used.size - 1),
+    baseline_count: used.sum(block => block.counts[baseline]),
+    other_count: used.sum(block => block.counts[other]),
   }
 }
 
@@ -43,4 +52,16 @@ pub fn PairedFit.critical_value(self, confidence: F64) -> Wide {
   degrees =
     @degrees_of_freedom.to_float() else panic("there are fewer degrees of freedom than blocks")
   wide.of_float(tails.critical_t(confidence, degrees))
+}
+
+// Which of the two groups may show too little noise.
+pub data Quiet { baseline: Bool, other: Bool }
+
+pub fn PairedFit.too_quiet(self) -> Quiet {
+  if @difference.noise().is_absent() { return Quiet { baseline: true, other: true } }
+  (first, second) = (@baseline.noise(), @other.noise())
+  Quiet {
+    baseline: noise.is_too_quiet(first, @baseline_count, second, @other_count),
+    other: noise.is_too_quiet(second, @other_count, first, @baseline_count),
+  }
 }

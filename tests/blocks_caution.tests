@@ -1,0 +1,63 @@
+// The caution on a comparison by blocks.
+
+import uplift { Record }
+import ./helpers { block_names, plots, rounded, totals_of, values }
+
+test "both groups are named if their differences show no noise, with the baseline first" {
+  totals = totals_of(plots("a", [6.0, 8.0, 10.0]) + plots("b", [7.0, 9.0, 11.0]))
+  result = totals.compare_by_blocks("a", "b")
+  expect rounded(result.absolute) == "1 1 1"
+  expect result.caution == ["a", "b"] and "{result}".starts_with("CAUTION:")
+  expect totals.compare_by_blocks("b", "a").caution == ["b", "a"]
+}
+
+test "a group whose ratios show no noise is named" {
+  totals = totals_of(plots("a", [6.0, 8.0, 10.0]) + plots("b", [0.0, 0.0, 0.0]))
+  result = totals.compare_by_blocks("a", "b")
+  expect rounded(result.absolute) == "-8 -12.968 -3.0317"
+  expect result.caution == ["b"] and totals.compare_by_blocks("b", "a").caution == ["b"]
+  expect "{result}".contains("relative difference: -100%, with no interval")
+}
+
+test "rounding doesn't pass for noise in differences that are all a third" {
+  var records = List<Record>()
+  for at, stratum in block_names[..5] {
+    (tonnes, hectares) = (F64(at * at), F64(7 + 2 * at))
+    records.push(Record { group: "a", stratum, numerator: tonnes, denominator: hectares })
+    records.push(Record {
+      group: "b",
+      stratum,
+      numerator: 3.0 * tonnes + hectares,
+      denominator: 3.0 * hectares,
+    })
+  }
+
+  expect totals_of(records).compare_by_blocks("a", "b").caution == ["a", "b"]
+}
+
+test "noise counts however slight it is" {
+  records = plots("a", [0.0, 1e300, 0.0]) + plots("b", [0.0, 1e300, 5e-324])
+  expect totals_of(records).compare_by_blocks("a", "b").caution.is_empty()
+}
+
+// a has three participants for each of b's. If `spread` is 5, the sums of squares are 50 and 30, so
+// 3V + W/3 is exactly 2(V + W).
+fn three_to_one(spread: F64) -> List<Record> {
+  first = plots("a", [spread, -spread, 0.0, 0.0])
+  first + first + first + plots("b", [4.0, 1.0, -2.0, -3.0])
+}
+
+test "the smaller group is named once swapping the groups' noise would double the variance" {
+  (baseline, other) = each(("a", "b"), ("b", "a"))
+  tied = totals_of(three_to_one(5.0), [3, 1])
+  over = totals_of(three_to_one(5.001), [3, 1])
+  expect tied.compare_by_blocks(baseline, other).caution.is_empty()
+  expect over.compare_by_blocks(baseline, other).caution == ["b"]
+}
+
+test "participants who were left out don't count toward that" {
+  tied = totals_of(three_to_one(5.0) + values("a", [1.0, 2.0], "lost"), [3, 1])
+  over = totals_of(three_to_one(5.001) + values("b", [1.0, 2.0], "lost"), [3, 1])
+  expect tied.compare_by_blocks("a", "b").caution.is_empty()
+  expect over.compare_by_blocks("a", "b").caution == ["b"]
+}
