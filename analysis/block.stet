@@ -1,27 +1,57 @@
 // A block is a stratum in which each group is reduced to one observation.
 
 import ../numerics/fraction { Fraction }
+import ../numerics/wide
 import ./cell { Cell, Moments, Variable }
 
 // There's a count and an observation for each group, in the plan's order. A group is present, and
 // has an observation, if its denominators add up to more than 0.
-pub data Block { name: Text, counts: List<Size>, observations: List<Observation?> }
+pub data Block {
+  name: Text,
+  counts: List<Size>,
+  observations: List<Observation?>,
+  // Whether two of the participants, of any groups, have earlier measurements that differ.
+  earlier_varies: Bool,
+}
 
-pub data Observation { ratio: Fraction }
+// The excess is the group's mean earlier measurement, less the block's.
+pub data Observation { ratio: Fraction, excess: Fraction }
 
 pub fn Block.new(name: Str, cells: [Cell]) -> Block {
+  groups = cells.map(cell => cell.moments())
+  earlier = Variable.earlier.alone()
+  measured = wide.sum(groups, group => group.total(Variable.has_earlier.alone()))
+  total = wide.sum(groups, group => group.total(earlier))
+  squares = wide.sum(groups, group => group.product_total(earlier, earlier))
+
+  // If nobody was measured, any mean would do.
+  mean = Fraction { top: total, bottom: if measured.is_zero() { wide.one } else { measured } }
   Block {
     name,
     counts: cells.map(cell => cell.count),
-    observations: cells.map(cell => observation_of(cell.moments())),
+    observations: groups.map(group => observation_of(group, mean)),
+    earlier_varies: squares.mul(measured) != total.squared(),
   }
 }
 
-fn observation_of(group: Moments) -> Observation? {
+fn observation_of(group: Moments, mean_earlier: Fraction) -> Observation? {
   bottom = group.total(Variable.denominator.alone())
   if bottom.sign() <= 0 { return none }
-  Observation { ratio: Fraction { top: group.total(Variable.numerator.alone()), bottom } }
+
+  // A participant with no earlier measurement adds nothing to this, and so counts as average.
+  above_mean = Variable.earlier.alone()
+    .times(mean_earlier.bottom)
+    .minus(Variable.has_earlier.alone().times(mean_earlier.top))
+  Observation {
+    ratio: Fraction { top: group.total(Variable.numerator.alone()), bottom },
+    excess: Fraction {
+      top: group.total(above_mean),
+      bottom: mean_earlier.bottom.mul(wide.of_int(group.count)),
+    },
+  }
 }
+
+pub fn Block.is_complete(self) -> Bool { @observations.all(observation => observation is not none) }
 
 pub fn Block.has(self, group: Size) -> Bool { @observations[group] is not none }
 
@@ -32,5 +62,6 @@ pub fn Block.observation(self, group: Size) -> Observation {
 // Returns the other group's observation less the baseline's. It's exact, so nothing that the two
 // have in common is left in it.
 pub fn Block.difference(self, baseline: Size, other: Size) -> Observation {
-  Observation { ratio: @observation(other).ratio.minus(@observation(baseline).ratio) }
+  (first, second) = (@observation(baseline), @observation(other))
+  Observation { ratio: second.ratio.minus(first.ratio), excess: second.excess.minus(first.excess) }
 }

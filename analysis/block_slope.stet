@@ -1,0 +1,53 @@
+// Finds how much of the groups' ratios their earlier measurements predict, within blocks.
+
+import ../numerics/wide { Wide }
+import ./block { Block }
+import ./noise { without_residue }
+import ./series { Series }
+import ./slope { Search, Slope }
+
+// With two groups, a line through two blocks would fit perfectly.
+const min_complete_blocks = 3
+
+// Fits one slope to the complete blocks by least squares, with an effect for each block and each
+// group. The slope's scatter is that of the excesses that those effects leave.
+pub fn of_blocks(blocks: [Block]) -> Search {
+  if not blocks.any(block => block.earlier_varies) { return :no_variation }
+  complete = blocks.filter(block => block.is_complete())
+  if complete.size < min_complete_blocks { return :too_little_data }
+
+  // Measuring each group from the first takes out the blocks' effects exactly, and a series'
+  // deviations are free of its group's effect.
+  gaps = List.filled_by(
+    complete[0].observations.size,
+    group => complete.map(block => block.difference(0, group)),
+  )
+  excesses = gaps.map(group => Series(group.map(gap => gap.excess)))
+  ratios = gaps.map(group => Series(group.map(gap => gap.ratio)))
+  scatter = scatter_within_blocks(excesses, excesses)
+  if scatter.is_zero() { return :no_variation }
+
+  shared = scatter_within_blocks(excesses, ratios)
+  most = scatter.mul(scatter_within_blocks(ratios, ratios)).sqrt()
+  :found(Slope { coefficient: without_residue(shared, most).div(scatter), scatter })
+}
+
+// Takes a series for each group, and returns the sum of the products of their deviations, with each
+// measured from its block's mean. It's only rounded at the end.
+fn scatter_within_blocks(a: [Series], b: [Series]) -> Wide {
+  groups = wide.of_int(a.size)
+  var total = wide.zero
+  for block in 0..a[0].deviations.size {
+    for group, left in a {
+      total = total.add(left.deviations[block].mul(b[group].deviations[block]).mul(groups))
+    }
+
+    total = total.sub(block_total(a, block).mul(block_total(b, block)))
+  }
+
+  total.div(groups)
+}
+
+fn block_total(groups: [Series], block: Size) -> Wide {
+  wide.sum(groups, group => group.deviations[block])
+}
