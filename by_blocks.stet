@@ -8,6 +8,8 @@ pub data Blocks {
   used: Int,
   // The other blocks that have participants of either group, in order of name.
   left_out: List<LeftOutBlock>,
+  // Whether any block, used or not, holds two different earlier measurements.
+  earlier_varies: Bool,
 }
 
 // A block, with its number of participants from each compared group.
@@ -30,22 +32,35 @@ pub fn Totals.compare_by_blocks(
     blocks = @blocks()
     used = blocks.filter(block => block.has(first) and block.has(second))
     if used.size < 2 { fail Obstacle.too_few_blocks }
-    plain = PairedFit(used, first, second)
-    found = read_off_blocks(plain, confidence)
+    (line, correction) = correction_of(block_slope.of_blocks(blocks))
+    plain = PairedFit(used, first, second, none)
+    var quiet = plain.too_quiet()
+    before = read_off_blocks(plain, confidence)
+    var after = copy before
+    if line is not none {
+      corrected = PairedFit(used, first, second, line)
+      quiet = quiet.together_with(corrected.too_quiet())
+      after = read_off_blocks(corrected, confidence)
+    }
+
     Comparison {
-      baseline: @group_result(first, found.baseline, found.baseline),
-      other: @group_result(second, found.other, found.other),
+      baseline: @group_result(first, before.baseline, after.baseline),
+      other: @group_result(second, before.other, after.other),
       confidence,
-      absolute: found.absolute,
-      relative: found.relative.map(interval => estimate_of(interval)),
-      standard_error: float_of(found.variance.sqrt()),
-      correction: :skipped_no_variation,
-      uncorrected: found.absolute,
-      noise_removed: fraction_removed(found.variance, found.variance),
+      absolute: after.absolute,
+      relative: after.relative.map(interval => estimate_of(interval)),
+      standard_error: float_of(after.variance.sqrt()),
+      correction,
+      uncorrected: before.absolute,
+      noise_removed: fraction_removed(before.variance, after.variance),
       pooled_strata: [],
-      caution: names_of(plain.too_quiet(), baseline, other),
+      caution: names_of(quiet, baseline, other),
       warning: split,
-      blocks: Blocks { used: used.size, left_out: left_out(blocks, first, second) },
+      blocks: Blocks {
+        used: used.size,
+        left_out: left_out(blocks, first, second),
+        earlier_varies: blocks.any(block => block.earlier_varies),
+      },
     }
   } catch reason {
     fail CompareError { reason, warning: split }

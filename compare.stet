@@ -45,9 +45,11 @@ pub data GroupResult {
 pub type Correction =
   // Each group's ratio was lowered by this coefficient times its excess in the earlier measurement.
   | applied(F64)
-  // No group has two different earlier measurements in one stratum.
+  // No group has two different earlier measurements in one stratum. By blocks, no block has two,
+  // or else the groups' excesses are the same distance apart in every complete block.
   | skipped_no_variation
-  // All of the variation is in one pair of participants, whom a line would fit perfectly.
+  // All of the variation is in one pair of participants, whom a line would fit perfectly. By
+  // blocks, fewer than three blocks are complete, which is to have every planned group present.
   | skipped_too_little_data
 
 // A best guess, and its confidence interval.
@@ -188,13 +190,17 @@ fn Totals.model(self) -> Model fails Obstacle {
 
   pooling = @pooling()
   samples = @samples(pooling.strata)
-  (corrected, correction): (Fit?, Correction) = match slope.of_samples(samples) {
-    :found(line) => (Fit(samples, line), :applied(float_of(line.coefficient)))
+  (line, correction) = correction_of(slope.of_samples(samples))
+  corrected: Fit? = if line is none { none } else { Fit(samples, line) }
+  Model { plain: Fit(samples, none), corrected, correction, pooled_names: pooling.pooled_names }
+}
+
+fn correction_of(search: Search) -> (Slope?, Correction) fails Obstacle {
+  match search {
+    :found(line) => (line, :applied(float_of(line.coefficient)))
     :no_variation => (none, :skipped_no_variation)
     :too_little_data => (none, :skipped_too_little_data)
   }
-
-  Model { plain: Fit(samples, none), corrected, correction, pooled_names: pooling.pooled_names }
 }
 
 fn Totals.samples(self, pooled: [Stratum]) -> List<Sample> fails Obstacle {

@@ -14,7 +14,7 @@ Comparison is Shown {
     lines.push("  {describe_group(@other)}")
     lines.push("  absolute difference: {describe_absolute(@absolute)}")
     lines.push("  relative difference: {@describe_relative()}")
-    lines.push("  correction: {describe_correction(@correction, @noise_removed)}")
+    lines.push("  correction: {@describe_correction()}")
     if not @pooled_strata.is_empty() { lines.push("  pooled as one: {@pooled_strata.size} strata") }
     if @blocks is some(blocks) {
       lines.push("  blocks used: {blocks.used}")
@@ -52,10 +52,10 @@ fn Comparison.describe_relative(self) -> Text {
   "{percent(found.value)} ({percent(found.low)} to {percent(found.high)})"
 }
 
-fn describe_correction(correction: Correction, noise_removed: F64?) -> Text {
-  match correction {
+fn Comparison.describe_correction(self) -> Text {
+  match @correction {
     :applied(coefficient) => {
-      effect = match noise_removed {
+      effect = match @noise_removed {
         none => "with no noise to remove"
         some(fraction) if fraction < 0.0 => "which added {percent(-fraction)} to the variance"
         some(fraction) => "which removed {percent(fraction)} of the variance"
@@ -63,8 +63,15 @@ fn describe_correction(correction: Correction, noise_removed: F64?) -> Text {
 
       "coefficient {short(coefficient)}, {effect}"
     }
-    :skipped_no_variation => "skipped, since the earlier measurement doesn't vary"
-    :skipped_too_little_data => "skipped, since the earlier measurement only varies in one pair"
+    :skipped_no_variation => match @blocks {
+      none => "skipped, since the earlier measurement doesn't vary"
+      some(blocks) if blocks.earlier_varies => "skipped, since the groups' gap in the earlier measurement doesn't vary across complete blocks"
+      some(_) => "skipped, since the earlier measurement doesn't vary within any block"
+    }
+    :skipped_too_little_data => match @blocks {
+      none => "skipped, since the earlier measurement only varies in one pair"
+      some(_) => "skipped, since fewer than three blocks have every planned group"
+    }
   }
 }
 

@@ -12,11 +12,12 @@ import bytes { Bytes }
 import json { Json }
 import printf
 import ./analysis/block { Block }
+import ./analysis/block_slope
 import ./analysis/cell { Cell, SavedCell }
 import ./analysis/fit { Fit }
 import ./analysis/paired { PairedFit, Quiet }
 import ./analysis/sample { Profile, Sample }
-import ./analysis/slope
+import ./analysis/slope { Search, Slope }
 import ./analysis/strata { Pooling, Stratum }
 import ./analysis/uncertain { Interval, Uncertain }
 import ./numerics/tails

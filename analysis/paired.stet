@@ -5,6 +5,7 @@ import ../numerics/wide { Wide }
 import ./block { Block, Observation }
 import ./noise { Noise }
 import ./series { Series }
+import ./slope { Slope }
 import ./uncertain { Uncertain }
 
 pub type PairedFit {
@@ -12,39 +13,71 @@ pub type PairedFit {
   pub readonly other: Column,
   pub readonly difference: Column,
   degrees_of_freedom: Wide,
+  // The slope's standard error, which is 0 if there's no slope.
+  slope_error: Wide,
   // The groups' participants in those blocks.
   baseline_count: Int,
   other_count: Int,
 }
 
-// One group's ratio in each block, or the difference between two groups' ratios.
-pub type Column { ratios: Series }
+// One group's corrected ratio in each block, or the difference between two groups'.
+pub type Column {
+  ratios: Series,
+  // How much the ratios' mean is lowered for each unit of the slope.
+  mean_excess: Wide,
+  // The sum of squares of what the ratios were lowered by, about its mean.
+  taken_out: Wide,
+}
 
-fn Column.new(observations: [Observation]) -> Column {
-  Column { ratios: Series(observations.map(observation => observation.ratio)) }
+fn Column.new(observations: [Observation], line: Slope?) -> Column {
+  ratios = Series(observations.map(observation => observation.ratio))
+  coefficient = line?.coefficient
+    else return Column { ratios, mean_excess: wide.zero, taken_out: wide.zero }
+  excesses = Series(observations.map(observation => observation.excess))
+  Column {
+    ratios: ratios.lowered(excesses, coefficient),
+    mean_excess: excesses.mean,
+    taken_out: excesses.scatter().mul(coefficient.squared()),
+  }
 }
 
 // Sums of squares stand in for variances, since a fit's columns would all have the same divisor.
-fn Column.noise(self) -> Noise { Noise { variance: @ratios.scatter(), taken_out: wide.zero } }
+fn Column.noise(self) -> Noise { Noise { variance: @ratios.scatter(), taken_out: @taken_out } }
 
-// Takes two or more blocks, which each have both groups.
-pub fn PairedFit.new(used: [Block], baseline: Size, other: Size) -> PairedFit {
+// Takes two or more blocks, which each have both groups. With no slope, the ratios are left as they
+// are.
+pub fn PairedFit.new(used: [Block], baseline: Size, other: Size, line: Slope?) -> PairedFit {
+  difference = Column(used.map(block => block.difference(baseline, other)), line)
+  var degrees_of_freedom = wide.of_int(used.size - 1), slope_error = wide.zero
+  if line is some(Slope { scatter, .. }) {
+    // Fitting the slope takes one degree of freedom, and this pair gives up its share of that. The
+    // scatter is doubled because a difference has two groups' worth.
+    all_scatter = scatter.add(scatter)
+    complete = used.filter(block => block.is_complete())
+    own_scatter = Series(complete.map(block => block.difference(baseline, other).excess)).scatter()
+    degrees_of_freedom = degrees_of_freedom.sub(own_scatter.div(all_scatter))
+    slope_error = difference.ratios.scatter().div(degrees_of_freedom.mul(all_scatter)).sqrt()
+  }
+
   PairedFit {
-    baseline: Column(used.map(block => block.observation(baseline))),
-    other: Column(used.map(block => block.observation(other))),
-    difference: Column(used.map(block => block.difference(baseline, other))),
-    degrees_of_freedom: wide.of_int(used.size - 1),
+    baseline: Column(used.map(block => block.observation(baseline)), line),
+    other: Column(used.map(block => block.observation(other)), line),
+    difference,
+    degrees_of_freedom,
+    slope_error,
     baseline_count: used.sum(block => block.counts[baseline]),
     other_count: used.sum(block => block.counts[other]),
   }
 }
 
 // Returns the mean of one of this fit's columns. Each block is a source of error, which gives the
-// means their covariance.
+// means their covariance, and the slope is the last.
 pub fn PairedFit.mean(self, column: Column) -> Uncertain {
   deviations = column.ratios.deviations
   scale = wide.one.div(@degrees_of_freedom.mul(wide.of_int(deviations.size))).sqrt()
-  Uncertain { value: column.ratios.mean, errors: deviations.map(deviation => deviation.mul(scale)) }
+  var errors = deviations.map(deviation => deviation.mul(scale))
+  errors.push(@slope_error.mul(column.mean_excess))
+  Uncertain { value: column.ratios.mean, errors }
 }
 
 // Returns how many standard errors an interval has to reach.
@@ -64,4 +97,8 @@ pub fn PairedFit.too_quiet(self) -> Quiet {
     baseline: noise.is_too_quiet(first, @baseline_count, second, @other_count),
     other: noise.is_too_quiet(second, @other_count, first, @baseline_count),
   }
+}
+
+pub fn Quiet.together_with(self, more: Quiet) -> Quiet {
+  Quiet { baseline: @baseline or more.baseline, other: @other or more.other }
 }

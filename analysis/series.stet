@@ -31,3 +31,16 @@ pub fn Series.new(values: [Fraction]) -> Series {
 
 // Returns the sum of squares about the mean.
 pub fn Series.scatter(self) -> Wide { wide.sum(@deviations, deviation => deviation.squared()) }
+
+// Returns this series with each value lowered by a multiple of the other's.
+pub fn Series.lowered(self, other: Series, factor: Wide) -> Series {
+  gross = @gross.add(other.gross.mul(factor.abs()))
+  Series {
+    mean: without_residue(@mean.sub(other.mean.mul(factor)), gross),
+    gross,
+    deviations: List.filled_by(
+      @deviations.size,
+      at => @deviations[at].sub(other.deviations[at].mul(factor)),
+    ),
+  }
+}

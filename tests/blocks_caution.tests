@@ -61,3 +61,29 @@ test "participants who were left out don't count toward that" {
   expect tied.compare_by_blocks("a", "b").caution.is_empty()
   expect over.compare_by_blocks("a", "b").caution == ["b"]
 }
+
+test "both are named if the correction accounts for their differences, with a slope in sevenths" {
+  effect = each(0.0, 1.0, 1e15)
+  records = plots("a", [6.0, 8.0, 10.0, 3.0], [0.0, 7.0, 0.0, 14.0])
+    + plots("b", [9.0, 5.0, 22.0, 3.0].map(value => some(value + effect)), [7.0, 0.0, 28.0, 14.0])
+  result = totals_of(records).compare_by_blocks("a", "b")
+  expect result.correction == :applied(3.0 / 7.0) and result.absolute.value == effect
+  expect result.caution == ["a", "b"]
+}
+
+test "and if it lends noise to differences that have none" {
+  records = plots("a", [6.0, 8.0, 10.0], [1.0, 0.0, 0.0])
+    + plots("b", [7.0, 9.0, 11.0], [0.0, 0.0, 1.0])
+    + plots("c", [1.0, 9.0, 5.0], [0.0, 5.0, 0.0])
+  result = totals_of(records, [1, 1, 1]).compare_by_blocks("a", "b")
+  expect result.standard_error > 0.1 and result.caution == ["a", "b"]
+}
+
+test "a group is named if the correction accounts for its ratios, or lends them noise" {
+  // a's noise is unrelated to the earlier measurement, so the slope is 3/7 for the first of these.
+  yields: List<F64?> = each([8.0, 2.0, 8.0, 2.0], [5.0, 5.0, 5.0, 5.0])
+  records = plots("a", [-2.0, 4.0, -4.0, 2.0], [-7.0, 7.0, -7.0, 7.0])
+    + plots("b", yields, [7.0, -7.0, 7.0, -7.0])
+  result = totals_of(records).compare_by_blocks("a", "b")
+  expect result.correction is :applied(_) and result.caution == ["b"]
+}
