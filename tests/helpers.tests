@@ -1,5 +1,6 @@
 import bytes
 import json
+import math { pi }
 import printf
 import random
 import uplift { Estimate, PlannedGroup, Record, Totals }
@@ -132,4 +133,46 @@ pub fn plots(group: Str, yields: [F64?], earlier: [F64?] = []) -> List<Record> {
 // Returns an estimate as text, to five significant digits.
 pub fn rounded(estimate: Estimate) -> Text {
   [estimate.value, estimate.low, estimate.high].map(x => printf.format_double(x, 'g', 5)).join(" ")
+}
+
+// Returns Student's probability between -t and t, by Simpson's rule on the angle whose tangent is
+// t / sqrt(degrees).
+pub fn probability_within(t: F64, degrees: F64) -> F64 {
+  steps = 2000
+  width = (t / degrees.sqrt()).atan() / F64(steps)
+  height = ((degrees + 1.0) / 2.0).gamma() / (degrees / 2.0).gamma() / pi.sqrt()
+  var area = 0.0
+  for step in 0..=steps {
+    weight = if step == 0 or step == steps { 1.0 } else if step % 2 == 1 { 4.0 } else { 2.0 }
+    area += weight * (F64(step) * width).cos().pow(degrees - 1.0)
+  }
+
+  2.0 * height * area * width / 3.0
+}
+
+// Returns an untidy trial of the first few groups, in up to 12 blocks. Plots are lost, repeated or
+// idle, and earlier measurements are small whole numbers that are often missing or the same.
+pub fn blocked_records(groups: Int, seed: Int) -> List<Record> {
+  var rng = random.new(seed), records = List<Record>()
+  lost = [0.0, 0.1, 0.3][rng.below(3)]
+  missing = [0.0, 0.0, 0.2][rng.below(3)]
+  (spread, step) = [(1, 0), (1, 1), (4, 0), (4, 0), (4, 1)][rng.below(5)]
+  (level, soil) = ([-30.0, 0.0, 30.0][rng.below(3)], [0.0, 3.0][rng.below(2)])
+  sizes = group_names.map(_ => [1, 1, 2, 6][rng.below(4)])
+  for stratum in block_names[..rng.between(2, 12)] {
+    (fertility, usual) = (level + soil * rng.normal(), rng.below(9))
+    for at, group in group_names[..groups] {
+      if rng.chance(lost) { continue }
+      for _ in 0..rng.between(1, sizes[at]) {
+        known = F64(usual + step * at + rng.below(spread))
+        earlier: F64? = if rng.chance(missing) { none } else { known }
+        denominator = if rng.chance(lost / 2.0) { 0.0 } else { F64(rng.between(1, 4)) }
+        numerator = denominator * (fertility + F64(at) + known) + rng.normal()
+        records.push(Record { group, stratum, numerator, denominator, earlier })
+      }
+    }
+  }
+
+  rng.shuffle(edit records)
+  records
 }

@@ -2,10 +2,9 @@
 // each participant a weight in each estimate, and takes variances and degrees of freedom from their
 // definitions. It's told which strata to pool and whether to correct, which decisions.tests checks.
 
-import math { pi }
 import random
 import uplift { Comparison, Estimate, Record }
-import ./helpers { group_names, sparse_records, totals_of }
+import ./helpers { group_names, probability_within, sparse_records, totals_of }
 
 const stratum_names: List<Text> = ["north", "south", "west"]
 
@@ -166,21 +165,6 @@ fn PlainFit.degrees_of_freedom(self, guess: Guess) -> F64 {
   }
 
   max(@variance(guess).powi(2) / spread, 1.0)
-}
-
-// Returns Student's probability between -t and t, by Simpson's rule on the angle whose tangent is
-// t / sqrt(degrees).
-fn probability_within(t: F64, degrees: F64) -> F64 {
-  steps = 2000
-  width = (t / degrees.sqrt()).atan() / F64(steps)
-  height = ((degrees + 1.0) / 2.0).gamma() / (degrees / 2.0).gamma() / pi.sqrt()
-  var area = 0.0
-  for step in 0..=steps {
-    weight = if step == 0 or step == steps { 1.0 } else if step % 2 == 1 { 4.0 } else { 2.0 }
-    area += weight * (F64(step) * width).cos().pow(degrees - 1.0)
-  }
-
-  2.0 * height * area * width / 3.0
 }
 
 // Checks an absolute interval, and returns how many standard errors it reaches.
