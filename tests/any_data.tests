@@ -3,7 +3,7 @@
 import json
 import random
 import uplift { CompareError, Comparison, Estimate, Probability, Record, Totals }
-import ./helpers { group_names, planned, reloaded, totals_of }
+import ./helpers { check_soundness, group_names, is_sound, is_within, scattered, totals_of }
 
 type Finite = F64 where it.is_finite()
 type Pick = Int where 0 <= it <= 2
@@ -58,42 +58,11 @@ fn outcome(totals: Totals, baseline: Str = "a", other: Str = "b") -> Outcome {
   :compared(totals.compare(baseline, other) catch error { return :refused(error) })
 }
 
-// Shuffles the records, deals them to four totals, and merges those in a random order. Each is
-// saved and read back before it's merged.
-fn scattered(take records: List<Record>, seed: Int) -> Totals {
-  var rng = random.new(seed), shards = List.filled(4, planned([1, 1, 1]))
-  rng.shuffle(edit records)
-  for record in records { shards[rng.below(4)].add(record) }
-  while shards.size > 1 {
-    taken = shards.swap_remove(rng.below(shards.size))
-    shards[rng.below(shards.size)].merge(reloaded(taken, as_json: rng.chance(0.5)))
-  }
-
-  shards[0]
-}
-
-fn is_sound(estimate: Estimate) -> Bool {
-  estimate.low.is_finite()
-    and estimate.high.is_finite()
-    and estimate.low <= estimate.value <= estimate.high
-}
-
-fn is_within(inner: Estimate, outer: Estimate) -> Bool {
-  is_sound(inner) and is_sound(outer) and outer.low <= inner.low and inner.high <= outer.high
-}
-
 fn check(records: [Record], seed: Int) {
   whole = outcome(totals_of(records, [1, 1, 1]))
   expect outcome(scattered(records, seed)) == whole
   :compared(result) = whole else return
-  expect is_sound(result.absolute) and is_sound(result.uncorrected)
-  if result.relative is some(found) { expect is_sound(found) }
-  expect result.standard_error >= 0.0 and (result.noise_removed else 0.0) <= 1.0
-  for group in [result.baseline, result.other] {
-    expect group.ratio.is_finite() and group.corrected_ratio.is_finite()
-  }
-
-  expect not "{result}".contains("inf") and not "{result}".contains("nan")
+  check_soundness(result)
   expect result.baseline.participants == records.count(record => record.group == "a")
 }
 

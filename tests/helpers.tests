@@ -3,7 +3,7 @@ import json
 import math { pi }
 import printf
 import random
-import uplift { Estimate, PlannedGroup, Record, Totals }
+import uplift { Comparison, Estimate, PlannedGroup, Record, Totals }
 
 pub const group_names: List<Text> = ["a", "b", "c"]
 pub const block_names: List<Text> = List.filled_by(100, at => "{at + 1}")
@@ -175,4 +175,39 @@ pub fn blocked_records(groups: Int, seed: Int) -> List<Record> {
 
   rng.shuffle(edit records)
   records
+}
+
+// Shuffles the records, deals them to four totals, and merges those in a random order. Each is
+// saved and read back before it's merged.
+pub fn scattered(take records: List<Record>, seed: Int) -> Totals {
+  var rng = random.new(seed), shards = List.filled(4, planned([1, 1, 1]))
+  rng.shuffle(edit records)
+  for record in records { shards[rng.below(4)].add(record) }
+  while shards.size > 1 {
+    taken = shards.swap_remove(rng.below(shards.size))
+    shards[rng.below(shards.size)].merge(reloaded(taken, as_json: rng.chance(0.5)))
+  }
+
+  shards[0]
+}
+
+pub fn is_sound(estimate: Estimate) -> Bool {
+  estimate.low.is_finite()
+    and estimate.high.is_finite()
+    and estimate.low <= estimate.value <= estimate.high
+}
+
+pub fn is_within(inner: Estimate, outer: Estimate) -> Bool {
+  is_sound(inner) and is_sound(outer) and outer.low <= inner.low and inner.high <= outer.high
+}
+
+pub fn check_soundness(result: Comparison) {
+  expect is_sound(result.absolute) and is_sound(result.uncorrected)
+  if result.relative is some(found) { expect is_sound(found) }
+  expect result.standard_error >= 0.0 and (result.noise_removed else 0.0) <= 1.0
+  for group in [result.baseline, result.other] {
+    expect group.ratio.is_finite() and group.corrected_ratio.is_finite()
+  }
+
+  expect not "{result}".contains("inf") and not "{result}".contains("nan")
 }
