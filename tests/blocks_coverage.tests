@@ -1,0 +1,97 @@
+// Runs many blocked trials whose true answer is known, and counts how often the intervals hold it.
+
+import random { Rng }
+import uplift { CompareError, Comparison, Estimate, Record }
+import ./helpers { block_names, group_names, planned }
+
+// Fractions of the trials that could be compared. The second is of those with a relative interval.
+data Rates { held: F64, held_relative: F64, cautioned: F64, missed_silently: F64 }
+
+// Over this many runs, a rate of 0.95 is measured with a standard error of 0.005.
+const runs = 2000
+
+fn holds(estimate: Estimate, truth: F64) -> Bool { estimate.low <= truth <= estimate.high }
+
+// `sizes` has each group's participants in a block, and `lost` is each one's chance of being lost.
+// Group b's numerators are raised by the fraction `lift`, and `level` is the true ratio without it.
+data Design { blocks: Int, sizes: List<u32>, lost: F64 = 0.0, lift: F64 = 0.0, level: F64 = 0.0 }
+
+// `draw` is given the block's soil, and returns a numerator, denominator and earlier measurement.
+fn Design.rates(self, draw: fn(F64, edit Rng) -> (F64, F64, F64?)) -> Rates {
+  var rng = random.new(2027), results = List<Comparison>()
+  for _ in 0..runs {
+    var totals = planned(@sizes)
+    for stratum in block_names[..@blocks] {
+      soil = rng.normal()
+      for at, size in @sizes {
+        for _ in 0..size {
+          (value, denominator, earlier) = draw(soil, edit rng)
+          numerator = if at == 1 { value * (1.0 + @lift) } else { value }
+          if rng.chance(@lost) { continue }
+          totals.add(Record { group: group_names[at], stratum, numerator, denominator, earlier })
+        }
+      }
+    }
+
+    results.push(
+      totals.compare_by_blocks("a", "b") catch CompareError { reason: :too_few_blocks, .. } {
+        continue
+      }
+    )
+  }
+
+  misses = results.filter(result => not holds(result.absolute, @lift * @level))
+  relatives = results.filter_map(result => result.relative)
+  Rates {
+    held: 1.0 - F64(misses.size) / F64(results.size),
+    held_relative: F64(relatives.count(found => holds(found, @lift))) / F64(relatives.size),
+    cautioned: F64(results.count(result => not result.caution.is_empty())) / F64(results.size),
+    missed_silently: F64(misses.count(result => result.caution.is_empty())) / F64(results.size),
+  }
+}
+
+test "95% intervals hold a yield's gain 95% of the time, with lost plots and the correction" {
+  set_time_limit(120s)
+  (blocks, groups, lost) = each((3, 2, 0.0), (6, 2, 0.0), (6, 3, 0.15), (12, 3, 0.15))
+  is_measured = each(false, true)
+  design = Design { blocks, sizes: List.filled(groups, u32(1)), lost, lift: 0.2, level: 40.0 }
+  found = design.rates((soil, edit rng) => {
+    (area, last_year) = ((0.3 * rng.normal()).exp(), 3.0 * soil + 2.0 * rng.normal())
+    (
+      area * (40.0 + last_year + rng.normal()),
+      area,
+      if is_measured { some(last_year) } else { none },
+    )
+  })
+
+  expect found.held.is_near(0.95, 0.02) and found.cautioned == 0.0
+
+  // The relative interval also takes in the baseline's spread over the blocks. It's too wide if
+  // that is judged by the one degree of freedom that three corrected blocks leave, as README.md
+  // says.
+  (rate, tolerance) = if blocks == 3 and is_measured { (0.99, 0.005) } else { (0.95, 0.02) }
+  expect found.held_relative.is_near(rate, tolerance)
+}
+
+type Outcome = rare | nearly_certain | skewed | skewed_on_uneven_soil | order_values
+
+fn Outcome.draw(self, soil: F64, edit rng: Rng) -> (F64, F64, F64?) {
+  match self {
+    :rare => (if rng.chance(0.02) { 1.0 } else { 0.0 }, 1.0, none)
+    :nearly_certain => (if rng.chance(0.9) { 1.0 } else { 0.0 }, 1.0, none)
+    :skewed => ((1.5 * rng.normal()).exp(), 1.0, none)
+    :skewed_on_uneven_soil => (20.0 * soil + (1.5 * rng.normal()).exp(), 1.0, none)
+    :order_values => {
+      orders = F64(rng.between(1, 3))
+      (orders * rng.normal().exp(), orders, none)
+    }
+  }
+}
+
+test "with rare or skewed data, at most about 5 results in 100 miss with no caution" {
+  set_time_limit(120s)
+  sizes: List<u32> = each([1, 1], [3, 1], [1, 19])
+  outcome = each(Outcome.all)
+  found = Design { blocks: 10, sizes }.rates((soil, edit rng) => outcome.draw(soil, edit rng))
+  expect found.missed_silently <= 0.07
+}
