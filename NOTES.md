@@ -1,7 +1,11 @@
 # Notes
 
 ## Open questions about the spec
-None.
+- **Should the caution for unequal numbers in a block stay?** It isn't in the ticket, and was added to
+  keep rule 3. A block's ratio is biased by how many participants it has, if those with large
+  denominators have different ratios. With 2 against 1 in each of 100 blocks, 58 results in 100 can
+  miss, and the ticket's caution marks none. So both groups are also named when that bias is found, as
+  README.md describes. No number changes. The other way is to except this from rule 3.
 
 ## Rules that must always hold
 Rules 1 to 7 are for both `compare` and `compare_by_blocks`.

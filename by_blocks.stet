@@ -10,6 +10,9 @@ pub data Blocks {
   left_out: List<LeftOutBlock>,
   // Whether any block, used or not, holds two different earlier measurements.
   earlier_varies: Bool,
+  // Whether the groups' unequal numbers in the blocks are found to bias the difference between
+  // their ratios. If so, the caution names both, and `compare` is the one to use.
+  may_be_biased: Bool,
 }
 
 // A block, with its number of participants from each compared group.
@@ -43,6 +46,9 @@ pub fn Totals.compare_by_blocks(
       after = read_off_blocks(corrected, confidence)
     }
 
+    may_be_biased =
+      size_bias.is_harmful(used.map(block => block.size_bias(first, second)), after.variance)
+    if may_be_biased { quiet = Quiet { baseline: true, other: true } }
     Comparison {
       baseline: @group_result(first, before.baseline, after.baseline),
       other: @group_result(second, before.other, after.other),
@@ -60,6 +66,7 @@ pub fn Totals.compare_by_blocks(
         used: used.size,
         left_out: left_out(blocks, first, second),
         earlier_varies: blocks.any(block => block.earlier_varies),
+        may_be_biased,
       },
     }
   } catch reason {

@@ -23,7 +23,7 @@ pub data Comparison {
   // The strata that were treated as one, because some had fewer than two of a group.
   pooled_strata: List<Text>,
   // The compared groups that may show too little noise, with the baseline first. If there are any,
-  // the intervals may be too narrow.
+  // the intervals may be too narrow. By blocks, it also names both if `blocks.may_be_biased`.
   caution: List<Text>,
   // If there's a warning, don't trust the rest until you know its cause.
   warning: SplitWarning?,

@@ -6,7 +6,7 @@ Comparison is Shown {
   fn text(self) -> Text {
     var lines = List<Text>()
     if @warning is some(warning) { lines.push("WARNING: {warning}") }
-    if not @caution.is_empty() { lines.push("CAUTION: {describe_caution(@caution)}") }
+    if not @caution.is_empty() { lines.push("CAUTION: {@describe_caution()}") }
     level = printf.format_double(100.0 * @confidence, 'g', 12)
     method = if @blocks is none { "" } else { " by blocks" }
     lines.push("{@other.name} against {@baseline.name}{method}, with {level}% intervals")
@@ -27,8 +27,12 @@ Comparison is Shown {
   }
 }
 
-fn describe_caution(groups: [Text]) -> Text {
-  names = groups.map(name => "\"{name}\"").join(" and ")
+fn Comparison.describe_caution(self) -> Text {
+  names = @caution.map(name => "\"{name}\"").join(" and ")
+  if @blocks is some(blocks) and blocks.may_be_biased {
+    return "{names} have unequal numbers within blocks, which may bias the difference in their ratios"
+  }
+
   "{names} may show too little noise, so the intervals may be too narrow"
 }
 

@@ -17,6 +17,7 @@ import ./analysis/cell { Cell, SavedCell }
 import ./analysis/fit { Fit }
 import ./analysis/paired { PairedFit, Quiet }
 import ./analysis/sample { Profile, Sample }
+import ./analysis/size_bias
 import ./analysis/slope { Search, Slope }
 import ./analysis/strata { Pooling, Stratum }
 import ./analysis/uncertain { Interval, Uncertain }

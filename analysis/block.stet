@@ -1,8 +1,9 @@
 // A block is a stratum in which each group is reduced to one observation.
 
 import ../numerics/fraction { Fraction }
-import ../numerics/wide
+import ../numerics/wide { Wide }
 import ./cell { Cell, Moments, Variable }
+import ./size_bias
 
 // There's a count and an observation for each group, in the plan's order. A group is present, and
 // has an observation, if its denominators add up to more than 0.
@@ -10,6 +11,8 @@ pub data Block {
   name: Text,
   counts: List<Size>,
   observations: List<Observation?>,
+  // How much each group's ratio goes by its number of participants. See size_bias.stet.
+  leans: List<Wide>,
   // Whether two of the participants, of any groups, have earlier measurements that differ.
   earlier_varies: Bool,
 }
@@ -30,6 +33,7 @@ pub fn Block.new(name: Str, cells: [Cell]) -> Block {
     name,
     counts: cells.map(cell => cell.count),
     observations: groups.map(group => observation_of(group, mean)),
+    leans: groups.map(group => size_bias.lean_of(group)),
     earlier_varies: squares.mul(measured) != total.squared(),
   }
 }
@@ -64,4 +68,12 @@ pub fn Block.observation(self, group: Size) -> Observation {
 pub fn Block.difference(self, baseline: Size, other: Size) -> Observation {
   (first, second) = (@observation(baseline), @observation(other))
   Observation { ratio: second.ratio.minus(first.ratio), excess: second.excess.minus(first.excess) }
+}
+
+// Returns the difference that's to be expected just from the two groups' numbers of participants.
+// The lean is the larger group's, since the smaller may have only one participant.
+pub fn Block.size_bias(self, baseline: Size, other: Size) -> Wide {
+  (first, second) = (wide.of_int(@counts[baseline]), wide.of_int(@counts[other]))
+  larger = if @counts[baseline] > @counts[other] { baseline } else { other }
+  @leans[larger].mul(second.sub(first)).div(first.mul(second))
 }

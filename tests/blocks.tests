@@ -42,7 +42,7 @@ test "each block counts equally, whatever its plots' number and size" {
   result = totals_of(harvests()).compare_by_blocks("a", "b")
   expect result.baseline.ratio == 7.75 and result.other.ratio == 8.625
   expect result.baseline.participants == 5 and result.other.participants == 4
-  expect rounded(result.absolute) == "0.875 0.36143 1.3886"
+  expect rounded(result.absolute) == "0.875 0.36143 1.3886" and result.caution.is_empty()
   relative = result.relative else panic("the baseline is far from 0")
   expect relative.value.is_near(0.1129, 5e-5)
   expect relative.low.is_near(0.03859, 5e-6) and relative.high.is_near(0.2469, 5e-5)

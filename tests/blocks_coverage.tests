@@ -95,3 +95,52 @@ test "with rare or skewed data, at most about 5 results in 100 miss with no caut
   found = Design { blocks: 10, sizes }.rates((soil, edit rng) => outcome.draw(soil, edit rng))
   expect found.missed_silently <= 0.07
 }
+
+// How a shopper's purchases go with their visits. In each of these, the ratio follows the visits.
+type Habit = keen_visitors | chancy_purchases | fixed_budget | lognormal_visits
+
+fn Habit.draw(self, edit rng: Rng) -> (F64, F64, F64?) {
+  visits = rng.between(1, 20)
+  rate = 0.1 + 0.02 * F64(visits)
+  match self {
+    :keen_visitors => (F64(visits) * (rate + 0.05 * rng.normal()), F64(visits), none)
+    :chancy_purchases => (
+      F64(List.filled_by(visits, _ => rng.chance(rate)).count(bought => bought)),
+      F64(visits),
+      none,
+    )
+    :fixed_budget => (10.0 + rng.normal(), F64(visits), none)
+    :lognormal_visits => {
+      keenness = rng.normal()
+      (keenness.exp() * (5.0 + 0.5 * keenness + rng.normal()), keenness.exp(), none)
+    }
+  }
+}
+
+test "nor do more miss with none when unequal numbers in a block bias the groups' ratios" {
+  set_time_limit(120s)
+  (blocks, first, second) = each((10, 2, 1), (40, 1, 3), (20, 9, 1))
+  habit = each(Habit.all)
+  found =
+    Design { blocks, sizes: [u32(first), u32(second)] }.rates((_, edit rng) => habit.draw(edit rng))
+  expect found.missed_silently <= 0.07
+}
+
+test "that bias can make most intervals miss, and an even split doesn't have it" {
+  set_time_limit(120s)
+  (first, held, cautioned) = each((2, 0.42, 1.0), (1, 0.95, 0.0))
+  found = Design { blocks: 100, sizes: [u32(first), 1] }.rates(
+    (_, edit rng) => Habit.keen_visitors.draw(edit rng)
+  )
+  expect found.held.is_near(held, 0.025) and found.cautioned == cautioned
+}
+
+test "unequal numbers of uneven plots seldom get a caution if the yield doesn't follow the area" {
+  set_time_limit(120s)
+  found = Design { blocks: 20, sizes: [2, 1] }.rates((soil, edit rng) => {
+    area = (0.8 * rng.normal()).exp()
+    (area * (40.0 + 5.0 * soil + rng.normal()), area, none)
+  })
+
+  expect found.held.is_near(0.95, 0.02) and found.cautioned <= 0.01
+}

@@ -1,8 +1,9 @@
 // Checks comparisons by blocks against a plain version, which keeps the records, works in floats
 // and follows README.md's formulas as they're written.
 
+import random
 import uplift { CompareError, Comparison, Correction, Estimate, LeftOutBlock, Record }
-import ./helpers { blocked_records, group_names, probability_within, totals_of }
+import ./helpers { block_names, blocked_records, group_names, probability_within, totals_of }
 
 fn mean(numbers: [F64]) -> F64 { numbers.sum() / F64(numbers.size) }
 fn scatter(numbers: [F64]) -> F64 { numbers.sum(x => (x - mean(numbers)).powi(2)) }
@@ -134,6 +135,25 @@ fn Pair.cautions(self, group: Str, rival: Str) -> Bool {
   v < tiny or scatter(@gaps()) < tiny or (n < m and v * n / m + w * m / n > 2.0 * (v + w))
 }
 
+fn Pair.size_bias(self, block: Str) -> F64 {
+  (first, second) = (@trial.members(@baseline, block), @trial.members(@other, block))
+  if first.size == second.size { return 0.0 }
+  larger = if first.size > second.size { first } else { second }
+  ratio = @trial.ratio(larger[0].group, block)
+  covariance =
+    larger.sum(r => (r.numerator - ratio * r.denominator) * r.denominator) / F64(larger.size - 1)
+  covariance / mean(larger.map(r => r.denominator)).powi(2)
+    * (1.0 / F64(first.size) - 1.0 / F64(second.size))
+}
+
+fn Pair.may_be_biased(self) -> Bool {
+  biases = @used().map(block => @size_bias(block))
+  (size, degrees) = (mean(biases).abs(), F64(biases.size - 1))
+  size > 0.3 * @variance().sqrt()
+    and probability_within(size / (scatter(biases) / degrees / F64(biases.size)).sqrt(), degrees)
+      > 0.99
+}
+
 fn Pair.left_out(self) -> List<LeftOutBlock> {
   var found = List<LeftOutBlock>()
   for name in @trial.blocks() {
@@ -177,7 +197,9 @@ fn check(before: Pair, result: Comparison) {
   named = [(baseline, other), (other, baseline)].filter(
     ((group, rival)) => before.cautions(group, rival) or after.cautions(group, rival)
   )
-  expect result.caution == named.map(pair => pair.0)
+  expect result.blocks?.may_be_biased == after.may_be_biased()
+  expect result.caution
+    == if after.may_be_biased() { [baseline, other] } else { named.map(pair => pair.0) }
 }
 
 test "a comparison by blocks agrees with the plain version" {
@@ -212,4 +234,35 @@ test "a comparison by blocks agrees with the plain version" {
   expect results.any(result => result.correction is :skipped_too_little_data)
   expect results.any(result => result.relative is none)
   expect results.any(result => not result.caution.is_empty())
+}
+
+test "so does one whose ratios follow their denominators, with a caution for bias or without" {
+  (baseline, other) = each(("a", "b"), ("b", "a"))
+  var cautions = 0
+  for seed in 0..100 {
+    var rng = random.new(seed), records = List<Record>()
+    (size, pull) = (rng.between(2, 8), 2.0 * rng.float() - 1.0)
+    for stratum in block_names[..rng.between(6, 20)] {
+      for at in 0..size + rng.between(1, 3) {
+        (denominator, earlier) = (F64(rng.between(1, 9)), rng.normal())
+        numerator = denominator * (20.0 + pull * denominator + earlier + rng.normal())
+        records.push(Record {
+          group: if at < size { "a" } else { "b" },
+          stratum,
+          numerator,
+          denominator,
+          earlier,
+        })
+      }
+    }
+
+    result = totals_of(records).compare_by_blocks(baseline, other)
+    check(
+      Pair { trial: Trial { records, groups: ["a", "b"] }, baseline, other, coefficient: none },
+      result,
+    )
+    if result.blocks?.may_be_biased == true { cautions += 1 }
+  }
+
+  expect 15 <= cautions <= 85
 }
