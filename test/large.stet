@@ -86,9 +86,56 @@ fn check_sizes() {
   }
 }
 
+// Returns how long a comparison by blocks takes with one plot in every cell, and then doubled.
+fn time_by_blocks(groups: Int, blocks: Int, doublings: Int = 0) -> Duration {
+  var rng = random.new(1)
+  var totals = Totals(List.filled_by(groups, at => PlannedGroup { name: "{at}" }))
+  for block in 0..blocks {
+    soil = 10.0 * rng.normal()
+    for group in 0..groups {
+      (area, earlier) = (1.0 + rng.float(), soil + rng.normal())
+      totals.add(Record {
+        group: "{group}",
+        stratum: "{block}",
+        numerator: area * (40.0 + effect * F64(group) + earlier + rng.normal()),
+        denominator: area,
+        earlier,
+      })
+    }
+  }
+
+  for _ in 0..doublings { totals.merge(copy totals) }
+  started = Clock.monotonic()
+  result = totals.compare_by_blocks("0", "1", confidence: 0.999)
+  took = Clock.monotonic() - started
+  Console.print("{groups} groups in {blocks} blocks of {1 << doublings} each compared in {took}")
+  is_right = result.blocks?.used == blocks
+    and result.absolute.low < effect < result.absolute.high
+    and result.correction is :applied(coefficient)
+    and coefficient.is_near(1.0, 0.05)
+  if not is_right { fail WrongAnswer { problem: "{result}" } }
+  took
+}
+
+// By blocks, as many cells take about as long as they do in the usual comparison.
+fn check_blocks() {
+  usual = time_to_compare(groups: 2, strata: 10_000)
+  for (groups, blocks, doublings) in [
+    (2, 10_000, 0),
+    (2, 10_000, 39),
+    (100, 200, 0),
+    (5000, 4, 0),
+  ] {
+    if time_by_blocks(groups, blocks, doublings) > usual * 10 {
+      fail WrongAnswer { problem: "{groups} groups in {blocks} blocks take over ten times as long" }
+    }
+  }
+}
+
 fn main() {
   run(participants: 10_000_000, strata: 10)
   run(participants: 200_000, strata: 10_000)
   check_layouts()
   check_sizes()
+  check_blocks()
 }
