@@ -27,28 +27,93 @@ pub fn Totals.compare_by_blocks(
   confidence: Probability = 0.95,
   false_alarm_rate: Probability = default_false_alarm_rate,
 ) -> Comparison fails CompareError {
+  claim if succeeds { identical(result.warning, @split_warning(false_alarm_rate)) }
+  claim if fails CompareError { warning, .. } {
+    identical(warning, @split_warning(false_alarm_rate))
+  }
+
+  claim if succeeds {
+    result.baseline.name == baseline and result.other.name == other
+  }
+
+  claim if succeeds { result.baseline.participants == @participants(baseline) }
+  claim if succeeds { result.other.participants == @participants(other) }
+  claim if succeeds { result.pooled_strata.is_empty() }
+  claim if succeeds and result.correction is not :applied(_) {
+    identical(result.absolute, result.uncorrected)
+      and identical(result.baseline.corrected_ratio, result.baseline.ratio)
+      and identical(result.other.corrected_ratio, result.other.ratio)
+  }
+
+  // It gives the number of blocks that have both groups, and lists those that it left out.
+  claim if succeeds {
+    baseline != other
+      and @position(baseline) is some(first)
+      and @position(other) is some(second)
+      and result.blocks is some(found)
+      and found.used == @blocks().count(block => is_used(block, first, second))
+      and found.used >= 2
+      and lists_unused(found.left_out, @blocks(), first, second)
+  }
+
+  // Those in the used blocks and those who are listed add up to each group's whole count.
+  claim if succeeds {
+    @position(baseline) is some(first)
+      and @position(other) is some(second)
+      and result.blocks is some(found)
+      and in_use(@blocks(), first, first, second) + found.left_out.sum(block => block.baseline)
+        == result.baseline.participants
+      and in_use(@blocks(), second, first, second) + found.left_out.sum(block => block.other)
+        == result.other.participants
+  }
+
+  // The correction is skipped if no block's earlier measurements vary, or else with under three
+  // complete blocks.
+  claim if succeeds and not @blocks().any(block => block.earlier_varies) {
+    result.correction is :skipped_no_variation
+  }
+
+  claim if succeeds {
+    (result.correction is :skipped_too_little_data)
+      == (@blocks().any(block => block.earlier_varies)
+        and @blocks().count(block => block.is_complete()) < 3)
+  }
+
+  // A refusal over a group's name or the number of blocks is true.
+  claim if fails CompareError { reason, .. } { @bears_out_by_blocks(reason, baseline, other) }
+
+  // The caution only names the compared groups, once each, with the baseline first.
+  claim if succeeds {
+    result.caution.is_empty()
+      or (result.caution is [only] and (only == baseline or only == other))
+      or (result.caution is [one, two] and one == baseline and two == other)
+  }
+
+  // A compared group is always named if its ratios have no scatter, or if the differences have
+  // none, with the correction or without it.
+  claim if succeeds and @has_no_scatter(baseline, other, :baseline) { result.caution.has(baseline) }
+  claim if succeeds and @has_no_scatter(baseline, other, :other) { result.caution.has(other) }
+
   split = @split_warning(false_alarm_rate)
   {
     first = @position(baseline) else fail Obstacle.unknown_group(baseline)
     second = @position(other) else fail Obstacle.unknown_group(other)
     if first == second { fail Obstacle.same_group }
     blocks = @blocks()
-    used = blocks.filter(block => block.has(first) and block.has(second))
+    used = with_both(blocks, first, second)
     if used.size < 2 { fail Obstacle.too_few_blocks }
-    (line, correction) = correction_of(block_slope.of_blocks(blocks))
-    plain = PairedFit(used, first, second, none)
-    var quiet = plain.too_quiet()
-    before = read_off_blocks(plain, confidence)
-    var after = copy before
-    if line is not none {
-      corrected = PairedFit(used, first, second, line)
-      quiet = quiet.together_with(corrected.too_quiet())
-      after = read_off_blocks(corrected, confidence)
+    model = BlockModel(blocks, used, first, second)
+    prove if @has_no_scatter(baseline, other, :baseline) { model.has_no_scatter(:baseline) }
+    prove if @has_no_scatter(baseline, other, :other) { model.has_no_scatter(:other) }
+    before = read_off_blocks(model.plain, confidence)
+    after = if model.corrected is some(refit) {
+      read_off_blocks(refit, confidence)
+    } else {
+      copy before
     }
 
-    may_be_biased =
-      size_bias.is_harmful(used.map(block => block.size_bias(first, second)), after.variance)
-    if may_be_biased { quiet = Quiet { baseline: true, other: true } }
+    biases = used.map(block => block.size_bias(first, second))
+    may_be_biased = size_bias.is_harmful(biases, after.variance)
     Comparison {
       baseline: @group_result(first, before.baseline, after.baseline),
       other: @group_result(second, before.other, after.other),
@@ -56,11 +121,11 @@ pub fn Totals.compare_by_blocks(
       absolute: after.absolute,
       relative: after.relative.map(interval => estimate_of(interval)),
       standard_error: float_of(after.variance.sqrt()),
-      correction,
+      correction: model.correction,
       uncorrected: before.absolute,
       noise_removed: fraction_removed(before.variance, after.variance),
       pooled_strata: [],
-      caution: names_of(quiet, baseline, other),
+      caution: if may_be_biased { [baseline, other] } else { model.too_quiet(baseline, other) },
       warning: split,
       blocks: Blocks {
         used: used.size,
@@ -74,27 +139,89 @@ pub fn Totals.compare_by_blocks(
   }
 }
 
+// Two groups' fits, without the correction and with it.
+type BlockModel { plain: PairedFit, corrected: PairedFit?, correction: Correction }
+
+// The slope comes from all of the blocks, so it's the same whichever groups are compared.
+fn BlockModel.new(blocks: [Block], used: [Block], baseline: Size, other: Size) -> BlockModel
+    fails Obstacle {
+  (line, correction) = correction_of(block_slope.of_blocks(blocks))
+  corrected: PairedFit? = if line is none { none } else { PairedFit(used, baseline, other, line) }
+  BlockModel { plain: PairedFit(used, baseline, other, none), corrected, correction }
+}
+
+// Takes the groups' names, and returns those that may show too little noise in either fit.
+fn BlockModel.too_quiet(self, baseline: Str, other: Str) -> List<Text> {
+  claim if @has_no_scatter(:baseline) { result.has(baseline) }
+  claim if @has_no_scatter(:other) { result.has(other) }
+  claim result.is_empty()
+    or (result is [only] and (only == baseline or only == other))
+    or (result is [one, two] and one == baseline and two == other)
+
+  before = @plain.too_quiet()
+  after = if @corrected is some(refit) { refit.too_quiet() } else { before }
+  var names = List<Text>()
+  if before.baseline or after.baseline { names.push(baseline) }
+  if before.other or after.other { names.push(other) }
+  names
+}
+
 // They're in order of name, so that no rounding depends on the order of the records.
 fn Totals.blocks(self) -> List<Block> {
-  @stratum_names().keys().sorted().map(name => Block(name, @cells_in(name)))
+  claim result.map(block => block.name) == @stratum_names().keys().sorted()
+
+  // They have each group's exact count, in each stratum and overall.
+  claim every block in result {
+    every at, group in @groups { block.count(at) == group.count(block.name) }
+  }
+
+  claim every at, group in @groups { result.sum(block => block.count(at)) == group.size }
+
+  names = @stratum_names()
+  sorted = names.keys().sorted()
+  found = sorted.map(name => Block(name, @cells_in(name)))
+  prove every at, group in @groups { found.sum(block => block.count(at)) == group.size } by {
+    counted_in_order(group, names)
+    prove every i, name in sorted { found[i].count(at) == group.count(name) }
+    prove found.sum(block => block.count(at)) == sorted.sum(name => group.count(name))
+  }
+
+  found
+}
+
+// Counting a group's strata in order of name finds everybody.
+proof fn counted_in_order(group: Group, names: Set<Text>) {
+  require every name, _ in group.strata { names.has(name) }
+
+  claim names.keys().sorted().sum(name => group.count(name)) == group.size
+
+  counted_by_name(group, names.keys())
+  permutation_sum(names.keys().sorted(), names.keys(), name => group.count(name))
+}
+
+fn with_both(blocks: [Block], baseline: Size, other: Size) -> List<Block> {
+  claim result.size == blocks.count(block => is_used(block, baseline, other))
+
+  blocks.filter(block => block.has(baseline) and block.has(other))
 }
 
 fn left_out(blocks: [Block], baseline: Size, other: Size) -> List<LeftOutBlock> {
+  claim lists_unused(result, blocks, baseline, other)
+  claim result.sum(block => block.baseline) + in_use(blocks, baseline, baseline, other)
+    == blocks.sum(block => block.count(baseline))
+  claim result.sum(block => block.other) + in_use(blocks, other, baseline, other)
+    == blocks.sum(block => block.count(other))
+
   blocks
-    .filter(block => not (block.has(baseline) and block.has(other)))
+    .filter(
+      block => not (block.has(baseline) and block.has(other))
+        and (block.counts[baseline] > 0 or block.counts[other] > 0)
+    )
     .map(block => LeftOutBlock {
       name: block.name,
       baseline: block.counts[baseline],
       other: block.counts[other],
     })
-    .filter(block => block.baseline > 0 or block.other > 0)
-}
-
-fn names_of(quiet: Quiet, baseline: Str, other: Str) -> List<Text> {
-  var names = List<Text>()
-  if quiet.baseline { names.push(baseline) }
-  if quiet.other { names.push(other) }
-  names
 }
 
 fn read_off_blocks(fitted: PairedFit, confidence: F64) -> Reading fails Obstacle {
@@ -104,4 +231,58 @@ fn read_off_blocks(fitted: PairedFit, confidence: F64) -> Reading fails Obstacle
     fitted.mean(fitted.difference),
     fitted.critical_value(confidence),
   )
+}
+
+// The claims above are written in these terms.
+
+spec fn is_used(block: Block, baseline: Int, other: Int) -> Bool {
+  block.observations.get(baseline) is some(some(_))
+    and block.observations.get(other) is some(some(_))
+}
+
+// Returns the number of a group's participants in the used blocks.
+spec fn in_use(blocks: [Block], group: Int, baseline: Int, other: Int) -> Int {
+  blocks.filter(block => is_used(block, baseline, other)).sum(block => block.count(group))
+}
+
+// The list is of just the unused blocks that have either group, in order, with their counts.
+spec fn lists_unused(listed: [LeftOutBlock], blocks: [Block], baseline: Int, other: Int) -> Bool {
+  unused = blocks.filter(
+    block => not is_used(block, baseline, other) and block.count(baseline) + block.count(other) > 0
+  )
+  listed.size == unused.size and every at, block in unused {
+    listed[at].name == block.name
+      and listed[at].baseline == block.count(baseline)
+      and listed[at].other == block.count(other)
+  }
+}
+
+spec type Side = baseline | other
+
+spec fn Totals.has_no_scatter(self, baseline: Str, other: Str, side: Side) -> Bool {
+  @position(baseline) is some(first)
+    and @position(other) is some(second)
+    and BlockModel.new(@blocks(), with_both(@blocks(), first, second), first, second) returns model
+    and model.has_no_scatter(side)
+}
+
+spec fn BlockModel.has_no_scatter(self, side: Side) -> Bool {
+  is_flat(@plain, side) or (@corrected is some(refit) and is_flat(refit, side))
+}
+
+spec fn is_flat(fitted: PairedFit, side: Side) -> Bool {
+  fitted.difference.is_constant()
+    or if side is :baseline { fitted.baseline.is_constant() } else { fitted.other.is_constant() }
+}
+
+// Whether a result is too large is left to the tests.
+spec fn Totals.bears_out_by_blocks(self, reason: Obstacle, baseline: Str, other: Str) -> Bool {
+  match reason {
+    :unknown_group(_) | :same_group => @bears_out(reason, baseline, other)
+    :too_few_blocks => @position(baseline) is some(first)
+      and @position(other) is some(second)
+      and @blocks().count(block => is_used(block, first, second)) < 2
+    :too_large => true
+    :too_few_participants(_) | :zero_denominator(_) => false
+  }
 }

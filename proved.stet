@@ -12,3 +12,12 @@ pub fn corrections(totals: Totals, a: Question, b: Question) -> (Correction, Cor
   second = totals.compare(b.baseline, b.other, b.confidence, b.rate)
   (first.correction, second.correction)
 }
+
+// So they are by blocks.
+pub fn corrections_by_blocks(totals: Totals, a: Question, b: Question) -> (Correction, Correction) {
+  claim if succeeds { identical(result.0, result.1) }
+
+  first = totals.compare_by_blocks(a.baseline, a.other, a.confidence, a.rate)
+  second = totals.compare_by_blocks(b.baseline, b.other, b.confidence, b.rate)
+  (first.correction, second.correction)
+}

@@ -21,6 +21,11 @@ pub data Block {
 pub data Observation { ratio: Fraction, excess: Fraction }
 
 pub fn Block.new(name: Str, cells: [Cell]) -> Block {
+  claim result.name == name
+    and result.counts.size == cells.size
+    and result.observations.size == cells.size
+  claim every at, cell in cells { result.counts[at] == cell.count }
+
   groups = cells.map(cell => cell.moments())
   earlier = Variable.earlier.alone()
   measured = wide.sum(groups, group => group.total(Variable.has_earlier.alone()))
@@ -77,3 +82,6 @@ pub fn Block.size_bias(self, baseline: Size, other: Size) -> Wide {
   larger = if @counts[baseline] > @counts[other] { baseline } else { other }
   @leans[larger].mul(second.sub(first)).div(first.mul(second))
 }
+
+// Claims about counts are written in this term.
+pub spec fn Block.count(self, group: Int) -> Int { @counts.get(group) else 0 }

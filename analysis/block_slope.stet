@@ -12,6 +12,11 @@ const min_complete_blocks = 3
 // Fits one slope to the complete blocks by least squares, with an effect for each block and each
 // group. The slope's scatter is that of the excesses that those effects leave.
 pub fn of_blocks(blocks: [Block]) -> Search {
+  spec varies = blocks.any(block => block.earlier_varies)
+
+  claim if not varies { result is :no_variation }
+  claim (result is :too_little_data) == (varies and blocks.count(block => block.is_complete()) < 3)
+
   if not blocks.any(block => block.earlier_varies) { return :no_variation }
   complete = blocks.filter(block => block.is_complete())
   if complete.size < min_complete_blocks { return :too_little_data }

@@ -91,6 +91,9 @@ pub fn PairedFit.critical_value(self, confidence: F64) -> Wide {
 pub data Quiet { baseline: Bool, other: Bool }
 
 pub fn PairedFit.too_quiet(self) -> Quiet {
+  claim if @difference.is_constant() or @baseline.is_constant() { result.baseline }
+  claim if @difference.is_constant() or @other.is_constant() { result.other }
+
   if @difference.noise().is_absent() { return Quiet { baseline: true, other: true } }
   (first, second) = (@baseline.noise(), @other.noise())
   Quiet {
@@ -99,6 +102,5 @@ pub fn PairedFit.too_quiet(self) -> Quiet {
   }
 }
 
-pub fn Quiet.together_with(self, more: Quiet) -> Quiet {
-  Quiet { baseline: @baseline or more.baseline, other: @other or more.other }
-}
+// Claims about the caution are written in this term.
+pub spec fn Column.is_constant(self) -> Bool { @ratios.scatter().is_zero() }
