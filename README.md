@@ -37,6 +37,53 @@ new against usual, with 95% intervals
 ```
 demo/main.stet is a larger example, with strata and with totals from two servers.
 
+## A blocked trial
+Where each block has one plot of each fertilizer, give the block as the stratum and compare by blocks.
+
+```stet
+import local/uplift { PlannedGroup, Record, Totals }
+
+fn main() {
+  var totals = Totals.new([PlannedGroup { name: "usual" }, PlannedGroup { name: "new" }])
+
+  // Each plot's block, its fertilizer and its tonnes per hectare. One plot in "wood" was flooded.
+  plots = [
+    ("hill", "usual", 6.0), ("hill", "new", 7.0), ("lane", "usual", 8.0), ("lane", "new", 8.5),
+    ("mill", "usual", 10.0), ("mill", "new", 11.0), ("pond", "usual", 7.0), ("pond", "new", 7.5),
+    ("wood", "usual", 9.0),
+  ]
+
+  for (block, group, harvest) in plots {
+    totals.add(Record { group, stratum: block, numerator: harvest })
+  }
+
+  Console.print("{totals.compare_by_blocks("usual", "new")}")
+}
+```
+```text
+new against usual by blocks, with 95% intervals
+  usual: 5 participants, ratio 7.75, corrected 7.75
+  new: 4 participants, ratio 8.5, corrected 8.5
+  absolute difference: 0.75 (0.29065 to 1.2093)
+  relative difference: 9.677% (3.826% to 17.44%)
+  correction: skipped, since the earlier measurement doesn't vary within any block
+  blocks used: 4
+  left out: "wood" (usual has 1; new has 0)
+```
+`compare` would pool these blocks, so that the soil passed for noise, and give 0.5 (-2.2649 to 3.2649).
+
+**Plots that are lost because of the treatment bias the answer.** If the new fertilizer killed the
+plot in "wood", leaving that block out hides its worst result. Look at why each block was left out,
+and record a crop that failed as a harvest of 0 on its real area.
+
+**Choose the comparison by the trial's design, before you see the results.**
+- Use `compare_by_blocks` if treatments were assigned within blocks or pairs that have one or a few
+  participants of each group: plots in a field, twins, or one patient on two drugs. Every block counts
+  equally, whatever its size, and the noise is judged from how the blocks' differences vary.
+- Use `compare` if there are no strata, or if they're large classes such as countries. A stratum counts
+  by its size, and the noise is judged from the participants, so a few strata are enough. It's also the
+  one for ratios such as purchases per visit with an uneven split.
+
 ## The calls
 | Call | What it does |
 |-|-|
@@ -44,6 +91,7 @@ demo/main.stet is a larger example, with strata and with totals from two servers
 | `add(record)` | Adds a participant. Only `group` and `numerator` are required. `stratum` and `earlier` have to be things that the trial can't have affected. It refuses an unknown group, a NaN, an infinity or a negative denominator. |
 | `merge(other)` | Adds other totals with the same plan. To send or save totals, use `json` or `bytes`. |
 | `compare(baseline, other)` | Compares any two groups. It also takes a `confidence` (0.95) and a `false_alarm_rate` (0.001), which have to be between 0 and 1. |
+| `compare_by_blocks(baseline, other)` | Takes and returns the same, with each stratum as a block. It pools nothing. |
 | `split_warning()` | Checks just the split, overall and in each stratum. A warning has the overall `sizes`, and lists the `strata` that are off, in order of name. Its text shows the first three. |
 | `participants(group)`, `participants_in(group, stratum)` | Return exact counts. A group can have up to 2^53. |
 
@@ -55,7 +103,12 @@ told from 0.
 `compare` fails unless every planned group has two participants with denominators above 0, or if an
 answer is too large for a float. Its failure carries the warning too.
 
-## The method
+By blocks, a comparison also has `blocks`, with the number `used`, and those `left_out` that have
+participants of either compared group, in order of name and with both counts. Each group's
+`participants` is still its whole count. It fails with `too_few_blocks` if fewer than two can be used,
+and other groups' sizes don't matter.
+
+## The method of `compare`
 - **Ratios.** A group's ratio is its total numerator over its total denominator. Its variance is
   taken between participants, by the delta method, so one person's visits needn't be independent.
   Where denominators are uneven, the variance and its degrees of freedom go by the group's effective
@@ -77,6 +130,33 @@ answer is too large for a float. Its failure carries the warning too.
   With participants in K strata, two or more, each is tested too, before any pooling. The overall
   p-value is then multiplied by 2 and each stratum's by 2K, and a warning's `p_value` is the least.
 
+## The method by blocks
+- **Blocks.** A group is present in a block if its denominators there add up to more than 0, and its
+  ratio there is its total numerator over that total. The K blocks where both compared groups are
+  present are used, and a group's ratio is the mean of its K ratios.
+- **The correction.** A group's excess in a block is its mean earlier measurement less the block's, and
+  a missing one counts as average for the block. A block is complete if every planned group is present.
+  The one coefficient is the least-squares slope of ratio on excess over the complete blocks, with an
+  effect for each block and each group. Each ratio is lowered by the coefficient times its excess.
+- **It's skipped** as not varying if no block holds two different earlier measurements. Otherwise it's
+  skipped for too little data with under three complete blocks, and as not varying if E, below, is 0.
+- **Intervals.** With no correction, the absolute one is the paired t interval on the K differences.
+  With it, let E be twice the sum of squares of the excesses that the effects leave. For the groups'
+  differences in excess, let z be their mean over the K blocks, and S their sum of squares about their
+  own mean over the complete ones. There are K − 1 − S/E degrees of freedom, s² is the corrected
+  differences' sum of squares over those, and the variance is s²(1/K + z²/E). For two groups, that's
+  the analysis of covariance. The relative interval is Fieller's, on the same degrees of freedom,
+  allowing for the groups' covariance across blocks and for the coefficient's variance, s²/E.
+- **The caution** follows `compare`'s rule, with V and W from each group's K ratios, and n and m counted
+  in those blocks. It also names both groups if their differences show no noise, with the correction or
+  without.
+- **Unequal numbers** in a block bias its difference, if participants with large denominators have
+  different ratios from the rest. That bias is estimated in each block, from the larger group. If its
+  mean is over 0.3 standard errors of the difference, and a t test at 99% tells it from 0, then
+  `blocks.may_be_biased` is set and the caution names both groups. That changes no number, and never
+  happens with plain averages, or with equal numbers in every block.
+- **The split** is checked just as for `compare`.
+
 ## What to watch for
 - Add each participant once. The totals hold no identities, so a repeated record or merge counts twice.
 - Saved totals have no checksum. A changed digit that leaves them plausible changes the answer unnoticed.
@@ -87,15 +167,16 @@ answer is too large for a float. Its failure carries the warning too.
   gets the warning too.
 
 Adding a record takes about 0.15 µs. Memory and the time to compare grow with the number of strata
-times groups, and not with participants. Two groups in 10,000 strata compare in about 0.5 s. With
-three or more groups, checking the split does slow down once each stratum has millions.
+times groups, and not with participants. Two groups in 10,000 strata compare in about 0.5 s, and by
+blocks in about 0.3 s. With three or more groups, checking the split does slow down once each stratum
+has millions.
 
 ## Where 95% isn't 95%
 The intervals are approximate. They take each group's noise from its own participants, and its mean
 to be roughly normal. When that fails they're too narrow, which is what the caution is for. **It's
 a rule of thumb, which can mark a sound result and overlook a poor one.**
 
-The table is of 95% absolute intervals, when the true difference is 0. Each rate is out of all
+The table is of `compare`'s 95% absolute intervals, when the true difference is 0. Each rate is out of all
 results. A relative interval, if there is one, holds 0 just when the absolute one does.
 
 | Data | Group sizes | Holds the truth | Has a caution | Misses with no caution |
@@ -127,9 +208,20 @@ Pooled strata aren't adjusted for, so look at `pooled_strata`. If the small grou
 rare stratum of big spenders, their spending passes for a difference between the groups, and only the
 caution may tell you. And in ten blocks with two plots for each fertilizer, one lost plot pools them
 all, which can make the interval 25 times as wide. Blocks with one plot for each are always pooled.
+Compare those by blocks.
+
+By blocks, the same limits on rare and skewed outcomes apply, and there are three more.
+- If keen visitors buy on more of their visits, and each of 100 blocks has two shoppers in one group
+  and one in the other, intervals hold the truth only **42%** of the time. Those results all get the
+  caution for unequal numbers, though a smaller bias in fewer blocks can escape it.
+- V and W take in the soil. Where that's most of them, the smaller group gets the caution if it's
+  outnumbered by more than about 3.7 to 1, and otherwise seldom does, whatever its own noise.
+- With few degrees of freedom, the relative interval can be too wide. Three corrected blocks held a
+  gain of 20% in 99% of the trials that had one.
 
 ## What's proved
-Each of these is about calls that return. That no call panics is only tested.
+Each of these is about calls that return. That no call panics is only tested. A comparison here is
+`compare`'s, except in the last two.
 - **Counts.** An added record raises the counts of its group, and of its stratum in that group, by
   one. A merge raises every count by exactly the other totals' count. No other count changes, and
   nor does the plan. A valid record or merge is always accepted, up to the limit, and a refused one
@@ -156,6 +248,19 @@ Each of these is about calls that return. That no call panics is only tested.
   is that the reported coefficient is the one applied to each group.
 - **Refusals.** `compare` only says that a group is unknown, the same or too small when that's true.
   Its refusals for zero denominators and for results that are too large are only tested.
+- **By blocks.** Each stratum is one block, with its exact counts. K is the number in which both groups
+  are found to be present, and there's a result only if it's two or more. The blocks listed as left out
+  are just the others that have participants of either group, in order of name and with their exact
+  counts. Those and the used blocks add up to each group's whole count, which it reports under the
+  group's name. Finding who's present is only tested, and so is that the estimates come from the used
+  blocks alone. A refusal is true, unless it's for a result that's too large, which is only tested.
+- **Its warning, caution and correction.** What's said above of the warning holds by blocks too. The
+  caution only names the compared groups, each once, with the baseline first. It names a group if the
+  sum of squares of its ratios, or of the differences, is found to be exactly 0, with the correction or
+  without. Every pair reports the same correction. It's skipped as not varying if no block is found to
+  hold two earlier measurements, and for too little data just when one is and under three are complete.
+  If it was skipped, the ratios and the absolute difference are the uncorrected ones. Those findings,
+  the skip when E is 0, the rest of the caution and the coefficient that's applied are only tested.
 
 ## What's only tested
 All of the arithmetic is, along with the parts named above.
@@ -176,6 +281,13 @@ All of the arithmetic is, along with the parts named above.
 - 95% intervals hold the truth 93% to 97% of the time in four simulated experiments with friendly
   data and 12 to 400 participants, and in four with rare orders or uneven plots. The tests also
   measure each rate in "Where 95% isn't 95%".
+- By blocks, results match Student's sleep data, worked examples, and a plain version on hundreds of
+  untidy trials. They're the same to the last bit however the records are ordered, merged and saved,
+  and they're finite and in order. Adding one amount to every group's ratio in a block moves neither
+  the absolute difference nor its interval, to the last bit, even if it's 2^900.
+- By blocks, 95% absolute intervals hold the truth 93% to 97% of the time in simulated field trials of 3
+  to 12 blocks. For five rare or skewed outcomes and four that unequal numbers bias, at three splits
+  each, no more than 7 results in 100 miss with no caution.
 
 Indexes, overflow and the range of `confidence` and `false_alarm_rate` are checked at run time, and
 saved totals are checked as they're read.

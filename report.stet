@@ -69,7 +69,9 @@ fn Comparison.describe_correction(self) -> Text {
     }
     :skipped_no_variation => match @blocks {
       none => "skipped, since the earlier measurement doesn't vary"
-      some(blocks) if blocks.earlier_varies => "skipped, since the groups' gap in the earlier measurement doesn't vary across complete blocks"
+      some(blocks) if blocks.earlier_varies => {
+        "skipped, since the groups' gap in the earlier measurement doesn't vary across complete blocks"
+      }
       some(_) => "skipped, since the earlier measurement doesn't vary within any block"
     }
     :skipped_too_little_data => match @blocks {

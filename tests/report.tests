@@ -116,3 +116,18 @@ test "it shows the first three blocks that were left out, and how many more ther
     `  left out: "3" (a has 1; b has 0), "4" (a has 0; b has 2), "5" (a has 1; b has 0)` + ending,
   ]
 }
+
+test "the text of README.md's blocked trial has each number in its place" {
+  records = plots("a", [6.0, 8.0, 10.0, 7.0, 9.0]) + plots("b", [7.0, 8.5, 11.0, 7.5])
+  expect "{totals_of(records).compare_by_blocks("a", "b")}" == """
+    b against a by blocks, with 95% intervals
+      a: 5 participants, ratio 7.75, corrected 7.75
+      b: 4 participants, ratio 8.5, corrected 8.5
+      absolute difference: 0.75 (0.29065 to 1.2093)
+      relative difference: 9.677% (3.826% to 17.44%)
+      correction: skipped, since the earlier measurement doesn't vary within any block
+      blocks used: 4
+      left out: "5" (a has 1; b has 0)
+    """
+  expect "{totals_of(records).compare("a", "b")}".contains("difference: 0.5 (-2.2649 to 3.2649)")
+}
