@@ -6,6 +6,9 @@
   denominators have different ratios. With 2 against 1 in each of 100 blocks, 58 results in 100 can
   miss, and the ticket's caution marks none. So both groups are also named when that bias is found, as
   README.md describes. No number changes. The other way is to except this from rule 3.
+- **What if uneven soil hides a rare outcome?** Rule 3 is broken there by blocks. V and W take in the
+  soil, as the ticket defines them, so the caution passes a smaller group at 2 or 3 to 1. In README.md's
+  example, 10 results in 100 miss with no caution. One plot a block can't tell its noise from the soil's.
 
 ## Rules that must always hold
 Rules 1 to 7 are for both `compare` and `compare_by_blocks`.

@@ -215,7 +215,9 @@ By blocks, the same limits on rare and skewed outcomes apply, and there are thre
   and one in the other, intervals hold the truth only **42%** of the time. Those results all get the
   caution for unequal numbers, though a smaller bias in fewer blocks can escape it.
 - V and W take in the soil. Where that's most of them, the smaller group gets the caution if it's
-  outnumbered by more than about 3.7 to 1, and otherwise seldom does, whatever its own noise.
+  outnumbered by more than about 3.7 to 1, and otherwise seldom does, whatever its own noise. So with
+  three against one in each of 20 very different blocks, and noise that comes from an event that one
+  participant in ten has, **10 results in 100 miss with no caution**. Split each block evenly.
 - With few degrees of freedom, the relative interval can be too wide. Three corrected blocks held a
   gain of 20% in 99% of the trials that had one.
 

@@ -96,6 +96,15 @@ test "with rare or skewed data, at most about 5 results in 100 miss with no caut
   expect found.missed_silently <= 0.07
 }
 
+test "but uneven soil hides a small group's rare outcome from the caution, as README.md says" {
+  set_time_limit(120s)
+  found = Design { blocks: 20, sizes: [3, 1] }.rates((soil, edit rng) => {
+    (5.0 * soil + if rng.chance(0.1) { 1.0 } else { 0.0 }, 1.0, none)
+  })
+
+  expect found.missed_silently.is_near(0.1, 0.015)
+}
+
 // How a shopper's purchases go with their visits. In each of these, the ratio follows the visits.
 type Habit = keen_visitors | chancy_purchases | fixed_budget | lognormal_visits
 
