@@ -67,7 +67,13 @@ pub fn Totals.compare_by_blocks(
         == result.other.participants
   }
 
-  // The correction is skipped if no block's earlier measurements vary, or else with under three
+  // The correction goes by the blocks alone, and not by which groups are compared.
+  claim if succeeds {
+    correction_of(block_slope.of_blocks(@blocks())) returns chosen
+      and identical(result.correction, chosen.1)
+  }
+
+  // It's skipped if no block's earlier measurements vary, or else with under three
   // complete blocks.
   claim if succeeds and not @blocks().any(block => block.earlier_varies) {
     result.correction is :skipped_no_variation
@@ -145,6 +151,15 @@ type BlockModel { plain: PairedFit, corrected: PairedFit?, correction: Correctio
 // The slope comes from all of the blocks, so it's the same whichever groups are compared.
 fn BlockModel.new(blocks: [Block], used: [Block], baseline: Size, other: Size) -> BlockModel
     fails Obstacle {
+  claim if succeeds {
+    (result.corrected is not none) == (result.correction is :applied(_))
+  }
+
+  claim if succeeds {
+    correction_of(block_slope.of_blocks(blocks)) returns chosen
+      and identical(result.correction, chosen.1)
+  }
+
   (line, correction) = correction_of(block_slope.of_blocks(blocks))
   corrected: PairedFit? = if line is none { none } else { PairedFit(used, baseline, other, line) }
   BlockModel { plain: PairedFit(used, baseline, other, none), corrected, correction }
