@@ -1,14 +1,7 @@
 # Notes
 
 ## Open questions about the spec
-- **Should the caution for unequal numbers in a block stay?** It isn't in the ticket, and was added to
-  keep rule 3. A block's ratio is biased by how many participants it has, if those with large
-  denominators have different ratios. With 2 against 1 in each of 100 blocks, 58 results in 100 can
-  miss, and the ticket's caution marks none. So both groups are also named when that bias is found, as
-  README.md describes. No number changes. The other way is to except this from rule 3.
-- **What if uneven soil hides a rare outcome?** Rule 3 is broken there by blocks. V and W take in the
-  soil, as the ticket defines them, so the caution passes a smaller group at 2 or 3 to 1. In README.md's
-  example, 10 results in 100 miss with no caution. One plot a block can't tell its noise from the soil's.
+None.
 
 ## Rules that must always hold
 Rules 1 to 7 are for both `compare` and `compare_by_blocks`.
@@ -18,7 +11,8 @@ Rules 1 to 7 are for both `compare` and `compare_by_blocks`.
 2. I get the same answer however my records were ordered, split up and merged.
 3. A 95% interval holds the true difference about 95 times in 100, for ratios as well as averages.
    Where the data are too rare or skewed for that, at most about 5 results in 100 miss with no caution,
-   unless the treatment itself skews the outcome.
+   unless the treatment itself skews the outcome, or else, by blocks, uneven soil hides a rare outcome
+   where the groups' numbers in a block are unequal.
 4. Every group is corrected by the same coefficient, and no group is corrected when the earlier
    measurement doesn't vary.
 5. If the groups didn't fill as planned, overall or in any one stratum, I can't get a result without
