@@ -1,10 +1,14 @@
 # Notes
 
 ## Open questions about the spec
-None.
+- **Should setting strata aside change the split's warning?** The ticket doesn't say, and it doesn't:
+  rule 5 covers any one stratum, so the whole experiment is checked. A stratum whose outage broke its
+  split still gets the warning once it's set aside. And the other strata aren't tested as a whole of
+  their own, so a slight tilt in all of them, which a large stratum hides, stays hidden without it.
+  A test of that would have to take a share of the false alarm rate from the others.
 
 ## Rules that must always hold
-Rules 1 to 7 are for both `compare` and `compare_by_blocks`.
+All but rules 8 and 9 are for both `compare` and `compare_by_blocks`.
 
 1. Nobody is lost or counted twice. Participant counts are exact after any merge, and a record or a
    merge that's refused changes nothing.
@@ -16,13 +20,18 @@ Rules 1 to 7 are for both `compare` and `compare_by_blocks`.
 4. Every group is corrected by the same coefficient, and no group is corrected when the earlier
    measurement doesn't vary.
 5. If the groups didn't fill as planned, overall or in any one stratum, I can't get a result without
-   the warning, and a sound split still gets one no more often than my false alarm rate.
+   the warning, whatever I set aside, and a sound split still gets one no more often than my false
+   alarm rate.
 6. I'm never handed a NaN, an infinity or a backward interval as if it were an answer.
 7. If either compared group shows no noise, I can't get a result without the caution.
 8. By blocks, good or bad soil can't pass for a difference. Adding one amount to every group's ratio
    in a block moves neither the absolute difference nor its interval.
-9. By blocks, each participant of a compared group is either in a used block or listed as left out,
-   and never both.
+9. By blocks, each participant of a compared group is in just one of a used block, a block that's
+   listed as left out, and a stratum that's listed as set aside.
+10. No numerator, denominator or earlier measurement in a stratum that I set aside can move a ratio, a
+    difference or an interval.
+11. Setting strata aside never changes my totals, so a later comparison, merge or save is as it would
+    have been.
 
 ## Other rules
 - Plans only match if they list the same groups, with the same weights, in the same order.
@@ -32,6 +41,8 @@ Rules 1 to 7 are for both `compare` and `compare_by_blocks`.
   cautious then, so a split can be some way past the false alarm rate and get no warning.
 - Names of groups and strata are compared exactly, and strata are listed in the order of their bytes.
   A record with no stratum is in the one named "".
+- With strata set aside, the rules for ratios, intervals, pooling, the correction and the caution are
+  about the other strata alone. So a group can fail as too small, however large its whole count is.
 - If everybody is in one stratum, a warning lists no strata.
 - A denominator of 0 is allowed, as for a shopper who never visited, and the participant counts.
   In a single stratum with no correction, participants with 0 over 0 change no interval.
@@ -42,7 +53,8 @@ Rules 1 to 7 are for both `compare` and `compare_by_blocks`.
   a known one.
 - By blocks, a missing one can start a correction, since it changes the gap between the groups' excesses.
 - By blocks, everybody in a block goes into its mean earlier measurement, and into whether it holds two
-  different ones, even if their denominator is 0 or their group isn't present. Unused blocks count too.
+  different ones, even if their denominator is 0 or their group isn't present. Unused blocks count too,
+  unless they're set aside.
 - By blocks, the relative interval has the absolute one's degrees of freedom, which also divide the
   baseline's sum of squares. The coefficient's variance is s²/E.
 - A ratio or a difference is reported as exactly 0 if the terms that make it up cancel to 100 bits.
