@@ -298,6 +298,6 @@ spec fn Totals.bears_out_by_blocks(self, reason: Obstacle, baseline: Str, other:
       and @position(other) is some(second)
       and @blocks().count(block => is_used(block, first, second)) < 2
     :too_large => true
-    :too_few_participants(_) | :zero_denominator(_) => false
+    :too_few_participants(_) | :zero_denominator(_) | :unknown_stratum(_) => false
   }
 }

@@ -29,10 +29,13 @@ pub data Comparison {
   warning: SplitWarning?,
   // It's none unless the comparison is by blocks.
   blocks: Blocks? = none,
+  // The strata that were set aside, in order of name. The answer is about the others alone.
+  set_aside: List<SetAsideStratum> = [],
 }
 
 pub data GroupResult {
   name: Text,
+  // The group's whole count, including any who were set aside or left out.
   participants: Int,
   // Total numerator over total denominator, with the strata mixed as in the whole experiment. By
   // blocks, it's the mean of the group's ratios in the used blocks.
@@ -67,6 +70,8 @@ pub type Obstacle =
   | too_large
   // Fewer than two blocks have both of the groups present.
   | too_few_blocks
+  // A stratum that was to be set aside has no participants, so its name is probably mistyped.
+  | unknown_stratum(Text)
 
 Obstacle is Shown {
   fn text(self) -> Text {
@@ -77,6 +82,7 @@ Obstacle is Shown {
       :zero_denominator(name) => "the group \"{name}\" has fewer than two denominators above 0"
       :too_large => "a result is too large for a float"
       :too_few_blocks => "fewer than two blocks have both groups"
+      :unknown_stratum(name) => "the stratum \"{name}\" can't be set aside, since nobody is in it"
     }
   }
 }
@@ -89,12 +95,16 @@ CompareError is Shown {
 
 // Says how the other group differs from the baseline. All of the plan's groups go into the answer,
 // so each needs two participants whose denominators are above 0.
+//
+// The strata in `set_aside` have no part in the answer. They still count toward each group's
+// `participants`, and their split is still checked.
 pub fn Totals.compare(
   self,
   baseline: Str,
   other: Str,
   confidence: Probability = 0.95,
   false_alarm_rate: Probability = default_false_alarm_rate,
+  set_aside: [Text] = [],
 ) -> Comparison fails CompareError {
   claim if succeeds { identical(result.warning, @split_warning(false_alarm_rate)) }
   claim if fails CompareError { warning, .. } {
@@ -139,7 +149,10 @@ pub fn Totals.compare(
     first = @position(baseline) else fail Obstacle.unknown_group(baseline)
     second = @position(other) else fail Obstacle.unknown_group(other)
     if first == second { fail Obstacle.same_group }
-    model = @model()
+    listed = @list_set_aside(set_aside, first, second)
+
+    // The totals are only copied if something has to be taken out of them.
+    model = if set_aside.is_empty() { @model() } else { @without(set_aside).model() }
     before = read_off(model.plain, first, second, confidence)
     after = if model.corrected is some(refit) {
       read_off(refit, first, second, confidence)
@@ -160,6 +173,7 @@ pub fn Totals.compare(
       pooled_strata: model.pooled_names,
       caution: @caution(model, first, second),
       warning: split,
+      set_aside: listed,
     }
   } catch reason {
     fail CompareError { reason, warning: split }
@@ -367,6 +381,7 @@ spec fn Totals.bears_out(self, reason: Obstacle, baseline: Str, other: Str) -> B
     :too_few_participants(name) => @is_too_small(name)
     :zero_denominator(_) | :too_large => true
     :too_few_blocks => false
+    :unknown_stratum(name) => every group in @groups { group.count(name) == 0 }
   }
 }
 

@@ -1,0 +1,99 @@
+// Comparisons with strata set aside, whose answers are known.
+
+import uplift { CompareError, Record, SetAsideStratum }
+import ./helpers { around, measured, rounded, totals_of, values }
+
+fn north_and_south() -> List<Record> {
+  values("a", [10.0, 12.0, 11.0], "north")
+    + values("b", [12.0, 13.0, 14.0], "north")
+    + values("a", [20.0, 22.0, 24.0], "south")
+    + values("b", [23.0, 25.0, 24.0], "south")
+}
+
+fn east_and_west() -> List<Record> {
+  measured("a", [(1.0, 1.0), (2.0, 2.0), (3.0, 4.0)], "east")
+    + measured("b", [(1.0, 5.0), (3.0, 5.0), (2.0, 5.0)], "east")
+    + measured("a", [(2.0, 3.0), (5.0, 6.0), (4.0, 4.0)], "west")
+    + measured("b", [(1.0, 4.0), (6.0, 9.0), (3.0, 6.0)], "west")
+}
+
+test "a stratum that's set aside isn't pooled, and its participants are still counted" {
+  totals = totals_of(north_and_south() + values("a", [0.0]))
+  whole = totals.compare("a", "b")
+  expect whole.pooled_strata == ["", "north"] and whole.set_aside.is_empty()
+  expect rounded(whole.absolute) == "3.4808 -0.98633 7.9479"
+
+  result = totals.compare("a", "b", set_aside: [""])
+  expect result.pooled_strata.is_empty()
+  expect result.baseline.ratio == 16.5 and result.other.ratio == 18.5
+  expect rounded(result.absolute) == "2 0.054626 3.9454"
+  expect "{result}".contains("relative difference: 12.12% (0.3053% to 26.19%)")
+  expect result.baseline.participants == 7 and result.other.participants == 6
+  expect result.set_aside == [SetAsideStratum { name: "", baseline: 1, other: 0 }]
+}
+
+test "it fails if the other strata have too few of a group" {
+  totals = totals_of(north_and_south() + values("a", [0.0]))
+  names: List<Text> = each(["north", "south"], ["north", "south", ""])
+  expect totals.compare("a", "b", set_aside: names) fails CompareError {
+    reason: :too_few_participants("a"),
+    ..,
+  }
+}
+
+test "a stratum with only a third group can be set aside, and is listed" {
+  third = values("c", [9.0, 11.0], "north")
+    + values("c", [19.0, 21.0], "south")
+    + values("c", [40.0], "west")
+  result = totals_of(north_and_south() + third, [1, 1, 1]).compare("a", "b", set_aside: ["west"])
+  expect rounded(result.absolute) == "2 0.054626 3.9454" and result.pooled_strata.is_empty()
+  expect result.set_aside == [SetAsideStratum { name: "west", baseline: 0, other: 0 }]
+}
+
+test "the correction and the caution go by the other strata" {
+  totals = totals_of(east_and_west())
+  whole = totals.compare("a", "b")
+  expect whole.correction is :applied(before) and before.is_near(0.9375, 1e-12)
+  expect whole.caution.is_empty()
+
+  result = totals.compare("a", "b", set_aside: ["west"])
+  expect result.correction is :applied(after) and after.is_near(0.75, 1e-12)
+  expect rounded(result.absolute) == "2.6667 0.33029 5.003" and result.caution == ["b"]
+}
+
+test "the earliest name that has nobody is refused, after any fault in the groups" {
+  totals = totals_of(east_and_west())
+  names: List<Text> = ["west", "north", "East"]
+  expect totals.compare("a", "b", set_aside: names) fails CompareError {
+    reason: :unknown_stratum("East"),
+    ..,
+  }
+
+  expect totals.compare("a", "x", set_aside: names) fails CompareError {
+    reason: :unknown_group("x"),
+    ..,
+  }
+
+  expect totals.compare("b", "b", set_aside: names) fails CompareError { reason: :same_group, .. }
+}
+
+test "a mistyped name is reported before there being too few to compare" {
+  _ = totals_of(east_and_west()).compare("a", "b", set_aside: ["east", "west", ""]) catch error {
+    expect "{error}" == `the stratum "" can't be set aside, since nobody is in it`
+    return
+  }
+
+  panic("every record has a stratum")
+}
+
+test "a broken split gets its warning, even in a stratum that's set aside" {
+  web = around("a", 10.0, 1000, "web") + around("b", 10.0, 1000, "web")
+  totals = totals_of(web + around("a", 30.0, 100, "app"))
+  result = totals.compare("a", "b", set_aside: ["app"])
+  expect result.absolute.value == 0.0 and result.warning == totals.split_warning()
+  expect result.warning?.strata.map(stratum => stratum.name) == ["app"]
+  expect totals.compare("a", "b", set_aside: [each("web", "App")]) fails CompareError {
+    warning: some(_),
+    ..,
+  }
+}
