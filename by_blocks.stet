@@ -2,7 +2,8 @@
 
 part of uplift
 
-// The blocks that a comparison by blocks was worked out from, and those that it couldn't use.
+// The blocks that a comparison by blocks was worked out from, and those that it couldn't use. Any
+// that were set aside have no part in this.
 pub data Blocks {
   // How many blocks have both compared groups present.
   used: Int,
@@ -20,12 +21,16 @@ pub data LeftOutBlock { name: Text, baseline: Int, other: Int }
 
 // Says how the other group differs from the baseline, with each stratum as a block. It uses the
 // blocks where both groups' denominators add up to more than 0, and counts each of them equally.
+//
+// The blocks in `set_aside` have no part in the answer. They still count toward each group's
+// `participants`, and their split is still checked.
 pub fn Totals.compare_by_blocks(
   self,
   baseline: Str,
   other: Str,
   confidence: Probability = 0.95,
   false_alarm_rate: Probability = default_false_alarm_rate,
+  set_aside: [Text] = [],
 ) -> Comparison fails CompareError {
   claim if succeeds { identical(result.warning, @split_warning(false_alarm_rate)) }
   claim if fails CompareError { warning, .. } {
@@ -105,7 +110,10 @@ pub fn Totals.compare_by_blocks(
     first = @position(baseline) else fail Obstacle.unknown_group(baseline)
     second = @position(other) else fail Obstacle.unknown_group(other)
     if first == second { fail Obstacle.same_group }
-    blocks = @blocks()
+    listed = @list_set_aside(set_aside, first, second)
+
+    // The totals are only copied if something has to be taken out of them.
+    blocks = if set_aside.is_empty() { @blocks() } else { @without(set_aside).blocks() }
     used = with_both(blocks, first, second)
     if used.size < 2 { fail Obstacle.too_few_blocks }
     model = BlockModel(blocks, used, first, second)
@@ -139,6 +147,7 @@ pub fn Totals.compare_by_blocks(
         earlier_varies: blocks.any(block => block.earlier_varies),
         may_be_biased,
       },
+      set_aside: listed,
     }
   } catch reason {
     fail CompareError { reason, warning: split }
@@ -293,11 +302,11 @@ spec fn is_flat(fitted: PairedFit, side: Side) -> Bool {
 // Whether a result is too large is left to the tests.
 spec fn Totals.bears_out_by_blocks(self, reason: Obstacle, baseline: Str, other: Str) -> Bool {
   match reason {
-    :unknown_group(_) | :same_group => @bears_out(reason, baseline, other)
+    :unknown_group(_) | :same_group | :unknown_stratum(_) => @bears_out(reason, baseline, other)
     :too_few_blocks => @position(baseline) is some(first)
       and @position(other) is some(second)
       and @blocks().count(block => is_used(block, first, second)) < 2
     :too_large => true
-    :too_few_participants(_) | :zero_denominator(_) | :unknown_stratum(_) => false
+    :too_few_participants(_) | :zero_denominator(_) => false
   }
 }

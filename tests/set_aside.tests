@@ -1,7 +1,7 @@
 // Comparisons with strata set aside, whose answers are known.
 
-import uplift { CompareError, Record, SetAsideStratum }
-import ./helpers { around, measured, rounded, totals_of, values }
+import uplift { CompareError, LeftOutBlock, Record, SetAsideStratum }
+import ./helpers { around, measured, plots, rounded, totals_of, values }
 
 fn north_and_south() -> List<Record> {
   values("a", [10.0, 12.0, 11.0], "north")
@@ -96,4 +96,77 @@ test "a broken split gets its warning, even in a stratum that's set aside" {
     warning: some(_),
     ..,
   }
+}
+
+test "a flooded block is set aside for one comparison, and is there for the next" {
+  totals =
+    totals_of(plots("a", [6.0, 8.0, 10.0, 7.0, 3.0]) + plots("b", [7.0, 8.5, 11.0, 7.5, 0.5]))
+  result = totals.compare_by_blocks("a", "b", set_aside: ["5"])
+  expect result.blocks?.used == 4 and result.blocks?.left_out == []
+  expect result.baseline.ratio == 7.75 and result.other.ratio == 8.5
+  expect rounded(result.absolute) == "0.75 0.29065 1.2093"
+  expect result.baseline.participants == 5 and result.other.participants == 5
+  expect result.set_aside == [SetAsideStratum { name: "5", baseline: 1, other: 1 }]
+
+  expect rounded(totals.compare_by_blocks("a", "b").absolute) == "0.1 -1.7312 1.9312"
+  expect totals.compare_by_blocks("a", "b", set_aside: ["1", "2", "3", "4"]) fails CompareError {
+    reason: :too_few_blocks,
+    ..,
+  }
+}
+
+test "a block that's set aside is listed once, and not among those left out" {
+  totals =
+    totals_of(plots("a", [6.0, 8.0, 10.0, 7.0, 9.0, 4.0]) + plots("b", [7.0, 8.5, 11.0, 7.5]))
+  result = totals.compare_by_blocks("a", "b", set_aside: ["6", "1", "6"])
+  expect result.blocks?.used == 3 and rounded(result.absolute) == "0.66667 -0.050442 1.3838"
+  expect result.baseline.participants == 6 and result.other.participants == 4
+  expect result.blocks?.left_out == [LeftOutBlock { name: "5", baseline: 1, other: 0 }]
+  expect result.set_aside == [
+    SetAsideStratum { name: "1", baseline: 1, other: 1 },
+    SetAsideStratum { name: "6", baseline: 1, other: 0 },
+  ]
+}
+
+test "the correction goes by the other blocks, and is skipped if they're too few" {
+  totals = totals_of(
+    plots("a", [6.0, 8.0, 10.0, 7.0, 9.0, 2.0], [5.0, 8.0, 9.0, 7.0, 8.0, 9.0])
+      + plots("b", [8.0, 7.5, 12.5, 7.5, 10.5, 3.0], [6.0, 7.0, 11.0, 7.0, 9.0, 6.0])
+  )
+
+  expect totals.compare_by_blocks("a", "b").correction is :applied(before)
+    and before.is_near(0.375, 1e-12)
+
+  five = totals.compare_by_blocks("a", "b", set_aside: ["6"])
+  expect five.correction is :applied(after) and after.is_near(1.0385, 5e-5)
+  expect rounded(five.absolute) == "0.57692 0.15884 0.995"
+
+  two = totals.compare_by_blocks("a", "b", set_aside: ["3", "4", "5", "6"])
+  expect two.correction is :skipped_too_little_data
+  expect rounded(two.absolute) == "0.75 -15.133 16.633"
+}
+
+test "by blocks too, the earliest name that has nobody is refused, after any fault in the groups" {
+  totals = totals_of(east_and_west())
+  names: List<Text> = ["west", "north", "East"]
+  expect totals.compare_by_blocks("a", "b", set_aside: names) fails CompareError {
+    reason: :unknown_stratum("East"),
+    ..,
+  }
+
+  expect totals.compare_by_blocks("a", "x", set_aside: names) fails CompareError {
+    reason: :unknown_group("x"),
+    ..,
+  }
+
+  expect totals.compare_by_blocks("b", "b", set_aside: names) fails CompareError {
+    reason: :same_group,
+    ..,
+  }
+}
+
+test "a block that all went to one group still gets its warning when it's set aside" {
+  totals = totals_of(east_and_west() + values("a", List.filled(30, 9.0), "north"))
+  result = totals.compare_by_blocks("a", "b", set_aside: ["north"])
+  expect result.warning?.strata.map(stratum => stratum.name) == ["north"]
 }
