@@ -23,6 +23,7 @@ Comparison is Shown {
       }
     }
 
+    if not @set_aside.is_empty() { lines.push("  set aside: {@describe_set_aside()}") }
     lines.join("\n")
   }
 }
@@ -82,9 +83,15 @@ fn Comparison.describe_correction(self) -> Text {
 }
 
 fn Comparison.describe_left_out(self, blocks: [LeftOutBlock]) -> Text {
-  first_few(blocks, block => {
-    "\"{block.name}\" ({@baseline.name} has {block.baseline}; {@other.name} has {block.other})"
-  })
+  first_few(blocks, block => @describe_counts(block.name, block.baseline, block.other))
+}
+
+fn Comparison.describe_set_aside(self) -> Text {
+  first_few(@set_aside, stratum => @describe_counts(stratum.name, stratum.baseline, stratum.other))
+}
+
+fn Comparison.describe_counts(self, stratum: Str, baseline: Int, other: Int) -> Text {
+  "\"{stratum}\" ({@baseline.name} has {baseline}; {@other.name} has {other})"
 }
 
 const strata_shown = 3

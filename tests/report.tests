@@ -131,3 +131,30 @@ test "the text of README.md's blocked trial has each number in its place" {
     """
   expect "{totals_of(records).compare("a", "b")}".contains("difference: 0.5 (-2.2649 to 3.2649)")
 }
+
+test "it shows the first three strata that were set aside, and how many more there are" {
+  (more, ending) = each((0, ""), (1, ", and 1 more"), (2, ", and 2 more"))
+  records = values("a", [1.0, 2.0], "kept")
+    + values("b", [3.0, 5.0], "kept")
+    + values("a", [1.0])
+    + values("b", [1.0, 1.0], "Z")
+    + ["x", "y", "z"].map(stratum => Record { group: "b", stratum, numerator: 1.0 })
+  names: List<Text> = ["x", "Z", "", "z", "y"]
+  expect "{totals_of(records).compare("b", "a", set_aside: names[..3 + more])}".lines().last()
+    == `  set aside: "" (b has 0; a has 1), "Z" (b has 2; a has 0), "x" (b has 1; a has 0)` + ending
+}
+
+test "the text of README.md's flooded block has each number in its place" {
+  totals =
+    totals_of(plots("a", [6.0, 8.0, 10.0, 7.0, 3.0]) + plots("b", [7.0, 8.5, 11.0, 7.5, 0.5]))
+  expect "{totals.compare_by_blocks("a", "b", set_aside: ["5"])}" == """
+    b against a by blocks, with 95% intervals
+      a: 5 participants, ratio 7.75, corrected 7.75
+      b: 5 participants, ratio 8.5, corrected 8.5
+      absolute difference: 0.75 (0.29065 to 1.2093)
+      relative difference: 9.677% (3.826% to 17.44%)
+      correction: skipped, since the earlier measurement doesn't vary within any block
+      blocks used: 4
+      set aside: "5" (a has 1; b has 1)
+    """
+}

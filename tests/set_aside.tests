@@ -144,6 +144,8 @@ test "the correction goes by the other blocks, and is skipped if they're too few
   two = totals.compare_by_blocks("a", "b", set_aside: ["3", "4", "5", "6"])
   expect two.correction is :skipped_too_little_data
   expect rounded(two.absolute) == "0.75 -15.133 16.633"
+  expect "{two}".lines().last()
+    == `  set aside: "3" (a has 1; b has 1), "4" (a has 1; b has 1), "5" (a has 1; b has 1), and 1 more`
 }
 
 test "by blocks too, the earliest name that has nobody is refused, after any fault in the groups" {
