@@ -132,10 +132,40 @@ fn check_blocks() {
   }
 }
 
+// A long list of names, with repeats, mustn't cost more than the strata that it takes out.
+fn check_set_aside() {
+  names = List.filled_by(40_000, at => "stratum {at}")
+  totals = shard(1, 4 * names.size, names)
+  started = Clock.monotonic()
+  _ = totals.compare("a", "b")
+  usual = Clock.monotonic() - started
+
+  set_aside = names[10_000..] + names[10_000..].reversed()
+  for is_by_blocks in [false, true] {
+    restarted = Clock.monotonic()
+    result = if is_by_blocks {
+      totals.compare_by_blocks("a", "b", confidence: 0.999, set_aside: set_aside)
+    } else {
+      totals.compare("a", "b", confidence: 0.999, set_aside: set_aside)
+    }
+
+    took = Clock.monotonic() - restarted
+    Console.print("{result.set_aside.size} of {names.size} strata set aside and compared in {took}")
+    is_right = result.set_aside.size == 30_000
+      and result.other.participants == 2 * names.size
+      and result.absolute.low < effect < result.absolute.high
+    if not is_right { fail WrongAnswer { problem: "{result}" } }
+    if took > usual * 2 {
+      fail WrongAnswer { problem: "setting strata aside doubles the time" }
+    }
+  }
+}
+
 fn main() {
   run(participants: 10_000_000, strata: 10)
   run(participants: 200_000, strata: 10_000)
   check_layouts()
   check_sizes()
   check_blocks()
+  check_set_aside()
 }
