@@ -32,6 +32,8 @@ pub fn Totals.compare_by_blocks(
   false_alarm_rate: Probability = default_false_alarm_rate,
   set_aside: [Text] = [],
 ) -> Comparison fails CompareError {
+  spec rest = @rest(set_aside)
+
   claim if succeeds { identical(result.warning, @split_warning(false_alarm_rate)) }
   claim if fails CompareError { warning, .. } {
     identical(warning, @split_warning(false_alarm_rate))
@@ -50,48 +52,63 @@ pub fn Totals.compare_by_blocks(
       and identical(result.other.corrected_ratio, result.other.ratio)
   }
 
+  // It lists just the strata that were named, each of which has somebody.
+  claim if succeeds { @is_listed_in(result, set_aside) }
+
   // It gives the number of blocks that have both groups, and lists those that it left out.
   claim if succeeds {
     baseline != other
       and @position(baseline) is some(first)
       and @position(other) is some(second)
       and result.blocks is some(found)
-      and found.used == @blocks().count(block => is_used(block, first, second))
+      and found.used == rest.blocks().count(block => is_used(block, first, second))
       and found.used >= 2
-      and lists_unused(found.left_out, @blocks(), first, second)
+      and lists_unused(found.left_out, rest.blocks(), first, second)
   }
 
-  // Those in the used blocks and those who are listed add up to each group's whole count.
+  // Those in the used blocks and those in the two lists add up to each group's whole count.
   claim if succeeds {
     @position(baseline) is some(first)
       and @position(other) is some(second)
       and result.blocks is some(found)
-      and in_use(@blocks(), first, first, second) + found.left_out.sum(block => block.baseline)
+      and in_use(rest.blocks(), first, first, second)
+          + found.left_out.sum(block => block.baseline)
+          + result.set_aside.sum(stratum => stratum.baseline)
         == result.baseline.participants
-      and in_use(@blocks(), second, first, second) + found.left_out.sum(block => block.other)
+      and in_use(rest.blocks(), second, first, second)
+          + found.left_out.sum(block => block.other)
+          + result.set_aside.sum(stratum => stratum.other)
         == result.other.participants
+  }
+
+  // No block that was set aside is used, or is listed as left out.
+  claim if succeeds {
+    every block in rest.blocks() { not set_aside.has(block.name) }
   }
 
   // The correction goes by the blocks alone, and not by which groups are compared.
   claim if succeeds {
-    correction_of(block_slope.of_blocks(@blocks())) returns chosen
+    correction_of(block_slope.of_blocks(rest.blocks())) returns chosen
       and identical(result.correction, chosen.1)
   }
 
   // It's skipped if no block's earlier measurements vary, or else with under three
   // complete blocks.
-  claim if succeeds and not @blocks().any(block => block.earlier_varies) {
+  claim if succeeds and not rest.blocks().any(block => block.earlier_varies) {
     result.correction is :skipped_no_variation
   }
 
   claim if succeeds {
     (result.correction is :skipped_too_little_data)
-      == (@blocks().any(block => block.earlier_varies)
-        and @blocks().count(block => block.is_complete()) < 3)
+      == (rest.blocks().any(block => block.earlier_varies)
+        and rest.blocks().count(block => block.is_complete()) < 3)
   }
 
-  // A refusal over a group's name or the number of blocks is true.
-  claim if fails CompareError { reason, .. } { @bears_out_by_blocks(reason, baseline, other) }
+  // A refusal over a name or the number of blocks is true.
+  claim if fails CompareError { reason, .. } {
+    @is_refused_in_order(reason, baseline, other, set_aside)
+      and @bears_out_by_blocks(reason, baseline, other, set_aside)
+  }
 
   // The caution only names the compared groups, once each, with the baseline first.
   claim if succeeds {
@@ -102,8 +119,11 @@ pub fn Totals.compare_by_blocks(
 
   // A compared group is always named if its ratios have no scatter, or if the differences have
   // none, with the correction or without it.
-  claim if succeeds and @has_no_scatter(baseline, other, :baseline) { result.caution.has(baseline) }
-  claim if succeeds and @has_no_scatter(baseline, other, :other) { result.caution.has(other) }
+  claim if succeeds and rest.has_no_scatter(baseline, other, :baseline) {
+    result.caution.has(baseline)
+  }
+
+  claim if succeeds and rest.has_no_scatter(baseline, other, :other) { result.caution.has(other) }
 
   split = @split_warning(false_alarm_rate)
   {
@@ -114,11 +134,14 @@ pub fn Totals.compare_by_blocks(
 
     // The totals are only copied if something has to be taken out of them.
     blocks = if set_aside.is_empty() { @blocks() } else { @without(set_aside).blocks() }
+    prove rest.groups[first].size + listed.sum(stratum => stratum.baseline) == @groups[first].size
+    prove rest.groups[second].size + listed.sum(stratum => stratum.other) == @groups[second].size
+    prove every block in blocks { not set_aside.has(block.name) }
     used = with_both(blocks, first, second)
     if used.size < 2 { fail Obstacle.too_few_blocks }
     model = BlockModel(blocks, used, first, second)
-    prove if @has_no_scatter(baseline, other, :baseline) { model.has_no_scatter(:baseline) }
-    prove if @has_no_scatter(baseline, other, :other) { model.has_no_scatter(:other) }
+    prove if rest.has_no_scatter(baseline, other, :baseline) { model.has_no_scatter(:baseline) }
+    prove if rest.has_no_scatter(baseline, other, :other) { model.has_no_scatter(:other) }
     before = read_off_blocks(model.plain, confidence)
     after = if model.corrected is some(refit) {
       read_off_blocks(refit, confidence)
@@ -300,12 +323,19 @@ spec fn is_flat(fitted: PairedFit, side: Side) -> Bool {
 }
 
 // Whether a result is too large is left to the tests.
-spec fn Totals.bears_out_by_blocks(self, reason: Obstacle, baseline: Str, other: Str) -> Bool {
+spec fn Totals.bears_out_by_blocks(
+  self,
+  reason: Obstacle,
+  baseline: Str,
+  other: Str,
+  set_aside: [Text],
+) -> Bool {
   match reason {
-    :unknown_group(_) | :same_group | :unknown_stratum(_) => @bears_out(reason, baseline, other)
+    :unknown_group(_) | :same_group | :unknown_stratum(_) =>
+      @bears_out(reason, baseline, other, set_aside)
     :too_few_blocks => @position(baseline) is some(first)
       and @position(other) is some(second)
-      and @blocks().count(block => is_used(block, first, second)) < 2
+      and @rest(set_aside).blocks().count(block => is_used(block, first, second)) < 2
     :too_large => true
     :too_few_participants(_) | :zero_denominator(_) => false
   }

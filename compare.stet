@@ -106,6 +106,8 @@ pub fn Totals.compare(
   false_alarm_rate: Probability = default_false_alarm_rate,
   set_aside: [Text] = [],
 ) -> Comparison fails CompareError {
+  spec rest = @rest(set_aside)
+
   claim if succeeds { identical(result.warning, @split_warning(false_alarm_rate)) }
   claim if fails CompareError { warning, .. } {
     identical(warning, @split_warning(false_alarm_rate))
@@ -123,15 +125,30 @@ pub fn Totals.compare(
       and identical(result.other.corrected_ratio, result.other.ratio)
   }
 
-  // A refusal over a group's name or size is true, and no group that's too small gets through.
-  claim if fails CompareError { reason, .. } { @bears_out(reason, baseline, other) }
+  // It lists just the strata that were named, each of which has somebody.
+  claim if succeeds { @is_listed_in(result, set_aside) }
+
+  // Those who are listed and those in the other strata add up to each group's whole count.
   claim if succeeds {
-    baseline != other and every group in @groups { group.size >= 2 }
+    rest.participants(baseline) is some(n)
+      and rest.participants(other) is some(m)
+      and n + result.set_aside.sum(stratum => stratum.baseline) == result.baseline.participants
+      and m + result.set_aside.sum(stratum => stratum.other) == result.other.participants
+  }
+
+  // A refusal over a name or a group's size is true, and no group that's too small gets through.
+  claim if fails CompareError { reason, .. } {
+    @is_refused_in_order(reason, baseline, other, set_aside)
+      and @bears_out(reason, baseline, other, set_aside)
+  }
+
+  claim if succeeds {
+    baseline != other and every group in rest.groups { group.size >= 2 }
   }
 
   // The correction is skipped if the earlier measurement doesn't vary. If it does, it's applied,
   // unless one pair has all the variation.
-  claim if succeeds { @calls_for(result.correction) }
+  claim if succeeds { rest.calls_for(result.correction) }
 
   // The caution only names the compared groups, once each, with the baseline first.
   claim if succeeds {
@@ -141,8 +158,8 @@ pub fn Totals.compare(
   }
 
   // A compared group whose variance is 0, with the correction or without it, is always named.
-  claim if succeeds and @has_no_variance(baseline) { result.caution.has(baseline) }
-  claim if succeeds and @has_no_variance(other) { result.caution.has(other) }
+  claim if succeeds and rest.has_no_variance(baseline) { result.caution.has(baseline) }
+  claim if succeeds and rest.has_no_variance(other) { result.caution.has(other) }
 
   split = @split_warning(false_alarm_rate)
   {
@@ -153,6 +170,9 @@ pub fn Totals.compare(
 
     // The totals are only copied if something has to be taken out of them.
     model = if set_aside.is_empty() { @model() } else { @without(set_aside).model() }
+    prove rest.groups[first].size + listed.sum(stratum => stratum.baseline) == @groups[first].size
+    prove rest.groups[second].size + listed.sum(stratum => stratum.other) == @groups[second].size
+    prove rest.position(baseline) == first and rest.position(other) == second
     before = read_off(model.plain, first, second, confidence)
     after = if model.corrected is some(refit) {
       read_off(refit, first, second, confidence)
@@ -374,14 +394,20 @@ spec fn Totals.has_no_variance(self, group: Str) -> Bool {
 }
 
 // Whether too many denominators are 0, or a result is too large, is left to the tests.
-spec fn Totals.bears_out(self, reason: Obstacle, baseline: Str, other: Str) -> Bool {
+spec fn Totals.bears_out(
+  self,
+  reason: Obstacle,
+  baseline: Str,
+  other: Str,
+  set_aside: [Text],
+) -> Bool {
   match reason {
     :unknown_group(name) => (name == baseline or name == other) and @participants(name) is none
     :same_group => baseline == other
-    :too_few_participants(name) => @is_too_small(name)
+    :too_few_participants(name) => @rest(set_aside).is_too_small(name)
     :zero_denominator(_) | :too_large => true
     :too_few_blocks => false
-    :unknown_stratum(name) => every group in @groups { group.count(name) == 0 }
+    :unknown_stratum(name) => @is_first_unknown(name, set_aside)
   }
 }
 

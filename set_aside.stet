@@ -8,12 +8,31 @@ pub data SetAsideStratum { name: Text, baseline: Int, other: Int }
 // Lists the named strata once each, in order of name.
 fn Totals.list_set_aside(self, names: [Text], baseline: Size, other: Size) -> List<SetAsideStratum>
     fails Obstacle {
+  require baseline < @groups.size and other < @groups.size
+
+  claim if succeeds { @lists_named(result, names, baseline, other) }
+  claim if succeeds {
+    every name in names { not @has_nobody_in(name) }
+  }
+
+  claim if fails reason {
+    reason is :unknown_stratum(name) and @is_first_unknown(name, names)
+  }
+
+  // Those who are listed and those who are left add up to each group's whole count.
+  claim if succeeds {
+    result.sum(stratum => stratum.baseline) == @groups[baseline].count_in_any(names)
+      and result.sum(stratum => stratum.other) == @groups[other].count_in_any(names)
+  }
+
   var sorted = names.sorted()
   sorted.dedup()
   for name in sorted {
     if @groups.all(group => group.count(name) == 0) { fail :unknown_stratum(name) }
   }
 
+  proof counted_by_name(@groups[baseline], sorted)
+  proof counted_by_name(@groups[other], sorted)
   sorted.map(name => SetAsideStratum {
     name,
     baseline: @groups[baseline].count(name),
@@ -23,13 +42,92 @@ fn Totals.list_set_aside(self, names: [Text], baseline: Size, other: Size) -> Li
 
 // Returns the totals that the other strata's records would give by themselves.
 fn Totals.without(self, names: [Text]) -> Totals {
+  claim identical(result.plan, @plan)
+  claim every at, group in @groups {
+    result.groups[at].size + group.count_in_any(names) == group.size
+  }
+
+  // The named strata are gone, and every other has the sums that it had.
+  claim every at, group in @groups {
+    every name: Text {
+      if names.has(name) {
+        not result.groups[at].strata.has(name)
+      } else {
+        identical(result.groups[at].strata.get(name), group.strata.get(name))
+      }
+    }
+  }
+
   unwanted = Set.of(names)
   Totals { plan: @plan, groups: @groups.map(group => group.without(unwanted)) }
 }
 
 fn Group.without(self, names: Set<Text>) -> Group {
   kept = @strata.filter((name, _) => not names.has(name))
-  var size = 0
-  for _, cell in kept { size += cell.count }
-  Group { size, strata: kept }
+  Group { size: kept.map((_, cell) => cell.count).sum(), strata: kept }
+}
+
+// The claims about setting strata aside are written in these terms.
+
+// The totals that a comparison is worked out from.
+spec fn Totals.rest(self, set_aside: [Text]) -> Totals {
+  if set_aside.is_empty() { self } else { @without(set_aside) }
+}
+
+spec fn Group.count_in_any(self, names: [Text]) -> Int {
+  @strata.entry_list().sum(entry => if names.has(entry.key) { entry.value.count } else { 0 })
+}
+
+spec fn Totals.is_listed_in(self, comparison: Comparison, names: [Text]) -> Bool {
+  @position(comparison.baseline.name) is some(first)
+    and @position(comparison.other.name) is some(second)
+    and @lists_named(comparison.set_aside, names, first, second)
+    and every name in names { not @has_nobody_in(name) }
+}
+
+// The list is of just the named strata, once each and in order, with their exact counts.
+spec fn Totals.lists_named(
+  self,
+  listed: [SetAsideStratum],
+  names: [Text],
+  baseline: Int,
+  other: Int,
+) -> Bool {
+  0 <= baseline < @groups.size
+    and 0 <= other < @groups.size
+    and (every at in 1..listed.size { listed[at - 1].name < listed[at].name })
+    and (every name in names {
+      any stratum in listed { stratum.name == name }
+    })
+    and every stratum in listed {
+      names.has(stratum.name)
+        and stratum.baseline == @groups[baseline].count(stratum.name)
+        and stratum.other == @groups[other].count(stratum.name)
+    }
+}
+
+spec fn Totals.has_nobody_in(self, stratum: Str) -> Bool {
+  every group in @groups { group.count(stratum) == 0 }
+}
+
+// A fault in the groups' names is reported first, then a stratum that has nobody, and
+// only then anything about the data.
+spec fn Totals.is_refused_in_order(
+  self,
+  reason: Obstacle,
+  baseline: Str,
+  other: Str,
+  names: [Text],
+) -> Bool {
+  if @participants(baseline) is none or @participants(other) is none or baseline == other {
+    return reason is :unknown_group(_) | :same_group
+  }
+
+  reason is :unknown_stratum(_) or every name in names { not @has_nobody_in(name) }
+}
+
+spec fn Totals.is_first_unknown(self, name: Str, names: [Text]) -> Bool {
+  names.has(name) and @has_nobody_in(name) and every earlier in names {
+    if earlier < name { not @has_nobody_in(earlier) }
+  }
 }

@@ -205,6 +205,10 @@ fn Totals.stratum_names(self) -> Set<Text> {
     every name, _ in group.strata { result.has(name) }
   }
 
+  claim every name in result {
+    any group in @groups { group.strata.has(name) }
+  }
+
   var names = Set<Text>()
   for group in @groups { names.extend(group.strata.keys()) }
   names
