@@ -86,6 +86,25 @@ pub fn Totals.compare_by_blocks(
     every block in rest.blocks() { not set_aside.has(block.name) }
   }
 
+  // The estimates are read off the other blocks' fits, and off nothing else.
+  claim if succeeds {
+    @position(baseline) is some(first)
+      and @position(other) is some(second)
+      and (set_aside.is_empty() or @without(set_aside) returns _)
+      and BlockModel.new(
+        rest.blocks(),
+        with_both(rest.blocks(), first, second),
+        first,
+        second,
+      ) returns model
+      and read_off_blocks(model.plain, confidence) returns before
+      and if model.corrected is some(refit) {
+        read_off_blocks(refit, confidence) returns after and reports(result, before, after)
+      } else {
+        reports(result, before, before)
+      }
+  }
+
   // The correction goes by the blocks alone, and not by which groups are compared.
   claim if succeeds {
     correction_of(block_slope.of_blocks(rest.blocks())) returns chosen
@@ -302,6 +321,21 @@ spec fn lists_unused(listed: [LeftOutBlock], blocks: [Block], baseline: Int, oth
       and listed[at].baseline == block.count(baseline)
       and listed[at].other == block.count(other)
   }
+}
+
+// The comparison has these readings, from before the correction and after it.
+spec fn reports(comparison: Comparison, before: Reading, after: Reading) -> Bool {
+  identical(comparison.baseline.ratio, before.baseline)
+    and identical(comparison.other.ratio, before.other)
+    and identical(comparison.uncorrected, before.absolute)
+    and identical(comparison.baseline.corrected_ratio, after.baseline)
+    and identical(comparison.other.corrected_ratio, after.other)
+    and identical(comparison.absolute, after.absolute)
+    and if after.relative is some(interval) {
+      estimate_of(interval) returns found and identical(comparison.relative, some(found))
+    } else {
+      comparison.relative is none
+    }
 }
 
 spec type Side = baseline | other

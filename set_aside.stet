@@ -131,3 +131,57 @@ spec fn Totals.is_first_unknown(self, name: Str, names: [Text]) -> Bool {
     if earlier < name { not @has_nobody_in(earlier) }
   }
 }
+
+// If two totals only differ in the strata that are set aside, both comparisons give them the same
+// estimates.
+pub proof fn set_aside_strata_move_nothing(
+  a: Totals,
+  b: Totals,
+  set_aside: [Text],
+  baseline: Text,
+  other: Text,
+  confidence: Probability,
+  rate: Probability,
+) {
+  require not set_aside.is_empty() and a.agrees_outside(b, set_aside)
+
+  claim if a.compare(baseline, other, confidence, rate, set_aside) returns first
+      and b.compare(baseline, other, confidence, rate, set_aside) returns second {
+    have_same_estimates(first, second)
+  }
+
+  claim if a.compare_by_blocks(baseline, other, confidence, rate, set_aside) returns first
+      and b.compare_by_blocks(baseline, other, confidence, rate, set_aside) returns second {
+    have_same_estimates(first, second)
+  }
+
+  maps_go_by_entries()
+  prove if a.without(set_aside) returns x and b.without(set_aside) returns y { identical(x, y) }
+  prove a.position(baseline) == b.position(baseline) and a.position(other) == b.position(other)
+  prove if a.without(set_aside).blocks() returns x and b.without(set_aside).blocks() returns y {
+    identical(x, y)
+  }
+}
+
+spec fn Totals.agrees_outside(self, other: Totals, names: [Text]) -> Bool {
+  identical(@plan, other.plan)
+    and @groups.size == other.groups.size
+    and every at, group in @groups {
+      identical(group.cells_outside(names), other.groups[at].cells_outside(names))
+    }
+}
+
+spec fn Group.cells_outside(self, names: [Text]) -> [MapEntry<Text, Cell>] {
+  @strata.entry_list().filter(entry => not names.has(entry.key))
+}
+
+spec fn have_same_estimates(a: Comparison, b: Comparison) -> Bool {
+  identical(a.baseline.ratio, b.baseline.ratio)
+    and identical(a.baseline.corrected_ratio, b.baseline.corrected_ratio)
+    and identical(a.other.ratio, b.other.ratio)
+    and identical(a.other.corrected_ratio, b.other.corrected_ratio)
+    and identical(a.absolute, b.absolute)
+    and identical(a.relative, b.relative)
+    and identical(a.uncorrected, b.uncorrected)
+    and identical(a.correction, b.correction)
+}
