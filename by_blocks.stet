@@ -159,8 +159,11 @@ pub fn Totals.compare_by_blocks(
     used = with_both(blocks, first, second)
     if used.size < 2 { fail Obstacle.too_few_blocks }
     model = BlockModel(blocks, used, first, second)
+
+    // This is the model that the claims about the caution speak of, for either group.
     prove if rest.has_no_scatter(baseline, other, :baseline) { model.has_no_scatter(:baseline) }
     prove if rest.has_no_scatter(baseline, other, :other) { model.has_no_scatter(:other) }
+
     before = read_off_blocks(model.plain, confidence)
     after = if model.corrected is some(refit) {
       read_off_blocks(refit, confidence)

@@ -19,7 +19,7 @@ fn Totals.list_set_aside(self, names: [Text], baseline: Size, other: Size) -> Li
     reason is :unknown_stratum(name) and @is_first_unknown(name, names)
   }
 
-  // Those who are listed and those who are left add up to each group's whole count.
+  // The listed counts add up to everybody in the named strata, however often one was named.
   claim if succeeds {
     result.sum(stratum => stratum.baseline) == @groups[baseline].count_in_any(names)
       and result.sum(stratum => stratum.other) == @groups[other].count_in_any(names)
@@ -110,8 +110,8 @@ spec fn Totals.has_nobody_in(self, stratum: Str) -> Bool {
   every group in @groups { group.count(stratum) == 0 }
 }
 
-// A fault in the groups' names is reported first, then a stratum that has nobody, and
-// only then anything about the data.
+// A fault in the groups' names is reported first, then a stratum that has nobody, and only then
+// anything about the data.
 spec fn Totals.is_refused_in_order(
   self,
   reason: Obstacle,
@@ -158,9 +158,6 @@ pub proof fn set_aside_strata_move_nothing(
   maps_go_by_entries()
   prove if a.without(set_aside) returns x and b.without(set_aside) returns y { identical(x, y) }
   prove a.position(baseline) == b.position(baseline) and a.position(other) == b.position(other)
-  prove if a.without(set_aside).blocks() returns x and b.without(set_aside).blocks() returns y {
-    identical(x, y)
-  }
 }
 
 spec fn Totals.agrees_outside(self, other: Totals, names: [Text]) -> Bool {
