@@ -84,13 +84,61 @@ and record a crop that failed as a harvest of 0 on its real area.
   by its size, and the noise is judged from the participants, so a few strata are enough. It's also the
   one for ratios such as purchases per visit with an uneven split.
 
+## Setting strata aside
+If a block floods, or one country's checkout is down for a week, either comparison can do without it.
+The totals don't change, so the next comparison, merge or save has everybody.
+
+```stet
+import local/uplift { PlannedGroup, Record, Totals }
+
+fn main() {
+  var totals = Totals.new([PlannedGroup { name: "usual" }, PlannedGroup { name: "new" }])
+
+  // The river flooded both plots in "weir".
+  plots = [
+    ("hill", "usual", 6.0), ("hill", "new", 7.0), ("lane", "usual", 8.0), ("lane", "new", 8.5),
+    ("mill", "usual", 10.0), ("mill", "new", 11.0), ("pond", "usual", 7.0), ("pond", "new", 7.5),
+    ("weir", "usual", 3.0), ("weir", "new", 0.5),
+  ]
+
+  for (block, group, harvest) in plots {
+    totals.add(Record { group, stratum: block, numerator: harvest })
+  }
+
+  Console.print("{totals.compare_by_blocks("usual", "new", set_aside: ["weir"])}")
+}
+```
+```text
+new against usual by blocks, with 95% intervals
+  usual: 5 participants, ratio 7.75, corrected 7.75
+  new: 5 participants, ratio 8.5, corrected 8.5
+  absolute difference: 0.75 (0.29065 to 1.2093)
+  relative difference: 9.677% (3.826% to 17.44%)
+  correction: skipped, since the earlier measurement doesn't vary within any block
+  blocks used: 4
+  set aside: "weir" (usual has 1; new has 1)
+```
+**The answer is then about the other strata alone, and the reason has to be one that the treatment
+can't have caused.** A fertilizer can't flood a field, but a new page can break a checkout, and
+setting that country aside would hide the harm. Nor is a result that looks odd a reason.
+
+- The ratios, differences, intervals, pooling, correction and caution are exactly those that the other
+  strata's records would give by themselves. So is the reason for failing, if those are too few.
+- Each group's `participants` is still its whole count. The result's `set_aside` lists the strata in
+  order of name, with both compared groups' counts, even if those are 0. Its text shows the first three.
+  By blocks, they aren't listed again as `left_out`.
+- The split is still checked over the whole experiment, so setting a stratum aside never clears a warning.
+- Names are matched exactly, and "" can be one. Their order and any repeats don't matter. If nobody of
+  any group is in a named stratum, the comparison fails with `unknown_stratum`, giving the earliest such
+  name. An unknown group, or one that's compared with itself, is reported first.
+
 ## The calls
 | Call | What it does |
 |-|-|
 | `Totals.new(plan)` | Starts with the planned groups. Each has a `weight`, so 9 and 1 plan for 90% and 10%. |
 | `add(record)` | Adds a participant. Only `group` and `numerator` are required. `stratum` and `earlier` have to be things that the trial can't have affected. It refuses an unknown group, a NaN, an infinity or a negative denominator. |
 | `merge(other)` | Adds other totals with the same plan. To send or save totals, use `json` or `bytes`. |
-| `compare(baseline, other)` | Compares any two groups. It also takes a `confidence` (0.95) and a `false_alarm_rate` (0.001), which have to be between 0 and 1. |
+| `compare(baseline, other)` | Compares any two groups. It also takes a `confidence` (0.95) and a `false_alarm_rate` (0.001), which have to be between 0 and 1, and a list of strata to `set_aside` (none). |
 | `compare_by_blocks(baseline, other)` | Takes and returns the same, with each stratum as a block. It pools nothing. |
 | `split_warning()` | Checks just the split, overall and in each stratum. A warning has the overall `sizes`, and lists the `strata` that are off, in order of name. Its text shows the first three. |
 | `participants(group)`, `participants_in(group, stratum)` | Return exact counts. A group can have up to 2^53. |
@@ -169,7 +217,7 @@ and other groups' sizes don't matter.
 Adding a record takes about 0.15 µs. Memory and the time to compare grow with the number of strata
 times groups, and not with participants. Two groups in 10,000 strata compare in about 0.5 s, and by
 blocks in about 0.3 s. With three or more groups, checking the split does slow down once each stratum
-has millions.
+has millions. Setting strata aside takes a copy of the others' totals while it compares.
 
 ## Where 95% isn't 95%
 The intervals are approximate. They take each group's noise from its own participants, and its mean
@@ -223,7 +271,8 @@ By blocks, the same limits on rare and skewed outcomes apply, and there are thre
 
 ## What's proved
 Each of these is about calls that return. That no call panics is only tested. A comparison here is
-`compare`'s, except in the last two.
+`compare`'s, except in the last three. If it sets strata aside, what's said of pooling, the caution,
+the correction, groups that are too small and blocks is about the other strata.
 - **Counts.** An added record raises the counts of its group, and of its stratum in that group, by
   one. A merge raises every count by exactly the other totals' count. No other count changes, and
   nor does the plan. A valid record or merge is always accepted, up to the limit, and a refused one
@@ -231,9 +280,9 @@ Each of these is about calls that return. That no call panics is only tested. A 
 - **Saving.** If totals are turned into their saved form and it's accepted back, they have the same
   plan and counts. That it's accepted, that the other sums survive, and the step between that form
   and JSON or bytes are only tested.
-- **Pooling.** The strata that a comparison is worked out from add up to each group's exact count,
-  which it reports under the group's name, and each has two of every group. Which ones are pooled is
-  only tested.
+- **Pooling.** The strata that a comparison is worked out from each have two of every group. With any
+  that were set aside, they add up to each group's exact count, which it reports under the group's
+  name. Which ones are pooled is only tested.
 - **The warning.** A comparison has whatever warning `split_warning` gives, and so does a failure to
   compare. There's one just when the overall p-value or some stratum's is under the rate, and with two
   or more strata, it lists just those strata. It has every group's exact count, overall and in each
@@ -243,19 +292,20 @@ Each of these is about calls that return. That no call panics is only tested. A 
   whose variance is found to be exactly 0, with the correction or without, is always named. Finding
   the variance is only tested, and so are a 0 that rounding hides, the rule for the smaller group,
   that other results get no caution, and its text.
-- **The correction.** Every comparison of the same totals reports the same one. After pooling, it's
-  skipped if no group's stratum is found to vary in the earlier measurement, or if one pair is found
-  to have all the variation. Otherwise it's applied. If it was skipped, the ratios and the absolute
-  difference are the uncorrected ones. Finding that variation from the sums is only tested, and so
-  is that the reported coefficient is the one applied to each group.
+- **The correction.** Every comparison of the same totals, with the same list set aside, reports the
+  same one. After pooling, it's skipped if no group's stratum is found to vary in the earlier
+  measurement, or if one pair is found to have all the variation. Otherwise it's applied. If it was
+  skipped, the ratios and the absolute difference are the uncorrected ones. Finding that variation from
+  the sums is only tested, and so is that the reported coefficient is the one applied to each group.
 - **Refusals.** `compare` only says that a group is unknown, the same or too small when that's true.
   Its refusals for zero denominators and for results that are too large are only tested.
 - **By blocks.** Each stratum is one block, with its exact counts. K is the number in which both groups
   are found to be present, and there's a result only if it's two or more. The blocks listed as left out
   are just the others that have participants of either group, in order of name and with their exact
-  counts. Those and the used blocks add up to each group's whole count, which it reports under the
-  group's name. Finding who's present is only tested, and so is that the estimates come from the used
-  blocks alone. A refusal is true, unless it's for a result that's too large, which is only tested.
+  counts. Those, the used blocks and any that were set aside add up to each group's whole count, which
+  it reports under the group's name. Finding who's present is only tested, and so is that the estimates
+  come from the used blocks alone. A refusal is true, unless it's for a result that's too large, which
+  is only tested.
 - **Its warning, caution and correction.** What's said above of the warning holds by blocks too. The
   caution only names the compared groups, each once, with the baseline first. It names a group if the
   sum of squares of its ratios, or of the differences, is found to be exactly 0, with the correction or
@@ -263,6 +313,14 @@ Each of these is about calls that return. That no call panics is only tested. A 
   hold two earlier measurements, and for too little data just when one is and under three are complete.
   If it was skipped, the ratios and the absolute difference are the uncorrected ones. Those findings,
   the skip when E is 0, the rest of the caution and the coefficient that's applied are only tested.
+- **Setting strata aside,** in both comparisons. If two totals differ only in the sums that they keep
+  for those strata, and both can be compared, they get the same ratios, differences, intervals and
+  correction. The result lists just the named strata, once each, in order of name and with their exact
+  counts, and by blocks none of them is used or listed as left out. A name that has nobody is always
+  refused, giving the earliest, unless a group is unknown or the same. The warning is still the whole
+  experiment's. That a record's numbers only go into its own stratum's sums is only tested. So are that
+  the answer is the one that the other records would give, and the text. A comparison only reads the
+  totals, which the compiler enforces.
 
 ## What's only tested
 All of the arithmetic is, along with the parts named above.
@@ -290,6 +348,9 @@ All of the arithmetic is, along with the parts named above.
 - By blocks, 95% absolute intervals hold the truth 93% to 97% of the time in simulated field trials of 3
   to 12 blocks. For five rare or skewed outcomes and four that unequal numbers bias, at three splits
   each, no more than 7 results in 100 miss with no caution.
+- With strata set aside, both comparisons of 400 untidy experiments match adding the other records
+  again, to the last bit, however the records are merged and the names are ordered or repeated. Putting
+  the ends of a float's range in those strata changes nothing.
 
 Indexes, overflow and the range of `confidence` and `false_alarm_rate` are checked at run time, and
 saved totals are checked as they're read.
