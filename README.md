@@ -128,6 +128,7 @@ setting that country aside would hide the harm. Nor is a result that looks odd a
   order of name, with both compared groups' counts, even if those are 0. Its text shows the first three.
   By blocks, they aren't listed again as `left_out`.
 - The split is still checked over the whole experiment, so setting a stratum aside never clears a warning.
+  Nor does it start one, even if the other strata would get one by themselves.
 - Names are matched exactly, and "" can be one. Their order and any repeats don't matter. If nobody of
   any group is in a named stratum, the comparison fails with `unknown_stratum`, giving the earliest such
   name. An unknown group, or one that's compared with itself, is reported first.

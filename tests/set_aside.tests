@@ -1,7 +1,7 @@
 // Comparisons with strata set aside, whose answers are known.
 
 import uplift { CompareError, LeftOutBlock, Record, SetAsideStratum }
-import ./helpers { around, measured, plots, rounded, totals_of, values }
+import ./helpers { around, block_names, measured, plots, rounded, totals_of, values }
 
 fn north_and_south() -> List<Record> {
   values("a", [10.0, 12.0, 11.0], "north")
@@ -96,6 +96,14 @@ test "a broken split gets its warning, even in a stratum that's set aside" {
     warning: some(_),
     ..,
   }
+}
+
+test "nor does setting a stratum aside start a warning, though the others would get one alone" {
+  tilted =
+    block_names[..10].flat_map(name => around("a", 10.0, 115, name) + around("b", 10.0, 85, name))
+  large = around("a", 10.0, 20_000, "large") + around("b", 10.0, 20_000, "large")
+  expect totals_of(tilted).split_warning() is not none
+  expect totals_of(tilted + large).compare("a", "b", set_aside: ["large"]).warning is none
 }
 
 test "a flooded block is set aside for one comparison, and is there for the next" {
