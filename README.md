@@ -271,9 +271,15 @@ By blocks, the same limits on rare and skewed outcomes apply, and there are thre
   gain of 20% in 99% of the trials that had one.
 
 ## What's proved
-Each of these is about calls that return. That no call panics is only tested. A comparison here is
-`compare`'s, except in the last three. If it sets strata aside, what's said of pooling, the caution,
-the correction, groups that are too small and blocks is about the other strata.
+The proofs are about counts, lists and decisions. **No ratio or interval is proved to be right.** Three
+limits apply to all of the rules below.
+- They're about calls that return. That no call panics is only tested.
+- Where a rule says "found", the decision is proved, and the arithmetic that finds it is only tested.
+- That arithmetic takes floats exactly as they are, so the rounding in a decimal counts as variation.
+  To it, 6.5 − 6.1 and 8.2 − 7.8 differ. So decimals that show no noise can escape the caution, and a
+  correction that should be skipped can be applied, with an absurd result. REVIEWS.md has examples.
+
+**For the totals**
 - **Counts.** An added record raises the counts of its group, and of its stratum in that group, by
   one. A merge raises every count by exactly the other totals' count. No other count changes, and
   nor does the plan. A valid record or merge is always accepted, up to the limit, and a refused one
@@ -281,50 +287,52 @@ the correction, groups that are too small and blocks is about the other strata.
 - **Saving.** If totals are turned into their saved form and it's accepted back, they have the same
   plan and counts. That it's accepted, that the other sums survive, and the step between that form
   and JSON or bytes are only tested.
-- **Pooling.** The strata that a comparison is worked out from each have two of every group. With any
-  that were set aside, they add up to each group's exact count, which it reports under the group's
-  name. Which ones are pooled is only tested.
-- **The warning.** A comparison has whatever warning `split_warning` gives, and so does a failure to
-  compare. There's one just when the overall p-value or some stratum's is under the rate, and with two
-  or more strata, it lists just those strata. It has every group's exact count, overall and in each
-  listed stratum, and a `p_value` under the rate. Counting the strata, and working out the p-values
-  and the expected counts, are only tested. So are that `p_value` is the least, and the text.
-- **The caution.** It only names the compared groups, each once, with the baseline first. A group
-  whose variance is found to be exactly 0, with the correction or without, is always named. Finding
-  the variance is only tested, and so are a 0 that rounding hides, the rule for the smaller group,
-  that other results get no caution, and its text.
-- **The correction.** Every comparison of the same totals, with the same list set aside, reports the
-  same one. After pooling, it's skipped if no group's stratum is found to vary in the earlier
-  measurement, or if one pair is found to have all the variation. Otherwise it's applied. If it was
-  skipped, the ratios and the absolute difference are the uncorrected ones. Finding that variation from
-  the sums is only tested, and so is that the reported coefficient is the one applied to each group.
-- **Refusals.** `compare` only says that a group is unknown, the same or too small when that's true.
-  Its refusals for zero denominators and for results that are too large are only tested.
-- **By blocks.** Each stratum is one block, with its exact counts. K is the number in which both groups
-  are found to be present, and there's a result only if it's two or more. The blocks listed as left out
-  are just the others that have participants of either group, in order of name and with their exact
-  counts. Those, the used blocks and any that were set aside add up to each group's whole count, which
-  it reports under the group's name. Finding who's present is only tested, and so is that the estimates
-  come from the used blocks alone. A refusal is true, unless it's for a result that's too large, which
-  is only tested.
-- **Its warning, caution and correction.** What's said above of the warning holds by blocks too. The
-  caution only names the compared groups, each once, with the baseline first. It names a group if the
-  sum of squares of its ratios, or of the differences, is found to be exactly 0, with the correction or
-  without. Every pair reports the same correction. It's skipped as not varying if no block is found to
-  hold two earlier measurements, and for too little data just when one is and under three are complete.
-  If it was skipped, the ratios and the absolute difference are the uncorrected ones. Those findings,
-  the skip when E is 0, the rest of the caution and the coefficient that's applied are only tested.
-- **Setting strata aside,** in both comparisons. If two totals differ only in the sums that they keep
-  for those strata, and both can be compared, they get the same ratios, differences, intervals and
-  correction. The result lists just the named strata, once each, in order of name and with their exact
-  counts, and by blocks none of them is used or listed as left out. A name that has nobody is always
-  refused, giving the earliest, unless a group is unknown or the same. The warning is still the whole
-  experiment's. That a record's numbers only go into its own stratum's sums is only tested. So are that
-  the answer is the one that the other records would give, and the text. A comparison only reads the
-  totals, which the compiler enforces.
+
+**For both comparisons**
+- **The warning.** Every result and every failure has the warning that `split_warning` gives for the
+  whole experiment, whatever is set aside. There's one just when the overall p-value or some stratum's
+  is found to be under the false alarm rate. With two or more strata, it lists just those that are. It
+  has every group's exact count, overall and in each listed stratum, and a `p_value` under the rate.
+  The number of strata, the expected counts, the text and that `p_value` is the least are only tested.
+- **The caution** only names the compared groups, each once, with the baseline first. It always names
+  a group whose variance is found to be exactly 0, with the correction or without. By blocks, it names
+  both if that's so of their differences. Its other rules, its text and that other results get no
+  caution are only tested.
+- **The correction** that's reported is the same for every pair of groups, given the same totals, kind
+  of comparison and list to set aside. That it's the one applied to each group is only tested. If it
+  was skipped, the ratios and the absolute difference are the uncorrected ones.
+- **Refusals.** A refusal for an unknown group, the same group twice, too few participants or too few
+  blocks is always true. Those for zero denominators and for results that are too large are only tested.
+- **Setting strata aside.** If two totals differ only in their sums for those strata, and both can be
+  compared, they get the same ratios, differences, intervals and correction. That a record only goes
+  into its own stratum's sums is only tested, and so is that the answer is the one that the other
+  records would give. The compiler enforces that a comparison never changes the totals.
+- **The list that was set aside** has just the named strata, once each, in order of name and with their
+  exact counts. Its text is only tested. A name that has nobody is always refused, giving the earliest,
+  unless a group is unknown or compared with itself. The rules on the caution, the correction, too few
+  participants, pooling and blocks are then about the other strata.
+
+**For `compare`**
+- **Pooling** leaves at least two of every group in each stratum. Those strata and any that were set
+  aside add up to each group's whole count, which the result gives under the group's name. Which strata
+  are pooled is only tested, and so is that the estimates use each of them once.
+- **The correction is skipped** if, after pooling, the earlier measurement isn't found to vary within
+  any group's stratum, or if one pair is found to have all the variation. Otherwise it's applied.
+
+**For `compare_by_blocks`**
+- **Blocks.** Each stratum is one block, with its exact counts. `used` is the number in which both
+  groups are found to be present, and there's a result only if it's two or more. `left_out` has just the
+  other blocks that have participants of either group, in order of name and with their exact counts.
+  That the estimates come from the used blocks alone is only tested.
+- **Nobody is lost.** A block that's set aside is neither used nor left out. The three kinds add up to
+  each group's whole count, which the result gives under the group's name.
+- **The correction is skipped** as not varying if no block is found to hold two different earlier
+  measurements. It's skipped for too little data just when some block is found to, and fewer than three
+  are complete. The skip when E is 0, and that it's applied otherwise, are only tested.
 
 ## What's only tested
-All of the arithmetic is, along with the parts named above.
+All of the arithmetic is, along with the parts named above. REVIEWS.md has cases that these tests miss,
+in which an interval is too narrow and has no caution.
 - Results match a plain version that keeps the records, including both ends of each interval, at
   several confidences and with a third group. They also match a published t-test and examples
   worked by hand.
