@@ -66,3 +66,56 @@ These follow the written rules, but could hurt a user.
   answer rests on 600 against 400, and has no warning. Those records get one by themselves.
 - **Already accepted, and still so:** merging the same totals twice turned 3.3333 (-2.5257 to 9.1924)
   into a clear win, 3.3333 (0.36147 to 6.3052), and one changed digit in saved totals narrowed it unnoticed.
+
+## 2027-01-09, of 216dc96, a second look
+The code is as the review above found it, so I looked elsewhere, from a program that imports the
+package. These showed nothing wrong:
+- 775 untidy experiments by `compare`, with the pooling, coefficient and difference worked out separately
+  in exact fractions. Shifting every ratio by 10^9, rescaling the earlier measurement as a timestamp, and
+  scaling numerators with denominators moved no absolute interval. More confidence never narrowed one.
+- 600 two-group splits of up to 10^8 participants and weights to 2^32, against a plain sum of chances.
+- Saved totals with a repeated stratum, doubled, nested or reordered. None of 5,792 changes to one digit
+  or bit caused a panic, in reading or in either comparison.
+- Times for 100,000 blocks, 200 groups in 10,000 strata, 200,000 merges, and values down to 10^-300.
+  No call took over 4 s.
+- About 130 simulated designs, but for those below. They had a third group that's noisy, often lost or
+  on another slope, blocks of very different sizes, earlier measurements that are skewed, missing or
+  not in a line with the outcome, and rare outcomes with a real effect.
+
+### Bugs, worst first
+Both are in `compare`, and break rule 3. The conventions are as above, and the true difference is 0.
+
+1. **Shoppers with no orders clear the caution on an order's value, and leave the narrow interval.**
+   - Input: a has orders of 5, 10, 15, 20, 30, 40, 50 and 70. b has orders of 6 and 8, and six shoppers
+     with none, recorded as 0/0.
+   - Right: the caution that names b, as it does without those six. They change no ratio or interval,
+     and b's still rests on two orders against eight.
+   - Seen: the same -23 (-41.597 to -4.4028), with no caution or warning.
+   - Take 400 shoppers in each group, of whom 20% of a and 4% of b place one order. Its value is
+     lognormal with a sigma of 1.5 in both, so the treatment doesn't skew it. **11.2%** of 10,000 results
+     missed with no caution, against 0.2% without the 0/0 records. For 50% and 5% of 300, it's **16.9%**
+     against 0.1%. Bug 4 above is alike, but is in the other comparison and its rule for unequal numbers.
+2. **With two of each group in a noisy stratum, the corrected interval is too narrow, on normal data.**
+   - Input: in "small", each group has 50, whose earlier measurements are normal with a mean of 20 and a
+     standard deviation of 3. The outcome is that plus normal noise of 3. In "big", each has two, with
+     a mean of 1,000, a deviation of 150 and noise of 50.
+   - Right: about 5 misses in 100, or else a caution. The same results' `uncorrected` intervals missed in
+     4.2%, and with three of each in "big" the corrected ones missed in 5.7%.
+   - Seen: **13.6%** of 20,000 missed, and none had a caution. With 500 of each in "small" and noise of
+     1 there, and a deviation of 300 and noise of 100 in "big", 11.1% of 3,000 did.
+   - A noisy pair does it with no strata or correction too. With a plan of 2 to 1, four of a with a
+     deviation of 1 against two of b with a deviation of 4 missed in 9.7% of 20,000, with no caution.
+
+### For the owner to decide
+- **A stratum where one group has only 0/0 records isn't pooled, so its soil passes for a difference.**
+  In "north", both groups have 10, 11, 12. In "south", a has 20, 21, 22, and b's three plots are lost and
+  recorded as 0/0. `compare` gives a clear loss, -5 (-6.9632 to -3.0368), with no caution, warning or
+  pooling to show for it. Without those records it gives -5 (-10.819 to 0.81856), and says that it pooled.
+  The proved "at least two of every group in each stratum" counts such participants. Where plots were
+  lost at random, under 4% of results missed, so this follows the rules.
+- **`compare`'s corrected relative interval can be too narrow for anybody outside the experiment.** Give
+  200 in each group an earlier measurement with a mean of 100 and a deviation of 30, and an outcome of
+  that plus noise of 3. b gains 30. The interval missed +30% in **22%** of 10,000 results, with no caution,
+  and a larger sample doesn't help. With noise of 10 it's 6.3%. It does hold the gain over those 400
+  people's own mean in 95%, which is all that NOTES.md promises. But README.md doesn't give that limit,
+  and the absolute interval and the relative one by blocks both held the wider truth about 95 times in 100.
