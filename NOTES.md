@@ -1,11 +1,7 @@
 # Notes
 
 ## Open questions about the spec
-- **Should setting strata aside change the split's warning?** The ticket doesn't say, and it doesn't:
-  rule 5 covers any one stratum, so the whole experiment is checked. A stratum whose outage broke its
-  split still gets the warning once it's set aside. And the other strata aren't tested as a whole of
-  their own, so a slight tilt in all of them, which a large stratum hides, stays hidden without it.
-  A test of that would have to take a share of the false alarm rate from the others.
+None.
 
 ## Rules that must always hold
 All but rules 8 and 9 are for both `compare` and `compare_by_blocks`.
@@ -15,13 +11,18 @@ All but rules 8 and 9 are for both `compare` and `compare_by_blocks`.
 2. I get the same answer however my records were ordered, split up and merged.
 3. A 95% interval holds the true difference about 95 times in 100, for ratios as well as averages.
    Where the data are too rare or skewed for that, at most about 5 results in 100 miss with no caution,
-   unless the treatment itself skews the outcome, or else, by blocks, uneven soil hides a rare outcome
-   where the groups' numbers in a block are unequal.
+   unless:
+   - the treatment itself skews the outcome;
+   - by blocks, the groups' numbers in a block are unequal, and either uneven soil hides a rare outcome
+     or the denominators are very uneven;
+   - there's a rare stratum of big spenders; or
+   - the noise comes mostly from a group with just two participants in a stratum.
 4. Every group is corrected by the same coefficient, and no group is corrected when the earlier
    measurement doesn't vary.
 5. If the groups didn't fill as planned, overall or in any one stratum, I can't get a result without
    the warning, whatever I set aside, and a sound split still gets one no more often than my false
-   alarm rate.
+   alarm rate. The warning is the whole experiment's, so setting strata aside neither clears one nor
+   starts one.
 6. I'm never handed a NaN, an infinity or a backward interval as if it were an answer.
 7. If either compared group shows no noise, I can't get a result without the caution.
 8. By blocks, good or bad soil can't pass for a difference. Adding one amount to every group's ratio

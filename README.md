@@ -270,6 +270,22 @@ By blocks, the same limits on rare and skewed outcomes apply, and there are thre
 - With few degrees of freedom, the relative interval can be too wide. Three corrected blocks held a
   gain of 20% in 99% of the trials that had one.
 
+## Other known limits
+These rates were measured once, by the reviews in REVIEWS.md, and no test repeats them.
+- **Very uneven denominators, by blocks with unequal numbers.** With lognormal ones, 13% of results
+  missed with no caution for a sigma of 1.5 at three against one, and 18% for 2 at two against one.
+- **A rare stratum of big spenders.** With 1 participant in 200 spending 100 times as much as the rest,
+  11% missed with no caution at 1,000 against 500.
+- **Noise that comes mostly from a group with just two participants in a stratum.** With two of each
+  group in a noisy stratum, 14% of corrected results missed with no caution. So did 10% for a noisy pair
+  against four.
+- **Small strata that each go wholly to one group get no warning.** With 100 different shops of 15 for
+  each group, 57% of results missed. The only sign is that the strata were all pooled.
+- **In `compare`, plots recorded as 0/0 keep their stratum from being pooled,** so its soil can pass for
+  a difference. Leave lost plots out. Where they were lost at random, under 4% of results missed.
+- **In `compare`, a corrected relative interval is about the experiment's own participants.** With a very
+  good predictor, it missed the wider population's gain in 22% of results.
+
 ## What's proved
 The proofs are about counts, lists and decisions. **No ratio or interval is proved to be right.** Three
 limits apply to all of the rules below.
@@ -331,8 +347,7 @@ limits apply to all of the rules below.
   are complete. The skip when E is 0, and that it's applied otherwise, are only tested.
 
 ## What's only tested
-All of the arithmetic is, along with the parts named above. REVIEWS.md has cases that these tests miss,
-in which an interval is too narrow and has no caution.
+All of the arithmetic is, along with the parts named above.
 - Results match a plain version that keeps the records, including both ends of each interval, at
   several confidences and with a third group. They also match a published t-test and examples
   worked by hand.
