@@ -2,9 +2,7 @@
 
 import random { Rng }
 import uplift { CompareError, Estimate, Record }
-import ./helpers { ratios, totals_of, values }
-
-fn idle(group: Str, count: Int) -> List<Record> { ratios(group, List.filled(count, (0.0, 0.0))) }
+import ./helpers { idle, ratios, totals_of, values }
 
 test "one order doesn't give a group's order value an interval" {
   records = values("a", [50.0, 70.0]) + values("b", [80.0]) + idle("a", 500) + idle("b", 500)

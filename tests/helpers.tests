@@ -88,6 +88,11 @@ pub fn ratios(group: Str, pairs: [(F64, F64)]) -> List<Record> {
   pairs.map(((numerator, denominator)) => Record { group, numerator, denominator })
 }
 
+// Returns records of 0 over 0, as for shoppers with no orders.
+pub fn idle(group: Str, count: Int, stratum: Str = "") -> List<Record> {
+  List.filled(count, Record { group, stratum, numerator: 0.0, denominator: 0.0 })
+}
+
 // Returns a record for each earlier measurement and numerator.
 pub fn measured(group: Str, pairs: [(F64, F64)], stratum: Str = "") -> List<Record> {
   pairs.map(((earlier, numerator)) => Record { group, stratum, numerator, earlier })
