@@ -1,7 +1,8 @@
 // Participants with 0 over 0 don't count toward a group's size in the caution.
 
+import random { Rng }
 import uplift { Record }
-import ./helpers { idle, ratios, reloaded, rounded, totals_of, values }
+import ./helpers { group_names, idle, ratios, reloaded, rounded, scattered, totals_of, values }
 
 fn two_against_eight() -> List<Record> {
   values("a", [5.0, 10.0, 15.0, 20.0, 30.0, 40.0, 50.0, 70.0]) + values("b", [6.0, 8.0])
@@ -28,4 +29,67 @@ test "a participant counts unless both numbers are 0" {
 test "shoppers with no orders don't start a caution on two orders against two" {
   records = values("a", [5.0, 70.0]) + idle("a", 6) + values("b", [6.0, 8.0])
   expect totals_of(records, [4, 1]).compare("a", "b").caution.is_empty()
+}
+
+// Returns a group's participants in one stratum. Their ratios have this much noise, and rise by
+// `pull` for each unit of the denominator.
+fn active(
+  group: Str,
+  stratum: Str,
+  count: Int,
+  noise: F64,
+  pull: F64,
+  edit rng: Rng,
+) -> List<Record> {
+  List.filled_by(count, _ => {
+    denominator = F64(rng.between(1, 9))
+    numerator = denominator * (20.0 + pull * denominator + noise * rng.normal())
+    Record { group, stratum, numerator, denominator }
+  })
+}
+
+// Some of these are at the very edge of what passes for noise.
+fn drawn_noise(edit rng: Rng) -> F64 {
+  [0.0, 5e-13, 1.0, 1.0, 1.0, 3.0][rng.below(6)] * (0.5 + rng.float())
+}
+
+test "in one stratum with no correction, records of 0/0 neither clear a caution nor start one" {
+  var cautions = 0
+  for seed in 0..500 {
+    var rng = random.new(seed), records = List<Record>(), empty = List<Record>()
+    for group in group_names {
+      count = [2, 3, 8, 30][rng.below(4)]
+      records += active(group, "", count, drawn_noise(edit rng), 0.0, edit rng)
+      empty += idle(group, [0, 1, 6, 100][rng.below(4)])
+    }
+
+    alone = totals_of(records, [1, 1, 1]).compare("a", "b")
+    expect scattered(records + empty, seed).compare("a", "b").caution == alone.caution
+    if not alone.caution.is_empty() { cautions += 1 }
+  }
+
+  expect 100 <= cautions <= 400
+}
+
+test "where far fewer of one group order, at most about 5 results in 100 miss with no caution" {
+  set_time_limit(120s)
+  var rng = random.new(2027), silent_misses = 0
+  for _ in 0..1000 {
+    var records = List<Record>()
+    for (group, rate) in [("a", 0.5), ("b", 0.05)] {
+      for _ in 0..300 {
+        records += if rng.chance(rate) {
+          values(group, [(1.5 * rng.normal()).exp()])
+        } else {
+          idle(group, 1)
+        }
+      }
+    }
+
+    result = totals_of(records).compare("a", "b")
+    holds = result.absolute.low <= 0.0 <= result.absolute.high
+    if not holds and result.caution.is_empty() { silent_misses += 1 }
+  }
+
+  expect silent_misses <= 50
 }
