@@ -33,6 +33,8 @@ All but rules 8 and 9 are for both `compare` and `compare_by_blocks`.
     difference or an interval.
 11. Setting strata aside never changes my totals, so a later comparison, merge or save is as it would
     have been.
+12. With no correction, by blocks or in a single stratum, records of 0/0 neither clear a caution nor
+    start one.
 
 ## Other rules
 - Plans only match if they list the same groups, with the same weights, in the same order.

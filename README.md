@@ -174,6 +174,7 @@ and other groups' sizes don't matter.
   their ratios have variances V and W, and that they have n and m participants. It names each group
   whose variance is 0, and the smaller group if V·n/m + W·m/n is more than 2(V + W). That's tried
   without the correction, and again with it, leaving out the error in the slope. It changes no number.
+  Participants with 0 over 0 don't count toward n or m, though they count everywhere else.
 - **The split** gets an exact binomial test for each group. Three or more groups are also tested
   together, by Fisher's method, and the tests share the false alarm rate by Bonferroni's correction.
   With participants in K strata, two or more, each is tested too, before any pooling. The overall
@@ -209,6 +210,8 @@ and other groups' sizes don't matter.
 ## What to watch for
 - Add each participant once. The totals hold no identities, so a repeated record or merge counts twice.
 - Saved totals have no checksum. A changed digit that leaves them plausible changes the answer unnoticed.
+- Totals that an earlier version saved still open and merge. They don't say who had 0 over 0, so all of
+  their participants count toward the caution. That version refuses new totals that have a 0/0 record.
 - Each interval is for one look at one pair of groups. If you stop as soon as one looks good, or pick
   the best of many, you'll be wrong more often than the confidence says.
 - Intervals are too narrow when a few participants make up most of a group's noise. See below.

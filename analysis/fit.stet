@@ -10,7 +10,7 @@ import ./uncertain { Uncertain }
 pub type Fit { groups: List<GroupFit> }
 
 type GroupFit {
-  participants: Int,
+  active_count: Int,
   corrected: Wide,
   // The total size of the terms that went into that ratio, which its rounding is in proportion to.
   gross: Wide,
@@ -48,7 +48,7 @@ pub fn Fit.new(samples: [Sample], line: Slope?) -> Fit {
     earlier_excess = wide.sum(excesses, excess => excess)
     gross = group.gross_ratio.add(wide.sum(excesses, excess => excess.mul(coefficient).abs()))
     GroupFit {
-      participants: group.parts.sum(part => part.moments.count),
+      active_count: group.parts.sum(part => part.moments.active_count()),
       corrected: without_residue(group.ratio.sub(coefficient.mul(earlier_excess)), gross),
       gross,
       denominator_variance: group.gross_ratio.squared().mul(group.unevenness.spread),
@@ -111,7 +111,7 @@ pub fn Fit.critical_value(self, baseline: Size, other: Size, confidence: F64) ->
 
 pub fn Fit.is_too_quiet(self, at: Size, other: Size) -> Bool {
   (group, rival) = (@groups[at], @groups[other])
-  noise.is_too_quiet(group.noise(), group.participants, rival.noise(), rival.participants)
+  noise.is_too_quiet(group.noise(), group.active_count, rival.noise(), rival.active_count)
 }
 
 fn noise_of(part: Part, group: Sample, line: Slope?) -> CellNoise {

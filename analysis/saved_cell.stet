@@ -3,6 +3,7 @@
 part of cell
 
 // Each cross product as (units, exponent), for units * 2^exponent, in the order of pair_position.
+// If any participants have 0 over 0, their number comes last. Older totals never have it.
 pub data SavedCell { products: List<(big.Integer, Int)> }
 
 // A product of two floats is a multiple of the first power of 2, and is less than the second.
@@ -19,7 +20,8 @@ pub fn Cell.saved(self) -> SavedCell {
   claim result.count() == @count
 
   // The count is written from its own field, so that it doesn't rest on the arithmetic of floats.
-  others = @products[1..].map(product => product.value())
+  var others = @products[1..].map(product => product.value())
+  if @empty > 0 { others.push(wide.of_int(@empty)) }
   SavedCell {
     products: [saved_count(@count)] + others.map(product => (product.units, product.exponent)),
   }
@@ -46,21 +48,33 @@ fn saved_count(count: Size) -> (big.Integer, Int) {
 pub fn SavedCell.restored(self) -> Cell? {
   claim if result is some(cell) { cell.count == @count() }
 
-  if @products.size != pair_count { return none }
+  if not (pair_count <= @products.size <= pair_count + 1) { return none }
 
   // This comes first, since arithmetic takes memory in proportion to the exponents.
   if not @products.all(((_, exponent)) => lowest_exponent <= exponent <= 2 * highest_exponent) {
     return none
   }
 
-  products = @products.map(((units, exponent)) => wide.scaled(units, exponent))
-  (units, exponent) = @products[0]
-  count = try Size.of(try units.shl(max(exponent, 0)).shr(max(-exponent, 0)).to_int())
-  if count == 0 or wide.of_int(count) != products[0] { return none }
+  products = @products[..pair_count].map(((units, exponent)) => wide.scaled(units, exponent))
+  count = try restored_count(@products[0].0, @products[0].1)
+  if count == 0 { return none }
+  var empty: Size = 0
+  if @products.get(pair_count) is some((units, exponent)) {
+    empty = try restored_count(units, exponent)
+  }
 
-  moments = Moments { count, products }
+  moments = Moments { count, empty, products }
   if not moments.is_possible() { return none }
-  Cell { count, products: products.map(product => ProductSum.starting_at(product)) }
+  Cell { count, empty, products: products.map(product => ProductSum.starting_at(product)) }
+}
+
+fn restored_count(units: big.Integer, exponent: Int) -> Size? {
+  claim if result is some(count) {
+    count == units.value() * big.power(2, exponent) / big.power(2, -exponent)
+  }
+
+  count = try Size.of(try units.shl(max(exponent, 0)).shr(max(-exponent, 0)).to_int())
+  if wide.of_int(count) == wide.scaled(units, exponent) { count } else { none }
 }
 
 fn Moments.is_possible(self) -> Bool {
@@ -69,7 +83,15 @@ fn Moments.is_possible(self) -> Bool {
     and @could_be_nonnegative(:denominator)
     and @product(:has_earlier, :has_earlier) == @product(:has_earlier, :one)
     and @product(:earlier, :has_earlier) == @product(:earlier, :one)
-    and @has_no_negative_square()
+    and has_no_negative_square(@products, variable_count)
+    and (@empty == 0 or @could_be_active_alone())
+}
+
+// The participants who don't have 0 over 0 have to account for all of the numerators and
+// denominators. Those variables come just after `one`.
+fn Moments.could_be_active_alone(self) -> Bool {
+  products = [wide.of_int(@active_count())] + @products[1..]
+  has_no_negative_square(products, Int(Variable.denominator) + 1)
 }
 
 // If no value is negative, their total isn't, and its square is at least their squares' total.
@@ -78,12 +100,12 @@ fn Moments.could_be_nonnegative(self, variable: Variable) -> Bool {
   total.sign() >= 0 and not total.squared().is_less(@product(variable, variable))
 }
 
-// Whether every formula's squares add up to 0 or more, which is to say that the matrix is positive
-// semidefinite. This is Gaussian elimination, with rows scaled up so that nothing is divided.
-fn Moments.has_no_negative_square(self) -> Bool {
-  var matrix = copy @products
-  for step in 0..variable_count {
-    column = List.filled_by(variable_count, row => matrix[pair_position(row, step)])
+// Whether the squares of every formula in the first few variables add up to 0 or more, which is to
+// say that their matrix is positive semidefinite. This is Gaussian elimination, with rows scaled up
+// so that nothing is divided.
+fn has_no_negative_square(take matrix: List<Wide>, variables: Size) -> Bool {
+  for step in 0..variables {
+    column = List.filled_by(variables, row => matrix[pair_position(row, step)])
     pivot = column[step]
     if pivot.sign() < 0 { return false }
     if pivot.is_zero() {
@@ -91,7 +113,7 @@ fn Moments.has_no_negative_square(self) -> Bool {
       return false
     }
 
-    for a in step + 1..variable_count {
+    for a in step + 1..variables {
       for b in step + 1..=a {
         at = pair_position(a, b)
         matrix[at] = matrix[at].mul(pivot).sub(column[a].mul(column[b]))

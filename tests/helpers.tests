@@ -93,6 +93,8 @@ pub fn idle(group: Str, count: Int, stratum: Str = "") -> List<Record> {
   List.filled(count, Record { group, stratum, numerator: 0.0, denominator: 0.0 })
 }
 
+pub fn is_idle(record: Record) -> Bool { record.numerator == 0.0 and record.denominator == 0.0 }
+
 // Returns a record for each earlier measurement and numerator.
 pub fn measured(group: Str, pairs: [(F64, F64)], stratum: Str = "") -> List<Record> {
   pairs.map(((earlier, numerator)) => Record { group, stratum, numerator, earlier })

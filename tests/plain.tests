@@ -4,7 +4,7 @@
 
 import random
 import uplift { Comparison, Estimate, Record }
-import ./helpers { group_names, probability_within, sparse_records, totals_of }
+import ./helpers { group_names, is_idle, probability_within, sparse_records, totals_of }
 
 const stratum_names: List<Text> = ["north", "south", "west"]
 
@@ -197,8 +197,8 @@ fn PlainFit.own_variance(self, records: [Record], group: Str) -> F64 {
 // Any noise in these tests is about 1, so a variance that's tiny is the rounding of 0.
 fn PlainFit.cautioned(self, records: [Record], baseline: Str, other: Str) -> List<Str> {
   (v, w) = (@own_variance(records, baseline), @own_variance(records, other))
-  n = F64(records.count(r => r.group == baseline))
-  m = F64(records.count(r => r.group == other))
+  n = F64(records.count(r => r.group == baseline and not is_idle(r)))
+  m = F64(records.count(r => r.group == other and not is_idle(r)))
   var names = List<Str>()
   if v < 1e-24 { names.push(baseline) }
   if w < 1e-24 { names.push(other) }
@@ -271,6 +271,28 @@ test "so does one with pooled strata, tiny cells, a skipped correction or a nega
   sign = each(1.0, -1.0)
   records = sparse_records(each(0..200)).map(r => Record { ..r, numerator: sign * r.numerator })
   check(records, totals_of(records, [1, 1, 1]).compare("c", "b", 0.9) catch _ { return })
+}
+
+test "so does one in which most of a quiet group have 0 over 0" {
+  set_time_limit(120s)
+  var cautions = 0
+  for seed in 0..20 {
+    var records = drawn_records(seed)
+    for at, edit record in records {
+      record.earlier = none
+      if record.group != "b" { continue }
+      record.numerator /= F64(1 + seed % 4)
+      if at % 4 != 0 {
+        record = Record { ..record, numerator: 0.0, denominator: 0.0 }
+      }
+    }
+
+    result = totals_of(records, [1, 1, 1]).compare("a", "b") catch _ { continue }
+    check(records, result)
+    if not result.caution.is_empty() { cautions += 1 }
+  }
+
+  expect 4 <= cautions <= 16
 }
 
 test "so does one of a small group with a large one, with a caution or without" {

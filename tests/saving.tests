@@ -2,7 +2,7 @@ import bytes
 import codec
 import json
 import uplift { Record, Totals, max_participants }
-import ./helpers { measured, planned, reloaded, totals_of }
+import ./helpers { idle, measured, planned, reloaded, totals_of }
 
 const saved_cell = `{"products":[["1",1],["5",-1],["17",-2],["1",1],["5",-1],["1",1],["1",2],`
   + `["13",-1],["1",2],["5",1],["1",1],["5",-1],["1",1],["1",2],["1",1]]}`
@@ -23,6 +23,33 @@ test "so does the form in bytes" {
   totals = totals_of(measured("a", [(1.0, 0.5), (3.0, 2.0)], "north"))
   expect codec.hex(bytes.encode(totals)) == saved_hex
   expect json.encode(reloaded(totals, as_json: false)) == saved_totals
+}
+
+// Returns a pair of participants in one cell, and two more who have 0 over 0.
+fn half_idle() -> Totals {
+  totals_of(measured("a", [(1.0, 0.5), (3.0, 2.0)], "north") + idle("a", 2, "north"))
+}
+
+// Returns the form that those had before the number with 0 over 0 was saved, and any more sums.
+fn saved_half_idle(more: Str = "") -> Text {
+  saved_totals.replace(`[["1",1]`, `[["1",2]`).replace("]]}", "]" + more + "]}")
+}
+
+test "the number of participants with 0 over 0 is saved last" {
+  back = reloaded(half_idle(), as_json: each(true, false))
+  expect json.encode(back) == saved_half_idle(`,["1",1]`)
+}
+
+test "totals from before that number was saved still open and merge" {
+  var totals = json.decode<Totals>(saved_half_idle())
+  expect json.encode(totals) == saved_half_idle()
+  totals.merge(half_idle())
+  expect totals.participants("a") == 8 and json.encode(totals).contains(`,["1",1]]}`)
+}
+
+test "it's refused if it's negative, a fraction or repeated, or leaves too few for the sums" {
+  more = each(`,["-1",0]`, `,["1",-1]`, `,["1",1],["1",1]`, `,["3",0]`, `,["1",2]`, `,["5",0]`)
+  expect json.decode<Totals>(saved_half_idle(more)) fails json.Error { .. }
 }
 
 test "a count needn't be written with odd units" {
