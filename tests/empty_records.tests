@@ -2,7 +2,9 @@
 
 import random { Rng }
 import uplift { Record }
-import ./helpers { group_names, idle, ratios, reloaded, rounded, scattered, totals_of, values }
+import ./helpers {
+  block_names, group_names, idle, ratios, reloaded, rounded, scattered, totals_of, values,
+}
 
 fn two_against_eight() -> List<Record> {
   values("a", [5.0, 10.0, 15.0, 20.0, 30.0, 40.0, 50.0, 70.0]) + values("b", [6.0, 8.0])
@@ -92,4 +94,30 @@ test "where far fewer of one group order, at most about 5 results in 100 miss wi
   }
 
   expect silent_misses <= 50
+}
+
+test "by blocks, lost plots don't clear the caution for unequal numbers" {
+  var records = List<Record>()
+  for at, stratum in block_names[..10] {
+    (keen, only) = if at < 5 { (6.0, (1.0, 5.0)) } else { (7.0, (6.0, 15.0)) }
+    block = ratios("a", [(1.0, 5.0), (keen, 15.0)]) + ratios("b", [only]) + idle("b", 1)
+    records += block.map(record => Record { ..record, stratum })
+  }
+
+  result = totals_of(records).compare_by_blocks("a", "b")
+  expect rounded(result.absolute) == "-0.075 -0.13155 -0.018446"
+  expect result.baseline.participants == 20 and result.other.participants == 20
+  expect result.caution == ["a", "b"] and result.blocks?.may_be_biased == true
+}
+
+test "nor do they clear the one on a smaller group" {
+  var records = List<Record>()
+  for at, (first, second) in [(12.0, 5.0), (-8.0, 2.0), (2.0, -1.0), (2.0, -2.0)] {
+    block = block_names[at]
+    records += values("a", [first, first, first], block) + values("b", [second], block)
+    records += idle("b", 2, block)
+  }
+
+  result = totals_of(records).compare_by_blocks("a", "b")
+  expect rounded(result.absolute) == "-1 -12.978 10.978" and result.caution == ["b"]
 }
