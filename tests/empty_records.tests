@@ -121,3 +121,34 @@ test "nor do they clear the one on a smaller group" {
   result = totals_of(records).compare_by_blocks("a", "b")
   expect rounded(result.absolute) == "-1 -12.978 10.978" and result.caution == ["b"]
 }
+
+test "by blocks with no correction, records of 0/0 neither clear a caution nor start one" {
+  set_time_limit(120s)
+  var quiet = 0, biased = 0
+  for seed in 0..400 {
+    var rng = random.new(seed), records = List<Record>(), empty = List<Record>()
+    (blocks, pull) = (rng.between(3, 20), [0.0, 0.3, 1.0][rng.below(3)])
+    for group in group_names {
+      (most, noise) = ([1, 2, 8][rng.below(3)], drawn_noise(edit rng))
+      most_idle = [0, 1, 20][rng.below(3)]
+      for at, block in block_names[..blocks + 1] {
+        // The last block has nothing but records of 0/0.
+        count = if at < blocks { rng.between((most + 1) / 2, most) } else { 0 }
+        records += active(group, block, count, noise, pull, edit rng)
+        empty += idle(group, rng.between(0, most_idle), block)
+      }
+    }
+
+    alone = totals_of(records, [1, 1, 1]).compare_by_blocks("a", "b")
+    padded = scattered(records + empty, seed).compare_by_blocks("a", "b")
+    expect padded.caution == alone.caution and padded.absolute == alone.absolute
+    expect padded.blocks?.may_be_biased == alone.blocks?.may_be_biased
+    if alone.blocks?.may_be_biased == true {
+      biased += 1
+    } else if not alone.caution.is_empty() {
+      quiet += 1
+    }
+  }
+
+  expect 20 <= quiet <= 150 and 20 <= biased <= 150
+}
