@@ -204,7 +204,8 @@ and other groups' sizes don't matter.
   different ratios from the rest. That bias is estimated in each block, from the larger group. If its
   mean is over 0.3 standard errors of the difference, and a t test at 99% tells it from 0, then
   `blocks.may_be_biased` is set and the caution names both groups. That changes no number, and never
-  happens with plain averages, or with equal numbers in every block.
+  happens with plain averages, or with equal numbers in every block. Participants with 0 over 0 don't
+  count toward these numbers either.
 - **The split** is checked just as for `compare`.
 
 ## What to watch for

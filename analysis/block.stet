@@ -10,6 +10,8 @@ import ./size_bias
 pub data Block {
   name: Text,
   counts: List<Size>,
+  // The counts without the participants who have 0 over 0, which are what the caution goes by.
+  active_counts: List<Int>,
   observations: List<Observation?>,
   // How much each group's ratio goes by its number of participants. See size_bias.stet.
   leans: List<Wide>,
@@ -37,6 +39,7 @@ pub fn Block.new(name: Str, cells: [Cell]) -> Block {
   Block {
     name,
     counts: cells.map(cell => cell.count),
+    active_counts: groups.map(group => group.active_count()),
     observations: groups.map(group => observation_of(group, mean)),
     leans: groups.map(group => size_bias.lean_of(group)),
     earlier_varies: squares.mul(measured) != total.squared(),
@@ -78,8 +81,8 @@ pub fn Block.difference(self, baseline: Size, other: Size) -> Observation {
 // Returns the difference that's to be expected just from the two groups' numbers of participants.
 // The lean is the larger group's, since the smaller may have only one participant.
 pub fn Block.size_bias(self, baseline: Size, other: Size) -> Wide {
-  (first, second) = (wide.of_int(@counts[baseline]), wide.of_int(@counts[other]))
-  larger = if @counts[baseline] > @counts[other] { baseline } else { other }
+  (first, second) = (wide.of_int(@active_counts[baseline]), wide.of_int(@active_counts[other]))
+  larger = if second.is_less(first) { baseline } else { other }
   @leans[larger].mul(second.sub(first)).div(first.mul(second))
 }
 

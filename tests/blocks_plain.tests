@@ -3,7 +3,9 @@
 
 import random
 import uplift { CompareError, Comparison, Correction, Estimate, LeftOutBlock, Record }
-import ./helpers { block_names, blocked_records, group_names, probability_within, totals_of }
+import ./helpers {
+  block_names, blocked_records, group_names, idle, is_idle, probability_within, totals_of,
+}
 
 fn mean(numbers: [F64]) -> F64 { numbers.sum() / F64(numbers.size) }
 fn scatter(numbers: [F64]) -> F64 { numbers.sum(x => (x - mean(numbers)).powi(2)) }
@@ -14,6 +16,11 @@ fn Trial.blocks(self) -> List<Text> { Set.of(@records.map(r => "{r.stratum}")).k
 
 fn Trial.members(self, group: Str, block: Str) -> List<Record> {
   @records.filter(r => r.group == group and r.stratum == block)
+}
+
+// The participants who count toward the caution.
+fn Trial.active(self, group: Str, block: Str) -> List<Record> {
+  @members(group, block).filter(r => not is_idle(r))
 }
 
 fn Trial.measurements(self, block: Str) -> List<F64> {
@@ -130,13 +137,13 @@ fn Pair.check_relative(self, relative: Estimate?, reach: F64) {
 
 fn Pair.cautions(self, group: Str, rival: Str) -> Bool {
   (v, w) = (scatter(@ratios(group)), scatter(@ratios(rival)))
-  n = F64(@used().sum(block => @trial.members(group, block).size))
-  m = F64(@used().sum(block => @trial.members(rival, block).size))
+  n = F64(@used().sum(block => @trial.active(group, block).size))
+  m = F64(@used().sum(block => @trial.active(rival, block).size))
   v < tiny or scatter(@gaps()) < tiny or (n < m and v * n / m + w * m / n > 2.0 * (v + w))
 }
 
 fn Pair.size_bias(self, block: Str) -> F64 {
-  (first, second) = (@trial.members(@baseline, block), @trial.members(@other, block))
+  (first, second) = (@trial.active(@baseline, block), @trial.active(@other, block))
   if first.size == second.size { return 0.0 }
   larger = if first.size > second.size { first } else { second }
   ratio = @trial.ratio(larger[0].group, block)
@@ -254,6 +261,8 @@ test "so does one whose ratios follow their denominators, with a caution for bia
           earlier,
         })
       }
+
+      records += idle(group_names[seed % 2], seed % 3, stratum)
     }
 
     result = totals_of(records).compare_by_blocks(baseline, other)
