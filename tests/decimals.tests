@@ -1,7 +1,8 @@
 // The rounding in a decimal never passes for noise, or for an earlier measurement that varies.
 
-import uplift { Record }
-import ./helpers { measured, plots, rounded, totals_of, values }
+import random { Rng }
+import uplift { Comparison, Correction, Record }
+import ./helpers { blocked_records, measured, plots, rounded, sparse_records, totals_of, values }
 
 test "by blocks, the correction is skipped if the gap in the earlier measurement is always 1.0" {
   records = plots("a", [6.0, 8.0, 10.0, 7.0, 9.0], [5.2, 8.2, 9.2, 7.2, 8.2])
@@ -34,4 +35,51 @@ test "real variation in huge earlier measurements is still corrected for" {
   result = totals_of(raised).compare_by_blocks("a", "b")
   expect result.correction is :applied(coefficient) and coefficient.is_near(1.0385, 5e-5)
   expect rounded(result.absolute) == "0.57692 0.15884 0.995" and result.caution.is_empty()
+}
+
+// Returns a whole number in another unit. It's worked out in one of a few ways, as a program might,
+// and they round differently.
+fn in_unit(whole: F64, unit: F64, edit rng: Rng) -> F64 {
+  match rng.below(3) {
+    0 => whole * unit
+    1 => whole / (1.0 / unit)
+    else => (whole / 3.0).round() * unit + (whole - (whole / 3.0).round()) * unit
+  }
+}
+
+const units: List<F64> = [0.1, 0.01, 1e-30, 1e30]
+
+fn compared(records: [Record], is_by_blocks: Bool) -> Comparison {
+  totals = totals_of(records, [1, 1, 1])
+  if is_by_blocks { totals.compare_by_blocks("a", "b") } else { totals.compare("a", "b") }
+}
+
+fn kind_of(correction: Correction) -> Correction {
+  if correction is :applied(_) { :applied(0.0) } else { correction }
+}
+
+test "the earlier measurement's unit and origin change neither the skip nor the difference" {
+  set_time_limit(120s)
+  is_by_blocks = each(false, true)
+  var kinds = List<Correction>()
+  for seed in 0..1000 {
+    var rng = random.new(seed)
+    records = if is_by_blocks { blocked_records(3, seed) } else { sparse_records(seed) }
+    whole = compared(records, is_by_blocks) catch _ { continue }
+    (origin, unit) = ([-1.0, 2.0, 52.0, 1e4][rng.below(4)], units[rng.below(4)])
+    converted = records.map(r => Record {
+      ..r,
+      earlier: r.earlier.map(x => in_unit(origin + x, unit, edit rng)),
+    })
+
+    result = compared(converted, is_by_blocks)
+    expect kind_of(result.correction) == kind_of(whole.correction)
+    expect result.blocks == whole.blocks
+    expect result.absolute.value.is_near(whole.absolute.value, 1e-6 * whole.standard_error)
+    kinds.push(kind_of(whole.correction))
+  }
+
+  for kind in [Correction.applied(0.0), :skipped_no_variation, :skipped_too_little_data] {
+    expect kinds.count(found => found == kind) >= 10
+  }
 }
