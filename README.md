@@ -208,6 +208,13 @@ and other groups' sizes don't matter.
   count toward these numbers either.
 - **The split** is checked just as for `compare`.
 
+## The margin for rounding
+A float can't hold most decimals, so to it 6.2 − 5.2 and 8.2 − 7.2 differ. In deciding whether to skip
+the correction, both comparisons count **variation under about one part in 10^14 of the numbers that it
+comes from** as none. Nothing can tell rounding from real variation that's as slight, so that's treated
+alike. If yours is, subtract a constant before you make the floats. The margin changes no estimate or
+interval, except by skipping the correction.
+
 ## What to watch for
 - Add each participant once. The totals hold no identities, so a repeated record or merge counts twice.
 - Saved totals have no checksum. A changed digit that leaves them plausible changes the answer unnoticed.
@@ -295,9 +302,7 @@ The proofs are about counts, lists and decisions. **No ratio or interval is prov
 limits apply to all of the rules below.
 - They're about calls that return. That no call panics is only tested.
 - Where a rule says "found", the decision is proved, and the arithmetic that finds it is only tested.
-- That arithmetic takes floats exactly as they are, so the rounding in a decimal counts as variation.
-  To it, 6.5 − 6.1 and 8.2 − 7.8 differ. So decimals that show no noise can escape the caution, and a
-  correction that should be skipped can be applied, with an absurd result. REVIEWS.md has examples.
+- That includes the margin for rounding. Decimals that show no noise can still escape the caution.
 
 **For the totals**
 - **Counts.** An added record raises the counts of its group, and of its stratum in that group, by

@@ -44,7 +44,8 @@ pub data GroupResult {
   corrected_ratio: F64,
 }
 
-// What was done about the earlier measurement. It's the same for every group.
+// What was done about the earlier measurement. It's the same for every group. Variation under about
+// one part in 10^14 of the measurements counts as none.
 pub type Correction =
   // Each group's ratio was lowered by this coefficient times its excess in the earlier measurement.
   | applied(F64)

@@ -3,6 +3,7 @@
 import ../numerics/fraction { Fraction }
 import ../numerics/wide { Wide }
 import ./cell { Cell, Moments, Variable }
+import ./earlier
 import ./size_bias
 
 // There's a count and an observation for each group, in the plan's order. A group is present, and
@@ -15,12 +16,18 @@ pub data Block {
   observations: List<Observation?>,
   // How much each group's ratio goes by its number of participants. See size_bias.stet.
   leans: List<Wide>,
-  // Whether two of the participants, of any groups, have earlier measurements that differ.
+  // Whether the participants' earlier measurements, over all groups, differ by more than the
+  // margin.
   earlier_varies: Bool,
 }
 
 // The excess is the group's mean earlier measurement, less the block's.
-pub data Observation { ratio: Fraction, excess: Fraction }
+pub data Observation {
+  ratio: Fraction,
+  excess: Fraction,
+  // The square of the size of the numbers that the excess comes from.
+  excess_source: Wide,
+}
 
 pub fn Block.new(name: Str, cells: [Cell]) -> Block {
   claim result.name == name
@@ -29,24 +36,22 @@ pub fn Block.new(name: Str, cells: [Cell]) -> Block {
   claim every at, cell in cells { result.counts[at] == cell.count }
 
   groups = cells.map(cell => cell.moments())
-  earlier = Variable.earlier.alone()
-  measured = wide.sum(groups, group => group.total(Variable.has_earlier.alone()))
-  total = wide.sum(groups, group => group.total(earlier))
-  squares = wide.sum(groups, group => group.product_total(earlier, earlier))
+  all = earlier.combined(groups.map(group => group.measurements()))
 
   // If nobody was measured, any mean would do.
-  mean = Fraction { top: total, bottom: if measured.is_zero() { wide.one } else { measured } }
+  mean = Fraction { top: all.total, bottom: if all.count.is_zero() { wide.one } else { all.count } }
+  mean_square = all.mean_square()
   Block {
     name,
     counts: cells.map(cell => cell.count),
     active_counts: groups.map(group => group.active_count()),
-    observations: groups.map(group => observation_of(group, mean)),
+    observations: groups.map(group => observation_of(group, mean, mean_square)),
     leans: groups.map(group => size_bias.lean_of(group)),
-    earlier_varies: squares.mul(measured) != total.squared(),
+    earlier_varies: all.vary(),
   }
 }
 
-fn observation_of(group: Moments, mean_earlier: Fraction) -> Observation? {
+fn observation_of(group: Moments, mean_earlier: Fraction, mean_square: Wide) -> Observation? {
   bottom = group.total(Variable.denominator.alone())
   if bottom.sign() <= 0 { return none }
 
@@ -54,13 +59,18 @@ fn observation_of(group: Moments, mean_earlier: Fraction) -> Observation? {
   above_mean = Variable.earlier.alone()
     .times(mean_earlier.bottom)
     .minus(Variable.has_earlier.alone().times(mean_earlier.top))
+  (count, measured) = (wide.of_int(group.count), group.measurements())
   Observation {
     ratio: Fraction { top: group.total(Variable.numerator.alone()), bottom },
-    excess: Fraction {
-      top: group.total(above_mean),
-      bottom: mean_earlier.bottom.mul(wide.of_int(group.count)),
-    },
+    excess: Fraction { top: group.total(above_mean), bottom: mean_earlier.bottom.mul(count) },
+    excess_source: quotient_source(measured.excess_source(mean_square), measured.count, count),
   }
+}
+
+// Returns the square of the largest that a total over a divisor could be, if none of its terms
+// canceled out. It takes their squares, and how many there are.
+fn quotient_source(squares: Wide, terms: Wide, divisor: Wide) -> Wide {
+  squares.mul(terms).div(divisor.squared())
 }
 
 pub fn Block.is_complete(self) -> Bool { @observations.all(observation => observation is not none) }
@@ -75,7 +85,11 @@ pub fn Block.observation(self, group: Size) -> Observation {
 // have in common is left in it.
 pub fn Block.difference(self, baseline: Size, other: Size) -> Observation {
   (first, second) = (@observation(baseline), @observation(other))
-  Observation { ratio: second.ratio.minus(first.ratio), excess: second.excess.minus(first.excess) }
+  Observation {
+    ratio: second.ratio.minus(first.ratio),
+    excess: second.excess.minus(first.excess),
+    excess_source: second.excess_source.max(first.excess_source),
+  }
 }
 
 // Returns the difference that's to be expected just from the two groups' numbers of participants.

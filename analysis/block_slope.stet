@@ -28,10 +28,14 @@ pub fn of_blocks(blocks: [Block]) -> Search {
     group => complete.map(block => block.difference(0, group)),
   )
   excesses = gaps.map(group => Series(group.map(gap => gap.excess)))
+  is_flat = List.filled_by(
+    gaps.size,
+    group => excesses[group].is_flat(gaps[group].map(gap => gap.excess_source)),
+  )
+  if is_flat.all(flat => flat) { return :no_variation }
+
   ratios = gaps.map(group => Series(group.map(gap => gap.ratio)))
   scatter = scatter_within_blocks(excesses, excesses)
-  if scatter.is_zero() { return :no_variation }
-
   shared = scatter_within_blocks(excesses, ratios)
   most = scatter.mul(scatter_within_blocks(ratios, ratios)).sqrt()
   :found(Slope { coefficient: without_residue(shared, most).div(scatter), scatter })

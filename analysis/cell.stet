@@ -6,6 +6,7 @@ part saved_cell
 import big
 import ../numerics/product_sum { ProductSum }
 import ../numerics/wide { FloatParts, Wide }
+import ./earlier { Measurements }
 
 // `one` is 1 for everybody, so its products are the plain totals. `earlier` and `has_earlier` are
 // both 0 for a participant with no earlier measurement.
@@ -91,11 +92,16 @@ pub fn Moments.scatter(self, a: Formula, b: Formula) -> Wide {
   @product_total(a, b).mul(count).sub(@total(a).mul(@total(b))).div(count)
 }
 
-// Whether two of the participants have earlier measurements that differ.
-pub fn Moments.earlier_varies(self) -> Bool {
-  squares = @product(:earlier, :earlier).mul(@product(:has_earlier, :has_earlier))
-  squares != @product(:earlier, :has_earlier).squared()
+pub fn Moments.measurements(self) -> Measurements {
+  Measurements {
+    count: @product(:has_earlier, :one),
+    total: @product(:earlier, :one),
+    squares: @product(:earlier, :earlier),
+  }
 }
+
+// Whether the participants' earlier measurements differ by more than the margin.
+pub fn Moments.earlier_varies(self) -> Bool { @measurements().vary() }
 
 fn Moments.product(self, a: Variable, b: Variable) -> read Wide {
   @products[pair_position(Int(a), Int(b))]

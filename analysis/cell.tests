@@ -32,9 +32,15 @@ test "a merged cell has everybody's cross products" (first: List<Person>, second
   }
 }
 
-test "the earlier measurement varies if two people's differ" (people: List<Person>) {
+test "the earlier measurement varies if two people's differ by more than the margin" (
+  people: List<Person>,
+) {
   measured = people.filter_map(person => person.earlier)
-  expect cell_of(people).moments().earlier_varies() == measured.any(x => x != measured[0])
+  largest = measured.map(x => x.abs()).max() else 0.0
+  gap = measured.map(x => (x / largest - measured[0] / largest).abs()).max() else 0.0
+  varies = cell_of(people).moments().earlier_varies()
+  if largest == 0.0 or gap < 1e-15 { expect not varies }
+  if largest > 0.0 and gap > 2e-14 * F64(measured.size).sqrt() { expect varies }
 }
 
 test "a constant that floats can't hold exactly still doesn't vary" {

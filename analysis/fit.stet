@@ -119,10 +119,9 @@ fn noise_of(part: Part, group: Sample, line: Slope?) -> CellNoise {
   var predicted = wide.zero
   if line is some(Slope { coefficient, scatter }) {
     residual = group.influence.minus(part.earlier_excess.times(coefficient))
-    earlier_scatter = part.earlier_scatter()
-    leverage = earlier_scatter.div(scatter)
+    leverage = part.earlier_scatter.div(scatter)
     slope_share = leverage.div(scatter)
-    predicted = earlier_scatter.mul(coefficient.squared())
+    predicted = part.earlier_scatter.mul(coefficient.squared())
   }
 
   count = wide.of_int(part.moments.count)

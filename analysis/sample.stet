@@ -2,6 +2,8 @@
 
 import ../numerics/wide { Wide }
 import ./cell { Formula, Moments, Variable }
+import ./earlier { Measurements }
+import ./margin
 import ./strata { Stratum }
 
 // A group's participants, weighted to have the same mix of strata as the whole experiment.
@@ -29,16 +31,35 @@ pub data Unevenness {
 }
 
 // The group's participants in one stratum. Over a sample's participants, the weights add up to 1.
-pub data Part { moments: Moments, weight: Wide, earlier_excess: Formula }
+pub data Part {
+  moments: Moments,
+  weight: Wide,
+  earlier_excess: Formula,
+  // The scatter of those excesses, and the squares of the numbers that they come from.
+  earlier_scatter: Wide,
+  earlier_source: Wide,
+}
 
 // What a stratum is like over all groups. It's worked out once, since that takes a pass over them.
-pub type Profile { size: Wide, earlier_excess: Formula }
+pub type Profile { size: Wide, earlier_excess: Formula, earlier_mean_square: Wide }
 
 pub fn Profile.new(stratum: Stratum) -> Profile {
+  everybody = earlier.combined(stratum.cells.map(cell => cell.moments().measurements()))
   Profile {
     size: wide.sum(stratum.cells, cell => wide.of_int(cell.count)),
-    earlier_excess: stratum.earlier_excess(),
+    earlier_excess: excess_over(everybody),
+    earlier_mean_square: everybody.mean_square(),
   }
+}
+
+// How far a participant's earlier measurement is above the mean of these. It's 0 for a participant
+// who has none, so they're neither dropped nor corrected.
+fn excess_over(all: Measurements) -> Formula {
+  (measurement, has_earlier) = (Variable.earlier.alone(), Variable.has_earlier.alone())
+  if all.count.is_zero() { return measurement }
+
+  // Dividing last keeps a total of these exactly 0 when its participants are average.
+  measurement.times(all.count).minus(has_earlier.times(all.total)).times(wide.one.div(all.count))
 }
 
 // Takes a profile for each stratum. Returns none unless two of the group's denominators are
@@ -53,8 +74,14 @@ pub fn of_group(strata: [Stratum], profiles: [Profile], group: Size) -> Sample? 
   everybody = wide.sum(profiles, profile => profile.size)
   parts = List.filled_by(strata.size, at => {
     moments = strata[at].cells[group].moments()
-    weight = profiles[at].size.div(everybody.mul(wide.of_int(moments.count)))
-    Part { moments, weight, earlier_excess: profiles[at].earlier_excess }
+    profile = profiles[at]
+    Part {
+      moments,
+      weight: profile.size.div(everybody.mul(wide.of_int(moments.count))),
+      earlier_excess: profile.earlier_excess,
+      earlier_scatter: moments.scatter(profile.earlier_excess, profile.earlier_excess),
+      earlier_source: moments.measurements().excess_source(profile.earlier_mean_square),
+    }
   })
 
   numerator = Variable.numerator.alone()
@@ -99,4 +126,8 @@ fn unevenness_of(parts: [Part], total: Wide) -> Unevenness? {
 
 pub fn Part.weighted_total(self, formula: Formula) -> Wide { @moments.total(formula).mul(@weight) }
 
-pub fn Part.earlier_scatter(self) -> Wide { @moments.scatter(@earlier_excess, @earlier_excess) }
+// Whether the participants' excesses differ by more than the margin. That can also be because some
+// have no earlier measurement, and the others' aren't average.
+pub fn Part.excess_varies(self) -> Bool {
+  @moments.earlier_varies() or not margin.is_within(@earlier_scatter, @earlier_source)
+}

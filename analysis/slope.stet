@@ -22,11 +22,10 @@ pub fn of_samples(samples: [Sample]) -> Search {
     return :no_variation
   }
 
-  varied =
-    samples.flat_map(group => group.parts.filter(part => not part.earlier_scatter().is_zero()))
+  varied = samples.flat_map(group => group.parts.filter(part => part.excess_varies()))
   if varied is [only] and only.moments.count == 2 { return :too_little_data }
 
-  scatter = wide.sum(varied, part => part.earlier_scatter())
+  scatter = wide.sum(samples, group => wide.sum(group.parts, part => part.earlier_scatter))
   shared = wide.sum(samples, group => {
     wide.sum(group.parts, part => part.moments.scatter(group.influence, part.earlier_excess))
   })
@@ -34,16 +33,15 @@ pub fn of_samples(samples: [Sample]) -> Search {
   :found(Slope { coefficient: shared.div(scatter), scatter })
 }
 
-// Some cell has two earlier measurements that differ.
+// Some cell's earlier measurements differ by more than the margin.
 pub spec fn has_variation(samples: [Sample]) -> Bool {
   any group in samples {
     any part in group.parts { part.moments.earlier_varies() }
   }
 }
 
-// Just one cell has any scatter to fit a line to, and it has two participants.
+// Just one cell has more scatter than that to fit a line to, and it has two participants.
 pub spec fn is_all_in_one_pair(samples: [Sample]) -> Bool {
-  uneven =
-    samples.flat_map(group => group.parts.filter(part => not part.earlier_scatter().is_zero()))
+  uneven = samples.flat_map(group => group.parts.filter(part => part.excess_varies()))
   uneven.size == 1 and uneven[0].moments.count == 2
 }

@@ -1,27 +1,12 @@
 // Strata, and the pooling of those that are too thin to be analyzed alone.
 
-import ../numerics/wide
-import ./cell { Cell, Formula, Variable }
+import ./cell { Cell }
 
 // It takes two participants to show any noise.
 pub const min_cell_size = 2
 
 // There's a cell for each group, in the plan's order.
 pub data Stratum { name: Text, cells: List<Cell> }
-
-// How far a participant's earlier measurement is above the stratum's mean, taken over all groups.
-// It's 0 for a participant who has none, so they're neither dropped nor corrected.
-pub fn Stratum.earlier_excess(self) -> Formula {
-  groups = @cells.map(cell => cell.moments())
-  earlier = Variable.earlier.alone()
-  has_earlier = Variable.has_earlier.alone()
-  measured = wide.sum(groups, group => group.total(has_earlier))
-  if measured.is_zero() { return earlier }
-  total = wide.sum(groups, group => group.total(earlier))
-
-  // Dividing last keeps a total of these exactly 0 when its participants are average.
-  earlier.times(measured).minus(has_earlier.times(total)).times(wide.one.div(measured))
-}
 
 // Strata that all have enough of every group, and the names of those that were made into one.
 pub data Pooling { strata: List<Stratum>, pooled_names: List<Text> }

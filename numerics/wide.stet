@@ -43,6 +43,10 @@ pub fn Wide.is_zero(self) -> Bool { @units.is_zero() }
 pub fn Wide.sign(self) -> Int { @units.sign() }
 pub fn Wide.is_less(self, other: Wide) -> Bool { @sub(other).sign() < 0 }
 
+pub fn Wide.max(self, other: Wide) -> Wide {
+  if @is_less(other) { other } else { self }
+}
+
 pub fn Wide.neg(self) -> Wide { Wide { units: @units.neg(), exponent: @exponent } }
 pub fn Wide.abs(self) -> Wide { Wide { units: @units.abs(), exponent: @exponent } }
 

@@ -83,3 +83,15 @@ test "the earlier measurement's unit and origin change neither the skip nor the 
     expect kinds.count(found => found == kind) >= 10
   }
 }
+
+test "huge earlier measurements in one stratum don't hide the variation in others" {
+  var records = measured("a", [(1e300, 1.0), (1e300, 2.0)], "huge")
+    + measured("b", [(1e300, 4.0), (1e300, 6.0)], "huge")
+  for at, block in ["x", "y", "z"] {
+    records += measured("a", [(1.0, 1.0), (2.0, 3.0)], block)
+    records += measured("b", [(1.0, 2.0), (2.0 + F64(at), 7.0)], block)
+  }
+
+  expect totals_of(records).compare("a", "b").correction is :applied(_)
+  expect totals_of(records).compare_by_blocks("a", "b").correction is :applied(_)
+}

@@ -91,9 +91,16 @@ test "a thousand experiments keep the rules, and reach each of their outcomes" {
   }
 }
 
-test "one odd measurement among three or more is enough, wherever it is and however slight" {
+test "one odd measurement among three or more is enough, wherever it is, if it's past the margin" {
   (odd_group, odd_stratum, size) = (each(group_names), each("x", "y"), each(2..9))
-  (usual, odd) = each((0.0, 5e-324), (1.0, 1.0 + F64.epsilon()), (1e300, -1e300))
+  (usual, odd, counts) = each(
+    (0.0, 5e-324, true),
+    (1e300, -1e300, true),
+    (1.0, 1.0 + 4e-14, true),
+    (1.0, 1.0 + 1e-14, false),
+    (1.0, 1.0 + F64.epsilon(), false),
+  )
+
   var records = List<Record>()
   for group in group_names {
     for stratum in ["x", "y"] {
@@ -103,5 +110,6 @@ test "one odd measurement among three or more is enough, wherever it is and howe
   }
 
   correction = totals_of(records, [1, 1, 1]).compare("a", "b").correction
-  expect if size == 2 { correction is :skipped_too_little_data } else { correction is :applied(_) }
+  expect (correction is :skipped_no_variation) == not counts
+  expect (correction is :skipped_too_little_data) == (counts and size == 2)
 }
