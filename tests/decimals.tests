@@ -2,7 +2,9 @@
 
 import random { Rng }
 import uplift { Comparison, Correction, Record }
-import ./helpers { blocked_records, measured, plots, rounded, sparse_records, totals_of, values }
+import ./helpers {
+  blocked_records, measured, plots, ratios, rounded, sparse_records, totals_of, values,
+}
 
 test "by blocks, the correction is skipped if the gap in the earlier measurement is always 1.0" {
   records = plots("a", [6.0, 8.0, 10.0, 7.0, 9.0], [5.2, 8.2, 9.2, 7.2, 8.2])
@@ -94,4 +96,34 @@ test "huge earlier measurements in one stratum don't hide the variation in other
 
   expect totals_of(records).compare("a", "b").correction is :applied(_)
   expect totals_of(records).compare_by_blocks("a", "b").correction is :applied(_)
+}
+
+test "by blocks, differences that are all 0.4 show no noise" {
+  records = plots("a", [6.1, 7.8, 10.3]) + plots("b", [6.5, 8.2, 10.7])
+  result = totals_of(records).compare_by_blocks("a", "b")
+  expect result.caution == ["a", "b"] and result.noise_removed is none
+}
+
+test "nor do orders that are all at 9.99" {
+  records = ratios("a", [(29.97, 3.0), (9.99, 1.0), (69.93, 7.0)])
+    + ratios("b", [(12.0, 1.0), (19.0, 2.0), (33.0, 3.0)])
+  result = totals_of(records).compare("a", "b")
+  expect result.caution == ["a"] and rounded(result.absolute) == "0.67667 -2.7763 4.1296"
+}
+
+test "nor do harvests that are all 0.4 or 1.1 above last year's" {
+  records = measured("a", [(6.1, 6.5), (7.8, 8.2), (10.3, 10.7)])
+    + measured("b", [(5.2, 6.3), (8.4, 9.5), (9.7, 10.8)])
+  result = totals_of(records).compare("a", "b")
+  expect result.correction is :applied(coefficient) and coefficient.is_near(1.0, 1e-14)
+  expect result.absolute.value.is_near(0.7, 1e-14) and result.caution == ["a", "b"]
+}
+
+test "real noise in huge or tiny numbers still counts" {
+  (origin, unit, expected) =
+    each((1e12, 1.0, "2.3333 -1.1295 5.7962"), (0.0, 1e-20, "2.3333e-20 -1.1295e-20 5.7962e-20"))
+  records = values("a", [1.0, 2.0, 4.0].map(y => origin + y * unit))
+    + values("b", [3.0, 5.0, 6.0].map(y => origin + y * unit))
+  result = totals_of(records).compare("a", "b")
+  expect rounded(result.absolute) == expected and result.caution.is_empty()
 }
