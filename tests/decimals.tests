@@ -1,9 +1,9 @@
 // The rounding in a decimal never passes for noise, or for an earlier measurement that varies.
 
-import random { Rng }
+import random
 import uplift { Comparison, Correction, Record }
 import ./helpers {
-  blocked_records, measured, plots, ratios, rounded, sparse_records, totals_of, values,
+  blocked_records, in_unit, measured, plots, ratios, rounded, sparse_records, totals_of, units, values,
 }
 
 test "by blocks, the correction is skipped if the gap in the earlier measurement is always 1.0" {
@@ -38,18 +38,6 @@ test "real variation in huge earlier measurements is still corrected for" {
   expect result.correction is :applied(coefficient) and coefficient.is_near(1.0385, 5e-5)
   expect rounded(result.absolute) == "0.57692 0.15884 0.995" and result.caution.is_empty()
 }
-
-// Returns a whole number in another unit. It's worked out in one of a few ways, as a program might,
-// and they round differently.
-fn in_unit(whole: F64, unit: F64, edit rng: Rng) -> F64 {
-  match rng.below(3) {
-    0 => whole * unit
-    1 => whole / (1.0 / unit)
-    else => (whole / 3.0).round() * unit + (whole - (whole / 3.0).round()) * unit
-  }
-}
-
-const units: List<F64> = [0.1, 0.01, 1e-30, 1e30]
 
 fn compared(records: [Record], is_by_blocks: Bool) -> Comparison {
   totals = totals_of(records, [1, 1, 1])

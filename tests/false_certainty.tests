@@ -3,7 +3,7 @@
 
 import random { Rng }
 import uplift { Record }
-import ./helpers { group_names, totals_of }
+import ./helpers { block_names, group_names, in_decimals, totals_of }
 
 const strata: List<Text> = ["x", "y", "z"]
 
@@ -55,6 +55,65 @@ test "a compared group that shows no noise is named in a caution, whatever the c
   expect totals.compare("a", "b").caution.has("b")
   expect totals.compare("b", "c").caution.has("b")
   expect not totals.compare("a", "c").caution.has("b")
+}
+
+test "so it is in decimals, even if far larger numbers in another group go into the slope" (
+  seed: Int,
+) {
+  (cause, level) = (each(Cause.all), each(0.0, 1e7))
+  records = with_quiet_group("b", cause, 1.0, seed).map(r => Record {
+    ..r,
+    numerator: r.numerator + if r.group == "c" { level * r.denominator } else { 0.0 },
+  })
+
+  totals = totals_of(in_decimals(records, seed), [1, 1, 1])
+  expect totals.compare("a", "b").caution.has("b")
+
+  // Both of the others have noise, so only the smaller of them could be named.
+  (in_a, in_c) = (records.count(r => r.group == "a"), records.count(r => r.group == "c"))
+  expect not totals.compare("a", "c").caution.has(if in_a > in_c { "a" } else { "c" })
+}
+
+// What shows no noise in a trial by blocks.
+type Quiet = ratios | differences | corrected_ratios | corrected_differences
+
+// Returns a trial of whole numbers in which a has noise, and b is quiet. Blocks come in twins,
+// whose noise is opposite, so that it doesn't move the slope. A large `level` makes one pair's
+// noise large, and puts each of b's harvests in two parts that nearly cancel out.
+fn with_quiet_blocks(quiet: Quiet, level: F64, seed: Int) -> List<Record> {
+  var rng = random.new(seed), records = List<Record>()
+  (slope, effect) = (F64(rng.between(1, 5)), F64(rng.between(-5, 5)))
+  for pair in 0..rng.between(2, 6) {
+    (usual, gap) = (F64(rng.between(10, 99)), F64(if pair < 2 { pair } else { rng.below(9) }))
+    noise = F64(rng.between(1, 9)) * if pair == 0 { level } else { 1.0 }
+    for twin, sign in [-1.0, 1.0] {
+      is_corrected = quiet is :corrected_ratios | :corrected_differences
+      (lift, earlier): (F64, F64?) = if is_corrected { (slope * gap, usual) } else { (0.0, none) }
+      soil = if quiet is :differences | :corrected_differences { sign * noise } else { 0.0 }
+      (area, part) = (F64(rng.between(1, 9)), level * F64(rng.between(0, 9)))
+      plot = Record { group: "a", stratum: block_names[2 * pair + twin], numerator: 0.0 }
+      for share in [part, -part] {
+        records.push(Record { ..plot, numerator: sign * noise - lift, denominator: 3.0, earlier })
+        records.push(Record {
+          ..plot,
+          group: "b",
+          numerator: area * (soil + effect + lift) + share,
+          denominator: 3.0 * area,
+          earlier: earlier.map(x => x + 7.0 * gap),
+        })
+      }
+    }
+  }
+
+  records
+}
+
+test "by blocks, whatever shows no noise is named, in whole numbers or in decimals" (seed: Int) {
+  quiet = each(Quiet.all)
+  records = with_quiet_blocks(quiet, each(1.0, 1e7), seed)
+  named: List<Text> = if quiet is :ratios | :corrected_ratios { ["b"] } else { ["a", "b"] }
+  expect totals_of(records).compare_by_blocks("a", "b").caution == named
+  expect totals_of(in_decimals(records, seed)).compare_by_blocks("a", "b").caution == named
 }
 
 type Outcome = rare | nearly_certain | skewed | skewed_and_measured | rare_stratum | order_values

@@ -2,7 +2,7 @@ import bytes
 import json
 import math { pi }
 import printf
-import random
+import random { Rng }
 import uplift { Comparison, Estimate, PlannedGroup, Record, Totals }
 
 pub const group_names: List<Text> = ["a", "b", "c"]
@@ -135,6 +135,30 @@ pub fn plots(group: Str, yields: [F64?], earlier: [F64?] = []) -> List<Record> {
   }
 
   records
+}
+
+// Returns a whole number in another unit. It's worked out in one of a few ways, as a program might,
+// and they round differently.
+pub fn in_unit(whole: F64, unit: F64, edit rng: Rng) -> F64 {
+  match rng.below(3) {
+    0 => whole * unit
+    1 => whole / (1.0 / unit)
+    else => (whole / 3.0).round() * unit + (whole - (whole / 3.0).round()) * unit
+  }
+}
+
+pub const units: List<F64> = [0.1, 0.01, 1e-30, 1e30]
+
+// Takes records of whole numbers, and gives each of their three numbers a unit of its own.
+pub fn in_decimals(records: [Record], seed: Int) -> List<Record> {
+  var rng = random.new(seed)
+  (top, bottom, before) = (units[rng.below(4)], units[rng.below(4)], units[rng.below(4)])
+  records.map(record => Record {
+    ..record,
+    numerator: in_unit(record.numerator, top, edit rng),
+    denominator: in_unit(record.denominator, bottom, edit rng),
+    earlier: record.earlier.map(x => in_unit(x, before, edit rng)),
+  })
 }
 
 // Returns an estimate as text, to five significant digits.
