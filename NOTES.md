@@ -35,6 +35,7 @@ All but rules 8 and 9 are for both `compare` and `compare_by_blocks`.
     have been.
 12. With no correction, by blocks or in a single stratum, records of 0/0 neither clear a caution nor
     start one.
+13. Rounding in my decimals never passes for noise, or for an earlier measurement that varies.
 
 ## Other rules
 - Plans only match if they list the same groups, with the same weights, in the same order.
@@ -61,7 +62,10 @@ All but rules 8 and 9 are for both `compare` and `compare_by_blocks`.
 - By blocks, the relative interval has the absolute one's degrees of freedom, which also divide the
   baseline's sum of squares. The coefficient's variance is s²/E.
 - A ratio or a difference is reported as exactly 0 if the terms that make it up cancel to 100 bits.
-- So, for the caution, a group has no noise if its denominators or the correction account for its
-  outcomes to 100 bits, and the two sides of the smaller group's rule are equal if they agree that far.
-  By blocks, ratios and their differences are compared exactly, so only the correction gets that margin.
+- The two sides of the smaller group's rule are equal if they agree to 100 bits. The margin for
+  rounding doesn't apply to that rule, or to the one for unequal numbers.
+- The margin goes by each block's own numbers, or in `compare` by the root mean square of each group's
+  in each stratum. So huge numbers in one don't hide variation in another. But corrected noise also
+  comes from the numbers that the coefficient was fitted to, whichever group or stratum those are in.
+- `noise_removed` is none if the uncorrected difference's noise is all within the margin.
 - Saved totals with impossible numbers, such as a negative variance, are refused when they're read.

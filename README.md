@@ -172,7 +172,7 @@ and other groups' sizes don't matter.
   the slope. The relative one is Fieller's.
 - **The caution** names the compared groups that may show too little noise, baseline first. Say that
   their ratios have variances V and W, and that they have n and m participants. It names each group
-  whose variance is 0, and the smaller group if V·n/m + W·m/n is more than 2(V + W). That's tried
+  that shows no noise, and the smaller group if V·n/m + W·m/n is more than 2(V + W). That's tried
   without the correction, and again with it, leaving out the error in the slope. It changes no number.
   Participants with 0 over 0 don't count toward n or m, though they count everywhere else.
 - **The split** gets an exact binomial test for each group. Three or more groups are also tested
@@ -209,11 +209,14 @@ and other groups' sizes don't matter.
 - **The split** is checked just as for `compare`.
 
 ## The margin for rounding
-A float can't hold most decimals, so to it 6.2 − 5.2 and 8.2 − 7.2 differ. In deciding whether to skip
-the correction, both comparisons count **variation under about one part in 10^14 of the numbers that it
-comes from** as none. Nothing can tell rounding from real variation that's as slight, so that's treated
-alike. If yours is, subtract a constant before you make the floats. The margin changes no estimate or
-interval, except by skipping the correction.
+A float can't hold most decimals, so to it 6.5 − 6.1 and 8.2 − 7.8 differ. In deciding whether to skip
+the correction, and whether there's no noise, both comparisons count **variation under about one part
+in 10^14 of the numbers that it comes from** as none. Nothing can tell rounding from real variation
+that's as slight, so that's treated alike. If yours is, subtract a constant before you make the floats.
+The margin changes no estimate or interval, except by skipping the correction.
+
+It goes by the numbers that you pass in. If you work one out as a small difference of far larger floats,
+its rounding can be past the margin, so round it first.
 
 ## What to watch for
 - Add each participant once. The totals hold no identities, so a repeated record or merge counts twice.
@@ -302,7 +305,7 @@ The proofs are about counts, lists and decisions. **No ratio or interval is prov
 limits apply to all of the rules below.
 - They're about calls that return. That no call panics is only tested.
 - Where a rule says "found", the decision is proved, and the arithmetic that finds it is only tested.
-- That includes the margin for rounding. Decimals that show no noise can still escape the caution.
+- That arithmetic includes the margin, so that it takes in a decimal's rounding is only tested.
 
 **For the totals**
 - **Counts.** An added record raises the counts of its group, and of its stratum in that group, by
@@ -320,9 +323,9 @@ limits apply to all of the rules below.
   has every group's exact count, overall and in each listed stratum, and a `p_value` under the rate.
   The number of strata, the expected counts, the text and that `p_value` is the least are only tested.
 - **The caution** only names the compared groups, each once, with the baseline first. It always names
-  a group whose variance is found to be exactly 0, with the correction or without. By blocks, it names
-  both if that's so of their differences. Its other rules, its text and that other results get no
-  caution are only tested.
+  a group whose variance is found to be 0 or all within the margin, with the correction or without. By
+  blocks, it names both if that's so of their differences. Its other rules, its text and that other
+  results get no caution are only tested.
 - **The correction** that's reported is the same for every pair of groups, given the same totals, kind
   of comparison and list to set aside. That it's the one applied to each group is only tested. If it
   was skipped, the ratios and the absolute difference are the uncorrected ones.

@@ -136,8 +136,8 @@ pub fn Totals.compare_by_blocks(
       or (result.caution is [one, two] and one == baseline and two == other)
   }
 
-  // A compared group is always named if its ratios have no scatter, or if the differences have
-  // none, with the correction or without it.
+  // A compared group is always named if its ratios have no scatter beyond the margin, or if the
+  // differences have none, with the correction or without it.
   claim if succeeds and rest.has_no_scatter(baseline, other, :baseline) {
     result.caution.has(baseline)
   }
@@ -173,6 +173,7 @@ pub fn Totals.compare_by_blocks(
 
     biases = used.map(block => block.size_bias(first, second))
     may_be_biased = size_bias.is_harmful(biases, after.variance)
+    has_noise = model.plain.difference.has_noise()
     Comparison {
       baseline: @group_result(first, before.baseline, after.baseline),
       other: @group_result(second, before.other, after.other),
@@ -182,7 +183,11 @@ pub fn Totals.compare_by_blocks(
       standard_error: float_of(after.variance.sqrt()),
       correction: model.correction,
       uncorrected: before.absolute,
-      noise_removed: fraction_removed(before.variance, after.variance),
+      noise_removed: if has_noise {
+        fraction_removed(before.variance, after.variance)
+      } else {
+        none
+      },
       pooled_strata: [],
       caution: if may_be_biased { [baseline, other] } else { model.too_quiet(baseline, other) },
       warning: split,

@@ -158,7 +158,8 @@ pub fn Totals.compare(
       or (result.caution is [one, two] and one == baseline and two == other)
   }
 
-  // A compared group whose variance is 0, with the correction or without it, is always named.
+  // A compared group is always named if its variance is 0 or is all within the margin, with the
+  // correction or without it.
   claim if succeeds and rest.has_no_variance(baseline) { result.caution.has(baseline) }
   claim if succeeds and rest.has_no_variance(other) { result.caution.has(other) }
 
@@ -181,6 +182,7 @@ pub fn Totals.compare(
       copy before
     }
 
+    has_noise = model.plain.has_noise(first) or model.plain.has_noise(second)
     Comparison {
       baseline: @group_result(first, before.baseline, after.baseline),
       other: @group_result(second, before.other, after.other),
@@ -190,7 +192,11 @@ pub fn Totals.compare(
       standard_error: float_of(after.variance.sqrt()),
       correction: model.correction,
       uncorrected: before.absolute,
-      noise_removed: fraction_removed(before.variance, after.variance),
+      noise_removed: if has_noise {
+        fraction_removed(before.variance, after.variance)
+      } else {
+        none
+      },
       pooled_strata: model.pooled_names,
       caution: @caution(model, first, second),
       warning: split,
@@ -355,8 +361,8 @@ fn Model.is_too_quiet(self, at: Size, other: Size) -> Bool {
   @plain.is_too_quiet(at, other) or (@corrected is some(refit) and refit.is_too_quiet(at, other))
 }
 
-fn fraction_removed(before: Wide, after: Wide) -> F64? fails Obstacle {
-  if before.is_zero() { none } else { float_of(before.sub(after).div(before)) }
+fn fraction_removed(before: Wide, after: Wide) -> F64 fails Obstacle {
+  float_of(before.sub(after).div(before))
 }
 
 fn estimate_of(interval: Interval) -> Estimate fails Obstacle {

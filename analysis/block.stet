@@ -25,7 +25,8 @@ pub data Block {
 pub data Observation {
   ratio: Fraction,
   excess: Fraction,
-  // The square of the size of the numbers that the excess comes from.
+  // The square of the size of the numbers that each comes from.
+  ratio_source: Wide,
   excess_source: Wide,
 }
 
@@ -63,6 +64,11 @@ fn observation_of(group: Moments, mean_earlier: Fraction, mean_square: Wide) -> 
   Observation {
     ratio: Fraction { top: group.total(Variable.numerator.alone()), bottom },
     excess: Fraction { top: group.total(above_mean), bottom: mean_earlier.bottom.mul(count) },
+    ratio_source: quotient_source(
+      group.squares(:numerator),
+      wide.of_int(group.active_count()),
+      bottom,
+    ),
     excess_source: quotient_source(measured.excess_source(mean_square), measured.count, count),
   }
 }
@@ -88,6 +94,7 @@ pub fn Block.difference(self, baseline: Size, other: Size) -> Observation {
   Observation {
     ratio: second.ratio.minus(first.ratio),
     excess: second.excess.minus(first.excess),
+    ratio_source: second.ratio_source.max(first.ratio_source),
     excess_source: second.excess_source.max(first.excess_source),
   }
 }

@@ -4,7 +4,7 @@ import ../numerics/wide { Wide }
 import ./block { Block }
 import ./noise { without_residue }
 import ./series { Series }
-import ./slope { Search, Slope }
+import ./slope { Axis, Search, Slope }
 
 // With two groups, a line through two blocks would fit perfectly.
 const min_complete_blocks = 3
@@ -35,10 +35,18 @@ pub fn of_blocks(blocks: [Block]) -> Search {
   if is_flat.all(flat => flat) { return :no_variation }
 
   ratios = gaps.map(group => Series(group.map(gap => gap.ratio)))
-  scatter = scatter_within_blocks(excesses, excesses)
-  shared = scatter_within_blocks(excesses, ratios)
-  most = scatter.mul(scatter_within_blocks(ratios, ratios)).sqrt()
-  :found(Slope { coefficient: without_residue(shared, most).div(scatter), scatter })
+  earlier = Axis {
+    scatter: scatter_within_blocks(excesses, excesses),
+    source: wide.sum(gaps[1..], group => wide.sum(group, gap => gap.excess_source)),
+  }
+
+  outcome = Axis {
+    scatter: scatter_within_blocks(ratios, ratios),
+    source: wide.sum(gaps[1..], group => wide.sum(group, gap => gap.ratio_source)),
+  }
+
+  most = earlier.scatter.mul(outcome.scatter).sqrt()
+  :found(Slope(without_residue(scatter_within_blocks(excesses, ratios), most), earlier, outcome))
 }
 
 // Takes a series for each group, and returns the sum of the products of their deviations, with each

@@ -92,11 +92,18 @@ pub fn Moments.scatter(self, a: Formula, b: Formula) -> Wide {
   @product_total(a, b).mul(count).sub(@total(a).mul(@total(b))).div(count)
 }
 
+pub fn Moments.squares(self, variable: Variable) -> Wide { @product(variable, variable) }
+
+// Whether a variable is exactly the same for every participant.
+pub fn Moments.is_constant(self, variable: Variable) -> Bool {
+  @squares(variable).mul(@squares(:one)) == @product(variable, :one).squared()
+}
+
 pub fn Moments.measurements(self) -> Measurements {
   Measurements {
     count: @product(:has_earlier, :one),
     total: @product(:earlier, :one),
-    squares: @product(:earlier, :earlier),
+    squares: @squares(:earlier),
   }
 }
 

@@ -2,9 +2,10 @@
 
 import ../numerics/tails
 import ../numerics/wide { Wide }
+import ./margin
 import ./noise { Noise, without_residue }
 import ./sample { Part, Sample }
-import ./slope { Slope }
+import ./slope { Axis, Slope }
 import ./uncertain { Uncertain }
 
 pub type Fit { groups: List<GroupFit> }
@@ -14,8 +15,6 @@ type GroupFit {
   corrected: Wide,
   // The total size of the terms that went into that ratio, which its rounding is in proportion to.
   gross: Wide,
-  // The variance that the denominators would give the ratio, if the numerators didn't follow them.
-  denominator_variance: Wide,
   earlier_excess: Wide,
   lost_freedom: Wide,
   cells: List<CellNoise>,
@@ -24,8 +23,7 @@ type GroupFit {
 fn GroupFit.variance(self) -> Wide { wide.sum(@cells, cell => cell.ratio_variance) }
 
 fn GroupFit.noise(self) -> Noise {
-  taken_out = @denominator_variance.add(wide.sum(@cells, cell => cell.predicted_variance))
-  Noise { variance: @variance(), taken_out }
+  Noise { variance: @variance(), is_within_margin: @cells.all(cell => cell.is_within_margin) }
 }
 
 type CellNoise {
@@ -36,8 +34,8 @@ type CellNoise {
   // The variance that this cell gives its group's ratio, and that it gives the slope.
   ratio_variance: Wide,
   slope_variance: Wide,
-  // The variance that it would give the ratio, if its outcomes were just what the slope predicts.
-  predicted_variance: Wide,
+  // Each cell goes by its own numbers, so that one with huge numbers hides nothing in the others.
+  is_within_margin: Bool,
 }
 
 // With no slope, the ratios are left as they are.
@@ -51,7 +49,6 @@ pub fn Fit.new(samples: [Sample], line: Slope?) -> Fit {
       active_count: group.parts.sum(part => part.moments.active_count()),
       corrected: without_residue(group.ratio.sub(coefficient.mul(earlier_excess)), gross),
       gross,
-      denominator_variance: group.gross_ratio.squared().mul(group.unevenness.spread),
       earlier_excess,
       lost_freedom: group.unevenness.lost_freedom,
       cells: group.parts.map(part => noise_of(part, group, line)),
@@ -109,6 +106,8 @@ pub fn Fit.critical_value(self, baseline: Size, other: Size, confidence: F64) ->
   wide.of_float(tails.critical_t(confidence, max(degrees, 1.0)))
 }
 
+pub fn Fit.has_noise(self, at: Size) -> Bool { not @groups[at].noise().is_absent() }
+
 pub fn Fit.is_too_quiet(self, at: Size, other: Size) -> Bool {
   (group, rival) = (@groups[at], @groups[other])
   noise.is_too_quiet(group.noise(), group.active_count, rival.noise(), rival.active_count)
@@ -116,28 +115,32 @@ pub fn Fit.is_too_quiet(self, at: Size, other: Size) -> Bool {
 
 fn noise_of(part: Part, group: Sample, line: Slope?) -> CellNoise {
   var residual = group.influence, leverage = wide.zero, slope_share = wide.zero
-  var predicted = wide.zero
-  if line is some(Slope { coefficient, scatter }) {
-    residual = group.influence.minus(part.earlier_excess.times(coefficient))
-    leverage = part.earlier_scatter.div(scatter)
-    slope_share = leverage.div(scatter)
-    predicted = part.earlier_scatter.mul(coefficient.squared())
+  var source = group.influence_source(part)
+  if line is some(slope) and not part.earlier_scatter.is_zero() {
+    residual = group.influence.minus(part.earlier_excess.times(slope.coefficient))
+    leverage = part.earlier_scatter.div(slope.scatter)
+    slope_share = leverage.div(slope.scatter)
+    earlier = Axis { scatter: part.earlier_scatter, source: part.earlier_source }
+    source = source.max(slope.correction_source(earlier))
   }
 
+  scatter = part.moments.scatter(residual, residual)
   count = wide.of_int(part.moments.count)
   degrees_of_freedom = count.sub(wide.one).sub(leverage)
-  variance = part.moments.scatter(residual, residual).div(degrees_of_freedom)
+  variance = scatter.div(degrees_of_freedom)
   to_ratio = count.mul(part.weight.squared()).mul(group.unevenness.variance_factor)
   CellNoise {
     degrees_of_freedom,
     leverage,
     ratio_variance: variance.mul(to_ratio),
     slope_variance: variance.mul(slope_share),
-    predicted_variance: predicted.div(degrees_of_freedom).mul(to_ratio),
+    is_within_margin: margin.is_within(scatter, source),
   }
 }
 
 // Claims about the caution are written in this term.
 pub spec fn Fit.has_no_variance(self, at: Size) -> Bool {
-  at < @groups.size and @groups[at].variance().is_zero()
+  at < @groups.size
+    and (@groups[at].variance().is_zero()
+      or every cell in @groups[at].cells { cell.is_within_margin })
 }

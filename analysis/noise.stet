@@ -1,4 +1,4 @@
-// Tells noise from rounding, and decides whether a group shows too little of it.
+// Tells a sum from its own rounding, and decides whether a group shows too little noise.
 
 import ../numerics/wide { Wide }
 
@@ -15,15 +15,11 @@ pub fn without_residue(sum: Wide, gross: Wide) -> Wide {
 pub data Noise {
   // An estimate's variance, without the slope's own error.
   variance: Wide,
-  // The variance that the denominators and the correction were found to account for.
-  taken_out: Wide,
+  // Whether all of the variation that it was worked out from is within the margin.
+  is_within_margin: Bool,
 }
 
-// The ratio and the slope are rounded, so where they account for all of the outcomes, they still
-// leave a trace of the variance that they took out.
-pub fn Noise.is_absent(self) -> Bool {
-  @variance.is_zero() or @variance.is_less(@taken_out.mul(resolution.squared()))
-}
+pub fn Noise.is_absent(self) -> Bool { @variance.is_zero() or @is_within_margin }
 
 // Whether a group may show too little noise for its comparison with a rival to be trusted. That's
 // if it shows none, or if the variance of their difference would more than double, were each

@@ -5,7 +5,7 @@ import ../numerics/wide { Wide }
 import ./block { Block, Observation }
 import ./noise { Noise }
 import ./series { Series }
-import ./slope { Slope }
+import ./slope { Axis, Slope }
 import ./uncertain { Uncertain }
 
 pub type PairedFit {
@@ -25,24 +25,34 @@ pub type Column {
   ratios: Series,
   // How much the ratios' mean is lowered for each unit of the slope.
   mean_excess: Wide,
-  // The sum of squares of what the ratios were lowered by, about its mean.
-  taken_out: Wide,
+  // Whether the ratios are all equal, to within the margin.
+  is_flat: Bool,
 }
 
 fn Column.new(observations: [Observation], line: Slope?) -> Column {
-  ratios = Series(observations.map(observation => observation.ratio))
-  coefficient = line?.coefficient
-    else return Column { ratios, mean_excess: wide.zero, taken_out: wide.zero }
-  excesses = Series(observations.map(observation => observation.excess))
-  Column {
-    ratios: ratios.lowered(excesses, coefficient),
-    mean_excess: excesses.mean,
-    taken_out: excesses.scatter().mul(coefficient.squared()),
+  var ratios = Series(observations.map(observation => observation.ratio))
+  var sources = observations.map(observation => observation.ratio_source), mean_excess = wide.zero
+  if line is some(slope) {
+    excesses = Series(observations.map(observation => observation.excess))
+    ratios = ratios.lowered(excesses, slope.coefficient)
+    mean_excess = excesses.mean
+    for at, edit source in sources {
+      scatter = excesses.deviations[at].squared()
+      earlier = Axis { scatter, source: observations[at].excess_source }
+      source = source.max(slope.correction_source(earlier))
+    }
   }
+
+  is_flat = ratios.is_flat(sources)
+  Column { ratios, mean_excess, is_flat }
 }
 
 // Sums of squares stand in for variances, since a fit's columns would all have the same divisor.
-fn Column.noise(self) -> Noise { Noise { variance: @ratios.scatter(), taken_out: @taken_out } }
+fn Column.noise(self) -> Noise {
+  Noise { variance: @ratios.scatter(), is_within_margin: @is_flat }
+}
+
+pub fn Column.has_noise(self) -> Bool { not @noise().is_absent() }
 
 // Takes two or more blocks, which each have both groups. With no slope, the ratios are left as they
 // are.
@@ -94,7 +104,7 @@ pub fn PairedFit.too_quiet(self) -> Quiet {
   claim if @difference.is_constant() or @baseline.is_constant() { result.baseline }
   claim if @difference.is_constant() or @other.is_constant() { result.other }
 
-  if @difference.noise().is_absent() { return Quiet { baseline: true, other: true } }
+  if not @difference.has_noise() { return Quiet { baseline: true, other: true } }
   (first, second) = (@baseline.noise(), @other.noise())
   Quiet {
     baseline: noise.is_too_quiet(first, @baseline_count, second, @other_count),
@@ -103,4 +113,4 @@ pub fn PairedFit.too_quiet(self) -> Quiet {
 }
 
 // Claims about the caution are written in this term.
-pub spec fn Column.is_constant(self) -> Bool { @ratios.scatter().is_zero() }
+pub spec fn Column.is_constant(self) -> Bool { @ratios.scatter().is_zero() or @is_flat }

@@ -12,6 +12,8 @@ pub data Sample {
   ratio: Wide,
   // What the ratio's size would be if no strata canceled out.
   gross_ratio: Wide,
+  // The weighted total of the denominators.
+  denominator: Wide,
   // How each participant moves the ratio, to first order. The ratio's error is the error in this
   // formula's weighted mean, which is what's known as the delta method.
   influence: Formula,
@@ -26,8 +28,6 @@ pub data Unevenness {
   variance_factor: Wide,
   // What has to be added to 1 over that variance's degrees of freedom.
   lost_freedom: Wide,
-  // About the variance of the group's total denominator, as a fraction of that total's square.
-  spread: Wide,
 }
 
 // The group's participants in one stratum. Over a sample's participants, the weights add up to 1.
@@ -95,6 +95,7 @@ pub fn of_group(strata: [Stratum], profiles: [Profile], group: Size) -> Sample? 
   Sample {
     ratio: top.div(bottom),
     gross_ratio: wide.sum(parts, part => part.weighted_total(numerator).abs()).div(bottom),
+    denominator: bottom,
     influence: residual.times(wide.one.div(bottom.squared())),
     unevenness,
     parts,
@@ -120,8 +121,18 @@ fn unevenness_of(parts: [Part], total: Wide) -> Unevenness? {
   Unevenness {
     variance_factor: even_rest.div(rest),
     lost_freedom: squares.div(rest).sub(even_squares.div(even_rest)),
-    spread: scatter.div(rest),
   }
+}
+
+// Returns the squares of the numbers that the differences between a part's influences come from.
+// Denominators that are all equal add nothing to those differences, however large the ratio is.
+pub fn Sample.influence_source(self, part: Part) -> Wide {
+  var squares = part.moments.squares(:numerator)
+  if not part.moments.is_constant(:denominator) {
+    squares = squares.max(part.moments.squares(:denominator).mul(@gross_ratio.squared()))
+  }
+
+  squares.div(@denominator.squared())
 }
 
 pub fn Part.weighted_total(self, formula: Formula) -> Wide { @moments.total(formula).mul(@weight) }

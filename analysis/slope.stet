@@ -8,6 +8,36 @@ pub data Slope {
   coefficient: Wide,
   // The earlier measurement's scatter, added up over the cells.
   scatter: Wide,
+  // The square of the size of the numbers that the coefficient comes from, in its own unit.
+  source: Wide,
+}
+
+// What a line is fitted to, on one of its axes: the scatter, and the squares of the numbers that
+// the scatter comes from.
+pub data Axis { scatter: Wide, source: Wide }
+
+const no_axis = Axis { scatter: wide.zero, source: wide.zero }
+
+fn Axis.add(edit self, scatter: Wide, source: Wide) {
+  self = Axis { scatter: @scatter.add(scatter), source: @source.add(source) }
+}
+
+// `shared` is the sum of the products of the two axes' deviations.
+pub fn Slope.new(shared: Wide, earlier: Axis, outcome: Axis) -> Slope {
+  // Rounding on either axis tilts the line, and does so less the more the earlier measurement
+  // varies.
+  source = outcome.source.max(earlier.source.mul(outcome.scatter).div(earlier.scatter))
+  Slope {
+    coefficient: shared.div(earlier.scatter),
+    scatter: earlier.scatter,
+    source: source.div(earlier.scatter),
+  }
+}
+
+// Returns the squares of the numbers that correcting for some earlier measurements brings in. Those
+// are their own, and also the coefficient's, which carries the rounding of other participants.
+pub fn Slope.correction_source(self, earlier: Axis) -> Wide {
+  earlier.source.mul(@coefficient.squared()).max(earlier.scatter.mul(@source))
 }
 
 pub type Search = found(Slope) | no_variation | too_little_data
@@ -25,12 +55,20 @@ pub fn of_samples(samples: [Sample]) -> Search {
   varied = samples.flat_map(group => group.parts.filter(part => part.excess_varies()))
   if varied is [only] and only.moments.count == 2 { return :too_little_data }
 
-  scatter = wide.sum(samples, group => wide.sum(group.parts, part => part.earlier_scatter))
-  shared = wide.sum(samples, group => {
-    wide.sum(group.parts, part => part.moments.scatter(group.influence, part.earlier_excess))
-  })
+  var shared = wide.zero, earlier = no_axis, outcome = no_axis
+  for group in samples {
+    for part in group.parts {
+      if part.earlier_scatter.is_zero() { continue }
+      shared = shared.add(part.moments.scatter(group.influence, part.earlier_excess))
+      earlier.add(part.earlier_scatter, part.earlier_source)
+      outcome.add(
+        part.moments.scatter(group.influence, group.influence),
+        group.influence_source(part),
+      )
+    }
+  }
 
-  :found(Slope { coefficient: shared.div(scatter), scatter })
+  :found(Slope(shared, earlier, outcome))
 }
 
 // Some cell's earlier measurements differ by more than the margin.

@@ -35,7 +35,13 @@ test "rounding doesn't pass for noise in differences that are all a third" {
   expect totals_of(records).compare_by_blocks("a", "b").caution == ["a", "b"]
 }
 
-test "noise counts however slight it is" {
+test "noise counts if it's past the margin" {
+  (odd, named) = each((1.0 + 2e-14, 0), (1.0 + 5e-15, 2))
+  records = plots("a", [1.0, 0.5, 1.0]) + plots("b", [1.0, 0.5, odd])
+  expect totals_of(records).compare_by_blocks("a", "b").caution.size == named
+}
+
+test "that's the margin of its own block's numbers, however large another's are" {
   records = plots("a", [0.0, 1e300, 0.0]) + plots("b", [0.0, 1e300, 5e-324])
   expect totals_of(records).compare_by_blocks("a", "b").caution.is_empty()
 }

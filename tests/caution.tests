@@ -76,12 +76,18 @@ test "each group with no noise is named, whatever its size, and the baseline com
   expect neither.compare("b", "a").caution == ["b", "a"]
 }
 
-test "noise counts however slight it is" {
-  (usual, odd) = each((0.0, 5e-324), (1.0, 1.0 + F64.epsilon()))
+test "noise counts if it's past the margin of its own stratum's numbers" {
+  (usual, odd, counts) = each(
+    (0.0, 5e-324, true),
+    (1.0, 1.0 + 4e-14, true),
+    (1.0, 1.0 + 1e-14, false),
+    (1.0, 1.0 + F64.epsilon(), false),
+  )
+
   var records = List<Record>()
   for group in ["a", "b"] {
     records += values(group, [usual, usual, odd], "x") + values(group, [1e300, 1e300], "y")
   }
 
-  expect totals_of(records).compare("a", "b").caution.is_empty()
+  expect totals_of(records).compare("a", "b").caution.size == if counts { 0 } else { 2 }
 }

@@ -3,7 +3,8 @@
 import random
 import uplift { Comparison, Correction, Record }
 import ./helpers {
-  blocked_records, in_unit, measured, plots, ratios, rounded, sparse_records, totals_of, units, values,
+  blocked_records, in_unit, measured, plots, ratios, rounded, sparse_records, totals_of, units,
+  values,
 }
 
 test "by blocks, the correction is skipped if the gap in the earlier measurement is always 1.0" {
