@@ -1,5 +1,5 @@
 import uplift { Estimate }
-import ./helpers { totals_of, values }
+import ./helpers { rounded, totals_of, values }
 
 fn relative(first: [F64], second: [F64]) -> Estimate? {
   totals_of(values("a", first) + values("b", second)).compare("a", "b").relative
@@ -46,4 +46,15 @@ test "the two intervals agree on whether there's a difference" (first: [u8; 6], 
   found = result.relative else return
   expect (found.low > 0.0) == (result.absolute.low > 0.0)
   expect (found.high < 0.0) == (result.absolute.high < 0.0)
+}
+
+test "noise in the baseline doesn't narrow the interval for a large fall" {
+  (baseline, tolerance): (List<F64>, F64) =
+    each((List.filled(6, 100.0), 0.00005), ([96.0, 98.0, 100.0, 100.0, 102.0, 104.0], 0.005))
+  totals = totals_of(values("a", baseline) + values("b", [8.0, 10.0, 12.0]), [2, 1])
+  result = totals.compare("a", "b")
+  found = result.relative else panic("the baseline is 100")
+  expect found.value == -0.9
+  expect found.low.is_near(-0.9497, tolerance) and found.high.is_near(-0.8503, tolerance)
+  if baseline[0] == 96.0 { expect rounded(result.absolute) == "-90 -94.045 -85.955" }
 }
