@@ -1,7 +1,10 @@
 # Notes
 
 ## Open questions about the spec
-None.
+- **On whose degrees of freedom is the baseline "told from 0"?** The ticket doesn't say. `compare` gives
+  a relative difference only if it's told on both the difference's and its own, since without the second
+  the interval has no end. So a baseline of two or three can lack one that earlier versions gave: a pair
+  has to be 12.7 standard errors from 0, however large the other group is.
 
 ## Rules that must always hold
 All but rules 8 and 9 are for both `compare` and `compare_by_blocks`.
@@ -36,11 +39,15 @@ All but rules 8 and 9 are for both `compare` and `compare_by_blocks`.
 12. With no correction, by blocks or in a single stratum, records of 0/0 neither clear a caution nor
     start one.
 13. Rounding in my decimals never passes for noise, or for an earlier measurement that varies.
+14. A 95% relative interval holds the truth about 95 times in 100 on normal data, for a large effect as
+    well as a small one.
 
 ## Other rules
 - Plans only match if they list the same groups, with the same weights, in the same order.
 - `compare`'s intervals are about the participants in the experiment, with the mix of strata that they
   had. They don't allow for a different mix arriving later.
+- With very few degrees of freedom, the fractions that `compare` can't rule out may have a gap in them.
+  The relative interval may then end on either side of the gap, but holds 0 just when the absolute one does.
 - With three or more groups, a warning's `p_value` can depend on the plan's order. The check is also
   cautious then, so a split can be some way past the false alarm rate and get no warning.
 - Names of groups and strata are compared exactly, and strata are listed in the order of their bytes.

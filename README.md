@@ -32,7 +32,7 @@ new against usual, with 95% intervals
   usual: 4 participants, ratio 4.2625, corrected 4.294
   new: 4 participants, ratio 4.7625, corrected 4.731
   absolute difference: 0.43696 (-0.15613 to 1.0301)
-  relative difference: 10.18% (-3.347% to 26.37%)
+  relative difference: 10.18% (-3.282% to 27.31%)
   correction: coefficient 0.84049, which removed 74.43% of the variance
 ```
 demo/main.stet is a larger example, with strata and with totals from two servers.
@@ -169,7 +169,9 @@ and other groups' sizes don't matter.
   participant with no earlier measurement counts as average for their stratum. It's skipped if the
   measurement doesn't vary within any group's stratum, or only does in one that has two participants.
 - **Intervals** use Student's t with Satterthwaite's degrees of freedom, and allow for the error in
-  the slope. The relative one is Fieller's.
+  the slope. The relative one is Fieller's, which holds a fraction f if the difference less f times the
+  baseline's size can't be told from 0. Each f is tested on its own degrees of freedom, since the
+  baseline's noise matters less for a large fall, and more for a large rise.
 - **The caution** names the compared groups that may show too little noise, baseline first. Say that
   their ratios have variances V and W, and that they have n and m participants. It names each group
   that shows no noise, and the smaller group if V·n/m + W·m/n is more than 2(V + W). That's tried
@@ -266,6 +268,10 @@ against 0 of 100 gives an absolute interval that excludes 0, and a relative one 
 -100%, though a group of 100 has no buyers 13% of the time by chance. The text says that there's no
 interval then, but `relative` has the point. If nobody differs in either group, both intervals are
 points. Such a group always gets the caution. Don't read a point as certainty.
+
+A relative interval is only given if the baseline can be told from 0. Where that's a close thing, those
+that are given fall a little short. For three participants against six, with a baseline of 10, a
+standard deviation of 3 and a rise of 300%, four results in five have one, and 92% of those hold it.
 
 Pooled strata aren't adjusted for, so look at `pooled_strata`. If the small group has nobody from a
 rare stratum of big spenders, their spending passes for a difference between the groups, and only the
@@ -377,6 +383,13 @@ All of the arithmetic is, along with the parts named above.
 - 95% intervals hold the truth 93% to 97% of the time in four simulated experiments with friendly
   data and 12 to 400 participants, and in four with rare orders or uneven plots. The tests also
   measure each rate in "Where 95% isn't 95%".
+- `compare`'s 95% relative interval holds the truth 92.5% to 97% of the time in 28 simulated experiments
+  with normal data, 8 to 16 participants and effects of up to 900%, with the correction and without.
+  It agrees with the absolute one on whether there's a difference.
+- With no correction, adding records of 0/0 changes no caution in hundreds of drawn experiments, by
+  blocks or in one stratum.
+- Writing whole numbers as decimals changes no skip of the correction in hundreds of untidy experiments,
+  and clears no caution on a group that's built to have no noise, in either comparison.
 - By blocks, results match Student's sleep data, worked examples, and a plain version on hundreds of
   untidy trials. They're the same to the last bit however the records are ordered, merged and saved,
   and they're finite and in order. Adding one amount to every group's ratio in a block moves neither

@@ -299,12 +299,10 @@ fn left_out(blocks: [Block], baseline: Size, other: Size) -> List<LeftOutBlock> 
 }
 
 fn read_off_blocks(fitted: PairedFit, confidence: F64) -> Reading fails Obstacle {
-  reading_of(
-    fitted.mean(fitted.baseline),
-    fitted.mean(fitted.other),
-    fitted.mean(fitted.difference),
-    fitted.critical_value(confidence),
-  )
+  (base, difference) = (fitted.mean(fitted.baseline), fitted.mean(fitted.difference))
+  critical = fitted.critical_value(confidence)
+  relative = difference.relative_to(base, critical)
+  reading_of(base, fitted.mean(fitted.other), difference, critical, relative)
 }
 
 // The claims above are written in these terms.

@@ -323,24 +323,32 @@ type Reading { baseline: F64, other: F64, absolute: Estimate, relative: Interval
 fn read_off(fitted: Fit, baseline: Size, other: Size, confidence: F64) -> Reading fails Obstacle {
   claim if fails reason { reason is :too_large }
 
+  pair = fitted.contrast(baseline, other)
+  critical = pair.critical_value(confidence)
   reading_of(
-    fitted.ratio(baseline),
-    fitted.ratio(other),
-    fitted.difference(baseline, other),
-    fitted.critical_value(baseline, other, confidence),
+    pair.baseline,
+    pair.other,
+    pair.difference,
+    critical,
+    pair.relative(confidence, critical),
   )
 }
 
-// The intervals reach `critical` standard errors.
-fn reading_of(base: Uncertain, other: Uncertain, difference: Uncertain, critical: Wide) -> Reading
-    fails Obstacle {
+// The absolute interval reaches `critical` standard errors.
+fn reading_of(
+  base: Uncertain,
+  other: Uncertain,
+  difference: Uncertain,
+  critical: Wide,
+  relative: Interval?,
+) -> Reading fails Obstacle {
   claim if fails reason { reason is :too_large }
 
   Reading {
     baseline: float_of(base.value),
     other: float_of(other.value),
     absolute: estimate_of(difference.interval(critical)),
-    relative: difference.relative_to(base, critical),
+    relative,
     variance: difference.variance(),
   }
 }

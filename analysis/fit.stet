@@ -1,7 +1,7 @@
 // Corrects the groups' ratios for the earlier measurement, and works out how noisy they are.
 
-import ../numerics/tails
 import ../numerics/wide { Wide }
+import ./contrast { Contrast, source_count }
 import ./margin
 import ./noise { Noise, without_residue }
 import ./sample { Part, Sample }
@@ -58,52 +58,69 @@ pub fn Fit.new(samples: [Sample], line: Slope?) -> Fit {
   Fit { groups }
 }
 
-// Returns a group's corrected ratio. Each group is a source of error, and the slope is the last.
-pub fn Fit.ratio(self, at: Size) -> Uncertain {
-  group = @groups[at]
-  var errors = List.filled(@groups.size, wide.zero)
-  errors[at] = group.variance().sqrt()
-  slope_variance =
-    wide.sum(@groups, any_group => wide.sum(any_group.cells, cell => cell.slope_variance))
-  errors.push(slope_variance.sqrt().mul(group.earlier_excess))
-  Uncertain { value: group.corrected, errors }
+// Returns two groups' corrected ratios, and their difference.
+pub fn Fit.contrast(self, baseline: Size, other: Size) -> Contrast {
+  (first, second) = (@groups[baseline], @groups[other])
+  slope_variance = wide.sum(@groups, group => wide.sum(group.cells, cell => cell.slope_variance))
+  variances = [first.variance(), second.variance(), slope_variance]
+  errors = variances.map(variance => variance.sqrt())
+  base = Uncertain {
+    value: first.corrected,
+    errors: [errors[0], wide.zero, errors[2].mul(first.earlier_excess)],
+  }
+
+  rival = Uncertain {
+    value: second.corrected,
+    errors: [wide.zero, errors[1], errors[2].mul(second.earlier_excess)],
+  }
+
+  gap = rival.minus(base)
+  Contrast {
+    baseline: base,
+    other: rival,
+    difference: Uncertain {
+      ..gap,
+      value: without_residue(gap.value, first.gross.add(second.gross)),
+    },
+    doubts: @doubts(baseline, other, variances),
+  }
 }
 
-pub fn Fit.difference(self, baseline: Size, other: Size) -> Uncertain {
-  gap = @ratio(other).minus(@ratio(baseline))
-  gross = @groups[baseline].gross.add(@groups[other].gross)
-  Uncertain { ..gap, value: without_residue(gap.value, gross) }
-}
-
-// Returns how many standard errors an interval for the difference of two groups has to reach.
-//
-// The degrees of freedom are Satterthwaite's, allowing for the slope that the cells' residuals have
-// in common, and for uneven denominators. For plain averages with no slope, they're Welch's.
-pub fn Fit.critical_value(self, baseline: Size, other: Size, confidence: F64) -> Wide {
-  imbalance = @groups[other].earlier_excess.sub(@groups[baseline].earlier_excess).squared()
-  var variance = wide.zero, separate = wide.zero, common = wide.zero
+// These give Satterthwaite's degrees of freedom, allowing for the slope that the cells' residuals
+// have in common, and for uneven denominators. For plain averages with no slope, they give Welch's.
+fn Fit.doubts(self, baseline: Size, other: Size, variances: [Wide]) -> List<List<Wide>> {
+  var common = List.filled(source_count, wide.zero)
+  var separate = List.filled(source_count, common)
   for at, group in @groups {
     for cell in group.cells {
-      direct = if at == baseline or at == other { cell.ratio_variance } else { wide.zero }
-      per_degree = direct.add(cell.slope_variance.mul(imbalance)).div(cell.degrees_of_freedom)
-      variance = variance.add(per_degree.mul(cell.degrees_of_freedom))
-      separate = separate.add(per_degree.squared().mul(cell.degrees_of_freedom.sub(cell.leverage)))
-      common = common.add(per_degree.mul(cell.leverage))
+      var per_degree = List<(Int, Wide)>()
+      if at == baseline or at == other {
+        per_degree.push(
+          (if at == baseline { 0 } else { 1 }, cell.ratio_variance.div(cell.degrees_of_freedom))
+        )
+      }
+
+      if not cell.slope_variance.is_zero() {
+        per_degree.push((2, cell.slope_variance.div(cell.degrees_of_freedom)))
+      }
+
+      own_freedom = cell.degrees_of_freedom.sub(cell.leverage)
+      for (i, left) in per_degree {
+        common[i] = common[i].add(left.mul(cell.leverage))
+        for (j, right) in per_degree {
+          separate[i][j] = separate[i][j].add(left.mul(right).mul(own_freedom))
+        }
+      }
     }
   }
 
-  uneven = wide.sum(
-    [baseline, other],
-    at => @groups[at].variance().squared().mul(@groups[at].lost_freedom),
-  )
-
-  // With no noise, an interval is a point however far it reaches.
-  if variance.is_zero() { return wide.zero }
-  degrees = variance.squared().div(separate.add(common.squared()).add(uneven)).to_float()
-    else panic("there are fewer degrees of freedom than participants")
-
-  // An effective size can be less than 2, but any two participants give one degree of freedom.
-  wide.of_float(tails.critical_t(confidence, max(degrees, 1.0)))
+  lost = [@groups[baseline].lost_freedom, @groups[other].lost_freedom, wide.zero]
+  List.filled_by(source_count, i => List.filled_by(source_count, j => {
+    both = variances[i].mul(variances[j])
+    if both.is_zero() { return wide.zero }
+    doubt = separate[i][j].add(common[i].mul(common[j])).div(both)
+    if i == j { doubt.add(lost[i]) } else { doubt }
+  }))
 }
 
 pub fn Fit.has_noise(self, at: Size) -> Bool { not @groups[at].noise().is_absent() }

@@ -8,6 +8,8 @@ pub data Uncertain { value: Wide, errors: List<Wide> }
 
 pub data Interval { value: Wide, low: Wide, high: Wide }
 
+pub fn Interval.holds_zero(self) -> Bool { @low.sign() <= 0 and @high.sign() >= 0 }
+
 pub fn Uncertain.minus(self, other: Uncertain) -> Uncertain {
   errors = List.filled_by(@errors.size, source => @errors[source].sub(other.errors[source]))
   Uncertain { value: @value.sub(other.value), errors }

@@ -2,23 +2,22 @@
 // function, and of a product of p-values.
 
 import math { tau }
+import ./bisection
+
+// The largest critical t is about 6e15, for one degree of freedom and the last float below 1.
+const t_limit = 1e16
 
 // Returns the t for which Student's distribution has this probability between -t and t.
 pub fn critical_t(confidence: F64, degrees_of_freedom: F64) -> F64 {
   require 0.0 < confidence < 1.0, degrees_of_freedom >= 1.0
 
-  // Positive floats are in the same order as their bits. The largest answer is about 6e15, for one
-  // degree of freedom and the last float below 1.
-  var low = 0.0.bits(), high = 1e16.bits()
-  while high - low > 1 {
-    decreases high - low
+  last = bisection.last_passing(0.0, t_limit, t => is_within_t(t, confidence, degrees_of_freedom))
+  bisection.next_above(last)
+}
 
-    middle = low + (high - low) / 2
-    outside = t_tails(F64.from_bits(middle), degrees_of_freedom)
-    if outside > 1.0 - confidence { low = middle } else { high = middle }
-  }
-
-  F64.from_bits(high)
+// Whether t is under that critical value.
+pub fn is_within_t(t: F64, confidence: F64, degrees_of_freedom: F64) -> Bool {
+  t < t_limit and t_tails(t, degrees_of_freedom) > 1.0 - confidence
 }
 
 // Returns the probability of at least `hits` hits, in `hits + misses` tries at the given odds.

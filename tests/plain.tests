@@ -176,15 +176,23 @@ fn PlainFit.check_interval(self, found: Estimate, gap: Guess, confidence: F64) -
   reach
 }
 
-// Fieller's interval ends at the two fractions of the baseline that are just out of the gap's
-// reach.
-fn PlainFit.check_relative(self, relative: Estimate?, gap: Guess, base: Guess, reach: F64) {
-  expect (relative is not none) == (base.value.abs() > reach * @variance(base).sqrt())
-  found = relative else return
+// Returns Student's probability of being nearer to 0 than this guess is, on its own degrees of
+// freedom.
+fn PlainFit.certainty(self, guess: Guess) -> F64 {
+  probability_within(guess.value.abs() / @variance(guess).sqrt(), @degrees_of_freedom(guess))
+}
+
+// Fieller's interval ends at two fractions of the baseline that can just be told from the gap. The
+// baseline has to be told from 0, both by itself and at the gap's reach.
+fn PlainFit.check_relative(self, result: Comparison, gap: Guess, base: Guess, reach: F64) {
+  expect (result.relative is not none)
+    == (base.value.abs() > reach * @variance(base).sqrt() and @certainty(base) > result.confidence)
+  found = result.relative else return
   expect found.value.is_near(gap.value / base.value.abs(), 1e-11)
-  for (end, side) in [(found.low, 1.0), (found.high, -1.0)] {
+  expect found.low < found.value < found.high
+  for end in [found.low, found.high] {
     rest = gap.minus(base, times: if base.value < 0.0 { -end } else { end })
-    expect (rest.value / @variance(rest).sqrt()).is_near(side * reach, 1e-9)
+    expect @certainty(rest).is_near(result.confidence, 1e-9)
   }
 }
 
@@ -231,7 +239,7 @@ fn check(given: [Record], result: Comparison) {
   base = after.ratio(records, baseline)
   gap = after.ratio(records, other).minus(base)
   reach = after.check_interval(result.absolute, gap, confidence)
-  after.check_relative(result.relative, gap, base, reach)
+  after.check_relative(result, gap, base, reach)
   expect result.standard_error.is_near(after.variance(gap).sqrt(), 1e-11)
   expect result.noise_removed is some(removed)
     and removed.is_near(1.0 - after.variance(gap) / before.variance(plain_gap), 1e-11)

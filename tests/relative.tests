@@ -1,5 +1,6 @@
+import random
 import uplift { Estimate }
-import ./helpers { rounded, totals_of, values }
+import ./helpers { is_within, rounded, totals_of, values }
 
 fn relative(first: [F64], second: [F64]) -> Estimate? {
   totals_of(values("a", first) + values("b", second)).compare("a", "b").relative
@@ -57,4 +58,49 @@ test "noise in the baseline doesn't narrow the interval for a large fall" {
   expect found.value == -0.9
   expect found.low.is_near(-0.9497, tolerance) and found.high.is_near(-0.8503, tolerance)
   if baseline[0] == 96.0 { expect rounded(result.absolute) == "-90 -94.045 -85.955" }
+}
+
+test "a baseline is told from 0 on its own degrees of freedom, however many the other group has" {
+  // A pair has to be 12.706 standard errors from 0.
+  others = List.filled_by(20, at => 10.0 * F64(at))
+  expect relative([11.7, 13.7], others) is none
+  expect relative([11.8, 13.8], others) is some(found) and found.high > 100.0
+}
+
+// Here the degrees of freedom go from 1 to nearly 20 within an interval, and the fractions that
+// can't be told from the difference have gaps in them.
+test "with a pair against many, the intervals still agree and grow with the confidence" {
+  set_time_limit(120s)
+  (baseline, other) = each(("a", "b"), ("b", "a"))
+  for seed in 0..300 {
+    var rng = random.new(seed)
+    (level, spread) = (30.0 * rng.float(), 15.0 * rng.float())
+    many = List.filled_by(20, _ => 15.0 + spread * rng.normal())
+    totals = totals_of(values("a", many) + values("b", [level - 1.0, level + 1.0]))
+    var wider: Estimate? = none
+    for percent in reverse 80..=99 {
+      result = totals.compare(baseline, other, F64(percent) / 100.0)
+      if wider is some(outer) {
+        expect result.relative is some(inner) and is_within(inner, outer)
+      }
+
+      wider = result.relative
+      found = result.relative else continue
+      expect (found.low > 0.0) == (result.absolute.low > 0.0)
+      expect (found.high < 0.0) == (result.absolute.high < 0.0)
+    }
+  }
+}
+
+test "they agree even where the absolute interval only just reaches 0" {
+  totals = totals_of(values("a", [96.0, 98.0, 102.0, 105.0]) + values("b", [80.0, 90.0, 97.0]))
+  var least = 0.5, most = 0.99
+  for _ in 0..60 {
+    middle = (least + most) / 2.0
+    result = totals.compare("a", "b", middle)
+    expect result.relative is some(found) and (found.high < 0.0) == (result.absolute.high < 0.0)
+    if result.absolute.high < 0.0 { least = middle } else { most = middle }
+  }
+
+  expect most - least < 1e-15 and 0.5 < least < 0.98
 }

@@ -9,9 +9,13 @@ import ./helpers { planned }
 // they also differ by that much in an earlier measurement, which carries over to the outcome.
 data Design { first: (Int, F64), second: (Int, F64), spread: F64 = 0.0 }
 
+// The fractions of all results that have a relative interval, and that have one that holds the
+// truth.
+data Rates { given: F64, held: F64 }
+
 // The truth is about the experiment's own participants, so it takes in their earlier measurements.
-fn Design.rate_held(self, runs: Int) -> F64 {
-  var rng = random.new(2027), held = 0
+fn Design.rates(self, runs: Int) -> Rates {
+  var rng = random.new(2027), given = 0, held = 0
   for _ in 0..runs {
     var totals = planned([u32(@first.0), u32(@second.0)]), carried = 0.0
     for (group, (size, mean)) in [("a", @first), ("b", @second)] {
@@ -24,10 +28,11 @@ fn Design.rate_held(self, runs: Int) -> F64 {
 
     truth = (@second.1 - @first.1) / (@first.1 + carried).abs()
     found = totals.compare("a", "b").relative else continue
+    given += 1
     if found.low <= truth <= found.high { held += 1 }
   }
 
-  F64(held) / F64(runs)
+  Rates { given: F64(given) / F64(runs), held: F64(held) / F64(runs) }
 }
 
 test "it holds a large fall or rise in small groups about 95 times in 100" {
@@ -39,7 +44,7 @@ test "it holds a large fall or rise in small groups about 95 times in 100" {
     (Design { first: (3, 100.0), second: (6, 200.0) }, 0.925),
   )
 
-  expect least <= design.rate_held(20_000) <= 0.97
+  expect least <= design.rates(20_000).held <= 0.97
 }
 
 // Over 3,000 runs, a rate of 0.95 is measured with a standard error of 0.004.
@@ -48,5 +53,11 @@ test "so it does for any effect, with the correction or without" {
   (first, second) = each((6, 3), (3, 6), (12, 4))
   (baseline, other) = each((100.0, -100.0), (100.0, 5.0), (100.0, 105.0), (-100.0, -1000.0))
   design = Design { first: (first, baseline), second: (second, other), spread: each(0.0, 6.0) }
-  expect 0.925 <= design.rate_held(3000) <= 0.97
+  expect 0.925 <= design.rates(3000).held <= 0.97
+}
+
+test "it falls a little short if the baseline can only just be told from 0, as README.md says" {
+  set_time_limit(120s)
+  found = Design { first: (3, 10.0), second: (6, 40.0) }.rates(10_000)
+  expect found.given.is_near(0.8, 0.02) and (found.held / found.given).is_near(0.92, 0.01)
 }

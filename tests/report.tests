@@ -92,7 +92,7 @@ test "the text of README.md's example has each number in its place" {
       a: 4 participants, ratio 4.2625, corrected 4.294
       b: 4 participants, ratio 4.7625, corrected 4.731
       absolute difference: 0.43696 (-0.15613 to 1.0301)
-      relative difference: 10.18% (-3.347% to 26.37%)
+      relative difference: 10.18% (-3.282% to 27.31%)
       correction: coefficient 0.84049, which removed 74.43% of the variance
     """
 }

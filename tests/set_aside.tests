@@ -27,7 +27,7 @@ test "a stratum that's set aside isn't pooled, and its participants are still co
   expect result.pooled_strata.is_empty()
   expect result.baseline.ratio == 16.5 and result.other.ratio == 18.5
   expect rounded(result.absolute) == "2 0.054626 3.9454"
-  expect "{result}".contains("relative difference: 12.12% (0.3053% to 26.19%)")
+  expect "{result}".contains("relative difference: 12.12% (0.2985% to 27.02%)")
   expect result.baseline.participants == 7 and result.other.participants == 6
   expect result.set_aside == [SetAsideStratum { name: "", baseline: 1, other: 0 }]
 }

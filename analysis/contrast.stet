@@ -1,0 +1,120 @@
+// Finds how far the intervals for two groups have to reach, when their noise is only estimated.
+
+import ../numerics/bisection
+import ../numerics/tails
+import ../numerics/wide { Wide }
+import ./uncertain { Interval, Uncertain }
+
+// The sources of error are the baseline's own noise, the other group's, and the slope.
+pub const source_count = 3
+
+pub data Contrast {
+  baseline: Uncertain,
+  other: Uncertain,
+  difference: Uncertain,
+  // How badly the sources' variances are known, with a row and a column for each. If they have
+  // shares s of an estimate's variance, then 1 over its degrees of freedom is the sum of
+  // s[i] * s[j] * doubts[i][j].
+  doubts: List<List<Wide>>,
+}
+
+// An effective size can be less than 2, but any two participants give one degree of freedom.
+const least_degrees = 1.0
+
+// Returns how many standard errors the difference's interval has to reach.
+pub fn Contrast.critical_value(self, confidence: F64) -> Wide {
+  variance = @difference.variance()
+
+  // With no noise, an interval is a point however far it reaches.
+  if variance.is_zero() { return wide.zero }
+  parts = @difference.errors.map(error => error.squared())
+  var doubt = wide.zero
+  for i, row in @doubts {
+    for j, entry in row { doubt = doubt.add(entry.mul(parts[i]).mul(parts[j])) }
+  }
+
+  degrees = variance.squared().div(doubt).to_float()
+    else panic("there are fewer degrees of freedom than participants")
+  wide.of_float(tails.critical_t(confidence, max(degrees, least_degrees)))
+}
+
+// Returns Fieller's interval for the difference as a fraction of the baseline's size, or none if
+// the baseline can't be told from 0. It takes the difference's own critical value.
+//
+// A fraction f is held if difference - f * |baseline| can't be told from 0. The baseline's noise
+// has less of a part in that the nearer the other group would be to 0, so each f has its own
+// degrees of freedom, and the ends have to be searched for.
+pub fn Contrast.relative(self, confidence: F64, critical: Wide) -> Interval? {
+  if @baseline.interval(critical).holds_zero() { return none }
+  size = @baseline.times(wide.of_int(@baseline.value.sign()))
+  value = @difference.value.div(size.value)
+  rest = @difference.minus(size.times(value))
+  rest_error = rest.variance().sqrt()
+  if rest_error.is_zero() { return Interval { value, low: value, high: value } }
+
+  // Both estimates are scaled to about 1, so that floats will do for the search.
+  scale = size.value.max(size.variance().sqrt())
+  step = rest_error.div(scale)
+  path = Path {
+    start: rest.errors.map(error => float_of(error.div(rest_error))),
+    drift: size.errors.map(error => float_of(error.div(scale))),
+    pace: float_of(size.value.div(scale)),
+    doubts: @doubts.map(row => row.map(entry => float_of(entry))),
+    confidence,
+  }
+
+  if path.holds(furthest) { return none }
+  holds_zero = @difference.interval(critical).holds_zero()
+  down = path.reversed().end(value.div(step), holds_zero)
+  up = path.end(value.neg().div(step), holds_zero)
+  Interval {
+    value,
+    low: value.sub(step.mul(wide.of_float(down))),
+    high: value.add(step.mul(wide.of_float(up))),
+  }
+}
+
+// Only a doubt or a distance can be too large for a float, and then its exact size doesn't matter.
+fn float_of(number: Wide) -> F64 { number.to_float() else F64.max_value() }
+
+// The fractions on one side of the estimate. After x steps, what has to be told from 0 has a size
+// of x * pace, and errors of start - x * drift.
+data Path {
+  start: List<F64>,
+  drift: List<F64>,
+  pace: F64,
+  doubts: List<List<F64>>,
+  confidence: F64,
+}
+
+// This many steps out, the test is just of whether the baseline can be told from 0.
+const furthest = 1e40
+
+fn Path.reversed(self) -> Path { Path { ..self, drift: @drift.map(error => -error) } }
+
+fn Path.holds(self, steps: F64) -> Bool {
+  parts = List.filled_by(source_count, at => (@start[at] - steps * @drift[at]).powi(2))
+  variance = parts.sum()
+  if variance == 0.0 { return false }
+  var doubt = 0.0
+  for i, row in @doubts {
+    for j, entry in row {
+      doubt += entry * (parts[i] / variance) * (parts[j] / variance)
+    }
+  }
+
+  tails.is_within_t(steps * @pace / variance.sqrt(), @confidence, max(1.0 / doubt, least_degrees))
+}
+
+// Returns how many steps away the interval ends. With few degrees of freedom, the fractions that
+// are held can have a gap in them. So the search keeps to the side of 0 that the absolute interval
+// gives, and the two always agree.
+fn Path.end(self, steps_to_zero: Wide, holds_zero: Bool) -> F64 {
+  var least = 0.0, most = furthest
+  if steps_to_zero.sign() > 0 {
+    zero = float_of(steps_to_zero)
+    if holds_zero { least = min(bisection.next_above(zero), most) } else { most = min(zero, most) }
+  }
+
+  bisection.last_passing(least, most, steps => @holds(steps))
+}
