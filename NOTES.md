@@ -74,5 +74,6 @@ All but rules 8 and 9 are for both `compare` and `compare_by_blocks`.
 - The margin goes by each block's own numbers, or in `compare` by the root mean square of each group's
   in each stratum. So huge numbers in one don't hide variation in another. But corrected noise also
   comes from the numbers that the coefficient was fitted to, whichever group or stratum those are in.
+- A correction that isn't skipped is fitted to all of the earlier measurements, rounding and all.
 - `noise_removed` is none if the uncorrected difference's noise is all within the margin.
 - Saved totals with impossible numbers, such as a negative variance, are refused when they're read.

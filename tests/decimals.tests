@@ -108,6 +108,19 @@ test "nor do harvests that are all 0.4 or 1.1 above last year's" {
   expect result.absolute.value.is_near(0.7, 1e-14) and result.caution == ["a", "b"]
 }
 
+test "nor does a group that's only off the line by its own earlier measurements' rounding" {
+  records = measured("a", [(-1e6, -1e6), (0.0, 0.0), (1e6, 1e6)])
+    + measured("b", [(1_000_000.1, 0.1), (1_000_000.2, 0.2), (1_000_000.4, 0.4)])
+  expect totals_of(records).compare("a", "b").caution == ["a", "b"]
+}
+
+test "or by that of a noisy group's, which tilts the line" {
+  // a's noise is unrelated to its earlier measurements, so the slope is 1.
+  records = measured("a", [(100_000.1, 1000.1), (100_000.2, -1999.8), (100_000.3, 1000.3)])
+    + measured("b", [(100_000.1, 0.1), (100_000.2, 0.2), (100_000.4, 0.4)])
+  expect totals_of(records).compare("a", "b").caution == ["b"]
+}
+
 test "real noise in huge or tiny numbers still counts" {
   (origin, unit, expected) =
     each((1e12, 1.0, "2.3333 -1.1295 5.7962"), (0.0, 1e-20, "2.3333e-20 -1.1295e-20 5.7962e-20"))
