@@ -140,5 +140,13 @@ pub fn Part.weighted_total(self, formula: Formula) -> Wide { @moments.total(form
 // Whether the participants' excesses differ by more than the margin. That can also be because some
 // have no earlier measurement, and the others' aren't average.
 pub fn Part.excess_varies(self) -> Bool {
-  @moments.earlier_varies() or not margin.is_within(@earlier_scatter, @earlier_source)
+  if @moments.earlier_varies() { return true }
+
+  // This goes by the others' mean excess, since the scatter would spread it over all of them.
+  measured = @moments.measurements().count
+  measured.is_less(wide.of_int(@moments.count))
+    and not margin.is_within(
+      @moments.total(@earlier_excess).squared(),
+      @earlier_source.mul(measured),
+    )
 }

@@ -31,6 +31,14 @@ test "a pair has all the variation, if a measurement beside a missing one is jus
   expect totals_of(records).compare("a", "b").correction == :skipped_too_little_data
 }
 
+test "but not if many beside a missing one are off the average by more than the margin" {
+  // The average is 1/27 above a's measurements, which is 3.7 parts in 10^14.
+  records = measured("a", List.filled(25, (1e12, 0.0)))
+    + values("a", [1.0, 2.0])
+    + measured("b", [(1e12, 0.0), (1e12 + 1.0, 1.0)])
+  expect totals_of(records).compare("a", "b").correction is :applied(_)
+}
+
 test "real variation in huge earlier measurements is still corrected for" {
   records = plots("a", [6.0, 8.0, 10.0, 7.0, 9.0], [5.0, 8.0, 9.0, 7.0, 8.0])
     + plots("b", [8.0, 7.5, 12.5, 7.5, 10.5], [6.0, 7.0, 11.0, 7.0, 9.0])
