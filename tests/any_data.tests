@@ -114,10 +114,22 @@ test "a huge offset in the data changes no difference" (
   first: [Tame; 6],
   rest: List<(Pick, Tame)>,
 ) {
-  :compared(near) = outcome(totals_of(tame_records(first, rest), [1, 1, 1])) else return
+  records = tame_records(first, rest)
+  :compared(near) = outcome(totals_of(records, [1, 1, 1])) else return
   far = totals_of(tame_records(first, rest, offset: 1e12), [1, 1, 1]).compare("a", "b")
-  expect far.absolute.value.is_near(near.absolute.value, 1e-12)
-  expect far.standard_error.is_near(near.standard_error, 1e-12)
+
+  // A missing measurement stands for a mean. Only one of 100 or more can be so near a whole number
+  // that the offset puts their gap within the margin, and so leaves a pair with all the variation.
+  is_skipped =
+    far.correction is :skipped_too_little_data and records.count(r => r.earlier is not none) >= 100
+  expected = if is_skipped {
+    totals_of(records.map(r => Record { ..r, earlier: none }), [1, 1, 1]).compare("a", "b")
+  } else {
+    near
+  }
+
+  expect far.absolute.value.is_near(expected.absolute.value, 1e-12)
+  expect far.standard_error.is_near(expected.standard_error, 1e-12)
 }
 
 // Generated floats seldom reach the ends of their range together, so this puts them there.

@@ -32,11 +32,13 @@ test "a pair has all the variation, if a measurement beside a missing one is jus
 }
 
 test "but not if many beside a missing one are off the average by more than the margin" {
-  // The average is 1/27 above a's measurements, which is 3.7 parts in 10^14.
-  records = measured("a", List.filled(25, (1e12, 0.0)))
+  // The average is above a's measurements by 3.7 parts in 10^14, or else by 0.9.
+  (count, is_applied) = each((25, true), (109, false))
+  records = measured("a", List.filled(count, (1e12, 0.0)))
     + values("a", [1.0, 2.0])
     + measured("b", [(1e12, 0.0), (1e12 + 1.0, 1.0)])
-  expect totals_of(records).compare("a", "b").correction is :applied(_)
+  correction = totals_of(records).compare("a", "b").correction
+  expect if is_applied { correction is :applied(_) } else { correction is :skipped_too_little_data }
 }
 
 test "real variation in huge earlier measurements is still corrected for" {
