@@ -1,11 +1,5 @@
 # Notes
 
-## Open questions about the spec
-- **On whose degrees of freedom is the baseline "told from 0"?** The ticket doesn't say. `compare` gives
-  a relative difference only if it's told on both the difference's and its own, since without the second
-  the interval has no end. So a baseline of two or three can lack one that earlier versions gave: a pair
-  has to be 12.7 standard errors from 0, however large the other group is.
-
 ## Rules that must always hold
 All but rules 8 and 9 are for both `compare` and `compare_by_blocks`.
 

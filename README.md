@@ -171,7 +171,9 @@ and other groups' sizes don't matter.
 - **Intervals** use Student's t with Satterthwaite's degrees of freedom, and allow for the error in
   the slope. The relative one is Fieller's, which holds a fraction f if the difference less f times the
   baseline's size can't be told from 0. Each f is tested on its own degrees of freedom, since the
-  baseline's noise matters less for a large fall, and more for a large rise.
+  baseline's noise matters less for a large fall, and more for a large rise. It's only given if the
+  baseline can be told from 0 on both its own degrees of freedom and the difference's. So a pair has to
+  be 12.7 standard errors from 0, however large the other group is.
 - **The caution** names the compared groups that may show too little noise, baseline first. Say that
   their ratios have variances V and W, and that they have n and m participants. It names each group
   that shows no noise, and the smaller group if V·n/m + W·m/n is more than 2(V + W). That's tried
