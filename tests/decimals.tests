@@ -139,3 +139,18 @@ test "real noise in huge or tiny numbers still counts" {
   result = totals_of(records).compare("a", "b")
   expect rounded(result.absolute) == expected and result.caution.is_empty()
 }
+
+test "by blocks, differences show no noise if they only vary by the larger group's rounding" {
+  totals = totals_of(plots("a", [1000.1, 1000.2, 1000.4]) + plots("b", [0.1, 0.2, 0.4]))
+  expect totals.compare_by_blocks("a", "b").caution == ["a", "b"]
+  expect totals.compare_by_blocks("b", "a").caution == ["b", "a"]
+}
+
+test "by blocks, the correction is skipped if an unmeasured group is midway between two others" {
+  records = plots("a", [6.0, 8.0, 10.0, 7.0], [5.2, 8.2, 9.2, 7.2])
+    + plots("b", [8.0, 7.5, 12.5, 7.5])
+    + plots("c", [5.0, 9.0, 9.5, 8.0], [6.2, 9.2, 10.2, 8.2])
+  result = totals_of(records, [1, 1, 1]).compare_by_blocks("a", "b")
+  expect result.correction == :skipped_no_variation
+  expect rounded(result.absolute) == "1.125 -1.0659 3.3159" and result.caution.is_empty()
+}

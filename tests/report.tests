@@ -1,5 +1,5 @@
 import uplift { Record }
-import ./helpers { bought, filled, measured, plots, totals_of, values }
+import ./helpers { bought, filled, idle, measured, plots, rounded, totals_of, values }
 
 test "a warning comes first in the text" {
   result = filled([1, 1], [300, 150]).compare("a", "b", confidence: 0.9)
@@ -157,4 +157,46 @@ test "the text of README.md's flooded block has each number in its place" {
       blocks used: 4
       set aside: "5" (a has 1; b has 1)
     """
+}
+
+test "the text says how much noise was removed, even if only one group had any" {
+  records = measured("a", [(1.0, 5.0), (2.0, 5.0), (3.0, 5.0)])
+    + measured("b", [(1.0, 1.0), (2.0, 4.0), (3.0, 5.0)])
+  result = totals_of(records).compare("a", "b")
+  expect rounded(result.absolute) == "-1.6667 -4.9326 1.5993" and result.caution == ["a"]
+  expect "{result}".ends_with("correction: coefficient 1, which removed 28.21% of the variance")
+}
+
+test "the text says when there was no noise to remove" {
+  records = measured("a", [(1.0, 5.0), (2.0, 5.0)]) + measured("b", [(1.0, 6.0), (4.0, 6.0)])
+  text = "{totals_of(records).compare("a", "b")}"
+  expect text.ends_with("correction: coefficient 0, with no noise to remove")
+}
+
+test "the text says when one pair has all the variation" {
+  records = measured("a", [(1.0, 1.0), (2.0, 5.0)]) + values("b", [1.0, 2.0, 3.0])
+  result = totals_of(records).compare("a", "b")
+  expect rounded(result.absolute) == "-1 -19.907 17.907"
+  expect "{result}".ends_with(
+    "correction: skipped, since the earlier measurement only varies in one pair"
+  )
+}
+
+test "by blocks, the text of a failure says when a result is too large" {
+  huge = Record { group: "b", stratum: "1", numerator: 1e300, denominator: 1e-300 }
+  totals = totals_of(plots("a", [1.0, 2.0]) + [huge] + plots("b", [none, 1.0]))
+  text = "{totals.compare_by_blocks("a", "b")}" catch error { "{error}" }
+  expect text == "a result is too large for a float"
+}
+
+test "the text of a failure says what's wrong with a group" {
+  (other, expected) = each(
+    ("b", `the group "b" has fewer than two denominators above 0`),
+    ("a", "a group can't be compared with itself"),
+    ("x", `the plan has no group named "x"`),
+  )
+
+  totals = totals_of(values("a", [1.0, 2.0]) + values("b", [1.0]) + idle("b", 1))
+  text = "{totals.compare("a", other)}" catch error { "{error}" }
+  expect text == expected
 }

@@ -2,7 +2,7 @@ import bytes
 import codec
 import json
 import uplift { Record, Totals, max_participants }
-import ./helpers { idle, measured, planned, reloaded, totals_of }
+import ./helpers { idle, measured, planned, reloaded, rounded, totals_of }
 
 const saved_cell = `{"products":[["1",1],["5",-1],["17",-2],["1",1],["5",-1],["1",1],["1",2],`
   + `["13",-1],["1",2],["5",1],["1",1],["5",-1],["1",1],["1",2],["1",1]]}`
@@ -45,6 +45,20 @@ test "totals from before that number was saved still open and merge" {
   expect json.encode(totals) == saved_half_idle()
   totals.merge(half_idle())
   expect totals.participants("a") == 8 and json.encode(totals).contains(`,["1",1]]}`)
+}
+
+test "in totals from before 0 over 0 was counted, every participant counts toward the caution" {
+  // a has 5, 10, 15, 20, 30, 40, 50 and 70. b has 6, 8 and six participants with 0 over 0.
+  unmeasured = `,["0",0]`.repeat(9)
+  saved = `[{"name":"a","weight":1,"strata":{"":{"products":`
+    + `[["1",3],["15",4],["5325",1],["1",3],["15",4],["1",3]`
+    + unmeasured
+    + `]}}},{"name":"b","weight":1,"strata":{"":{"products":`
+    + `[["1",3],["7",1],["25",2],["1",1],["7",1],["1",1]`
+    + unmeasured
+    + `]}}}]`
+  result = json.decode<Totals>(saved).compare("a", "b")
+  expect rounded(result.absolute) == "-23 -41.597 -4.4028" and result.caution.is_empty()
 }
 
 test "it's refused if it's negative, a fraction or repeated, or leaves too few for the sums" {
