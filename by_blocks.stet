@@ -2,23 +2,6 @@
 
 part of uplift
 
-// The blocks that a comparison by blocks was worked out from, and those that it couldn't use. Any
-// that were set aside have no part in this.
-pub data Blocks {
-  // How many blocks have both compared groups present.
-  used: Int,
-  // The other blocks that have participants of either group, in order of name.
-  left_out: List<LeftOutBlock>,
-  // Whether any block, used or not, holds two different earlier measurements.
-  earlier_varies: Bool,
-  // Whether the groups' unequal numbers in the blocks are found to bias the difference between
-  // their ratios. If so, the caution names both, and `compare` is the one to use.
-  may_be_biased: Bool,
-}
-
-// A block, with its number of participants from each compared group.
-pub data LeftOutBlock { name: Text, baseline: Int, other: Int }
-
 // Says how the other group differs from the baseline, with each stratum as a block. It uses the
 // blocks where both groups' denominators add up to more than 0, and counts each of them equally.
 //

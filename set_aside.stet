@@ -2,9 +2,6 @@
 
 part of uplift
 
-// A stratum that was set aside, with its number of participants from each compared group.
-pub data SetAsideStratum { name: Text, baseline: Int, other: Int }
-
 // Lists the named strata once each, in order of name.
 fn Totals.list_set_aside(self, names: [Text], baseline: Size, other: Size) -> List<SetAsideStratum>
     fails Obstacle {

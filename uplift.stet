@@ -6,7 +6,7 @@
 
 pub module
 
-part by_blocks, compare, report, saving, set_aside, split
+part by_blocks, compare, report, results, saving, set_aside, split
 
 import bytes { Bytes }
 import json { Json }
