@@ -112,12 +112,7 @@ pub fn Totals.compare_by_blocks(
       and @bears_out_by_blocks(reason, baseline, other, set_aside)
   }
 
-  // The caution only names the compared groups, once each, with the baseline first.
-  claim if succeeds {
-    result.caution.is_empty()
-      or (result.caution is [only] and (only == baseline or only == other))
-      or (result.caution is [one, two] and one == baseline and two == other)
-  }
+  claim if succeeds { is_in_order(result.caution, baseline, other) }
 
   // A compared group is always named if its ratios have no scatter beyond the margin, or if the
   // differences have none, with the correction or without it.
@@ -156,6 +151,7 @@ pub fn Totals.compare_by_blocks(
 
     biases = used.map(block => block.size_bias(first, second))
     may_be_biased = size_bias.is_harmful(biases, after.variance)
+    caution = if may_be_biased { noise.on_both } else { model.caution() }
     has_noise = model.plain.difference.has_noise()
     Comparison {
       baseline: @group_result(first, before.baseline, after.baseline),
@@ -172,7 +168,7 @@ pub fn Totals.compare_by_blocks(
         none
       },
       pooled_strata: [],
-      caution: if may_be_biased { [baseline, other] } else { model.too_quiet(baseline, other) },
+      caution: caution.names(baseline, other),
       warning: split,
       blocks: Blocks {
         used: used.size,
@@ -207,20 +203,12 @@ fn BlockModel.new(blocks: [Block], used: [Block], baseline: Size, other: Size) -
   BlockModel { plain: PairedFit(used, baseline, other, none), corrected, correction }
 }
 
-// Takes the groups' names, and returns those that may show too little noise in either fit.
-fn BlockModel.too_quiet(self, baseline: Str, other: Str) -> List<Text> {
-  claim if @has_no_scatter(:baseline) { result.has(baseline) }
-  claim if @has_no_scatter(:other) { result.has(other) }
-  claim result.is_empty()
-    or (result is [only] and (only == baseline or only == other))
-    or (result is [one, two] and one == baseline and two == other)
+fn BlockModel.caution(self) -> Caution {
+  claim if @has_no_scatter(:baseline) { result.baseline }
+  claim if @has_no_scatter(:other) { result.other }
 
-  before = @plain.too_quiet()
-  after = if @corrected is some(refit) { refit.too_quiet() } else { before }
-  var names = List<Text>()
-  if before.baseline or after.baseline { names.push(baseline) }
-  if before.other or after.other { names.push(other) }
-  names
+  before = @plain.caution()
+  if @corrected is some(refit) { before.union(refit.caution()) } else { before }
 }
 
 // They're in order of name, so that no rounding depends on the order of the records.

@@ -59,12 +59,7 @@ pub fn Totals.compare(
   // unless one pair has all the variation.
   claim if succeeds { rest.calls_for(result.correction) }
 
-  // The caution only names the compared groups, once each, with the baseline first.
-  claim if succeeds {
-    result.caution.is_empty()
-      or (result.caution is [only] and (only == baseline or only == other))
-      or (result.caution is [one, two] and one == baseline and two == other)
-  }
+  claim if succeeds { is_in_order(result.caution, baseline, other) }
 
   // A compared group is always named if its variance is 0 or is all within the margin, with the
   // correction or without it.
@@ -106,7 +101,7 @@ pub fn Totals.compare(
         none
       },
       pooled_strata: model.pooled_names,
-      caution: @caution(model, first, second),
+      caution: model.caution(first, second).names(baseline, other),
       warning: split,
       set_aside: listed,
     }
@@ -265,16 +260,10 @@ fn Totals.group_result(self, at: Size, ratio: F64, corrected_ratio: F64) -> Grou
   GroupResult { name: @plan[at].name, participants: @groups[at].size, ratio, corrected_ratio }
 }
 
-fn Totals.caution(self, model: Model, baseline: Size, other: Size) -> List<Text> {
-  var names = List<Text>()
-  if model.is_too_quiet(baseline, other) { names.push(@plan[baseline].name) }
-  if model.is_too_quiet(other, baseline) { names.push(@plan[other].name) }
-  names
-}
-
 // The correction can lend noise to a group that has none, or uncover how little it has.
-fn Model.is_too_quiet(self, at: Size, other: Size) -> Bool {
-  @plain.is_too_quiet(at, other) or (@corrected is some(refit) and refit.is_too_quiet(at, other))
+fn Model.caution(self, baseline: Size, other: Size) -> Caution {
+  before = @plain.caution(baseline, other)
+  if @corrected is some(refit) { before.union(refit.caution(baseline, other)) } else { before }
 }
 
 fn fraction_removed(before: Wide, after: Wide) -> F64 fails Obstacle {
@@ -292,6 +281,13 @@ fn estimate_of(interval: Interval) -> Estimate fails Obstacle {
 fn float_of(number: Wide) -> F64 fails Obstacle { number.to_float() else fail :too_large }
 
 // The claims above are written in these terms.
+
+// The caution only names the compared groups, once each, with the baseline first.
+spec fn is_in_order(caution: [Text], baseline: Str, other: Str) -> Bool {
+  caution.is_empty()
+    or (caution is [only] and (only == baseline or only == other))
+    or (caution is [one, two] and one == baseline and two == other)
+}
 
 spec fn earlier_varies_in(pooled: [Stratum]) -> Bool {
   any stratum in pooled {

@@ -15,6 +15,7 @@ import ./analysis/block { Block }
 import ./analysis/block_slope
 import ./analysis/cell { Cell, SavedCell }
 import ./analysis/fit { Fit }
+import ./analysis/noise { Caution }
 import ./analysis/paired { PairedFit }
 import ./analysis/sample { Profile, Sample }
 import ./analysis/size_bias

@@ -3,7 +3,7 @@
 import ../numerics/wide { Wide }
 import ./contrast { Contrast, source_count }
 import ./margin
-import ./noise { Noise, without_residue }
+import ./noise { Caution, Noise, without_residue }
 import ./sample { Part, Sample }
 import ./slope { Axis, Slope }
 import ./uncertain { Uncertain }
@@ -125,9 +125,9 @@ fn Fit.doubts(self, baseline: Size, other: Size, variances: [Wide]) -> List<List
 
 pub fn Fit.has_noise(self, at: Size) -> Bool { not @groups[at].noise().is_absent() }
 
-pub fn Fit.is_too_quiet(self, at: Size, other: Size) -> Bool {
-  (group, rival) = (@groups[at], @groups[other])
-  noise.is_too_quiet(group.noise(), group.active_count, rival.noise(), rival.active_count)
+pub fn Fit.caution(self, baseline: Size, other: Size) -> Caution {
+  (first, second) = (@groups[baseline], @groups[other])
+  Caution(first.noise(), first.active_count, second.noise(), second.active_count)
 }
 
 fn noise_of(part: Part, group: Sample, line: Slope?) -> CellNoise {

@@ -21,10 +21,40 @@ pub data Noise {
 
 pub fn Noise.is_absent(self) -> Bool { @variance.is_zero() or @is_within_margin }
 
+// Which of two compared groups may show too little noise.
+pub data Caution { baseline: Bool, other: Bool }
+
+pub const on_both = Caution { baseline: true, other: true }
+
+// Takes each group's noise, and its number of participants.
+pub fn Caution.new(
+  baseline: Noise,
+  baseline_count: Int,
+  other: Noise,
+  other_count: Int,
+) -> Caution {
+  Caution {
+    baseline: is_too_quiet(baseline, baseline_count, other, other_count),
+    other: is_too_quiet(other, other_count, baseline, baseline_count),
+  }
+}
+
+pub fn Caution.union(self, more: Caution) -> Caution {
+  Caution { baseline: @baseline or more.baseline, other: @other or more.other }
+}
+
+// Takes the groups' names, and returns those that are cautioned.
+pub fn Caution.names(self, baseline: Str, other: Str) -> List<Text> {
+  var names = List<Text>()
+  if @baseline { names.push(baseline) }
+  if @other { names.push(other) }
+  names
+}
+
 // Whether a group may show too little noise for its comparison with a rival to be trusted. That's
 // if it shows none, or if the variance of their difference would more than double, were each
 // group's participants as noisy as the other's.
-pub fn is_too_quiet(own: Noise, own_count: Int, rival: Noise, rival_count: Int) -> Bool {
+fn is_too_quiet(own: Noise, own_count: Int, rival: Noise, rival_count: Int) -> Bool {
   if own.is_absent() { return true }
   if own_count >= rival_count { return false }
 

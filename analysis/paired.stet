@@ -3,7 +3,7 @@
 import ../numerics/tails
 import ../numerics/wide { Wide }
 import ./block { Block, Observation }
-import ./noise { Noise }
+import ./noise { Caution, Noise }
 import ./series { Series }
 import ./slope { Axis, Slope }
 import ./uncertain { Uncertain }
@@ -97,19 +97,12 @@ pub fn PairedFit.critical_value(self, confidence: F64) -> Wide {
   wide.of_float(tails.critical_t(confidence, degrees))
 }
 
-// Which of the two groups may show too little noise.
-pub data Quiet { baseline: Bool, other: Bool }
-
-pub fn PairedFit.too_quiet(self) -> Quiet {
+pub fn PairedFit.caution(self) -> Caution {
   claim if @difference.is_constant() or @baseline.is_constant() { result.baseline }
   claim if @difference.is_constant() or @other.is_constant() { result.other }
 
-  if not @difference.has_noise() { return Quiet { baseline: true, other: true } }
-  (first, second) = (@baseline.noise(), @other.noise())
-  Quiet {
-    baseline: noise.is_too_quiet(first, @baseline_count, second, @other_count),
-    other: noise.is_too_quiet(second, @other_count, first, @baseline_count),
-  }
+  if not @difference.has_noise() { return noise.on_both }
+  Caution(@baseline.noise(), @baseline_count, @other.noise(), @other_count)
 }
 
 // Claims about the caution are written in this term.
