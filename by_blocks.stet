@@ -74,18 +74,8 @@ pub fn Totals.compare_by_blocks(
     @position(baseline) is some(first)
       and @position(other) is some(second)
       and (set_aside.is_empty() or @without(set_aside) returns _)
-      and BlockModel.new(
-        rest.blocks(),
-        with_both(rest.blocks(), first, second),
-        first,
-        second,
-      ) returns model
-      and read_off_blocks(model.plain, confidence) returns before
-      and if model.corrected is some(refit) {
-        read_off_blocks(refit, confidence) returns after and reports(result, before, after)
-      } else {
-        reports(result, before, before)
-      }
+      and rest.findings_by_blocks(first, second) returns found
+      and found.is_reported_in(result, confidence)
   }
 
   // The correction goes by the blocks alone, and not by which groups are compared.
@@ -130,85 +120,40 @@ pub fn Totals.compare_by_blocks(
     listed = @list_set_aside(set_aside, first, second)
 
     // The totals are only copied if something has to be taken out of them.
-    blocks = if set_aside.is_empty() { @blocks() } else { @without(set_aside).blocks() }
-    prove rest.groups[first].size + listed.sum(stratum => stratum.baseline) == @groups[first].size
-    prove rest.groups[second].size + listed.sum(stratum => stratum.other) == @groups[second].size
-    prove every block in blocks { not set_aside.has(block.name) }
-    used = with_both(blocks, first, second)
-    if used.size < 2 { fail Obstacle.too_few_blocks }
-    model = BlockModel(blocks, used, first, second)
-
-    // This is the model that the claims about the caution speak of, for either group.
-    prove if rest.has_no_scatter(baseline, other, :baseline) { model.has_no_scatter(:baseline) }
-    prove if rest.has_no_scatter(baseline, other, :other) { model.has_no_scatter(:other) }
-
-    before = read_off_blocks(model.plain, confidence)
-    after = if model.corrected is some(refit) {
-      read_off_blocks(refit, confidence)
+    found = if set_aside.is_empty() {
+      @findings_by_blocks(first, second)
     } else {
-      copy before
+      @without(set_aside).findings_by_blocks(first, second)
     }
 
-    biases = used.map(block => block.size_bias(first, second))
-    may_be_biased = size_bias.is_harmful(biases, after.variance)
-    caution = if may_be_biased { noise.on_both } else { model.caution() }
-    has_noise = model.plain.difference.has_noise()
-    Comparison {
-      baseline: @group_result(first, before.baseline, after.baseline),
-      other: @group_result(second, before.other, after.other),
-      confidence,
-      absolute: after.absolute,
-      relative: after.relative.map(interval => estimate_of(interval)),
-      standard_error: float_of(after.variance.sqrt()),
-      correction: model.correction,
-      uncorrected: before.absolute,
-      noise_removed: if has_noise {
-        fraction_removed(before.variance, after.variance)
-      } else {
-        none
-      },
-      pooled_strata: [],
-      caution: caution.names(baseline, other),
-      warning: split,
-      blocks: Blocks {
-        used: used.size,
-        left_out: left_out(blocks, first, second),
-        earlier_varies: blocks.any(block => block.earlier_varies),
-        may_be_biased,
-      },
-      set_aside: listed,
-    }
+    @comparison_of(found, first, second, confidence, split, listed)
   } catch reason {
     fail CompareError { reason, warning: split }
   }
 }
 
-// Two groups' fits, without the correction and with it.
-type BlockModel { plain: PairedFit, corrected: PairedFit?, correction: Correction }
+fn Totals.findings_by_blocks(self, baseline: Size, other: Size) -> Findings fails Obstacle {
+  blocks = @blocks()
+  used = with_both(blocks, baseline, other)
+  if used.size < 2 { fail :too_few_blocks }
 
-// The slope comes from all of the blocks, so it's the same whichever groups are compared.
-fn BlockModel.new(blocks: [Block], used: [Block], baseline: Size, other: Size) -> BlockModel
-    fails Obstacle {
-  claim if succeeds {
-    (result.corrected is not none) == (result.correction is :applied(_))
+  // The slope comes from all of the blocks, so it's the same whichever groups are compared.
+  found = Findings(
+    block_slope.of_blocks(blocks),
+    line => PairedFit(used, baseline, other, line).contrast(),
+  )
+
+  biases = used.map(block => block.size_bias(baseline, other))
+  may_be_biased = size_bias.is_harmful(biases, found.reported().variance)
+  Findings {
+    ..found,
+    blocks: Blocks {
+      used: used.size,
+      left_out: left_out(blocks, baseline, other),
+      earlier_varies: blocks.any(block => block.earlier_varies),
+      may_be_biased,
+    },
   }
-
-  claim if succeeds {
-    correction_of(block_slope.of_blocks(blocks)) returns chosen
-      and identical(result.correction, chosen.1)
-  }
-
-  (line, correction) = correction_of(block_slope.of_blocks(blocks))
-  corrected: PairedFit? = if line is none { none } else { PairedFit(used, baseline, other, line) }
-  BlockModel { plain: PairedFit(used, baseline, other, none), corrected, correction }
-}
-
-fn BlockModel.caution(self) -> Caution {
-  claim if @has_no_scatter(:baseline) { result.baseline }
-  claim if @has_no_scatter(:other) { result.other }
-
-  before = @plain.caution()
-  if @corrected is some(refit) { before.union(refit.caution()) } else { before }
 }
 
 // They're in order of name, so that no rounding depends on the order of the records.
@@ -269,13 +214,6 @@ fn left_out(blocks: [Block], baseline: Size, other: Size) -> List<LeftOutBlock> 
     })
 }
 
-fn read_off_blocks(fitted: PairedFit, confidence: F64) -> Reading fails Obstacle {
-  (base, difference) = (fitted.mean(fitted.baseline), fitted.mean(fitted.difference))
-  critical = fitted.critical_value(confidence)
-  relative = difference.relative_to(base, critical)
-  reading_of(base, fitted.mean(fitted.other), difference, critical, relative)
-}
-
 // The claims above are written in these terms.
 
 spec fn is_used(block: Block, baseline: Int, other: Int) -> Bool {
@@ -300,32 +238,15 @@ spec fn lists_unused(listed: [LeftOutBlock], blocks: [Block], baseline: Int, oth
   }
 }
 
-// The comparison has these readings, from before the correction and after it.
-spec fn reports(comparison: Comparison, before: Reading, after: Reading) -> Bool {
-  identical(comparison.baseline.ratio, before.baseline)
-    and identical(comparison.other.ratio, before.other)
-    and identical(comparison.uncorrected, before.absolute)
-    and identical(comparison.baseline.corrected_ratio, after.baseline)
-    and identical(comparison.other.corrected_ratio, after.other)
-    and identical(comparison.absolute, after.absolute)
-    and if after.relative is some(interval) {
-      estimate_of(interval) returns found and identical(comparison.relative, some(found))
-    } else {
-      comparison.relative is none
-    }
-}
-
 spec type Side = baseline | other
 
 spec fn Totals.has_no_scatter(self, baseline: Str, other: Str, side: Side) -> Bool {
-  @position(baseline) is some(first)
-    and @position(other) is some(second)
-    and BlockModel.new(@blocks(), with_both(@blocks(), first, second), first, second) returns model
-    and model.has_no_scatter(side)
-}
-
-spec fn BlockModel.has_no_scatter(self, side: Side) -> Bool {
-  is_flat(@plain, side) or (@corrected is some(refit) and is_flat(refit, side))
+  first = @position(baseline) else return false
+  second = @position(other) else return false
+  used = with_both(@blocks(), first, second)
+  is_flat(PairedFit(used, first, second, none), side)
+    or (block_slope.of_blocks(@blocks()) is :found(line)
+      and is_flat(PairedFit(used, first, second, line), side))
 }
 
 spec fn is_flat(fitted: PairedFit, side: Side) -> Bool {

@@ -74,46 +74,19 @@ pub fn Totals.compare(
     listed = @list_set_aside(set_aside, first, second)
 
     // The totals are only copied if something has to be taken out of them.
-    model = if set_aside.is_empty() { @model() } else { @without(set_aside).model() }
-    prove rest.groups[first].size + listed.sum(stratum => stratum.baseline) == @groups[first].size
-    prove rest.groups[second].size + listed.sum(stratum => stratum.other) == @groups[second].size
-    prove rest.position(baseline) == first and rest.position(other) == second
-    before = read_off(model.plain, first, second, confidence)
-    after = if model.corrected is some(refit) {
-      read_off(refit, first, second, confidence)
+    found = if set_aside.is_empty() {
+      @findings_by_strata(first, second)
     } else {
-      copy before
+      @without(set_aside).findings_by_strata(first, second)
     }
 
-    has_noise = model.plain.has_noise(first) or model.plain.has_noise(second)
-    Comparison {
-      baseline: @group_result(first, before.baseline, after.baseline),
-      other: @group_result(second, before.other, after.other),
-      confidence,
-      absolute: after.absolute,
-      relative: after.relative.map(interval => estimate_of(interval)),
-      standard_error: float_of(after.variance.sqrt()),
-      correction: model.correction,
-      uncorrected: before.absolute,
-      noise_removed: if has_noise {
-        fraction_removed(before.variance, after.variance)
-      } else {
-        none
-      },
-      pooled_strata: model.pooled_names,
-      caution: model.caution(first, second).names(baseline, other),
-      warning: split,
-      set_aside: listed,
-    }
+    @comparison_of(found, first, second, confidence, split, listed)
   } catch reason {
     fail CompareError { reason, warning: split }
   }
 }
 
-// What all comparisons of the same totals have in common.
-type Model { plain: Fit, corrected: Fit?, correction: Correction, pooled_names: List<Text> }
-
-fn Totals.model(self) -> Model fails Obstacle {
+fn Totals.findings_by_strata(self, baseline: Size, other: Size) -> Findings fails Obstacle {
   claim if fails reason {
     reason is :zero_denominator(_) | :too_large
       or (reason is :too_few_participants(name) and @is_too_small(name))
@@ -124,9 +97,6 @@ fn Totals.model(self) -> Model fails Obstacle {
   }
 
   claim if succeeds { @calls_for(result.correction) }
-  claim if succeeds {
-    (result.corrected is not none) == (result.correction is :applied(_))
-  }
 
   if @groups.find_where(group => group.size < strata.min_cell_size) is some(at) {
     fail :too_few_participants(@plan[at].name)
@@ -134,17 +104,8 @@ fn Totals.model(self) -> Model fails Obstacle {
 
   pooling = @pooling()
   samples = @samples(pooling.strata)
-  (line, correction) = correction_of(slope.of_samples(samples))
-  corrected: Fit? = if line is none { none } else { Fit(samples, line) }
-  Model { plain: Fit(samples, none), corrected, correction, pooled_names: pooling.pooled_names }
-}
-
-fn correction_of(search: Search) -> (Slope?, Correction) fails Obstacle {
-  match search {
-    :found(line) => (line, :applied(float_of(line.coefficient)))
-    :no_variation => (none, :skipped_no_variation)
-    :too_little_data => (none, :skipped_too_little_data)
-  }
+  found = Findings(slope.of_samples(samples), line => Fit(samples, line).contrast(baseline, other))
+  Findings { ..found, pooled_strata: pooling.pooled_names }
 }
 
 fn Totals.samples(self, pooled: [Stratum]) -> List<Sample> fails Obstacle {
@@ -220,74 +181,7 @@ proof fn counted_by_name(group: Group, names: [Text]) {
     == group.strata.entry_list().sum(entry => if entry.key == last { entry.value.count } else { 0 })
 }
 
-// What one fit says about two groups.
-type Reading { baseline: F64, other: F64, absolute: Estimate, relative: Interval?, variance: Wide }
-
-fn read_off(fitted: Fit, baseline: Size, other: Size, confidence: F64) -> Reading fails Obstacle {
-  claim if fails reason { reason is :too_large }
-
-  pair = fitted.contrast(baseline, other)
-  critical = pair.critical_value(confidence)
-  reading_of(
-    pair.baseline,
-    pair.other,
-    pair.difference,
-    critical,
-    pair.relative(confidence, critical),
-  )
-}
-
-// The absolute interval reaches `critical` standard errors.
-fn reading_of(
-  base: Uncertain,
-  other: Uncertain,
-  difference: Uncertain,
-  critical: Wide,
-  relative: Interval?,
-) -> Reading fails Obstacle {
-  claim if fails reason { reason is :too_large }
-
-  Reading {
-    baseline: float_of(base.value),
-    other: float_of(other.value),
-    absolute: estimate_of(difference.interval(critical)),
-    relative,
-    variance: difference.variance(),
-  }
-}
-
-fn Totals.group_result(self, at: Size, ratio: F64, corrected_ratio: F64) -> GroupResult {
-  GroupResult { name: @plan[at].name, participants: @groups[at].size, ratio, corrected_ratio }
-}
-
-// The correction can lend noise to a group that has none, or uncover how little it has.
-fn Model.caution(self, baseline: Size, other: Size) -> Caution {
-  before = @plain.caution(baseline, other)
-  if @corrected is some(refit) { before.union(refit.caution(baseline, other)) } else { before }
-}
-
-fn fraction_removed(before: Wide, after: Wide) -> F64 fails Obstacle {
-  float_of(before.sub(after).div(before))
-}
-
-fn estimate_of(interval: Interval) -> Estimate fails Obstacle {
-  Estimate {
-    value: float_of(interval.value),
-    low: float_of(interval.low),
-    high: float_of(interval.high),
-  }
-}
-
-fn float_of(number: Wide) -> F64 fails Obstacle { number.to_float() else fail :too_large }
-
 // The claims above are written in these terms.
-
-// The caution only names the compared groups, once each, with the baseline first.
-spec fn is_in_order(caution: [Text], baseline: Str, other: Str) -> Bool {
-  caution.is_empty()
-    or (caution is [only] and (only == baseline or only == other))
-    or (caution is [one, two] and one == baseline and two == other)
-}
 
 spec fn earlier_varies_in(pooled: [Stratum]) -> Bool {
   any stratum in pooled {
@@ -307,9 +201,9 @@ spec fn Totals.calls_for(self, correction: Correction) -> Bool {
 
 spec fn Totals.has_no_variance(self, group: Str) -> Bool {
   @position(group) is some(at)
-    and @model() returns model
-    and (model.plain.has_no_variance(at)
-      or (model.corrected is some(refit) and refit.has_no_variance(at)))
+    and @samples(@pooling().strata) returns samples
+    and (Fit(samples, none).has_no_variance(at)
+      or (slope.of_samples(samples) is :found(line) and Fit(samples, line).has_no_variance(at)))
 }
 
 // Whether too many denominators are 0, or a result is too large, is left to the tests.

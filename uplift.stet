@@ -6,7 +6,7 @@
 
 pub module
 
-part by_blocks, compare, report, results, saving, set_aside, split
+part by_blocks, compare, comparing, report, results, saving, set_aside, split
 
 import bytes { Bytes }
 import json { Json }
@@ -14,6 +14,7 @@ import printf
 import ./analysis/block { Block }
 import ./analysis/block_slope
 import ./analysis/cell { Cell, SavedCell }
+import ./analysis/contrast { Contrast }
 import ./analysis/fit { Fit }
 import ./analysis/noise { Caution }
 import ./analysis/paired { PairedFit }

@@ -1,8 +1,9 @@
-// Finds how far the intervals for two groups have to reach, when their noise is only estimated.
+// What a fit says about two groups. Both comparisons are read off one of these.
 
 import ../numerics/bisection
 import ../numerics/tails
 import ../numerics/wide { Wide }
+import ./noise { Caution }
 import ./uncertain { Interval, Uncertain }
 
 // The sources of error are the baseline's own noise, the other group's, and the slope.
@@ -10,42 +11,77 @@ pub const source_count = 3
 
 pub data Contrast {
   baseline: Uncertain,
-  other: Uncertain,
+  // No interval needs the errors of the other group's ratio.
+  other: Wide,
   difference: Uncertain,
+  // The difference's variance. It's kept since, by blocks, working it out takes a pass over them.
+  variance: Wide,
+  freedom: Freedom,
+  // Whether there's any noise for a correction to remove.
+  has_noise: Bool,
+  caution: Caution,
+}
+
+// The degrees of freedom of the estimates, and of any weighted sum of them.
+pub type Freedom =
+  // By blocks, they all have the same number.
+  | fixed(Wide)
   // How badly the sources' variances are known, with a row and a column for each. If they have
   // shares s of an estimate's variance, then 1 over its degrees of freedom is the sum of
   // s[i] * s[j] * doubts[i][j].
-  doubts: List<List<Wide>>,
-}
+  | varying(List<List<Wide>>)
 
 // An effective size can be less than 2, but any two participants give one degree of freedom.
 const least_degrees = 1.0
 
 // Returns how many standard errors the difference's interval has to reach.
 pub fn Contrast.critical_value(self, confidence: F64) -> Wide {
-  variance = @difference.variance()
+  match @freedom {
+    :fixed(degrees) => critical_t(confidence, degrees)
+    :varying(doubts) => @varying_critical_value(doubts, confidence)
+  }
+}
 
+fn critical_t(confidence: F64, degrees: Wide) -> Wide {
+  count = degrees.to_float() else panic("there are fewer degrees of freedom than participants")
+  wide.of_float(tails.critical_t(confidence, max(count, least_degrees)))
+}
+
+fn Contrast.varying_critical_value(self, doubts: [List<Wide>], confidence: F64) -> Wide {
   // With no noise, an interval is a point however far it reaches.
-  if variance.is_zero() { return wide.zero }
+  if @variance.is_zero() { return wide.zero }
   parts = @difference.errors.map(error => error.squared())
   var doubt = wide.zero
-  for i, row in @doubts {
+  for i, row in doubts {
     for j, entry in row { doubt = doubt.add(entry.mul(parts[i]).mul(parts[j])) }
   }
 
-  degrees = variance.squared().div(doubt).to_float()
-    else panic("there are fewer degrees of freedom than participants")
-  wide.of_float(tails.critical_t(confidence, max(degrees, least_degrees)))
+  critical_t(confidence, @variance.squared().div(doubt))
+}
+
+pub fn Contrast.absolute(self, critical: Wide) -> Interval {
+  Interval.around(@difference.value, @variance, critical)
 }
 
 // Returns Fieller's interval for the difference as a fraction of the baseline's size, or none if
 // the baseline can't be told from 0. It takes the difference's own critical value.
-//
+pub fn Contrast.relative(self, confidence: F64, critical: Wide) -> Interval? {
+  match @freedom {
+    :fixed(_) => @difference.relative_to(@baseline, critical)
+    :varying(doubts) => @search_relative(doubts, confidence, critical)
+  }
+}
+
 // A fraction f is held if difference - f * |baseline| can't be told from 0. The baseline's noise
 // has less of a part in that the nearer the other group would be to 0, so each f has its own
 // degrees of freedom, and the ends have to be searched for.
-pub fn Contrast.relative(self, confidence: F64, critical: Wide) -> Interval? {
-  if @baseline.interval(critical).holds_zero() { return none }
+fn Contrast.search_relative(
+  self,
+  doubts: [List<Wide>],
+  confidence: F64,
+  critical: Wide,
+) -> Interval? {
+  if Interval.around(@baseline.value, @baseline.variance(), critical).holds_zero() { return none }
   size = @baseline.times(wide.of_int(@baseline.value.sign()))
   value = @difference.value.div(size.value)
   rest = @difference.minus(size.times(value))
@@ -59,12 +95,12 @@ pub fn Contrast.relative(self, confidence: F64, critical: Wide) -> Interval? {
     start: rest.errors.map(error => float_of(error.div(rest_error))),
     drift: size.errors.map(error => float_of(error.div(scale))),
     pace: float_of(size.value.div(scale)),
-    doubts: @doubts.map(row => row.map(entry => float_of(entry))),
+    doubts: doubts.map(row => row.map(entry => float_of(entry))),
     confidence,
   }
 
   if path.holds(furthest) { return none }
-  holds_zero = @difference.interval(critical).holds_zero()
+  holds_zero = @absolute(critical).holds_zero()
   down = path.reversed().end(value.div(step), holds_zero)
   up = path.end(value.neg().div(step), holds_zero)
   Interval {

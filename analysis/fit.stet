@@ -62,7 +62,8 @@ pub fn Fit.new(samples: [Sample], line: Slope?) -> Fit {
 pub fn Fit.contrast(self, baseline: Size, other: Size) -> Contrast {
   (first, second) = (@groups[baseline], @groups[other])
   slope_variance = wide.sum(@groups, group => wide.sum(group.cells, cell => cell.slope_variance))
-  variances = [first.variance(), second.variance(), slope_variance]
+  (first_noise, second_noise) = (first.noise(), second.noise())
+  variances = [first_noise.variance, second_noise.variance, slope_variance]
   errors = variances.map(variance => variance.sqrt())
   base = Uncertain {
     value: first.corrected,
@@ -77,12 +78,15 @@ pub fn Fit.contrast(self, baseline: Size, other: Size) -> Contrast {
   gap = rival.minus(base)
   Contrast {
     baseline: base,
-    other: rival,
+    other: rival.value,
     difference: Uncertain {
       ..gap,
       value: without_residue(gap.value, first.gross.add(second.gross)),
     },
-    doubts: @doubts(baseline, other, variances),
+    variance: gap.variance(),
+    freedom: :varying(@doubts(baseline, other, variances)),
+    has_noise: not (first_noise.is_absent() and second_noise.is_absent()),
+    caution: Caution(first_noise, first.active_count, second_noise, second.active_count),
   }
 }
 
@@ -121,13 +125,6 @@ fn Fit.doubts(self, baseline: Size, other: Size, variances: [Wide]) -> List<List
     doubt = separate[i][j].add(common[i].mul(common[j])).div(both)
     if i == j { doubt.add(lost[i]) } else { doubt }
   }))
-}
-
-pub fn Fit.has_noise(self, at: Size) -> Bool { not @groups[at].noise().is_absent() }
-
-pub fn Fit.caution(self, baseline: Size, other: Size) -> Caution {
-  (first, second) = (@groups[baseline], @groups[other])
-  Caution(first.noise(), first.active_count, second.noise(), second.active_count)
 }
 
 fn noise_of(part: Part, group: Sample, line: Slope?) -> CellNoise {

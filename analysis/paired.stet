@@ -1,8 +1,8 @@
 // Compares two groups within the blocks where both are present.
 
-import ../numerics/tails
 import ../numerics/wide { Wide }
 import ./block { Block, Observation }
+import ./contrast { Contrast }
 import ./noise { Caution, Noise }
 import ./series { Series }
 import ./slope { Axis, Slope }
@@ -52,8 +52,6 @@ fn Column.noise(self) -> Noise {
   Noise { variance: @ratios.scatter(), is_within_margin: @is_flat }
 }
 
-pub fn Column.has_noise(self) -> Bool { not @noise().is_absent() }
-
 // Takes two or more blocks, which each have both groups. With no slope, the ratios are left as they
 // are.
 pub fn PairedFit.new(used: [Block], baseline: Size, other: Size, line: Slope?) -> PairedFit {
@@ -80,29 +78,36 @@ pub fn PairedFit.new(used: [Block], baseline: Size, other: Size, line: Slope?) -
   }
 }
 
+// Returns the two groups' mean ratios, and their difference.
+pub fn PairedFit.contrast(self) -> Contrast {
+  claim if @difference.is_constant() or @baseline.is_constant() { result.caution.baseline }
+  claim if @difference.is_constant() or @other.is_constant() { result.caution.other }
+
+  difference = @mean(@difference)
+  has_noise = not @difference.noise().is_absent()
+  Contrast {
+    baseline: @mean(@baseline),
+    other: @other.ratios.mean,
+    difference,
+    variance: difference.variance(),
+    freedom: :fixed(@degrees_of_freedom),
+    has_noise,
+    caution: if has_noise {
+      Caution(@baseline.noise(), @baseline_count, @other.noise(), @other_count)
+    } else {
+      noise.on_both
+    },
+  }
+}
+
 // Returns the mean of one of this fit's columns. Each block is a source of error, which gives the
 // means their covariance, and the slope is the last.
-pub fn PairedFit.mean(self, column: Column) -> Uncertain {
+fn PairedFit.mean(self, column: Column) -> Uncertain {
   deviations = column.ratios.deviations
   scale = wide.one.div(@degrees_of_freedom.mul(wide.of_int(deviations.size))).sqrt()
   var errors = deviations.map(deviation => deviation.mul(scale))
   errors.push(@slope_error.mul(column.mean_excess))
   Uncertain { value: column.ratios.mean, errors }
-}
-
-// Returns how many standard errors an interval has to reach.
-pub fn PairedFit.critical_value(self, confidence: F64) -> Wide {
-  degrees =
-    @degrees_of_freedom.to_float() else panic("there are fewer degrees of freedom than blocks")
-  wide.of_float(tails.critical_t(confidence, degrees))
-}
-
-pub fn PairedFit.caution(self) -> Caution {
-  claim if @difference.is_constant() or @baseline.is_constant() { result.baseline }
-  claim if @difference.is_constant() or @other.is_constant() { result.other }
-
-  if not @difference.has_noise() { return noise.on_both }
-  Caution(@baseline.noise(), @baseline_count, @other.noise(), @other_count)
 }
 
 // Claims about the caution are written in this term.

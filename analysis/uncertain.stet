@@ -8,6 +8,12 @@ pub data Uncertain { value: Wide, errors: List<Wide> }
 
 pub data Interval { value: Wide, low: Wide, high: Wide }
 
+// Returns the values that are within `critical` standard errors of an estimate.
+pub fn Interval.around(value: Wide, variance: Wide, critical: Wide) -> Interval {
+  half_width = variance.sqrt().mul(critical)
+  Interval { value, low: value.sub(half_width), high: value.add(half_width) }
+}
+
 pub fn Interval.holds_zero(self) -> Bool { @low.sign() <= 0 and @high.sign() >= 0 }
 
 pub fn Uncertain.minus(self, other: Uncertain) -> Uncertain {
@@ -25,12 +31,6 @@ fn Uncertain.covariance(self, other: Uncertain) -> Wide {
   var total = wide.zero
   for source, error in @errors { total = total.add(error.mul(other.errors[source])) }
   total
-}
-
-// Returns the values that are within `critical` standard errors.
-pub fn Uncertain.interval(self, critical: Wide) -> Interval {
-  margin = @variance().sqrt().mul(critical)
-  Interval { value: @value, low: @value.sub(margin), high: @value.add(margin) }
 }
 
 // Returns Fieller's interval for this estimate as a fraction of the size of `base`. That's every f
