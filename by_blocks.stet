@@ -1,4 +1,5 @@
-// Compares two groups by blocks.
+// Compares two groups by blocks, and judges the noise from how the blocks' differences vary.
+// comparing.stet has what this shares with the other comparison.
 
 part of uplift
 
@@ -17,36 +18,25 @@ pub fn Totals.compare_by_blocks(
 ) -> Comparison fails CompareError {
   spec rest = @rest(set_aside)
 
-  claim if succeeds { identical(result.warning, @split_warning(false_alarm_rate)) }
-  claim if fails CompareError { warning, .. } {
-    identical(warning, @split_warning(false_alarm_rate))
-  }
-
+  // What's claimed of both comparisons is spelled out in comparing.stet.
   claim if succeeds {
-    result.baseline.name == baseline and result.other.name == other
+    @is_answered_by(result, baseline, other, false_alarm_rate, set_aside)
   }
 
-  claim if succeeds { result.baseline.participants == @participants(baseline) }
-  claim if succeeds { result.other.participants == @participants(other) }
+  claim if succeeds { @is_read_off(result, :by_blocks, confidence, set_aside) }
+  claim if succeeds { @is_cautioned_in(result, :by_blocks, set_aside) }
+  claim if fails error {
+    @is_refused_by(error, :by_blocks, baseline, other, false_alarm_rate, set_aside)
+  }
+
   claim if succeeds { result.pooled_strata.is_empty() }
-  claim if succeeds and result.correction is not :applied(_) {
-    identical(result.absolute, result.uncorrected)
-      and identical(result.baseline.corrected_ratio, result.baseline.ratio)
-      and identical(result.other.corrected_ratio, result.other.ratio)
-  }
-
-  // It lists just the strata that were named, each of which has somebody.
-  claim if succeeds { @is_listed_in(result, set_aside) }
 
   // It gives the number of blocks that have both groups, and lists those that it left out.
   claim if succeeds {
-    baseline != other
-      and @position(baseline) is some(first)
+    @position(baseline) is some(first)
       and @position(other) is some(second)
       and result.blocks is some(found)
-      and found.used == rest.blocks().count(block => is_used(block, first, second))
-      and found.used >= 2
-      and lists_unused(found.left_out, rest.blocks(), first, second)
+      and is_account_of(found, rest.blocks(), first, second)
   }
 
   // Those in the used blocks and those in the two lists add up to each group's whole count.
@@ -69,80 +59,55 @@ pub fn Totals.compare_by_blocks(
     every block in rest.blocks() { not set_aside.has(block.name) }
   }
 
-  // The estimates are read off the other blocks' fits, and off nothing else.
-  claim if succeeds {
-    @position(baseline) is some(first)
-      and @position(other) is some(second)
-      and (set_aside.is_empty() or @without(set_aside) returns _)
-      and rest.findings_by_blocks(first, second) returns found
-      and found.is_reported_in(result, confidence)
-  }
-
   // The correction goes by the blocks alone, and not by which groups are compared.
-  claim if succeeds {
-    correction_of(block_slope.of_blocks(rest.blocks())) returns chosen
-      and identical(result.correction, chosen.1)
-  }
+  claim if succeeds { calls_for(rest.blocks(), result.correction) }
 
-  // It's skipped if no block's earlier measurements vary, or else with under three
-  // complete blocks.
-  claim if succeeds and not rest.blocks().any(block => block.earlier_varies) {
-    result.correction is :skipped_no_variation
-  }
-
-  claim if succeeds {
-    (result.correction is :skipped_too_little_data)
-      == (rest.blocks().any(block => block.earlier_varies)
-        and rest.blocks().count(block => block.is_complete()) < 3)
-  }
-
-  // A refusal over a name or the number of blocks is true.
-  claim if fails CompareError { reason, .. } {
-    @is_refused_in_order(reason, baseline, other, set_aside)
-      and @bears_out_by_blocks(reason, baseline, other, set_aside)
-  }
-
-  claim if succeeds { is_in_order(result.caution, baseline, other) }
-
-  // A compared group is always named if its ratios have no scatter beyond the margin, or if the
-  // differences have none, with the correction or without it.
-  claim if succeeds and rest.has_no_scatter(baseline, other, :baseline) {
-    result.caution.has(baseline)
-  }
-
-  claim if succeeds and rest.has_no_scatter(baseline, other, :other) { result.caution.has(other) }
-
-  split = @split_warning(false_alarm_rate)
-  {
-    first = @position(baseline) else fail Obstacle.unknown_group(baseline)
-    second = @position(other) else fail Obstacle.unknown_group(other)
-    if first == second { fail Obstacle.same_group }
-    listed = @list_set_aside(set_aside, first, second)
-
-    // The totals are only copied if something has to be taken out of them.
-    found = if set_aside.is_empty() {
-      @findings_by_blocks(first, second)
-    } else {
-      @without(set_aside).findings_by_blocks(first, second)
-    }
-
-    @comparison_of(found, first, second, confidence, split, listed)
-  } catch reason {
-    fail CompareError { reason, warning: split }
-  }
+  @compare_with(:by_blocks, baseline, other, confidence, false_alarm_rate, set_aside)
 }
 
 fn Totals.findings_by_blocks(self, baseline: Size, other: Size) -> Findings fails Obstacle {
+  require baseline < @groups.size and other < @groups.size
+
+  claim if fails reason {
+    reason is :too_large or (reason is :too_few_blocks and @has_too_few_blocks(baseline, other))
+  }
+
+  claim if succeeds {
+    result.blocks is some(found) and is_account_of(found, @blocks(), baseline, other)
+  }
+
+  claim if succeeds {
+    result.blocks is some(found)
+      and in_use(@blocks(), baseline, baseline, other) + found.left_out.sum(block => block.baseline)
+        == @groups[baseline].size
+      and in_use(@blocks(), other, baseline, other) + found.left_out.sum(block => block.other)
+        == @groups[other].size
+  }
+
+  // The estimates come from the fits to the used blocks.
+  claim if succeeds {
+    fit_blocks(@blocks(), with_both(@blocks(), baseline, other), baseline, other) returns fitted
+      and identical(result.plain, fitted.plain)
+      and identical(result.corrected, fitted.corrected)
+  }
+
+  claim if succeeds { calls_for(@blocks(), result.correction) }
+  claim if succeeds {
+    every side: Side {
+      result.too_quiet().has(side) or not @shows_no_noise(:by_blocks, baseline, other, side)
+    }
+  }
+
   blocks = @blocks()
   used = with_both(blocks, baseline, other)
   if used.size < 2 { fail :too_few_blocks }
 
-  // The slope comes from all of the blocks, so it's the same whichever groups are compared.
-  found = Findings(
-    block_slope.of_blocks(blocks),
-    line => PairedFit(used, baseline, other, line).contrast(),
-  )
+  prove every side: Side {
+    has_no_scatter(blocks, used, baseline, other, side)
+      or not @shows_no_noise(:by_blocks, baseline, other, side)
+  }
 
+  found = fit_blocks(blocks, used, baseline, other)
   biases = used.map(block => block.size_bias(baseline, other))
   may_be_biased = size_bias.is_harmful(biases, found.reported().variance)
   Findings {
@@ -156,9 +121,30 @@ fn Totals.findings_by_blocks(self, baseline: Size, other: Size) -> Findings fail
   }
 }
 
+// The slope comes from all of the blocks, so it's the same whichever groups are compared.
+fn fit_blocks(blocks: [Block], used: [Block], baseline: Size, other: Size) -> Findings
+    fails Obstacle {
+  claim if succeeds { calls_for(blocks, result.correction) }
+  claim if succeeds {
+    every side: Side {
+      result.too_quiet().has(side) or not has_no_scatter(blocks, used, baseline, other, side)
+    }
+  }
+
+  (line, correction) = correction_of(block_slope.of_blocks(blocks))
+  Findings {
+    plain: PairedFit(used, baseline, other, none).contrast(),
+    corrected: if line is none { none } else { PairedFit(used, baseline, other, line).contrast() },
+    correction,
+  }
+}
+
 // They're in order of name, so that no rounding depends on the order of the records.
 fn Totals.blocks(self) -> List<Block> {
   claim result.map(block => block.name) == @stratum_names().keys().sorted()
+  claim every block in result {
+    any group in @groups { group.strata.has(block.name) }
+  }
 
   // They have each group's exact count, in each stratum and overall.
   claim every block in result {
@@ -226,6 +212,12 @@ spec fn in_use(blocks: [Block], group: Int, baseline: Int, other: Int) -> Int {
   blocks.filter(block => is_used(block, baseline, other)).sum(block => block.count(group))
 }
 
+spec fn is_account_of(found: Blocks, blocks: [Block], baseline: Int, other: Int) -> Bool {
+  found.used == blocks.count(block => is_used(block, baseline, other))
+    and found.used >= 2
+    and lists_unused(found.left_out, blocks, baseline, other)
+}
+
 // The list is of just the unused blocks that have either group, in order, with their counts.
 spec fn lists_unused(listed: [LeftOutBlock], blocks: [Block], baseline: Int, other: Int) -> Bool {
   unused = blocks.filter(
@@ -238,37 +230,35 @@ spec fn lists_unused(listed: [LeftOutBlock], blocks: [Block], baseline: Int, oth
   }
 }
 
-spec type Side = baseline | other
+// The correction is skipped if no block's earlier measurements vary, or else with under three
+// complete blocks.
+spec fn calls_for(blocks: [Block], correction: Correction) -> Bool {
+  opaque
 
-spec fn Totals.has_no_scatter(self, baseline: Str, other: Str, side: Side) -> Bool {
-  first = @position(baseline) else return false
-  second = @position(other) else return false
-  used = with_both(@blocks(), first, second)
-  is_flat(PairedFit(used, first, second, none), side)
-    or (block_slope.of_blocks(@blocks()) is :found(line)
-      and is_flat(PairedFit(used, first, second, line), side))
+  varies = blocks.any(block => block.earlier_varies)
+  correction_of(block_slope.of_blocks(blocks)) returns chosen
+    and identical(correction, chosen.1)
+    and (varies or correction is :skipped_no_variation)
+    and (correction is :skipped_too_little_data)
+      == (varies and blocks.count(block => block.is_complete()) < 3)
 }
 
-spec fn is_flat(fitted: PairedFit, side: Side) -> Bool {
-  fitted.difference.is_constant()
-    or if side is :baseline { fitted.baseline.is_constant() } else { fitted.other.is_constant() }
-}
-
-// Whether a result is too large is left to the tests.
-spec fn Totals.bears_out_by_blocks(
-  self,
-  reason: Obstacle,
-  baseline: Str,
-  other: Str,
-  set_aside: [Text],
+// The group's ratios have no scatter beyond the margin, or the differences have none, with the
+// correction or without it.
+spec fn has_no_scatter(
+  blocks: [Block],
+  used: [Block],
+  baseline: Size,
+  other: Size,
+  side: Side,
 ) -> Bool {
-  match reason {
-    :unknown_group(_) | :same_group | :unknown_stratum(_) =>
-      @bears_out(reason, baseline, other, set_aside)
-    :too_few_blocks => @position(baseline) is some(first)
-      and @position(other) is some(second)
-      and @rest(set_aside).blocks().count(block => is_used(block, first, second)) < 2
-    :too_large => true
-    :too_few_participants(_) | :zero_denominator(_) => false
-  }
+  opaque
+
+  PairedFit(used, baseline, other, none).shows_no_noise(side)
+    or (block_slope.of_blocks(blocks) is :found(line)
+      and PairedFit(used, baseline, other, line).shows_no_noise(side))
+}
+
+spec fn Totals.has_too_few_blocks(self, baseline: Int, other: Int) -> Bool {
+  @blocks().count(block => is_used(block, baseline, other)) < 2
 }

@@ -1,4 +1,5 @@
-// Compares two groups.
+// Compares two groups within strata, and judges the noise from the participants. comparing.stet has
+// what this shares with the comparison by blocks.
 
 part of uplift
 
@@ -17,73 +18,30 @@ pub fn Totals.compare(
 ) -> Comparison fails CompareError {
   spec rest = @rest(set_aside)
 
-  claim if succeeds { identical(result.warning, @split_warning(false_alarm_rate)) }
-  claim if fails CompareError { warning, .. } {
-    identical(warning, @split_warning(false_alarm_rate))
-  }
-
+  // What's claimed of both comparisons is spelled out in comparing.stet.
   claim if succeeds {
-    result.baseline.name == baseline and result.other.name == other
+    @is_answered_by(result, baseline, other, false_alarm_rate, set_aside)
   }
 
-  claim if succeeds { result.baseline.participants == @participants(baseline) }
-  claim if succeeds { result.other.participants == @participants(other) }
-  claim if succeeds and result.correction is not :applied(_) {
-    identical(result.absolute, result.uncorrected)
-      and identical(result.baseline.corrected_ratio, result.baseline.ratio)
-      and identical(result.other.corrected_ratio, result.other.ratio)
+  claim if succeeds { @is_read_off(result, :by_strata, confidence, set_aside) }
+  claim if succeeds { @is_cautioned_in(result, :by_strata, set_aside) }
+  claim if fails error {
+    @is_refused_by(error, :by_strata, baseline, other, false_alarm_rate, set_aside)
   }
 
-  // It lists just the strata that were named, each of which has somebody.
-  claim if succeeds { @is_listed_in(result, set_aside) }
-
-  // Those who are listed and those in the other strata add up to each group's whole count.
+  // No group that's too small gets through.
   claim if succeeds {
-    rest.participants(baseline) is some(n)
-      and rest.participants(other) is some(m)
-      and n + result.set_aside.sum(stratum => stratum.baseline) == result.baseline.participants
-      and m + result.set_aside.sum(stratum => stratum.other) == result.other.participants
-  }
-
-  // A refusal over a name or a group's size is true, and no group that's too small gets through.
-  claim if fails CompareError { reason, .. } {
-    @is_refused_in_order(reason, baseline, other, set_aside)
-      and @bears_out(reason, baseline, other, set_aside)
-  }
-
-  claim if succeeds {
-    baseline != other and every group in rest.groups { group.size >= 2 }
+    every group in rest.groups { group.size >= 2 }
   }
 
   // The correction is skipped if the earlier measurement doesn't vary. If it does, it's applied,
   // unless one pair has all the variation.
   claim if succeeds { rest.calls_for(result.correction) }
 
-  claim if succeeds { is_in_order(result.caution, baseline, other) }
+  // It goes by the strata alone, and not by which groups are compared.
+  claim if succeeds { rest.is_fitted_with(result.correction) }
 
-  // A compared group is always named if its variance is 0 or is all within the margin, with the
-  // correction or without it.
-  claim if succeeds and rest.has_no_variance(baseline) { result.caution.has(baseline) }
-  claim if succeeds and rest.has_no_variance(other) { result.caution.has(other) }
-
-  split = @split_warning(false_alarm_rate)
-  {
-    first = @position(baseline) else fail Obstacle.unknown_group(baseline)
-    second = @position(other) else fail Obstacle.unknown_group(other)
-    if first == second { fail Obstacle.same_group }
-    listed = @list_set_aside(set_aside, first, second)
-
-    // The totals are only copied if something has to be taken out of them.
-    found = if set_aside.is_empty() {
-      @findings_by_strata(first, second)
-    } else {
-      @without(set_aside).findings_by_strata(first, second)
-    }
-
-    @comparison_of(found, first, second, confidence, split, listed)
-  } catch reason {
-    fail CompareError { reason, warning: split }
-  }
+  @compare_with(:by_strata, baseline, other, confidence, false_alarm_rate, set_aside)
 }
 
 fn Totals.findings_by_strata(self, baseline: Size, other: Size) -> Findings fails Obstacle {
@@ -96,7 +54,15 @@ fn Totals.findings_by_strata(self, baseline: Size, other: Size) -> Findings fail
     every group in @groups { group.size >= 2 }
   }
 
-  claim if succeeds { @calls_for(result.correction) }
+  claim if succeeds {
+    @calls_for(result.correction) and @is_fitted_with(result.correction)
+  }
+
+  claim if succeeds {
+    every side: Side {
+      result.too_quiet().has(side) or not @shows_no_noise(:by_strata, baseline, other, side)
+    }
+  }
 
   if @groups.find_where(group => group.size < strata.min_cell_size) is some(at) {
     fail :too_few_participants(@plan[at].name)
@@ -104,8 +70,13 @@ fn Totals.findings_by_strata(self, baseline: Size, other: Size) -> Findings fail
 
   pooling = @pooling()
   samples = @samples(pooling.strata)
-  found = Findings(slope.of_samples(samples), line => Fit(samples, line).contrast(baseline, other))
-  Findings { ..found, pooled_strata: pooling.pooled_names }
+  (line, correction) = correction_of(slope.of_samples(samples))
+  Findings {
+    plain: Fit(samples, none).contrast(baseline, other),
+    corrected: if line is none { none } else { Fit(samples, line).contrast(baseline, other) },
+    correction,
+    pooled_strata: pooling.pooled_names,
+  }
 }
 
 fn Totals.samples(self, pooled: [Stratum]) -> List<Sample> fails Obstacle {
@@ -199,29 +170,17 @@ spec fn Totals.calls_for(self, correction: Correction) -> Bool {
   }
 }
 
-spec fn Totals.has_no_variance(self, group: Str) -> Bool {
-  @position(group) is some(at)
-    and @samples(@pooling().strata) returns samples
-    and (Fit(samples, none).has_no_variance(at)
-      or (slope.of_samples(samples) is :found(line) and Fit(samples, line).has_no_variance(at)))
+spec fn Totals.is_fitted_with(self, correction: Correction) -> Bool {
+  @samples(@pooling().strata) returns samples
+    and correction_of(slope.of_samples(samples)) returns chosen
+    and identical(correction, chosen.1)
 }
 
-// Whether too many denominators are 0, or a result is too large, is left to the tests.
-spec fn Totals.bears_out(
-  self,
-  reason: Obstacle,
-  baseline: Str,
-  other: Str,
-  set_aside: [Text],
-) -> Bool {
-  match reason {
-    :unknown_group(name) => (name == baseline or name == other) and @participants(name) is none
-    :same_group => baseline == other
-    :too_few_participants(name) => @rest(set_aside).is_too_small(name)
-    :zero_denominator(_) | :too_large => true
-    :too_few_blocks => false
-    :unknown_stratum(name) => @is_first_unknown(name, set_aside)
-  }
+// The group's variance is 0 or is all within the margin, with the correction or without it.
+spec fn Totals.has_no_variance(self, at: Size) -> Bool {
+  @samples(@pooling().strata) returns samples
+    and (Fit(samples, none).has_no_variance(at)
+      or (slope.of_samples(samples) is :found(line) and Fit(samples, line).has_no_variance(at)))
 }
 
 spec fn Totals.is_too_small(self, name: Str) -> Bool {

@@ -75,11 +75,21 @@ spec fn Group.count_in_any(self, names: [Text]) -> Int {
   @strata.entry_list().sum(entry => if names.has(entry.key) { entry.value.count } else { 0 })
 }
 
+// It lists just the strata that were named, each of which has somebody.
 spec fn Totals.is_listed_in(self, comparison: Comparison, names: [Text]) -> Bool {
   @position(comparison.baseline.name) is some(first)
     and @position(comparison.other.name) is some(second)
     and @lists_named(comparison.set_aside, names, first, second)
     and every name in names { not @has_nobody_in(name) }
+}
+
+// Those who are listed and those in the other strata add up to each group's whole count.
+spec fn Totals.adds_up_in(self, comparison: Comparison, names: [Text]) -> Bool {
+  (baseline, other, listed) = (comparison.baseline, comparison.other, comparison.set_aside)
+  @rest(names).participants(baseline.name) is some(n)
+    and @rest(names).participants(other.name) is some(m)
+    and n + listed.sum(stratum => stratum.baseline) == baseline.participants
+    and m + listed.sum(stratum => stratum.other) == other.participants
 }
 
 // The list is of just the named strata, once each and in order, with their exact counts.

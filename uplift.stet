@@ -16,7 +16,7 @@ import ./analysis/block_slope
 import ./analysis/cell { Cell, SavedCell }
 import ./analysis/contrast { Contrast }
 import ./analysis/fit { Fit }
-import ./analysis/noise { Caution }
+import ./analysis/noise { Caution, Side }
 import ./analysis/paired { PairedFit }
 import ./analysis/sample { Profile, Sample }
 import ./analysis/size_bias

@@ -60,6 +60,9 @@ pub fn Fit.new(samples: [Sample], line: Slope?) -> Fit {
 
 // Returns two groups' corrected ratios, and their difference.
 pub fn Fit.contrast(self, baseline: Size, other: Size) -> Contrast {
+  claim if @has_no_variance(baseline) { result.caution.baseline }
+  claim if @has_no_variance(other) { result.caution.other }
+
   (first, second) = (@groups[baseline], @groups[other])
   slope_variance = wide.sum(@groups, group => wide.sum(group.cells, cell => cell.slope_variance))
   (first_noise, second_noise) = (first.noise(), second.noise())

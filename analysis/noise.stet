@@ -64,3 +64,11 @@ fn is_too_quiet(own: Noise, own_count: Int, rival: Noise, rival_count: Int) -> B
   doubled = own.variance.add(rival.variance).mul(wide.of_int(2)).mul(own_size).mul(rival_size)
   without_residue(swapped.sub(doubled), doubled).sign() > 0
 }
+
+// Claims about the caution are written in these terms.
+
+pub spec type Side = baseline | other
+
+pub spec fn Caution.has(self, side: Side) -> Bool {
+  if side is :baseline { @baseline } else { @other }
+}

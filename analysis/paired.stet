@@ -3,15 +3,15 @@
 import ../numerics/wide { Wide }
 import ./block { Block, Observation }
 import ./contrast { Contrast }
-import ./noise { Caution, Noise }
+import ./noise { Caution, Noise, Side }
 import ./series { Series }
 import ./slope { Axis, Slope }
 import ./uncertain { Uncertain }
 
 pub type PairedFit {
-  pub readonly baseline: Column,
-  pub readonly other: Column,
-  pub readonly difference: Column,
+  baseline: Column,
+  other: Column,
+  difference: Column,
   degrees_of_freedom: Wide,
   // The slope's standard error, which is 0 if there's no slope.
   slope_error: Wide,
@@ -21,7 +21,7 @@ pub type PairedFit {
 }
 
 // One group's corrected ratio in each block, or the difference between two groups'.
-pub type Column {
+type Column {
   ratios: Series,
   // How much the ratios' mean is lowered for each unit of the slope.
   mean_excess: Wide,
@@ -80,8 +80,7 @@ pub fn PairedFit.new(used: [Block], baseline: Size, other: Size, line: Slope?) -
 
 // Returns the two groups' mean ratios, and their difference.
 pub fn PairedFit.contrast(self) -> Contrast {
-  claim if @difference.is_constant() or @baseline.is_constant() { result.caution.baseline }
-  claim if @difference.is_constant() or @other.is_constant() { result.caution.other }
+  claim every side: Side { result.caution.has(side) or not @shows_no_noise(side) }
 
   difference = @mean(@difference)
   has_noise = not @difference.noise().is_absent()
@@ -110,5 +109,14 @@ fn PairedFit.mean(self, column: Column) -> Uncertain {
   Uncertain { value: column.ratios.mean, errors }
 }
 
-// Claims about the caution are written in this term.
-pub spec fn Column.is_constant(self) -> Bool { @ratios.scatter().is_zero() or @is_flat }
+// Claims about the caution are written in these terms.
+
+// A group shows no noise if its ratios show none, or if the differences show none.
+pub spec fn PairedFit.shows_no_noise(self, side: Side) -> Bool {
+  opaque
+
+  @difference.is_constant()
+    or if side is :baseline { @baseline.is_constant() } else { @other.is_constant() }
+}
+
+spec fn Column.is_constant(self) -> Bool { @ratios.scatter().is_zero() or @is_flat }
