@@ -4,6 +4,7 @@ import ../numerics/fraction { Fraction }
 import ../numerics/wide { Wide }
 import ./cell { Cell, Moments, Variable }
 import ./earlier
+import ./margin { ScatterMargin, ValueMargin }
 import ./size_bias
 
 // There's a count and an observation for each group, in the plan's order. A group is present, and
@@ -25,9 +26,8 @@ pub data Block {
 pub data Observation {
   ratio: Fraction,
   excess: Fraction,
-  // The square of the size of the numbers that each comes from.
-  ratio_source: Wide,
-  excess_source: Wide,
+  ratio_margin: ValueMargin,
+  excess_margin: ValueMargin,
 }
 
 pub fn Block.new(name: Str, cells: [Cell]) -> Block {
@@ -41,18 +41,22 @@ pub fn Block.new(name: Str, cells: [Cell]) -> Block {
 
   // If nobody was measured, any mean would do.
   mean = Fraction { top: all.total, bottom: if all.count.is_zero() { wide.one } else { all.count } }
-  mean_square = all.mean_square()
+  mean_margin = all.mean_margin()
   Block {
     name,
     counts: cells.map(cell => cell.count),
     active_counts: groups.map(group => group.active_count()),
-    observations: groups.map(group => observation_of(group, mean, mean_square)),
+    observations: groups.map(group => observation_of(group, mean, mean_margin)),
     leans: groups.map(group => size_bias.lean_of(group)),
     earlier_varies: all.vary(),
   }
 }
 
-fn observation_of(group: Moments, mean_earlier: Fraction, mean_square: Wide) -> Observation? {
+fn observation_of(
+  group: Moments,
+  mean_earlier: Fraction,
+  mean_margin: ValueMargin,
+) -> Observation? {
   bottom = group.total(Variable.denominator.alone())
   if bottom.sign() <= 0 { return none }
 
@@ -64,19 +68,11 @@ fn observation_of(group: Moments, mean_earlier: Fraction, mean_square: Wide) -> 
   Observation {
     ratio: Fraction { top: group.total(Variable.numerator.alone()), bottom },
     excess: Fraction { top: group.total(above_mean), bottom: mean_earlier.bottom.mul(count) },
-    ratio_source: quotient_source(
-      group.squares(:numerator),
-      wide.of_int(group.active_count()),
-      bottom,
-    ),
-    excess_source: quotient_source(measured.excess_source(mean_square), measured.count, count),
+    ratio_margin: ScatterMargin(group.squares(:numerator))
+      .of_total(wide.of_int(group.active_count()))
+      .over(bottom),
+    excess_margin: measured.excess_margin(mean_margin).of_total(measured.count).over(count),
   }
-}
-
-// Returns the square of the largest that a total over a divisor could be, if none of its terms
-// canceled out. It takes their squares, and how many there are.
-fn quotient_source(squares: Wide, terms: Wide, divisor: Wide) -> Wide {
-  squares.mul(terms).div(divisor.squared())
 }
 
 pub fn Block.is_complete(self) -> Bool { @observations.all(observation => observation is not none) }
@@ -94,8 +90,8 @@ pub fn Block.difference(self, baseline: Size, other: Size) -> Observation {
   Observation {
     ratio: second.ratio.minus(first.ratio),
     excess: second.excess.minus(first.excess),
-    ratio_source: second.ratio_source.max(first.ratio_source),
-    excess_source: second.excess_source.max(first.excess_source),
+    ratio_margin: second.ratio_margin.max(first.ratio_margin),
+    excess_margin: second.excess_margin.max(first.excess_margin),
   }
 }
 

@@ -30,19 +30,18 @@ pub fn of_blocks(blocks: [Block]) -> Search {
   excesses = gaps.map(group => Series(group.map(gap => gap.excess)))
   is_flat = List.filled_by(
     gaps.size,
-    group => excesses[group].is_flat(gaps[group].map(gap => gap.excess_source)),
+    group => excesses[group].is_flat(gaps[group].map(gap => gap.excess_margin)),
   )
   if is_flat.all(flat => flat) { return :no_variation }
 
   ratios = gaps.map(group => Series(group.map(gap => gap.ratio)))
-  earlier = Axis {
-    scatter: scatter_within_blocks(excesses, excesses),
-    source: wide.sum(gaps[1..], group => wide.sum(group, gap => gap.excess_source)),
-  }
-
-  outcome = Axis {
-    scatter: scatter_within_blocks(ratios, ratios),
-    source: wide.sum(gaps[1..], group => wide.sum(group, gap => gap.ratio_source)),
+  var earlier = Axis { scatter: scatter_within_blocks(excesses, excesses) }
+  var outcome = Axis { scatter: scatter_within_blocks(ratios, ratios) }
+  for group in gaps[1..] {
+    for gap in group {
+      earlier.margin.add(gap.excess_margin)
+      outcome.margin.add(gap.ratio_margin)
+    }
   }
 
   most = earlier.scatter.mul(outcome.scatter).sqrt()

@@ -1,7 +1,7 @@
 // The earlier measurements of those participants who have one.
 
 import ../numerics/wide { Wide }
-import ./margin
+import ./margin { ScatterMargin, ValueMargin }
 
 pub data Measurements { count: Wide, total: Wide, squares: Wide }
 
@@ -15,16 +15,15 @@ pub fn combined(groups: [Measurements]) -> Measurements {
 
 // Whether they differ by more than the margin.
 pub fn Measurements.vary(self) -> Bool {
-  source = @squares.mul(@count)
-  not margin.is_within(source.sub(@total.squared()), source)
+  // The scatter and its margin are both multiplied by the count, so that nothing is divided.
+  squares = @squares.mul(@count)
+  scatter = squares.sub(@total.squared())
+  not ScatterMargin(squares).covers(scatter)
 }
 
-pub fn Measurements.mean_square(self) -> Wide {
-  if @count.is_zero() { wide.zero } else { @squares.div(@count) }
-}
+pub fn Measurements.mean_margin(self) -> ValueMargin { ScatterMargin(@squares).of_mean(@count) }
 
-// Returns the squares of the numbers that their excesses over a stratum's mean come from. That mean
-// can be far smaller than the measurements that went into it, so this takes their mean square.
-pub fn Measurements.excess_source(self, mean_square: Wide) -> Wide {
-  @squares.max(@count.mul(mean_square))
+// Returns the margin of their excesses over a stratum's mean. It takes that mean's margin.
+pub fn Measurements.excess_margin(self, of_mean: ValueMargin) -> ScatterMargin {
+  ScatterMargin(@squares).max(of_mean.of_multiples(@count))
 }

@@ -2,10 +2,9 @@
 
 import ../numerics/wide { Wide }
 import ./contrast { Contrast, source_count }
-import ./margin
 import ./noise { Caution, Noise, without_residue }
 import ./sample { Part, Sample }
-import ./slope { Axis, Slope }
+import ./slope { Slope }
 import ./uncertain { Uncertain }
 
 pub type Fit { groups: List<GroupFit> }
@@ -132,13 +131,12 @@ fn Fit.doubts(self, baseline: Size, other: Size, variances: [Wide]) -> List<List
 
 fn noise_of(part: Part, group: Sample, line: Slope?) -> CellNoise {
   var residual = group.influence, leverage = wide.zero, slope_share = wide.zero
-  var source = group.influence_source(part)
+  var margin = group.influence_margin(part)
   if line is some(slope) and not part.earlier_scatter.is_zero() {
     residual = group.influence.minus(part.earlier_excess.times(slope.coefficient))
     leverage = part.earlier_scatter.div(slope.scatter)
     slope_share = leverage.div(slope.scatter)
-    earlier = Axis { scatter: part.earlier_scatter, source: part.earlier_source }
-    source = source.max(slope.correction_source(earlier))
+    margin = margin.max(slope.scatter_margin(part.earlier_scatter, part.earlier_margin))
   }
 
   scatter = part.moments.scatter(residual, residual)
@@ -151,7 +149,7 @@ fn noise_of(part: Part, group: Sample, line: Slope?) -> CellNoise {
     leverage,
     ratio_variance: variance.mul(to_ratio),
     slope_variance: variance.mul(slope_share),
-    is_within_margin: margin.is_within(scatter, source),
+    is_within_margin: margin.covers(scatter),
   }
 }
 

@@ -5,7 +5,7 @@ import ./block { Block, Observation }
 import ./contrast { Contrast }
 import ./noise { Caution, Noise, Side }
 import ./series { Series }
-import ./slope { Axis, Slope }
+import ./slope { Slope }
 import ./uncertain { Uncertain }
 
 pub type PairedFit {
@@ -31,19 +31,17 @@ type Column {
 
 fn Column.new(observations: [Observation], line: Slope?) -> Column {
   var ratios = Series(observations.map(observation => observation.ratio))
-  var sources = observations.map(observation => observation.ratio_source), mean_excess = wide.zero
+  var margins = observations.map(observation => observation.ratio_margin), mean_excess = wide.zero
   if line is some(slope) {
     excesses = Series(observations.map(observation => observation.excess))
     ratios = ratios.lowered(excesses, slope.coefficient)
     mean_excess = excesses.mean
-    for at, edit source in sources {
-      scatter = excesses.deviations[at].squared()
-      earlier = Axis { scatter, source: observations[at].excess_source }
-      source = source.max(slope.correction_source(earlier))
+    for at, edit own in margins {
+      own = own.max(slope.value_margin(excesses.deviations[at], observations[at].excess_margin))
     }
   }
 
-  is_flat = ratios.is_flat(sources)
+  is_flat = ratios.is_flat(margins)
   Column { ratios, mean_excess, is_flat }
 }
 

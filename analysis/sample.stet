@@ -3,7 +3,7 @@
 import ../numerics/wide { Wide }
 import ./cell { Formula, Moments, Variable }
 import ./earlier { Measurements }
-import ./margin
+import ./margin { ScatterMargin, ValueMargin }
 import ./strata { Stratum }
 
 // A group's participants, weighted to have the same mix of strata as the whole experiment.
@@ -35,20 +35,20 @@ pub data Part {
   moments: Moments,
   weight: Wide,
   earlier_excess: Formula,
-  // The scatter of those excesses, and the squares of the numbers that they come from.
+  // The scatter of those excesses, and its margin.
   earlier_scatter: Wide,
-  earlier_source: Wide,
+  earlier_margin: ScatterMargin,
 }
 
 // What a stratum is like over all groups. It's worked out once, since that takes a pass over them.
-pub type Profile { size: Wide, earlier_excess: Formula, earlier_mean_square: Wide }
+pub type Profile { size: Wide, earlier_excess: Formula, earlier_mean_margin: ValueMargin }
 
 pub fn Profile.new(stratum: Stratum) -> Profile {
   everybody = earlier.combined(stratum.cells.map(cell => cell.moments().measurements()))
   Profile {
     size: wide.sum(stratum.cells, cell => wide.of_int(cell.count)),
     earlier_excess: excess_over(everybody),
-    earlier_mean_square: everybody.mean_square(),
+    earlier_mean_margin: everybody.mean_margin(),
   }
 }
 
@@ -80,7 +80,7 @@ pub fn of_group(strata: [Stratum], profiles: [Profile], group: Size) -> Sample? 
       weight: profile.size.div(everybody.mul(wide.of_int(moments.count))),
       earlier_excess: profile.earlier_excess,
       earlier_scatter: moments.scatter(profile.earlier_excess, profile.earlier_excess),
-      earlier_source: moments.measurements().excess_source(profile.earlier_mean_square),
+      earlier_margin: moments.measurements().excess_margin(profile.earlier_mean_margin),
     }
   })
 
@@ -124,15 +124,15 @@ fn unevenness_of(parts: [Part], total: Wide) -> Unevenness? {
   }
 }
 
-// Returns the squares of the numbers that the differences between a part's influences come from.
-// Denominators that are all equal add nothing to those differences, however large the ratio is.
-pub fn Sample.influence_source(self, part: Part) -> Wide {
-  var squares = part.moments.squares(:numerator)
+// Returns the margin of a part's influences. Denominators that are all equal add nothing to the
+// differences between those, however large the ratio is.
+pub fn Sample.influence_margin(self, part: Part) -> ScatterMargin {
+  var larger = ScatterMargin(part.moments.squares(:numerator))
   if not part.moments.is_constant(:denominator) {
-    squares = squares.max(part.moments.squares(:denominator).mul(@gross_ratio.squared()))
+    larger = larger.max(ScatterMargin(part.moments.squares(:denominator)).times(@gross_ratio))
   }
 
-  squares.div(@denominator.squared())
+  larger.over(@denominator)
 }
 
 pub fn Part.weighted_total(self, formula: Formula) -> Wide { @moments.total(formula).mul(@weight) }
@@ -145,8 +145,5 @@ pub fn Part.excess_varies(self) -> Bool {
   // This goes by the others' mean excess, since the scatter would spread it over all of them.
   measured = @moments.measurements().count
   measured.is_less(wide.of_int(@moments.count))
-    and not margin.is_within(
-      @moments.total(@earlier_excess).squared(),
-      @earlier_source.mul(measured),
-    )
+    and not @earlier_margin.of_total(measured).covers(@moments.total(@earlier_excess))
 }

@@ -2,7 +2,7 @@
 
 import ../numerics/fraction { Fraction }
 import ../numerics/wide { Wide }
-import ./margin
+import ./margin { ValueMargin }
 import ./noise { without_residue }
 
 pub data Series {
@@ -33,19 +33,16 @@ pub fn Series.new(values: [Fraction]) -> Series {
 // Returns the sum of squares about the mean.
 pub fn Series.scatter(self) -> Wide { wide.sum(@deviations, deviation => deviation.squared()) }
 
-// Whether the values are all equal, to within the margin. It takes the square of the size of the
-// numbers that each comes from. Each is judged by its own, against the one that's best known, so
-// that a block of huge numbers hides nothing in the others.
-pub fn Series.is_flat(self, sources: [Wide]) -> Bool {
+// Whether the values are all equal, to within the margin. Each is judged by its own, against the
+// value that's best known, so that a block of huge numbers hides nothing in the others.
+pub fn Series.is_flat(self, margins: [ValueMargin]) -> Bool {
   var best = 0
-  for at, source in sources {
-    if source.is_less(sources[best]) { best = at }
+  for at, own in margins {
+    if own.is_less(margins[best]) { best = at }
   }
 
   for at, deviation in @deviations {
-    if not margin.is_within(deviation.sub(@deviations[best]).squared(), sources[at]) {
-      return false
-    }
+    if not margins[at].covers(deviation.sub(@deviations[best])) { return false }
   }
 
   true

@@ -1,6 +1,7 @@
 // Finds how much of the outcome the earlier measurement predicts.
 
 import ../numerics/wide { Wide }
+import ./margin { ScatterMargin, ValueMargin }
 import ./sample { Sample }
 
 pub data Slope {
@@ -8,36 +9,39 @@ pub data Slope {
   coefficient: Wide,
   // The earlier measurement's scatter, added up over the cells.
   scatter: Wide,
-  // The square of the size of the numbers that the coefficient comes from, in its own unit.
-  source: Wide,
+  // The coefficient's margin.
+  margin: ValueMargin,
 }
 
-// What a line is fitted to, on one of its axes: the scatter, and the squares of the numbers that
-// the scatter comes from.
-pub data Axis { scatter: Wide, source: Wide }
+// What a line is fitted to, on one of its axes.
+pub data Axis { scatter: Wide = wide.zero, margin: ScatterMargin = margin.of_no_values }
 
-const no_axis = Axis { scatter: wide.zero, source: wide.zero }
-
-fn Axis.add(edit self, scatter: Wide, source: Wide) {
-  self = Axis { scatter: @scatter.add(scatter), source: @source.add(source) }
+fn Axis.add(edit self, scatter: Wide, its_margin: ScatterMargin) {
+  @scatter = @scatter.add(scatter)
+  @margin.merge(its_margin)
 }
 
 // `shared` is the sum of the products of the two axes' deviations.
 pub fn Slope.new(shared: Wide, earlier: Axis, outcome: Axis) -> Slope {
   // Rounding on either axis tilts the line, and does so less the more the earlier measurement
   // varies.
-  source = outcome.source.max(earlier.source.mul(outcome.scatter).div(earlier.scatter))
+  larger = outcome.margin.max(earlier.margin.converted(earlier.scatter, outcome.scatter))
   Slope {
     coefficient: shared.div(earlier.scatter),
     scatter: earlier.scatter,
-    source: source.div(earlier.scatter),
+    margin: larger.of_slope(earlier.scatter),
   }
 }
 
-// Returns the squares of the numbers that correcting for some earlier measurements brings in. Those
-// are their own, and also the coefficient's, which carries the rounding of other participants.
-pub fn Slope.correction_source(self, earlier: Axis) -> Wide {
-  earlier.source.mul(@coefficient.squared()).max(earlier.scatter.mul(@source))
+// Returns the margin of what the correction takes off one value. It comes from the excess's own
+// margin, and also from the coefficient's, which carries the rounding of other participants.
+pub fn Slope.value_margin(self, excess: Wide, own: ValueMargin) -> ValueMargin {
+  own.times(@coefficient).max(@margin.times(excess))
+}
+
+// Returns the same for several values, given the scatter of their excesses.
+pub fn Slope.scatter_margin(self, scatter: Wide, own: ScatterMargin) -> ScatterMargin {
+  own.times(@coefficient).max(@margin.of_multiples(scatter))
 }
 
 pub type Search = found(Slope) | no_variation | too_little_data
@@ -55,15 +59,15 @@ pub fn of_samples(samples: [Sample]) -> Search {
   varied = samples.flat_map(group => group.parts.filter(part => part.excess_varies()))
   if varied is [only] and only.moments.count == 2 { return :too_little_data }
 
-  var shared = wide.zero, earlier = no_axis, outcome = no_axis
+  var shared = wide.zero, earlier = Axis {}, outcome = Axis {}
   for group in samples {
     for part in group.parts {
       if part.earlier_scatter.is_zero() { continue }
       shared = shared.add(part.moments.scatter(group.influence, part.earlier_excess))
-      earlier.add(part.earlier_scatter, part.earlier_source)
+      earlier.add(part.earlier_scatter, part.earlier_margin)
       outcome.add(
         part.moments.scatter(group.influence, group.influence),
-        group.influence_source(part),
+        group.influence_margin(part),
       )
     }
   }
