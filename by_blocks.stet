@@ -103,7 +103,7 @@ fn Totals.findings_by_blocks(self, baseline: Size, other: Size) -> Findings fail
   if used.size < 2 { fail :too_few_blocks }
 
   prove every side: Side {
-    has_no_scatter(blocks, used, baseline, other, side)
+    shows_no_noise_by_blocks(blocks, used, baseline, other, side)
       or not @shows_no_noise(:by_blocks, baseline, other, side)
   }
 
@@ -127,7 +127,8 @@ fn fit_blocks(blocks: [Block], used: [Block], baseline: Size, other: Size) -> Fi
   claim if succeeds { calls_for(blocks, result.correction) }
   claim if succeeds {
     every side: Side {
-      result.too_quiet().has(side) or not has_no_scatter(blocks, used, baseline, other, side)
+      result.too_quiet().has(side)
+        or not shows_no_noise_by_blocks(blocks, used, baseline, other, side)
     }
   }
 
@@ -245,7 +246,7 @@ spec fn calls_for(blocks: [Block], correction: Correction) -> Bool {
 
 // The group's ratios have no scatter beyond the margin, or the differences have none, with the
 // correction or without it.
-spec fn has_no_scatter(
+spec fn shows_no_noise_by_blocks(
   blocks: [Block],
   used: [Block],
   baseline: Size,

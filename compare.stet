@@ -177,10 +177,10 @@ spec fn Totals.is_fitted_with(self, correction: Correction) -> Bool {
 }
 
 // The group's variance is 0 or is all within the margin, with the correction or without it.
-spec fn Totals.has_no_variance(self, at: Size) -> Bool {
+spec fn Totals.shows_no_noise_by_strata(self, at: Size) -> Bool {
   @samples(@pooling().strata) returns samples
-    and (Fit(samples, none).has_no_variance(at)
-      or (slope.of_samples(samples) is :found(line) and Fit(samples, line).has_no_variance(at)))
+    and (Fit(samples, none).shows_no_noise(at)
+      or (slope.of_samples(samples) is :found(line) and Fit(samples, line).shows_no_noise(at)))
 }
 
 spec fn Totals.is_too_small(self, name: Str) -> Bool {

@@ -109,7 +109,7 @@ fn Findings.reported(self) -> read Contrast {
 }
 
 fn Findings.noise_removed(self) -> F64? fails Obstacle {
-  if not @plain.has_noise { return none }
+  if @plain.shows_no_noise { return none }
   float_of(@plain.variance.sub(@reported().variance).div(@plain.variance))
 }
 
@@ -117,7 +117,7 @@ fn Findings.noise_removed(self) -> F64? fails Obstacle {
 fn Findings.too_quiet(self) -> Caution { @plain.caution.union(@reported().caution) }
 
 fn Findings.caution(self) -> Caution {
-  if @blocks is some(blocks) and blocks.may_be_biased { noise.on_both } else { @too_quiet() }
+  if @blocks is some(blocks) and blocks.may_be_biased { caution.on_both } else { @too_quiet() }
 }
 
 // A contrast at some confidence. The absolute interval reaches `critical` standard errors.
@@ -251,9 +251,14 @@ spec fn Totals.shows_no_noise(
   opaque
 
   match method {
-    :by_strata => @has_no_variance(if side is :baseline { baseline } else { other })
-    :by_blocks =>
-      has_no_scatter(@blocks(), with_both(@blocks(), baseline, other), baseline, other, side)
+    :by_strata => @shows_no_noise_by_strata(if side is :baseline { baseline } else { other })
+    :by_blocks => shows_no_noise_by_blocks(
+      @blocks(),
+      with_both(@blocks(), baseline, other),
+      baseline,
+      other,
+      side,
+    )
   }
 }
 

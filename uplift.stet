@@ -13,10 +13,10 @@ import json { Json }
 import printf
 import ./analysis/block { Block }
 import ./analysis/block_slope
+import ./analysis/caution { Caution, Side }
 import ./analysis/cell { Cell, SavedCell }
 import ./analysis/contrast { Contrast }
 import ./analysis/fit { Fit }
-import ./analysis/noise { Caution, Side }
 import ./analysis/paired { PairedFit }
 import ./analysis/sample { Profile, Sample }
 import ./analysis/size_bias

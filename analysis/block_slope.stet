@@ -1,8 +1,8 @@
 // Finds how much of the groups' ratios their earlier measurements predict, within blocks.
 
+import ../numerics/residue { without_residue }
 import ../numerics/wide { Wide }
 import ./block { Block }
-import ./noise { without_residue }
 import ./series { Series }
 import ./slope { Axis, Search, Slope }
 
@@ -28,11 +28,11 @@ pub fn of_blocks(blocks: [Block]) -> Search {
     group => complete.map(block => block.difference(0, group)),
   )
   excesses = gaps.map(group => Series(group.map(gap => gap.excess)))
-  is_flat = List.filled_by(
+  within_margin = List.filled_by(
     gaps.size,
-    group => excesses[group].is_flat(gaps[group].map(gap => gap.excess_margin)),
+    group => excesses[group].is_within_margin(gaps[group].map(gap => gap.excess_margin)),
   )
-  if is_flat.all(flat => flat) { return :no_variation }
+  if within_margin.all(is_within => is_within) { return :no_variation }
 
   ratios = gaps.map(group => Series(group.map(gap => gap.ratio)))
   var earlier = Axis { scatter: scatter_within_blocks(excesses, excesses) }

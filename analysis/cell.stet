@@ -95,7 +95,7 @@ pub fn Moments.scatter(self, a: Formula, b: Formula) -> Wide {
 pub fn Moments.squares(self, variable: Variable) -> Wide { @product(variable, variable) }
 
 // Whether a variable is exactly the same for every participant.
-pub fn Moments.is_constant(self, variable: Variable) -> Bool {
+pub fn Moments.is_exactly_constant(self, variable: Variable) -> Bool {
   @squares(variable).mul(@squares(:one)) == @product(variable, :one).squared()
 }
 

@@ -3,7 +3,7 @@
 import ../numerics/bisection
 import ../numerics/tails
 import ../numerics/wide { Wide }
-import ./noise { Caution }
+import ./caution { Caution }
 import ./uncertain { Interval, Uncertain }
 
 // The sources of error are the baseline's own noise, the other group's, and the slope.
@@ -17,8 +17,8 @@ pub data Contrast {
   // The difference's variance. It's kept since, by blocks, working it out takes a pass over them.
   variance: Wide,
   freedom: Freedom,
-  // Whether there's any noise for a correction to remove.
-  has_noise: Bool,
+  // Whether the difference shows no noise, so that a correction would have none to remove.
+  shows_no_noise: Bool,
   caution: Caution,
 }
 

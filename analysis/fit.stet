@@ -1,8 +1,9 @@
 // Corrects the groups' ratios for the earlier measurement, and works out how noisy they are.
 
+import ../numerics/residue { without_residue }
 import ../numerics/wide { Wide }
+import ./caution { Caution, Noise, shows_no_noise }
 import ./contrast { Contrast, source_count }
-import ./noise { Caution, Noise, without_residue }
 import ./sample { Part, Sample }
 import ./slope { Slope }
 import ./uncertain { Uncertain }
@@ -59,8 +60,8 @@ pub fn Fit.new(samples: [Sample], line: Slope?) -> Fit {
 
 // Returns two groups' corrected ratios, and their difference.
 pub fn Fit.contrast(self, baseline: Size, other: Size) -> Contrast {
-  claim if @has_no_variance(baseline) { result.caution.baseline }
-  claim if @has_no_variance(other) { result.caution.other }
+  claim if @shows_no_noise(baseline) { result.caution.baseline }
+  claim if @shows_no_noise(other) { result.caution.other }
 
   (first, second) = (@groups[baseline], @groups[other])
   slope_variance = wide.sum(@groups, group => wide.sum(group.cells, cell => cell.slope_variance))
@@ -87,7 +88,7 @@ pub fn Fit.contrast(self, baseline: Size, other: Size) -> Contrast {
     },
     variance: gap.variance(),
     freedom: :varying(@doubts(baseline, other, variances)),
-    has_noise: not (first_noise.is_absent() and second_noise.is_absent()),
+    shows_no_noise: shows_no_noise(first_noise) and shows_no_noise(second_noise),
     caution: Caution(first_noise, first.active_count, second_noise, second.active_count),
   }
 }
@@ -154,7 +155,7 @@ fn noise_of(part: Part, group: Sample, line: Slope?) -> CellNoise {
 }
 
 // Claims about the caution are written in this term.
-pub spec fn Fit.has_no_variance(self, at: Size) -> Bool {
+pub spec fn Fit.shows_no_noise(self, at: Size) -> Bool {
   at < @groups.size
     and (@groups[at].variance().is_zero()
       or every cell in @groups[at].cells { cell.is_within_margin })

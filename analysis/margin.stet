@@ -5,6 +5,8 @@
 // as none. A margin is one part in 10^14 of the size of the numbers that something comes from, and
 // this file works out how it carries through a sum or a fit. Sizes are kept as squares, so that no
 // roots are taken.
+//
+// The rounding in the package's own arithmetic is left to numerics/residue.stet.
 
 import ../numerics/wide { Wide }
 

@@ -2,8 +2,8 @@
 
 import ../numerics/wide { Wide }
 import ./block { Block, Observation }
+import ./caution { Caution, Noise, Side, shows_no_noise }
 import ./contrast { Contrast }
-import ./noise { Caution, Noise, Side }
 import ./series { Series }
 import ./slope { Slope }
 import ./uncertain { Uncertain }
@@ -26,7 +26,7 @@ type Column {
   // How much the ratios' mean is lowered for each unit of the slope.
   mean_excess: Wide,
   // Whether the ratios are all equal, to within the margin.
-  is_flat: Bool,
+  is_within_margin: Bool,
 }
 
 fn Column.new(observations: [Observation], line: Slope?) -> Column {
@@ -41,13 +41,13 @@ fn Column.new(observations: [Observation], line: Slope?) -> Column {
     }
   }
 
-  is_flat = ratios.is_flat(margins)
-  Column { ratios, mean_excess, is_flat }
+  is_within_margin = ratios.is_within_margin(margins)
+  Column { ratios, mean_excess, is_within_margin }
 }
 
 // Sums of squares stand in for variances, since a fit's columns would all have the same divisor.
 fn Column.noise(self) -> Noise {
-  Noise { variance: @ratios.scatter(), is_within_margin: @is_flat }
+  Noise { variance: @ratios.scatter(), is_within_margin: @is_within_margin }
 }
 
 // Takes two or more blocks, which each have both groups. With no slope, the ratios are left as they
@@ -81,18 +81,18 @@ pub fn PairedFit.contrast(self) -> Contrast {
   claim every side: Side { result.caution.has(side) or not @shows_no_noise(side) }
 
   difference = @mean(@difference)
-  has_noise = not @difference.noise().is_absent()
+  gap_shows_no_noise = shows_no_noise(@difference.noise())
   Contrast {
     baseline: @mean(@baseline),
     other: @other.ratios.mean,
     difference,
     variance: difference.variance(),
     freedom: :fixed(@degrees_of_freedom),
-    has_noise,
-    caution: if has_noise {
-      Caution(@baseline.noise(), @baseline_count, @other.noise(), @other_count)
+    shows_no_noise: gap_shows_no_noise,
+    caution: if gap_shows_no_noise {
+      caution.on_both
     } else {
-      noise.on_both
+      Caution(@baseline.noise(), @baseline_count, @other.noise(), @other_count)
     },
   }
 }
@@ -113,8 +113,8 @@ fn PairedFit.mean(self, column: Column) -> Uncertain {
 pub spec fn PairedFit.shows_no_noise(self, side: Side) -> Bool {
   opaque
 
-  @difference.is_constant()
-    or if side is :baseline { @baseline.is_constant() } else { @other.is_constant() }
+  @difference.shows_no_noise()
+    or if side is :baseline { @baseline.shows_no_noise() } else { @other.shows_no_noise() }
 }
 
-spec fn Column.is_constant(self) -> Bool { @ratios.scatter().is_zero() or @is_flat }
+spec fn Column.shows_no_noise(self) -> Bool { @ratios.scatter().is_zero() or @is_within_margin }

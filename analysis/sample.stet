@@ -128,7 +128,7 @@ fn unevenness_of(parts: [Part], total: Wide) -> Unevenness? {
 // differences between those, however large the ratio is.
 pub fn Sample.influence_margin(self, part: Part) -> ScatterMargin {
   var larger = ScatterMargin(part.moments.squares(:numerator))
-  if not part.moments.is_constant(:denominator) {
+  if not part.moments.is_exactly_constant(:denominator) {
     larger = larger.max(ScatterMargin(part.moments.squares(:denominator)).times(@gross_ratio))
   }
 

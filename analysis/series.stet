@@ -1,9 +1,9 @@
 // A number from each of some blocks, split into their mean and their deviations from it.
 
 import ../numerics/fraction { Fraction }
+import ../numerics/residue { without_residue }
 import ../numerics/wide { Wide }
 import ./margin { ValueMargin }
-import ./noise { without_residue }
 
 pub data Series {
   mean: Wide,
@@ -35,7 +35,7 @@ pub fn Series.scatter(self) -> Wide { wide.sum(@deviations, deviation => deviati
 
 // Whether the values are all equal, to within the margin. Each is judged by its own, against the
 // value that's best known, so that a block of huge numbers hides nothing in the others.
-pub fn Series.is_flat(self, margins: [ValueMargin]) -> Bool {
+pub fn Series.is_within_margin(self, margins: [ValueMargin]) -> Bool {
   var best = 0
   for at, own in margins {
     if own.is_less(margins[best]) { best = at }

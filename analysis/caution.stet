@@ -1,16 +1,7 @@
-// Tells a sum from its own rounding, and decides whether a group shows too little noise.
+// Decides whether a group shows no noise, or too little for the intervals to be trusted.
 
+import ../numerics/residue { without_residue }
 import ../numerics/wide { Wide }
-
-// Quotients are rounded, so terms that cancel this closely may really add up to 0.
-const resolution = wide.of_float(1.0.ldexp(28 - wide.precision))
-
-// Returns 0 for a sum that may be nothing but its terms' rounding. If there's no noise to hide
-// that, as when the earlier measurement predicts the outcome perfectly, it would pass for a real
-// value.
-pub fn without_residue(sum: Wide, gross: Wide) -> Wide {
-  if sum.abs().is_less(gross.mul(resolution)) { wide.zero } else { sum }
-}
 
 pub data Noise {
   // An estimate's variance, without the slope's own error.
@@ -19,7 +10,7 @@ pub data Noise {
   is_within_margin: Bool,
 }
 
-pub fn Noise.is_absent(self) -> Bool { @variance.is_zero() or @is_within_margin }
+pub fn shows_no_noise(noise: Noise) -> Bool { noise.variance.is_zero() or noise.is_within_margin }
 
 // Which of two compared groups may show too little noise.
 pub data Caution { baseline: Bool, other: Bool }
@@ -55,7 +46,7 @@ pub fn Caution.names(self, baseline: Str, other: Str) -> List<Text> {
 // if it shows none, or if the variance of their difference would more than double, were each
 // group's participants as noisy as the other's.
 fn is_too_quiet(own: Noise, own_count: Int, rival: Noise, rival_count: Int) -> Bool {
-  if own.is_absent() { return true }
+  if shows_no_noise(own) { return true }
   if own_count >= rival_count { return false }
 
   // Both sides are multiplied by both sizes, so that nothing is divided.
