@@ -4,10 +4,8 @@ import ../numerics/bisection
 import ../numerics/tails
 import ../numerics/wide { Wide }
 import ./caution { Caution }
+import ./satterthwaite { InFloats, Satterthwaite }
 import ./uncertain { Interval, Uncertain }
-
-// The sources of error are the baseline's own noise, the other group's, and the slope.
-pub const source_count = 3
 
 pub data Contrast {
   baseline: Uncertain,
@@ -26,37 +24,21 @@ pub data Contrast {
 pub type Freedom =
   // By blocks, they all have the same number.
   | fixed(Wide)
-  // How badly the sources' variances are known, with a row and a column for each. If they have
-  // shares s of an estimate's variance, then 1 over its degrees of freedom is the sum of
-  // s[i] * s[j] * doubts[i][j].
-  | varying(List<List<Wide>>)
-
-// An effective size can be less than 2, but any two participants give one degree of freedom.
-const least_degrees = 1.0
+  // In `compare`, each has its own, which goes by where its noise comes from.
+  | varying(Satterthwaite)
 
 // Returns how many standard errors the difference's interval has to reach.
 pub fn Contrast.critical_value(self, confidence: F64) -> Wide {
-  match @freedom {
-    :fixed(degrees) => critical_t(confidence, degrees)
-    :varying(doubts) => @varying_critical_value(doubts, confidence)
-  }
-}
-
-fn critical_t(confidence: F64, degrees: Wide) -> Wide {
-  count = degrees.to_float() else panic("there are fewer degrees of freedom than participants")
-  wide.of_float(tails.critical_t(confidence, max(count, least_degrees)))
-}
-
-fn Contrast.varying_critical_value(self, doubts: [List<Wide>], confidence: F64) -> Wide {
-  // With no noise, an interval is a point however far it reaches.
-  if @variance.is_zero() { return wide.zero }
-  parts = @difference.errors.map(error => error.squared())
-  var doubt = wide.zero
-  for i, row in doubts {
-    for j, entry in row { doubt = doubt.add(entry.mul(parts[i]).mul(parts[j])) }
+  degrees = match @freedom {
+    :fixed(fixed) => fixed.to_float() else panic("there are fewer degrees of freedom than blocks")
+    :varying(varying) => {
+      // With no noise, an interval is a point however far it reaches.
+      if @variance.is_zero() { return wide.zero }
+      varying.degrees(@difference.errors.map(error => error.squared()), @variance)
+    }
   }
 
-  critical_t(confidence, @variance.squared().div(doubt))
+  wide.of_float(tails.critical_t(confidence, degrees))
 }
 
 pub fn Contrast.absolute(self, critical: Wide) -> Interval {
@@ -68,7 +50,7 @@ pub fn Contrast.absolute(self, critical: Wide) -> Interval {
 pub fn Contrast.relative(self, confidence: F64, critical: Wide) -> Interval? {
   match @freedom {
     :fixed(_) => @difference.relative_to(@baseline, critical)
-    :varying(doubts) => @search_relative(doubts, confidence, critical)
+    :varying(varying) => @search_relative(varying, confidence, critical)
   }
 }
 
@@ -77,7 +59,7 @@ pub fn Contrast.relative(self, confidence: F64, critical: Wide) -> Interval? {
 // degrees of freedom, and the ends have to be searched for.
 fn Contrast.search_relative(
   self,
-  doubts: [List<Wide>],
+  freedom: Satterthwaite,
   confidence: F64,
   critical: Wide,
 ) -> Interval? {
@@ -92,10 +74,10 @@ fn Contrast.search_relative(
   scale = size.value.max(size.variance().sqrt())
   step = rest_error.div(scale)
   path = Path {
-    start: rest.errors.map(error => float_of(error.div(rest_error))),
-    drift: size.errors.map(error => float_of(error.div(scale))),
-    pace: float_of(size.value.div(scale)),
-    doubts: doubts.map(row => row.map(entry => float_of(entry))),
+    start: rest.errors.map(error => error.div(rest_error).to_float_or_max()),
+    drift: size.errors.map(error => error.div(scale).to_float_or_max()),
+    pace: size.value.div(scale).to_float_or_max(),
+    freedom: freedom.in_floats(),
     confidence,
   }
 
@@ -110,18 +92,9 @@ fn Contrast.search_relative(
   }
 }
 
-// Only a doubt or a distance can be too large for a float, and then its exact size doesn't matter.
-fn float_of(number: Wide) -> F64 { number.to_float() else F64.max_value() }
-
 // The fractions on one side of the estimate. After x steps, what has to be told from 0 has a size
 // of x * pace, and errors of start - x * drift.
-data Path {
-  start: List<F64>,
-  drift: List<F64>,
-  pace: F64,
-  doubts: List<List<F64>>,
-  confidence: F64,
-}
+data Path { start: List<F64>, drift: List<F64>, pace: F64, freedom: InFloats, confidence: F64 }
 
 // This many steps out, the test is just of whether the baseline can be told from 0.
 const furthest = 1e40
@@ -129,17 +102,10 @@ const furthest = 1e40
 fn Path.reversed(self) -> Path { Path { ..self, drift: @drift.map(error => -error) } }
 
 fn Path.holds(self, steps: F64) -> Bool {
-  parts = List.filled_by(source_count, at => (@start[at] - steps * @drift[at]).powi(2))
+  parts = List.filled_by(@start.size, at => (@start[at] - steps * @drift[at]).powi(2))
   variance = parts.sum()
   if variance == 0.0 { return false }
-  var doubt = 0.0
-  for i, row in @doubts {
-    for j, entry in row {
-      doubt += entry * (parts[i] / variance) * (parts[j] / variance)
-    }
-  }
-
-  tails.is_within_t(steps * @pace / variance.sqrt(), @confidence, max(1.0 / doubt, least_degrees))
+  tails.is_within_t(steps * @pace / variance.sqrt(), @confidence, @freedom.degrees(parts, variance))
 }
 
 // Returns how many steps away the interval ends. With few degrees of freedom, the fractions that
@@ -148,7 +114,7 @@ fn Path.holds(self, steps: F64) -> Bool {
 fn Path.end(self, steps_to_zero: Wide, holds_zero: Bool) -> F64 {
   var least = 0.0, most = furthest
   if steps_to_zero.sign() > 0 {
-    zero = float_of(steps_to_zero)
+    zero = steps_to_zero.to_float_or_max()
     if holds_zero { least = min(bisection.next_above(zero), most) } else { most = min(zero, most) }
   }
 

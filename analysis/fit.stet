@@ -3,8 +3,9 @@
 import ../numerics/residue { without_residue }
 import ../numerics/wide { Wide }
 import ./caution { Caution, Noise, shows_no_noise }
-import ./contrast { Contrast, source_count }
+import ./contrast { Contrast }
 import ./sample { Part, Sample }
+import ./satterthwaite { Covariance, Satterthwaite, Source, by_source }
 import ./slope { Slope }
 import ./uncertain { Uncertain }
 
@@ -66,17 +67,23 @@ pub fn Fit.contrast(self, baseline: Size, other: Size) -> Contrast {
   (first, second) = (@groups[baseline], @groups[other])
   slope_variance = wide.sum(@groups, group => wide.sum(group.cells, cell => cell.slope_variance))
   (first_noise, second_noise) = (first.noise(), second.noise())
-  variances = [first_noise.variance, second_noise.variance, slope_variance]
-  errors = variances.map(variance => variance.sqrt())
+  (first_error, second_error) = (first_noise.variance.sqrt(), second_noise.variance.sqrt())
+  slope_error = slope_variance.sqrt()
   base = Uncertain {
     value: first.corrected,
-    errors: [errors[0], wide.zero, errors[2].mul(first.earlier_excess)],
+    errors: by_source(baseline: first_error, slope: slope_error.mul(first.earlier_excess)),
   }
 
   rival = Uncertain {
     value: second.corrected,
-    errors: [wide.zero, errors[1], errors[2].mul(second.earlier_excess)],
+    errors: by_source(other: second_error, slope: slope_error.mul(second.earlier_excess)),
   }
+
+  freedom = Satterthwaite(
+    @covariance(baseline, other),
+    variances: by_source(first_noise.variance, second_noise.variance, slope_variance),
+    lost_freedom: by_source(first.lost_freedom, second.lost_freedom),
+  )
 
   gap = rival.minus(base)
   Contrast {
@@ -87,47 +94,26 @@ pub fn Fit.contrast(self, baseline: Size, other: Size) -> Contrast {
       value: without_residue(gap.value, first.gross.add(second.gross)),
     },
     variance: gap.variance(),
-    freedom: :varying(@doubts(baseline, other, variances)),
+    freedom: :varying(freedom),
     shows_no_noise: shows_no_noise(first_noise) and shows_no_noise(second_noise),
     caution: Caution(first_noise, first.active_count, second_noise, second.active_count),
   }
 }
 
-// These give Satterthwaite's degrees of freedom, allowing for the slope that the cells' residuals
-// have in common, and for uneven denominators. For plain averages with no slope, they give Welch's.
-fn Fit.doubts(self, baseline: Size, other: Size, variances: [Wide]) -> List<List<Wide>> {
-  var common = List.filled(source_count, wide.zero)
-  var separate = List.filled(source_count, common)
+// Every cell has a part in the slope, but only the compared groups' cells have one in their ratios.
+fn Fit.covariance(self, baseline: Size, other: Size) -> Covariance {
+  var covariance = Covariance()
   for at, group in @groups {
     for cell in group.cells {
-      var per_degree = List<(Int, Wide)>()
-      if at == baseline or at == other {
-        per_degree.push(
-          (if at == baseline { 0 } else { 1 }, cell.ratio_variance.div(cell.degrees_of_freedom))
-        )
-      }
-
-      if not cell.slope_variance.is_zero() {
-        per_degree.push((2, cell.slope_variance.div(cell.degrees_of_freedom)))
-      }
-
-      own_freedom = cell.degrees_of_freedom.sub(cell.leverage)
-      for (i, left) in per_degree {
-        common[i] = common[i].add(left.mul(cell.leverage))
-        for (j, right) in per_degree {
-          separate[i][j] = separate[i][j].add(left.mul(right).mul(own_freedom))
-        }
-      }
+      var variances = List<(Source, Wide)>()
+      if at == baseline { variances.push((:baseline, cell.ratio_variance)) }
+      if at == other { variances.push((:other, cell.ratio_variance)) }
+      if not cell.slope_variance.is_zero() { variances.push((:slope, cell.slope_variance)) }
+      covariance.add_cell(variances, cell.degrees_of_freedom, cell.leverage)
     }
   }
 
-  lost = [@groups[baseline].lost_freedom, @groups[other].lost_freedom, wide.zero]
-  List.filled_by(source_count, i => List.filled_by(source_count, j => {
-    both = variances[i].mul(variances[j])
-    if both.is_zero() { return wide.zero }
-    doubt = separate[i][j].add(common[i].mul(common[j])).div(both)
-    if i == j { doubt.add(lost[i]) } else { doubt }
-  }))
+  covariance
 }
 
 fn noise_of(part: Part, group: Sample, line: Slope?) -> CellNoise {

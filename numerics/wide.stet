@@ -39,6 +39,9 @@ pub fn Wide.to_float(self) -> F64? {
   @units.shl(max(@exponent, 0)).divide_to_float(divisor)
 }
 
+// Returns the nearest float, or the largest one if that would be infinite.
+pub fn Wide.to_float_or_max(self) -> F64 { @to_float() else F64.max_value() }
+
 pub fn Wide.is_zero(self) -> Bool { @units.is_zero() }
 pub fn Wide.sign(self) -> Int { @units.sign() }
 pub fn Wide.is_less(self, other: Wide) -> Bool { @sub(other).sign() < 0 }
