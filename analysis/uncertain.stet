@@ -25,31 +25,18 @@ pub fn Uncertain.times(self, factor: Wide) -> Uncertain {
   Uncertain { value: @value.mul(factor), errors: @errors.map(error => error.mul(factor)) }
 }
 
+pub fn Uncertain.abs(self) -> Uncertain {
+  if @value.sign() < 0 { @times(wide.one.neg()) } else { self }
+}
+
 pub fn Uncertain.variance(self) -> Wide { @covariance(self) }
 
-fn Uncertain.covariance(self, other: Uncertain) -> Wide {
+pub fn Uncertain.covariance(self, other: Uncertain) -> Wide {
   var total = wide.zero
   for source, error in @errors { total = total.add(error.mul(other.errors[source])) }
   total
 }
 
-// Returns Fieller's interval for this estimate as a fraction of the size of `base`. That's every f
-// for which self - f * |base| is within `critical` standard errors of 0. Returns none if the base's
-// own interval includes 0, since the fraction could then be of any size.
-pub fn Uncertain.relative_to(self, base: Uncertain, critical: Wide) -> Interval? {
-  size = base.times(wide.of_int(base.value.sign()))
-  reach = critical.squared()
-  clearance = size.value.squared().sub(reach.mul(size.variance()))
-  if clearance.sign() <= 0 { return none }
-
-  // The ends are at value + u, where clearance * u^2 + 2 * skew * u = reach * the variance of rest.
-  value = @value.div(size.value)
-  rest = @minus(size.times(value))
-  skew = reach.mul(rest.covariance(size))
-  root = skew.squared().add(clearance.mul(reach).mul(rest.variance())).sqrt()
-  Interval {
-    value,
-    low: value.sub(root.add(skew).div(clearance)),
-    high: value.add(root.sub(skew).div(clearance)),
-  }
+pub fn Uncertain.interval(self, critical: Wide) -> Interval {
+  Interval.around(@value, @variance(), critical)
 }
