@@ -12,8 +12,8 @@ import ./size_bias
 pub data Block {
   name: Text,
   counts: List<Size>,
-  // The counts without the participants who have 0 over 0, which are what the caution goes by.
-  active_counts: List<Int>,
+  // The counts that the caution goes by, which leave out anybody with 0 over 0.
+  nonblank_counts: List<Int>,
   observations: List<Observation?>,
   // How much each group's ratio goes by its number of participants. See size_bias.stet.
   leans: List<Wide>,
@@ -45,7 +45,7 @@ pub fn Block.new(name: Str, cells: [Cell]) -> Block {
   Block {
     name,
     counts: cells.map(cell => cell.count),
-    active_counts: groups.map(group => group.active_count()),
+    nonblank_counts: groups.map(group => group.nonblank_count()),
     observations: groups.map(group => observation_of(group, mean, mean_margin)),
     leans: groups.map(group => size_bias.lean_of(group)),
     earlier_varies: all.vary(),
@@ -69,7 +69,7 @@ fn observation_of(
     ratio: Fraction { top: group.total(Variable.numerator.alone()), bottom },
     excess: Fraction { top: group.total(above_mean), bottom: mean_earlier.bottom.mul(count) },
     ratio_margin: ScatterMargin(group.squares(:numerator))
-      .of_total(wide.of_int(group.active_count()))
+      .of_total(wide.of_int(group.nonblank_count()))
       .over(bottom),
     excess_margin: measured.excess_margin(mean_margin).of_total(measured.count).over(count),
   }
@@ -98,7 +98,7 @@ pub fn Block.difference(self, baseline: Size, other: Size) -> Observation {
 // Returns the difference that's to be expected just from the two groups' numbers of participants.
 // The lean is the larger group's, since the smaller may have only one participant.
 pub fn Block.size_bias(self, baseline: Size, other: Size) -> Wide {
-  (first, second) = (wide.of_int(@active_counts[baseline]), wide.of_int(@active_counts[other]))
+  (first, second) = (wide.of_int(@nonblank_counts[baseline]), wide.of_int(@nonblank_counts[other]))
   larger = if second.is_less(first) { baseline } else { other }
   @leans[larger].mul(second.sub(first)).div(first.mul(second))
 }

@@ -17,7 +17,7 @@ pub data Caution { baseline: Bool, other: Bool }
 
 pub const on_both = Caution { baseline: true, other: true }
 
-// Takes each group's noise, and its number of participants.
+// Takes each group's noise, and its number of nonblank participants.
 pub fn Caution.new(
   baseline: Noise,
   baseline_count: Int,

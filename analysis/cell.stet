@@ -4,6 +4,8 @@
 part saved_cell
 
 import big
+import bytes { Bytes }
+import json { Json }
 import ../numerics/product_sum { ProductSum }
 import ../numerics/wide { FloatParts, Wide }
 import ./earlier { Measurements }
@@ -18,12 +20,12 @@ const pair_count = variable_count * (variable_count + 1) / 2
 // Where the product of two variables is kept. The pairs form a lower triangle, row by row.
 fn pair_position(a: Int, b: Int) -> Int { max(a, b) * (max(a, b) + 1) / 2 + min(a, b) }
 
-// `empty` is how many of the participants have 0 over 0, which the products can't tell.
-pub type Cell { pub readonly count: Size, empty: Size, products: List<ProductSum> }
+// A participant with 0 over 0 is blank. The products can't tell how many are, so that's kept too.
+pub type Cell { pub readonly count: Size, blank_count: Size, products: List<ProductSum> }
   where products.size == pair_count
 
 pub fn Cell.new() -> Cell {
-  Cell { count: 0, empty: 0, products: List.filled(pair_count, ProductSum()) }
+  Cell { count: 0, blank_count: 0, products: List.filled(pair_count, ProductSum()) }
 }
 
 pub fn Cell.add(edit self, numerator: F64, denominator: F64, earlier: F64?) {
@@ -43,7 +45,7 @@ pub fn Cell.add(edit self, numerator: F64, denominator: F64, earlier: F64?) {
   }
 
   @count += 1
-  if numerator == 0.0 and denominator == 0.0 { @empty += 1 }
+  if numerator == 0.0 and denominator == 0.0 { @blank_count += 1 }
 }
 
 pub fn Cell.merge(edit self, other: Cell) {
@@ -51,7 +53,7 @@ pub fn Cell.merge(edit self, other: Cell) {
 
   for at, product in other.products { @products[at].merge(product) }
   @count += other.count
-  @empty += other.empty
+  @blank_count += other.blank_count
 }
 
 // A weighted sum of variables, which has a value for each participant.
@@ -68,15 +70,18 @@ pub fn Formula.minus(self, other: Formula) -> Formula {
 }
 
 // A cell's cross products, ready for arithmetic.
-pub type Moments { pub readonly count: Size, empty: Size, products: List<Wide> }
+pub type Moments { pub readonly count: Size, blank_count: Size, products: List<Wide> }
 
 pub fn Cell.moments(self) -> Moments {
-  Moments { count: @count, empty: @empty, products: @products.map(product => product.value()) }
+  Moments {
+    count: @count,
+    blank_count: @blank_count,
+    products: @products.map(product => product.value()),
+  }
 }
 
-// Returns the number of participants who don't have 0 over 0. The others add nothing to a ratio, so
-// this is the size that the caution goes by.
-pub fn Moments.active_count(self) -> Int { @count - @empty }
+// Blank participants add nothing to a ratio, so this is the size that the caution goes by.
+pub fn Moments.nonblank_count(self) -> Int { @count - @blank_count }
 
 // Returns the sum of a formula over the participants.
 pub fn Moments.total(self, formula: Formula) -> Wide {

@@ -12,7 +12,7 @@ import ./uncertain { Uncertain }
 pub type Fit { groups: List<GroupFit> }
 
 type GroupFit {
-  active_count: Int,
+  nonblank_count: Int,
   corrected: Wide,
   // The total size of the terms that went into that ratio, which its rounding is in proportion to.
   gross: Wide,
@@ -47,7 +47,7 @@ pub fn Fit.new(samples: [Sample], line: Slope?) -> Fit {
     earlier_excess = wide.sum(excesses, excess => excess)
     gross = group.gross_ratio.add(wide.sum(excesses, excess => excess.mul(coefficient).abs()))
     GroupFit {
-      active_count: group.parts.sum(part => part.moments.active_count()),
+      nonblank_count: group.parts.sum(part => part.moments.nonblank_count()),
       corrected: without_residue(group.ratio.sub(coefficient.mul(earlier_excess)), gross),
       gross,
       earlier_excess,
@@ -96,7 +96,7 @@ pub fn Fit.contrast(self, baseline: Size, other: Size) -> Contrast {
     variance: gap.variance(),
     freedom: :varying(freedom),
     shows_no_noise: shows_no_noise(first_noise) and shows_no_noise(second_noise),
-    caution: Caution(first_noise, first.active_count, second_noise, second.active_count),
+    caution: Caution(first_noise, first.nonblank_count, second_noise, second.nonblank_count),
   }
 }
 

@@ -15,7 +15,7 @@ pub type PairedFit {
   degrees_of_freedom: Wide,
   // The slope's standard error, which is 0 if there's no slope.
   slope_error: Wide,
-  // The groups' participants in those blocks, apart from any who have 0 over 0.
+  // The groups' nonblank participants in those blocks.
   baseline_count: Int,
   other_count: Int,
 }
@@ -71,8 +71,8 @@ pub fn PairedFit.new(used: [Block], baseline: Size, other: Size, line: Slope?) -
     difference,
     degrees_of_freedom,
     slope_error,
-    baseline_count: used.sum(block => block.active_counts[baseline]),
-    other_count: used.sum(block => block.active_counts[other]),
+    baseline_count: used.sum(block => block.nonblank_counts[baseline]),
+    other_count: used.sum(block => block.nonblank_counts[other]),
   }
 }
 

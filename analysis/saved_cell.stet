@@ -2,9 +2,14 @@
 
 part of cell
 
-// Each cross product as (units, exponent), for units * 2^exponent, in the order of pair_position.
-// If any participants have 0 over 0, their number comes last. Older totals never have it.
-pub data SavedCell { products: List<(big.Integer, Int)> }
+// It stands for units * 2^exponent.
+type SavedNumber = (big.Integer, Int)
+
+// The cross products come first, in the order of pair_position, and then whatever `saved_blanks`
+// gives. The list is saved under the name that it had when it held nothing else.
+pub data SavedCell { numbers: List<SavedNumber> }
+
+pub SavedCell is Json, Bytes { numbers as "products" }
 
 // A product of two floats is a multiple of the first power of 2, and is less than the second.
 const lowest_exponent = -2148
@@ -12,7 +17,7 @@ const highest_exponent = 2048
 
 // The first product is 1 * 1 for everybody, so it's the number of participants.
 pub spec fn SavedCell.count(self) -> Int {
-  (units, exponent) = @products.first() else return 0
+  (units, exponent) = @numbers.first() else return 0
   units.value() * big.power(2, exponent) / big.power(2, -exponent)
 }
 
@@ -20,15 +25,14 @@ pub fn Cell.saved(self) -> SavedCell {
   claim result.count() == @count
 
   // The count is written from its own field, so that it doesn't rest on the arithmetic of floats.
-  var others = @products[1..].map(product => product.value())
-  if @empty > 0 { others.push(wide.of_int(@empty)) }
-  SavedCell {
-    products: [saved_count(@count)] + others.map(product => (product.units, product.exponent)),
-  }
+  others = @products[1..].map(product => saved_product(product.value()))
+  SavedCell { numbers: [saved_count(@count)] + others + saved_blanks(@blank_count) }
 }
 
+fn saved_product(take product: Wide) -> SavedNumber { (product.units, product.exponent) }
+
 // The units are odd, as every other product's are.
-fn saved_count(count: Size) -> (big.Integer, Int) {
+fn saved_count(count: Size) -> SavedNumber {
   claim result.1 >= 0 and result.0.value() * big.power(2, result.1) == count
 
   var units: Int = count, exponent = 0
@@ -48,24 +52,34 @@ fn saved_count(count: Size) -> (big.Integer, Int) {
 pub fn SavedCell.restored(self) -> Cell? {
   claim if result is some(cell) { cell.count == @count() }
 
-  if not (pair_count <= @products.size <= pair_count + 1) { return none }
+  if @numbers.size < pair_count { return none }
 
   // This comes first, since arithmetic takes memory in proportion to the exponents.
-  if not @products.all(((_, exponent)) => lowest_exponent <= exponent <= 2 * highest_exponent) {
+  if not @numbers.all(((_, exponent)) => lowest_exponent <= exponent <= 2 * highest_exponent) {
     return none
   }
 
-  products = @products[..pair_count].map(((units, exponent)) => wide.scaled(units, exponent))
-  count = try restored_count(@products[0].0, @products[0].1)
+  products = @numbers[..pair_count].map(((units, exponent)) => wide.scaled(units, exponent))
+  count = try restored_count(@numbers[0].0, @numbers[0].1)
   if count == 0 { return none }
-  var empty: Size = 0
-  if @products.get(pair_count) is some((units, exponent)) {
-    empty = try restored_count(units, exponent)
-  }
-
-  moments = Moments { count, empty, products }
+  blank_count = try restored_blanks(@numbers[pair_count..])
+  moments = Moments { count, blank_count, products }
   if not moments.is_possible() { return none }
-  Cell { count, empty, products: products.map(product => ProductSum.starting_at(product)) }
+  Cell { count, blank_count, products: products.map(product => ProductSum.starting_at(product)) }
+}
+
+// The number of blank participants is only saved if there are any. So other cells are saved as they
+// were before it was counted, and a cell from then is read as having none.
+fn saved_blanks(count: Size) -> List<SavedNumber> {
+  if count == 0 { [] } else { [saved_count(count)] }
+}
+
+fn restored_blanks(saved: [SavedNumber]) -> Size? {
+  match saved {
+    [] => 0
+    [(units, exponent)] => restored_count(units, exponent)
+    else => none
+  }
 }
 
 fn restored_count(units: big.Integer, exponent: Int) -> Size? {
@@ -84,13 +98,13 @@ fn Moments.is_possible(self) -> Bool {
     and @product(:has_earlier, :has_earlier) == @product(:has_earlier, :one)
     and @product(:earlier, :has_earlier) == @product(:earlier, :one)
     and has_no_negative_square(@products, variable_count)
-    and (@empty == 0 or @could_be_active_alone())
+    and (@blank_count == 0 or @could_be_nonblank_alone())
 }
 
-// The participants who don't have 0 over 0 have to account for all of the numerators and
+// The nonblank participants have to account for all of the numerators and
 // denominators. Those variables come just after `one`.
-fn Moments.could_be_active_alone(self) -> Bool {
-  products = [wide.of_int(@active_count())] + @products[1..]
+fn Moments.could_be_nonblank_alone(self) -> Bool {
+  products = [wide.of_int(@nonblank_count())] + @products[1..]
   has_no_negative_square(products, Int(Variable.denominator) + 1)
 }
 

@@ -12,9 +12,9 @@ import ./cell { Moments, Variable }
 pub fn lean_of(group: Moments) -> Wide {
   (numerator, denominator) = (Variable.numerator.alone(), Variable.denominator.alone())
   (top, bottom) = (group.total(numerator), group.total(denominator))
-  if group.active_count() < 2 or bottom.is_zero() { return wide.zero }
+  if group.nonblank_count() < 2 or bottom.is_zero() { return wide.zero }
   residual = numerator.times(bottom).minus(denominator.times(top))
-  count = wide.of_int(group.active_count())
+  count = wide.of_int(group.nonblank_count())
   group.product_total(residual, denominator)
     .mul(count.squared())
     .div(count.sub(wide.one).mul(bottom).mul(bottom.squared()))

@@ -96,19 +96,19 @@ test "a group is named if the correction accounts for its ratios, or lends them 
 
 // Returns shoppers who visit once or nine times, and buy on 10% or 50% of their visits whatever
 // their group. Each block has one of each in a, and b's one shopper is each kind in turn.
-fn keen_and_idle(blocks: Int) -> List<Record> {
+fn keen_and_casual(blocks: Int) -> List<Record> {
   var records = List<Record>()
   for at, stratum in block_names[..blocks] {
-    idle = Record { group: "a", stratum, numerator: 0.1 + 0.001 * F64(at / 2), denominator: 1.0 }
+    casual = Record { group: "a", stratum, numerator: 0.1 + 0.001 * F64(at / 2), denominator: 1.0 }
     keen = Record { group: "a", stratum, numerator: 4.5, denominator: 9.0 }
-    records += [idle, keen, Record { ..if at % 2 == 0 { idle } else { keen }, group: "b" }]
+    records += [casual, keen, Record { ..if at % 2 == 0 { casual } else { keen }, group: "b" }]
   }
 
   records
 }
 
 test "a difference that only comes from unequal numbers in each block gets a caution" {
-  totals = totals_of(keen_and_idle(20), [2, 1])
+  totals = totals_of(keen_and_casual(20), [2, 1])
   result = totals.compare_by_blocks("a", "b")
   expect result.absolute.high < 0.0 and totals.compare("a", "b").absolute.value.is_near(0.0, 1e-15)
   expect result.caution == ["a", "b"] and result.blocks?.may_be_biased == true

@@ -4,7 +4,7 @@
 import random
 import uplift { CompareError, Comparison, Correction, Estimate, LeftOutBlock, Record }
 import ./helpers {
-  block_names, blocked_records, group_names, idle, is_idle, probability_within, totals_of,
+  blanks, block_names, blocked_records, group_names, is_blank, probability_within, totals_of,
 }
 
 fn mean(numbers: [F64]) -> F64 { numbers.sum() / F64(numbers.size) }
@@ -19,8 +19,8 @@ fn Trial.members(self, group: Str, block: Str) -> List<Record> {
 }
 
 // The participants who count toward the caution.
-fn Trial.active(self, group: Str, block: Str) -> List<Record> {
-  @members(group, block).filter(r => not is_idle(r))
+fn Trial.nonblank(self, group: Str, block: Str) -> List<Record> {
+  @members(group, block).filter(r => not is_blank(r))
 }
 
 fn Trial.measurements(self, block: Str) -> List<F64> {
@@ -137,13 +137,13 @@ fn Pair.check_relative(self, relative: Estimate?, reach: F64) {
 
 fn Pair.cautions(self, group: Str, rival: Str) -> Bool {
   (v, w) = (scatter(@ratios(group)), scatter(@ratios(rival)))
-  n = F64(@used().sum(block => @trial.active(group, block).size))
-  m = F64(@used().sum(block => @trial.active(rival, block).size))
+  n = F64(@used().sum(block => @trial.nonblank(group, block).size))
+  m = F64(@used().sum(block => @trial.nonblank(rival, block).size))
   v < tiny or scatter(@gaps()) < tiny or (n < m and v * n / m + w * m / n > 2.0 * (v + w))
 }
 
 fn Pair.size_bias(self, block: Str) -> F64 {
-  (first, second) = (@trial.active(@baseline, block), @trial.active(@other, block))
+  (first, second) = (@trial.nonblank(@baseline, block), @trial.nonblank(@other, block))
   if first.size == second.size { return 0.0 }
   larger = if first.size > second.size { first } else { second }
   ratio = @trial.ratio(larger[0].group, block)
@@ -262,7 +262,7 @@ test "so does one whose ratios follow their denominators, with a caution for bia
         })
       }
 
-      records += idle(group_names[seed % 2], seed % 3, stratum)
+      records += blanks(group_names[seed % 2], seed % 3, stratum)
     }
 
     result = totals_of(records).compare_by_blocks(baseline, other)

@@ -2,10 +2,10 @@
 
 import random { Rng }
 import uplift { CompareError, Estimate, Record }
-import ./helpers { idle, ratios, totals_of, values }
+import ./helpers { blanks, ratios, totals_of, values }
 
 test "one order doesn't give a group's order value an interval" {
-  records = values("a", [50.0, 70.0]) + values("b", [80.0]) + idle("a", 500) + idle("b", 500)
+  records = values("a", [50.0, 70.0]) + values("b", [80.0]) + blanks("a", 500) + blanks("b", 500)
   expect totals_of(records).compare("a", "b") fails CompareError {
     reason: :zero_denominator("b"),
     ..,
@@ -14,7 +14,8 @@ test "one order doesn't give a group's order value an interval" {
 
 test "two orders in each group give the t-test of those orders, however many shoppers had none" {
   // The difference is 30, with a variance of 200 and two degrees of freedom.
-  records = values("a", [50.0, 70.0]) + values("b", [80.0, 100.0]) + idle("a", 500) + idle("b", 500)
+  records =
+    values("a", [50.0, 70.0]) + values("b", [80.0, 100.0]) + blanks("a", 500) + blanks("b", 500)
   found = totals_of(records).compare("a", "b").absolute
   expect found.value == 30.0
   expect found.low.is_near(30.0 - 4.302653 * 200.0.sqrt(), 1e-5)
@@ -28,12 +29,12 @@ fn is_like(found: Estimate, other: Estimate) -> Bool {
 test "participants with nothing to count change neither an interval nor a refusal" (
   first: List<(i8, u8)>,
   second: List<(i8, u8)>,
-  idle_counts: (u8, u8),
+  blank_counts: (u8, u8),
 ) {
-  active = ratios("a", first.map(((top, bottom)) => (F64(top), F64(bottom))))
+  given = ratios("a", first.map(((top, bottom)) => (F64(top), F64(bottom))))
     + ratios("b", second.map(((top, bottom)) => (F64(top), F64(bottom))))
-  padded = totals_of(active + idle("a", idle_counts.0) + idle("b", idle_counts.1))
-  alone = totals_of(active).compare("a", "b") catch _ {
+  padded = totals_of(given + blanks("a", blank_counts.0) + blanks("b", blank_counts.1))
+  alone = totals_of(given).compare("a", "b") catch _ {
     expect padded.compare("a", "b") fails CompareError { .. }
     return
   }

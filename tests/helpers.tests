@@ -88,12 +88,12 @@ pub fn ratios(group: Str, pairs: [(F64, F64)]) -> List<Record> {
   pairs.map(((numerator, denominator)) => Record { group, numerator, denominator })
 }
 
-// Returns records of 0 over 0, as for shoppers with no orders.
-pub fn idle(group: Str, count: Int, stratum: Str = "") -> List<Record> {
+// Returns blank records, which have 0 over 0, as for shoppers with no orders.
+pub fn blanks(group: Str, count: Int, stratum: Str = "") -> List<Record> {
   List.filled(count, Record { group, stratum, numerator: 0.0, denominator: 0.0 })
 }
 
-pub fn is_idle(record: Record) -> Bool { record.numerator == 0.0 and record.denominator == 0.0 }
+pub fn is_blank(record: Record) -> Bool { record.numerator == 0.0 and record.denominator == 0.0 }
 
 // Returns a record for each earlier measurement and numerator.
 pub fn measured(group: Str, pairs: [(F64, F64)], stratum: Str = "") -> List<Record> {
@@ -106,7 +106,7 @@ pub fn sparse_records(seed: Int) -> List<Record> {
   var rng = random.new(seed), records = List<Record>()
   missing = [0.0, 0.0, 0.3][rng.below(3)]
   varying = [0.0, 0.15, 0.15, 1.0][rng.below(4)]
-  idle = [0.0, 0.0, 0.4][rng.below(3)]
+  zero_denominators = [0.0, 0.0, 0.4][rng.below(3)]
   for stratum in ["w", "x", "y", "z"][rng.below(4)..] {
     (least, most) = [(0, 2), (1, 3), (2, 3), (2, 3), (2, 7)][rng.below(5)]
     for group in group_names {
@@ -114,7 +114,7 @@ pub fn sparse_records(seed: Int) -> List<Record> {
       spread = if rng.chance(varying) { 4 } else { 1 }
       for _ in 0..rng.between(least, most) {
         earlier: F64? = if rng.chance(missing) { none } else { F64(usual + rng.below(spread)) }
-        denominator = if rng.chance(idle) { 0.0 } else { F64(rng.between(1, 4)) }
+        denominator = if rng.chance(zero_denominators) { 0.0 } else { F64(rng.between(1, 4)) }
         numerator = denominator * (5.0 + (earlier else 1.0)) + rng.normal()
         records.push(Record { group, stratum, numerator, denominator, earlier })
       }
@@ -182,7 +182,7 @@ pub fn probability_within(t: F64, degrees: F64) -> F64 {
 }
 
 // Returns an untidy trial of the first few groups, in up to 12 blocks. Plots are lost, repeated or
-// idle, and earlier measurements are small whole numbers that are often missing or the same.
+// of no area, and earlier measurements are small whole numbers that are often missing or the same.
 pub fn blocked_records(groups: Int, seed: Int) -> List<Record> {
   var rng = random.new(seed), records = List<Record>()
   lost = [0.0, 0.1, 0.3][rng.below(3)]

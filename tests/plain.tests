@@ -4,7 +4,7 @@
 
 import random
 import uplift { Comparison, Estimate, Record }
-import ./helpers { group_names, is_idle, probability_within, sparse_records, totals_of }
+import ./helpers { group_names, is_blank, probability_within, sparse_records, totals_of }
 
 const stratum_names: List<Text> = ["north", "south", "west"]
 
@@ -205,8 +205,8 @@ fn PlainFit.own_variance(self, records: [Record], group: Str) -> F64 {
 // Any noise in these tests is about 1, so a variance that's tiny is the rounding of 0.
 fn PlainFit.cautioned(self, records: [Record], baseline: Str, other: Str) -> List<Str> {
   (v, w) = (@own_variance(records, baseline), @own_variance(records, other))
-  n = F64(records.count(r => r.group == baseline and not is_idle(r)))
-  m = F64(records.count(r => r.group == other and not is_idle(r)))
+  n = F64(records.count(r => r.group == baseline and not is_blank(r)))
+  m = F64(records.count(r => r.group == other and not is_blank(r)))
   var names = List<Str>()
   if v < 1e-24 { names.push(baseline) }
   if w < 1e-24 { names.push(other) }

@@ -1,5 +1,5 @@
 import uplift { Record }
-import ./helpers { bought, filled, idle, measured, plots, rounded, totals_of, values }
+import ./helpers { blanks, bought, filled, measured, plots, rounded, totals_of, values }
 
 test "a warning comes first in the text" {
   result = filled([1, 1], [300, 150]).compare("a", "b", confidence: 0.9)
@@ -196,7 +196,7 @@ test "the text of a failure says what's wrong with a group" {
     ("x", `the plan has no group named "x"`),
   )
 
-  totals = totals_of(values("a", [1.0, 2.0]) + values("b", [1.0]) + idle("b", 1))
+  totals = totals_of(values("a", [1.0, 2.0]) + values("b", [1.0]) + blanks("b", 1))
   text = "{totals.compare("a", other)}" catch error { "{error}" }
   expect text == expected
 }

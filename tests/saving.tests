@@ -2,7 +2,7 @@ import bytes
 import codec
 import json
 import uplift { Record, Totals, max_participants }
-import ./helpers { idle, measured, planned, reloaded, rounded, totals_of }
+import ./helpers { blanks, measured, planned, reloaded, rounded, totals_of }
 
 const saved_cell = `{"products":[["1",1],["5",-1],["17",-2],["1",1],["5",-1],["1",1],["1",2],`
   + `["13",-1],["1",2],["5",1],["1",1],["5",-1],["1",1],["1",2],["1",1]]}`
@@ -26,24 +26,24 @@ test "so does the form in bytes" {
 }
 
 // Returns a pair of participants in one cell, and two more who have 0 over 0.
-fn half_idle() -> Totals {
-  totals_of(measured("a", [(1.0, 0.5), (3.0, 2.0)], "north") + idle("a", 2, "north"))
+fn half_blank() -> Totals {
+  totals_of(measured("a", [(1.0, 0.5), (3.0, 2.0)], "north") + blanks("a", 2, "north"))
 }
 
 // Returns the form that those had before the number with 0 over 0 was saved, and any more sums.
-fn saved_half_idle(more: Str = "") -> Text {
+fn saved_half_blank(more: Str = "") -> Text {
   saved_totals.replace(`[["1",1]`, `[["1",2]`).replace("]]}", "]" + more + "]}")
 }
 
 test "the number of participants with 0 over 0 is saved last" {
-  back = reloaded(half_idle(), as_json: each(true, false))
-  expect json.encode(back) == saved_half_idle(`,["1",1]`)
+  back = reloaded(half_blank(), as_json: each(true, false))
+  expect json.encode(back) == saved_half_blank(`,["1",1]`)
 }
 
 test "totals from before that number was saved still open and merge" {
-  var totals = json.decode<Totals>(saved_half_idle())
-  expect json.encode(totals) == saved_half_idle()
-  totals.merge(half_idle())
+  var totals = json.decode<Totals>(saved_half_blank())
+  expect json.encode(totals) == saved_half_blank()
+  totals.merge(half_blank())
   expect totals.participants("a") == 8 and json.encode(totals).contains(`,["1",1]]}`)
 }
 
@@ -63,7 +63,7 @@ test "in totals from before 0 over 0 was counted, every participant counts towar
 
 test "it's refused if it's negative, a fraction or repeated, or leaves too few for the sums" {
   more = each(`,["-1",0]`, `,["1",-1]`, `,["1",1],["1",1]`, `,["3",0]`, `,["1",2]`, `,["5",0]`)
-  expect json.decode<Totals>(saved_half_idle(more)) fails json.Error { .. }
+  expect json.decode<Totals>(saved_half_blank(more)) fails json.Error { .. }
 }
 
 test "a count needn't be written with odd units" {

@@ -1,9 +1,9 @@
-// Participants with 0 over 0 don't count toward a group's size in the caution.
+// Blank participants, who have 0 over 0, don't count toward a group's size in the caution.
 
 import random { Rng }
 import uplift { Record }
 import ./helpers {
-  block_names, group_names, idle, ratios, reloaded, rounded, scattered, totals_of, values,
+  blanks, block_names, group_names, ratios, reloaded, rounded, scattered, totals_of, values,
 }
 
 fn two_against_eight() -> List<Record> {
@@ -11,7 +11,7 @@ fn two_against_eight() -> List<Record> {
 }
 
 test "shoppers with no orders don't clear the caution on two orders against eight" {
-  result = totals_of(two_against_eight() + idle("b", 6)).compare("a", "b")
+  result = totals_of(two_against_eight() + blanks("b", 6)).compare("a", "b")
   expect rounded(result.absolute) == "-23 -41.597 -4.4028"
   expect result.baseline.participants == 8 and result.other.participants == 8
   expect result.caution == ["b"]
@@ -19,7 +19,7 @@ test "shoppers with no orders don't clear the caution on two orders against eigh
 
 test "nor do they if they're saved and merged in" {
   var totals = totals_of(two_against_eight())
-  totals.merge(reloaded(totals_of(idle("b", 6)), as_json: each(true, false)))
+  totals.merge(reloaded(totals_of(blanks("b", 6)), as_json: each(true, false)))
   expect totals.compare("a", "b").caution == ["b"]
 }
 
@@ -29,13 +29,13 @@ test "a participant counts unless both numbers are 0" {
 }
 
 test "shoppers with no orders don't start a caution on two orders against two" {
-  records = values("a", [5.0, 70.0]) + idle("a", 6) + values("b", [6.0, 8.0])
+  records = values("a", [5.0, 70.0]) + blanks("a", 6) + values("b", [6.0, 8.0])
   expect totals_of(records, [4, 1]).compare("a", "b").caution.is_empty()
 }
 
 // Returns a group's participants in one stratum. Their ratios have this much noise, and rise by
 // `pull` for each unit of the denominator.
-fn active(
+fn nonblank(
   group: Str,
   stratum: Str,
   count: Int,
@@ -58,15 +58,15 @@ fn drawn_noise(edit rng: Rng) -> F64 {
 test "in one stratum with no correction, records of 0/0 neither clear a caution nor start one" {
   var cautions = 0
   for seed in 0..500 {
-    var rng = random.new(seed), records = List<Record>(), empty = List<Record>()
+    var rng = random.new(seed), records = List<Record>(), padding = List<Record>()
     for group in group_names {
       count = [2, 3, 8, 30][rng.below(4)]
-      records += active(group, "", count, drawn_noise(edit rng), 0.0, edit rng)
-      empty += idle(group, [0, 1, 6, 100][rng.below(4)])
+      records += nonblank(group, "", count, drawn_noise(edit rng), 0.0, edit rng)
+      padding += blanks(group, [0, 1, 6, 100][rng.below(4)])
     }
 
     alone = totals_of(records, [1, 1, 1]).compare("a", "b")
-    expect scattered(records + empty, seed).compare("a", "b").caution == alone.caution
+    expect scattered(records + padding, seed).compare("a", "b").caution == alone.caution
     if not alone.caution.is_empty() { cautions += 1 }
   }
 
@@ -83,7 +83,7 @@ test "where far fewer of one group order, at most about 5 results in 100 miss wi
         records += if rng.chance(rate) {
           values(group, [(1.5 * rng.normal()).exp()])
         } else {
-          idle(group, 1)
+          blanks(group, 1)
         }
       }
     }
@@ -100,7 +100,7 @@ test "by blocks, lost plots don't clear the caution for unequal numbers" {
   var records = List<Record>()
   for at, stratum in block_names[..10] {
     (keen, only) = if at < 5 { (6.0, (1.0, 5.0)) } else { (7.0, (6.0, 15.0)) }
-    block = ratios("a", [(1.0, 5.0), (keen, 15.0)]) + ratios("b", [only]) + idle("b", 1)
+    block = ratios("a", [(1.0, 5.0), (keen, 15.0)]) + ratios("b", [only]) + blanks("b", 1)
     records += block.map(record => Record { ..record, stratum })
   }
 
@@ -115,7 +115,7 @@ test "nor do they clear the one on a smaller group" {
   for at, (first, second) in [(12.0, 5.0), (-8.0, 2.0), (2.0, -1.0), (2.0, -2.0)] {
     block = block_names[at]
     records += values("a", [first, first, first], block) + values("b", [second], block)
-    records += idle("b", 2, block)
+    records += blanks("b", 2, block)
   }
 
   result = totals_of(records).compare_by_blocks("a", "b")
@@ -126,21 +126,21 @@ test "by blocks with no correction, records of 0/0 neither clear a caution nor s
   set_time_limit(120s)
   var quiet = 0, biased = 0
   for seed in 0..400 {
-    var rng = random.new(seed), records = List<Record>(), empty = List<Record>()
+    var rng = random.new(seed), records = List<Record>(), padding = List<Record>()
     (blocks, pull) = (rng.between(3, 20), [0.0, 0.3, 1.0][rng.below(3)])
     for group in group_names {
       (most, noise) = ([1, 2, 8][rng.below(3)], drawn_noise(edit rng))
-      most_idle = [0, 1, 20][rng.below(3)]
+      most_blanks = [0, 1, 20][rng.below(3)]
       for at, block in block_names[..blocks + 1] {
         // The last block has nothing but records of 0/0.
         count = if at < blocks { rng.between((most + 1) / 2, most) } else { 0 }
-        records += active(group, block, count, noise, pull, edit rng)
-        empty += idle(group, rng.between(0, most_idle), block)
+        records += nonblank(group, block, count, noise, pull, edit rng)
+        padding += blanks(group, rng.between(0, most_blanks), block)
       }
     }
 
     alone = totals_of(records, [1, 1, 1]).compare_by_blocks("a", "b")
-    padded = scattered(records + empty, seed).compare_by_blocks("a", "b")
+    padded = scattered(records + padding, seed).compare_by_blocks("a", "b")
     expect padded.caution == alone.caution and padded.absolute == alone.absolute
     expect padded.blocks?.may_be_biased == alone.blocks?.may_be_biased
     if alone.blocks?.may_be_biased == true {
