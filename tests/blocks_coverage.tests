@@ -73,9 +73,9 @@ test "95% intervals hold a yield's gain 95% of the time, with lost plots and the
   expect found.held_relative.is_near(rate, tolerance)
 }
 
-type Outcome = rare | nearly_certain | skewed | skewed_on_uneven_soil | order_values
+type Distribution = rare | nearly_certain | skewed | skewed_on_uneven_soil | order_values
 
-fn Outcome.draw(self, soil: F64, edit rng: Rng) -> (F64, F64, F64?) {
+fn Distribution.draw(self, soil: F64, edit rng: Rng) -> (F64, F64, F64?) {
   match self {
     :rare => (if rng.chance(0.02) { 1.0 } else { 0.0 }, 1.0, none)
     :nearly_certain => (if rng.chance(0.9) { 1.0 } else { 0.0 }, 1.0, none)
@@ -91,8 +91,8 @@ fn Outcome.draw(self, soil: F64, edit rng: Rng) -> (F64, F64, F64?) {
 test "with rare or skewed data, at most about 5 results in 100 miss with no caution" {
   set_time_limit(120s)
   sizes: List<u32> = each([1, 1], [3, 1], [1, 19])
-  outcome = each(Outcome.all)
-  found = Design { blocks: 10, sizes }.rates((soil, edit rng) => outcome.draw(soil, edit rng))
+  distribution = each(Distribution.all)
+  found = Design { blocks: 10, sizes }.rates((soil, edit rng) => distribution.draw(soil, edit rng))
   expect found.missed_silently <= 0.07
 }
 

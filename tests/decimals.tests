@@ -1,11 +1,12 @@
 // The rounding in a decimal never passes for noise, or for an earlier measurement that varies.
 
 import random
-import uplift { Comparison, Correction, Record }
+import uplift { Correction, Record }
 import ./helpers {
   blocked_records, in_unit, measured, plots, ratios, rounded, sparse_records, totals_of, units,
   values,
 }
+import ./methods { Method }
 
 test "by blocks, the correction is skipped if the gap in the earlier measurement is always 1.0" {
   records = plots("a", [6.0, 8.0, 10.0, 7.0, 9.0], [5.2, 8.2, 9.2, 7.2, 8.2])
@@ -50,30 +51,25 @@ test "real variation in huge earlier measurements is still corrected for" {
   expect rounded(result.absolute) == "0.57692 0.15884 0.995" and result.caution.is_empty()
 }
 
-fn compared(records: [Record], is_by_blocks: Bool) -> Comparison {
-  totals = totals_of(records, [1, 1, 1])
-  if is_by_blocks { totals.compare_by_blocks("a", "b") } else { totals.compare("a", "b") }
-}
-
 fn kind_of(correction: Correction) -> Correction {
   if correction is :applied(_) { :applied(0.0) } else { correction }
 }
 
 test "the earlier measurement's unit and origin change neither the skip nor the difference" {
   set_time_limit(120s)
-  is_by_blocks = each(false, true)
+  method = each(Method.all)
   var kinds = List<Correction>()
   for seed in 0..1000 {
     var rng = random.new(seed)
-    records = if is_by_blocks { blocked_records(3, seed) } else { sparse_records(seed) }
-    whole = compared(records, is_by_blocks) catch _ { continue }
+    records = if method is :by_blocks { blocked_records(3, seed) } else { sparse_records(seed) }
+    whole = method.compare(totals_of(records, [1, 1, 1])) catch _ { continue }
     (origin, unit) = ([-1.0, 2.0, 52.0, 1e4][rng.below(4)], units[rng.below(4)])
     converted = records.map(r => Record {
       ..r,
       earlier: r.earlier.map(x => in_unit(origin + x, unit, edit rng)),
     })
 
-    result = compared(converted, is_by_blocks)
+    result = method.compare(totals_of(converted, [1, 1, 1]))
     expect kind_of(result.correction) == kind_of(whole.correction)
     expect result.blocks == whole.blocks
     expect result.absolute.value.is_near(whole.absolute.value, 1e-6 * whole.standard_error)

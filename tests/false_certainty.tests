@@ -116,9 +116,15 @@ test "by blocks, whatever shows no noise is named, in whole numbers or in decima
   expect totals_of(in_decimals(records, seed)).compare_by_blocks("a", "b").caution == named
 }
 
-type Outcome = rare | nearly_certain | skewed | skewed_and_measured | rare_stratum | order_values
+type Distribution =
+  | rare
+  | nearly_certain
+  | skewed
+  | skewed_and_measured
+  | rare_stratum
+  | order_values
 
-fn Outcome.participant(self, group: Str, edit rng: Rng) -> Record {
+fn Distribution.participant(self, group: Str, edit rng: Rng) -> Record {
   match self {
     :rare => Record { group, numerator: if rng.chance(0.02) { 1.0 } else { 0.0 } }
     :nearly_certain => Record { group, numerator: if rng.chance(0.9) { 1.0 } else { 0.0 } }
@@ -143,12 +149,12 @@ const runs = 1000
 
 test "with rare or skewed data, at most about 5 results in 100 miss with no caution" {
   set_time_limit(120s)
-  (outcome, (first, second)) = (each(Outcome.all), each((380, 20), (5, 200), (150, 50)))
+  (distribution, (first, second)) = (each(Distribution.all), each((380, 20), (5, 200), (150, 50)))
   var rng = random.new(2027), silent_misses = 0
   for _ in 0..runs {
     records = List.filled_by(
       first + second,
-      at => outcome.participant(if at < first { "a" } else { "b" }, edit rng),
+      at => distribution.participant(if at < first { "a" } else { "b" }, edit rng),
     )
     result = totals_of(records, [u32(first), u32(second)]).compare("a", "b")
     holds = result.absolute.low <= 0.0 <= result.absolute.high

@@ -222,7 +222,7 @@ pub fn scattered(take records: List<Record>, seed: Int) -> Totals {
   shards[0]
 }
 
-pub fn is_sound(estimate: Estimate) -> Bool {
+fn is_sound(estimate: Estimate) -> Bool {
   estimate.low.is_finite()
     and estimate.high.is_finite()
     and estimate.low <= estimate.value <= estimate.high

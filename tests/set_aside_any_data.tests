@@ -4,22 +4,13 @@ import json
 import random { Rng }
 import uplift { CompareError, Comparison, GroupResult, Record, SetAsideStratum, Totals }
 import ./helpers { blocked_records, check_soundness, scattered, sparse_records, totals_of }
-
-type Method = usual | by_blocks
-type Outcome = compared(Comparison) | refused(CompareError)
+import ./methods { Method, Outcome, outcome_of }
 
 // At this false alarm rate, many of the drawn splits get a warning.
 const rate = 0.5
 
-fn Method.outcome(self, totals: Totals, set_aside: [Text]) -> Outcome {
-  {
-    match self {
-      :usual => Outcome.compared(totals.compare("c", "a", 0.9, rate, set_aside))
-      :by_blocks => Outcome.compared(totals.compare_by_blocks("c", "a", 0.9, rate, set_aside))
-    }
-  } catch error {
-    Outcome.refused(error)
-  }
+fn outcome(method: Method, totals: Totals, set_aside: [Text]) -> Outcome {
+  outcome_of(() => method.compare(totals, "c", "a", 0.9, rate, set_aside))
 }
 
 data Trial { records: List<Record>, set_aside: List<Text> }
@@ -47,7 +38,7 @@ fn Trial.with_whole_count(self, group: GroupResult) -> GroupResult {
 fn Trial.plain_outcome(self, method: Method) -> Outcome {
   others = @records.filter(r => not @set_aside.has(r.stratum))
   warning = @totals().split_warning(rate)
-  match method.outcome(totals_of(others, [1, 1, 1]), []) {
+  match outcome(method, totals_of(others, [1, 1, 1]), []) {
     :refused(error) => :refused(CompareError { reason: error.reason, warning })
     :compared(alone) => :compared(Comparison {
       ..alone,
@@ -69,9 +60,9 @@ test "the answer is that of the other records by themselves, to the last bit, wh
   var results = List<Comparison>(), refusals = 0
   for seed in 0..400 {
     trial = drawn_trial(seed)
-    found = method.outcome(trial.totals(), trial.set_aside)
+    found = outcome(method, trial.totals(), trial.set_aside)
     expect found == trial.plain_outcome(method)
-    expect found == method.outcome(scattered(trial.records, seed), trial.set_aside.reversed())
+    expect found == outcome(method, scattered(trial.records, seed), trial.set_aside.reversed())
     if found is :compared(result) {
       check_soundness(result)
       results.push(result)
@@ -103,15 +94,15 @@ test "no number in a stratum that's set aside moves anything" (method: Method, s
     Record { ..record, numerator: extreme(edit rng), denominator: extreme(edit rng), earlier }
   })
 
-  expect method.outcome(totals_of(spoiled, [1, 1, 1]), trial.set_aside)
-    == method.outcome(trial.totals(), trial.set_aside)
+  expect outcome(method, totals_of(spoiled, [1, 1, 1]), trial.set_aside)
+    == outcome(method, trial.totals(), trial.set_aside)
 }
 
 test "a later comparison, merge or save is as it would have been" (method: Method, seed: Int) {
   trial = drawn_trial(seed)
   var totals = trial.totals(), untouched = trial.totals()
-  _ = method.outcome(totals, trial.set_aside)
-  expect method.outcome(totals, []) == method.outcome(untouched, [])
+  _ = outcome(method, totals, trial.set_aside)
+  expect outcome(method, totals, []) == outcome(method, untouched, [])
 
   totals.merge(trial.totals())
   untouched.merge(trial.totals())
@@ -120,7 +111,7 @@ test "a later comparison, merge or save is as it would have been" (method: Metho
 
 test "by blocks, each participant is in a used block or in just one of the two lists" {
   trial = drawn_trial(each(0..100))
-  :compared(result) = Method.by_blocks.outcome(trial.totals(), trial.set_aside) else return
+  :compared(result) = outcome(:by_blocks, trial.totals(), trial.set_aside) else return
   blocks = result.blocks else panic("it's by blocks")
 
   // The answer moves if and only if the participant who changed is in a used block.
@@ -128,7 +119,7 @@ test "by blocks, each participant is in a used block or in just one of the two l
     if record.group == "b" { continue }
     var changed = copy trial
     changed.records[at].numerator += 1.0
-    is_used = Method.by_blocks.outcome(changed.totals(), trial.set_aside) is :compared(moved)
+    is_used = outcome(:by_blocks, changed.totals(), trial.set_aside) is :compared(moved)
       and moved.uncorrected != result.uncorrected
     listings = blocks.left_out.count(block => block.name == record.stratum)
       + result.set_aside.count(stratum => stratum.name == record.stratum)
