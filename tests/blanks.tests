@@ -5,6 +5,7 @@ import uplift { Record }
 import ./helpers {
   blanks, block_names, group_names, ratios, reloaded, rounded, scattered, totals_of, values,
 }
+import ./rates { Tally }
 
 fn two_against_eight() -> List<Record> {
   values("a", [5.0, 10.0, 15.0, 20.0, 30.0, 40.0, 50.0, 70.0]) + values("b", [6.0, 8.0])
@@ -75,7 +76,7 @@ test "in one stratum with no correction, records of 0/0 neither clear a caution 
 
 test "where far fewer of one group order, at most about 5 results in 100 miss with no caution" {
   set_time_limit(120s)
-  var rng = random.new(2027), silent_misses = 0
+  var rng = random.new(2027), tally = Tally()
   for _ in 0..1000 {
     var records = List<Record>()
     for (group, rate) in [("a", 0.5), ("b", 0.05)] {
@@ -88,12 +89,10 @@ test "where far fewer of one group order, at most about 5 results in 100 miss wi
       }
     }
 
-    result = totals_of(records).compare("a", "b")
-    holds = result.absolute.low <= 0.0 <= result.absolute.high
-    if not holds and result.caution.is_empty() { silent_misses += 1 }
+    tally.add(totals_of(records).compare("a", "b"))
   }
 
-  expect silent_misses <= 50
+  expect tally.rates().missed_silently <= 0.05
 }
 
 test "by blocks, lost plots don't clear the caution for unequal numbers" {

@@ -1,24 +1,21 @@
 // Runs many blocked trials whose true answer is known, and counts how often the intervals hold it.
 
 import random { Rng }
-import uplift { CompareError, Comparison, Estimate, Record }
+import uplift { CompareError, Record }
 import ./helpers { block_names, group_names, planned }
-
-// Fractions of the trials that could be compared. The second is of those with a relative interval.
-data Rates { held: F64, held_relative: F64, cautioned: F64, missed_silently: F64 }
+import ./rates { Rates, Tally }
 
 // Over this many runs, a rate of 0.95 is measured with a standard error of 0.005.
 const runs = 2000
-
-fn holds(estimate: Estimate, truth: F64) -> Bool { estimate.low <= truth <= estimate.high }
 
 // `sizes` has each group's participants in a block, and `lost` is each one's chance of being lost.
 // Group b's numerators are raised by the fraction `lift`, and `level` is the true ratio without it.
 data Design { blocks: Int, sizes: List<u32>, lost: F64 = 0.0, lift: F64 = 0.0, level: F64 = 0.0 }
 
 // `draw` is given the block's soil, and returns a numerator, denominator and earlier measurement.
+// The rates are of the trials that could be compared.
 fn Design.rates(self, draw: fn(F64, edit Rng) -> (F64, F64, F64?)) -> Rates {
-  var rng = random.new(2027), results = List<Comparison>()
+  var rng = random.new(2027), tally = Tally()
   for _ in 0..runs {
     var totals = planned(@sizes)
     for stratum in block_names[..@blocks] {
@@ -33,21 +30,14 @@ fn Design.rates(self, draw: fn(F64, edit Rng) -> (F64, F64, F64?)) -> Rates {
       }
     }
 
-    results.push(
-      totals.compare_by_blocks("a", "b") catch CompareError { reason: :too_few_blocks, .. } {
-        continue
-      }
-    )
+    result = totals.compare_by_blocks("a", "b") catch CompareError { reason: :too_few_blocks, .. } {
+      continue
+    }
+
+    tally.add(result, absolute: @lift * @level, relative: @lift)
   }
 
-  misses = results.filter(result => not holds(result.absolute, @lift * @level))
-  relatives = results.filter_map(result => result.relative)
-  Rates {
-    held: 1.0 - F64(misses.size) / F64(results.size),
-    held_relative: F64(relatives.count(found => holds(found, @lift))) / F64(relatives.size),
-    cautioned: F64(results.count(result => not result.caution.is_empty())) / F64(results.size),
-    missed_silently: F64(misses.count(result => result.caution.is_empty())) / F64(results.size),
-  }
+  tally.rates()
 }
 
 test "95% intervals hold a yield's gain 95% of the time, with lost plots and the correction" {
@@ -70,7 +60,7 @@ test "95% intervals hold a yield's gain 95% of the time, with lost plots and the
   // that is judged by the one degree of freedom that three corrected blocks leave, as README.md
   // says.
   (rate, tolerance) = if blocks == 3 and is_measured { (0.99, 0.005) } else { (0.95, 0.02) }
-  expect found.held_relative.is_near(rate, tolerance)
+  expect found.held_if_given().is_near(rate, tolerance)
 }
 
 type Distribution = rare | nearly_certain | skewed | skewed_on_uneven_soil | order_values

@@ -1,24 +1,23 @@
 // Runs many experiments whose true answer is known, and counts how often the intervals hold it.
 
 import random { Rng }
-import uplift { Estimate, Record }
+import uplift { Record }
 import ./helpers { planned }
+import ./rates { Rates, Tally }
 
 // What a participant's numerator would be in each group.
 data Person { stratum: Text, earlier: F64?, denominator: F64, in_a: F64, in_b: F64 }
 
-data Score { absolute: F64, relative: F64, mean_removed: F64, really_removed: F64 }
+data Score { rates: Rates, mean_removed: F64, really_removed: F64 }
 
 // Over this many runs, a rate of 0.95 is measured with a standard error of 0.007.
 const runs = 1000
-
-fn holds(estimate: Estimate, truth: F64) -> Bool { estimate.low <= truth <= estimate.high }
 
 // Each run draws new people, and sends each to a group at random. The truth is what would have
 // happened if all of them had been in b, against all of them in a.
 fn score(size: Int, weights: [u32], draw: fn(edit Rng) -> Person) -> Score {
   var rng = random.new(2027)
-  var absolute = 0, relative = 0, removed = 0.0, error_before = 0.0, error_after = 0.0
+  var tally = Tally(), removed = 0.0, error_before = 0.0, error_after = 0.0
   for _ in 0..runs {
     people = List.filled_by(size, _ => draw(edit rng))
     var groups =
@@ -38,19 +37,14 @@ fn score(size: Int, weights: [u32], draw: fn(edit Rng) -> Person) -> Score {
     gain = people.sum(person => person.in_b - person.in_a)
     truth = gain / people.sum(person => person.denominator)
     result = totals.compare("a", "b")
-    if holds(result.absolute, truth) { absolute += 1 }
-    if result.relative is some(found) and holds(found, gain / people.sum(person => person.in_a)) {
-      relative += 1
-    }
-
+    tally.add(result, truth, relative: gain / people.sum(person => person.in_a))
     removed += result.noise_removed else panic("these people are noisy")
     error_before += (result.uncorrected.value - truth).powi(2)
     error_after += (result.absolute.value - truth).powi(2)
   }
 
   Score {
-    absolute: F64(absolute) / F64(runs),
-    relative: F64(relative) / F64(runs),
+    rates: tally.rates(),
     mean_removed: removed / F64(runs),
     really_removed: 1.0 - error_after / error_before,
   }
@@ -89,18 +83,18 @@ test "95% intervals hold purchases per visit 95% of the time, and the noise is r
   set_time_limit(120s)
   weights: List<u32> = each([1, 1], [4, 1])
   found = score(400, weights, shopper)
-  expect found.absolute.is_near(0.95, 0.02) and found.relative.is_near(0.95, 0.02)
+  expect found.rates.held.is_near(0.95, 0.02) and found.rates.held_relative.is_near(0.95, 0.02)
   expect found.mean_removed > 0.3 and found.mean_removed.is_near(found.really_removed, 0.06)
 }
 
 test "they hold as often with only six plots for each fertilizer" {
   set_time_limit(120s)
   found = score(12, [1, 1], plot)
-  expect found.absolute.is_near(0.95, 0.02) and found.relative.is_near(0.95, 0.02)
+  expect found.rates.held.is_near(0.95, 0.02) and found.rates.held_relative.is_near(0.95, 0.02)
 }
 
 test "they hold as often with an uneven split of many thin strata" {
   set_time_limit(120s)
   found = score(400, [9, 1], villager)
-  expect found.absolute.is_near(0.95, 0.02) and found.relative.is_near(0.95, 0.02)
+  expect found.rates.held.is_near(0.95, 0.02) and found.rates.held_relative.is_near(0.95, 0.02)
 }

@@ -3,6 +3,7 @@
 import random { Rng }
 import uplift { CompareError, Estimate, Record }
 import ./helpers { blanks, ratios, totals_of, values }
+import ./rates { Tally }
 
 test "one order doesn't give a group's order value an interval" {
   records = values("a", [50.0, 70.0]) + values("b", [80.0]) + blanks("a", 500) + blanks("b", 500)
@@ -62,7 +63,7 @@ test "95% intervals hold the truth 95% of the time when a few have most of the d
   set_time_limit(120s)
   trial = each(Trial.all)
   (strata, is_measured) = each((1, false), (2, true))
-  var rng = random.new(2027), answered = 0, held = 0
+  var rng = random.new(2027), tally = Tally()
   for _ in 0..2000 {
     records = List.filled_by(2 * trial.group_size, at => {
       (level, habit) = (rng.below(strata), rng.normal())
@@ -76,11 +77,9 @@ test "95% intervals hold the truth 95% of the time when a few have most of the d
       }
     })
 
-    found = totals_of(records).compare("a", "b").absolute catch _ { continue }
-    answered += 1
-    if found.low <= 0.0 <= found.high { held += 1 }
+    tally.add(totals_of(records).compare("a", "b") catch _ { continue })
   }
 
-  expect answered > 1700
-  expect (F64(held) / F64(answered)).is_near(0.95, 0.02)
+  expect tally.results > 1700.0
+  expect tally.rates().held.is_near(0.95, 0.02)
 }

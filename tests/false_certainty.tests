@@ -4,6 +4,7 @@
 import random { Rng }
 import uplift { Record }
 import ./helpers { block_names, group_names, in_decimals, totals_of }
+import ./rates { Tally }
 
 const strata: List<Text> = ["x", "y", "z"]
 
@@ -150,16 +151,14 @@ const runs = 1000
 test "with rare or skewed data, at most about 5 results in 100 miss with no caution" {
   set_time_limit(120s)
   (distribution, (first, second)) = (each(Distribution.all), each((380, 20), (5, 200), (150, 50)))
-  var rng = random.new(2027), silent_misses = 0
+  var rng = random.new(2027), tally = Tally()
   for _ in 0..runs {
     records = List.filled_by(
       first + second,
       at => distribution.participant(if at < first { "a" } else { "b" }, edit rng),
     )
-    result = totals_of(records, [u32(first), u32(second)]).compare("a", "b")
-    holds = result.absolute.low <= 0.0 <= result.absolute.high
-    if not holds and result.caution.is_empty() { silent_misses += 1 }
+    tally.add(totals_of(records, [u32(first), u32(second)]).compare("a", "b"))
   }
 
-  expect F64(silent_misses) / F64(runs) <= 0.07
+  expect tally.rates().missed_silently <= 0.07
 }

@@ -3,25 +3,14 @@
 // changes, even for the better, change it there.
 
 import random { Rng }
-import uplift { Comparison, Estimate, Record, Totals }
+import uplift { Estimate, Record, Totals }
 import ./helpers { planned, totals_of, values }
+import ./rates { Rates, Tally, holds }
 
-fn holds_zero(estimate: Estimate) -> Bool { estimate.low <= 0.0 <= estimate.high }
-
-// The fractions of all results that hold the truth, that have a caution, and that do neither.
-data Rates { held: F64 = 0.0, cautioned: F64 = 0.0, missed_silently: F64 = 0.0 }
-
-fn Rates.count(edit self, result: Comparison, chance: F64) {
-  (holds, has_caution) = (holds_zero(result.absolute), not result.caution.is_empty())
-  if holds { @held += chance }
-  if has_caution { @cautioned += chance }
-  if not holds and not has_caution { @missed_silently += chance }
-}
-
-fn Rates.is_near(self, held: F64, cautioned: F64, missed_silently: F64, tolerance: F64) -> Bool {
-  @held.is_near(held, tolerance)
-    and @cautioned.is_near(cautioned, tolerance)
-    and @missed_silently.is_near(missed_silently, tolerance)
+fn is_near(found: Rates, held: F64, cautioned: F64, missed_silently: F64, tolerance: F64) -> Bool {
+  found.held.is_near(held, tolerance)
+    and found.cautioned.is_near(cautioned, tolerance)
+    and found.missed_silently.is_near(missed_silently, tolerance)
 }
 
 // Returns totals with this many copies of one participant.
@@ -43,7 +32,7 @@ fn shoppers(group: Str, size: Int, buyers: Int) -> Totals {
 
 // Returns the likely ways for a group to turn out if each shopper buys with a chance of 2%, along
 // with their probabilities.
-fn outcomes(group: Str, size: Int) -> List<(F64, Totals)> {
+fn likely_totals(group: Str, size: Int) -> List<(F64, Totals)> {
   var found = List<(F64, Totals)>(), chance = 0.98.powi(size)
   for buyers in 0..size {
     if chance > 1e-5 { found.push((chance, shoppers(group, size, buyers))) }
@@ -62,17 +51,17 @@ test "with rare purchases and an uneven split, the small group needs tens of buy
     (28_500, 1500, 0.945, 0.0005, 0.055),
   )
 
-  var found = Rates {}
-  seconds = outcomes("b", small)
-  for (first_chance, first) in outcomes("a", large) {
+  var tally = Tally()
+  seconds = likely_totals("b", small)
+  for (first_chance, first) in likely_totals("a", large) {
     for (second_chance, second) in seconds {
       var totals = copy first
       totals.merge(second)
-      found.count(totals.compare("a", "b"), first_chance * second_chance)
+      tally.add(totals.compare("a", "b"), weight: first_chance * second_chance)
     }
   }
 
-  expect found.is_near(held, cautioned, missed_silently, 0.005)
+  expect is_near(tally.rates(), held, cautioned, missed_silently, 0.005)
 }
 
 // Over this many runs, a rate of 0.9 is measured with a standard error of 0.005.
@@ -80,7 +69,7 @@ const runs = 4000
 
 // `draw` gives the numerator and denominator of a participant in some group.
 fn rates_of(first: Int, second: Int, draw: fn(Str, edit Rng) -> (F64, F64)) -> Rates {
-  var rng = random.new(2027), found = Rates {}
+  var rng = random.new(2027), tally = Tally()
   for _ in 0..runs {
     var totals = planned([u32(first), u32(second)])
     for at in 0..first + second {
@@ -89,10 +78,10 @@ fn rates_of(first: Int, second: Int, draw: fn(Str, edit Rng) -> (F64, F64)) -> R
       totals.add(Record { group, numerator, denominator })
     }
 
-    found.count(totals.compare("a", "b"), 1.0 / F64(runs))
+    tally.add(totals.compare("a", "b"))
   }
 
-  found
+  tally.rates()
 }
 
 fn harvest_and_area(edit rng: Rng, sigma: F64) -> (F64, F64) {
@@ -104,7 +93,7 @@ test "plots of very different areas fall a little short" {
   set_time_limit(120s)
   (sigma, plots, rate) = each((0.3, 6, 0.95), (0.8, 6, 0.95), (0.8, 20, 0.94), (0.8, 100, 0.945))
   found = rates_of(plots, plots, (_, edit rng) => harvest_and_area(edit rng, sigma))
-  expect found.is_near(rate, 0.0, 1.0 - rate, 0.012)
+  expect is_near(found, rate, 0.0, 1.0 - rate, 0.012)
 }
 
 test "their intervals are too wide if a large plot's harvest is no noisier than a small one's" {
@@ -114,13 +103,13 @@ test "their intervals are too wide if a large plot's harvest is no noisier than 
     (40.0 * area + 4.0 * rng.normal(), area)
   })
 
-  expect found.is_near(0.985, 0.0, 0.015, 0.006)
+  expect is_near(found, 0.985, 0.0, 0.015, 0.006)
 }
 
 test "the small group needs many participants, if a few spend far more than the rest" {
   set_time_limit(120s)
   found = rates_of(380, 20, (_, edit rng) => ((1.5 * rng.normal()).exp(), 1.0))
-  expect found.is_near(0.81, 0.605, 0.0, 0.015) and found.missed_silently < 0.001
+  expect is_near(found, 0.81, 0.605, 0.0, 0.015) and found.missed_silently < 0.001
 }
 
 test "the caution overlooks an even split in which only one group has big spenders" {
@@ -130,14 +119,14 @@ test "the caution overlooks an even split in which only one group has big spende
     ((sigma * rng.normal() - sigma * sigma / 2.0).exp(), 1.0)
   })
 
-  expect found.is_near(0.87, 0.0, 0.13, 0.015)
+  expect is_near(found, 0.87, 0.0, 0.13, 0.015)
 }
 
 test "a group with no buyers seems to have no noise" {
   var totals = shoppers("a", 1900, 38)
   totals.merge(shoppers("b", 100, 0))
   result = totals.compare("a", "b")
-  expect not holds_zero(result.absolute)
+  expect not holds(result.absolute, 0.0)
   expect result.relative == Estimate { value: -1.0, low: -1.0, high: -1.0 }
 }
 
@@ -147,7 +136,7 @@ test "a small group that has nobody from a rare stratum is compared as if it did
   for _ in 0..9 { records += values("a", usual, "retail") }
   result = totals_of(records, [9, 1]).compare("a", "b")
   expect result.pooled_strata == ["retail", "wholesale"] and result.warning is none
-  expect not holds_zero(result.absolute)
+  expect not holds(result.absolute, 0.0)
 }
 
 test "one lost plot pools all of a trial's blocks, and the interval takes in their differences" {
