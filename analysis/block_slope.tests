@@ -30,7 +30,7 @@ test "measurements that only differ between blocks don't vary, however few the b
   expect of_blocks(blocks[..each(0..=3)]) is :no_variation
 }
 
-test "nor do ones that the blocks and groups explain, though their means are in thirds" {
+test "measurements that the blocks and groups explain don't vary, though their means are in thirds" {
   rows = [0.0, 1.0, 5.0, 1e15].map(level => {
     List.filled_by(3, group => (level * F64(group), some(level + F64(group / 2))))
   })

@@ -85,7 +85,7 @@ test "a product of p-values has the tail of chi-squared" {
   expect product_tail(List.filled(count, (-printed / F64(2 * count)).exp())).is_near(0.05, 1e-7)
 }
 
-test "its ends are exact, and thousands of ordinary p-values don't underflow" {
+test "the tail of a product of p-values is exact at its ends, and doesn't underflow for thousands" {
   expect product_tail([1.0, 1.0, 1.0]) == 1.0 and product_tail([1.0, 0.0, 0.5]) == 0.0
   expect product_tail(List.filled(5000, (-1.0).exp())).is_near(0.498, 0.001)
 }

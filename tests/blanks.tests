@@ -18,13 +18,13 @@ test "shoppers with no orders don't clear the caution on two orders against eigh
   expect result.caution == ["b"]
 }
 
-test "nor do they if they're saved and merged in" {
+test "blank records that are saved and merged in don't clear the caution" {
   var totals = totals_of(two_against_eight())
   totals.merge(reloaded(totals_of(blanks("b", 6)), as_json: each(true, false)))
   expect totals.compare("a", "b").caution == ["b"]
 }
 
-test "a participant counts unless both numbers are 0" {
+test "a participant counts toward the caution unless both numbers are 0" {
   others = ratios("b", List.filled(6, each((0.0, 1.0), (1.0, 0.0))))
   expect totals_of(two_against_eight() + others).compare("a", "b").caution.is_empty()
 }
@@ -109,7 +109,7 @@ test "by blocks, lost plots don't clear the caution for unequal numbers" {
   expect result.caution == ["a", "b"] and result.blocks?.may_be_biased == true
 }
 
-test "nor do they clear the one on a smaller group" {
+test "by blocks, lost plots don't clear the caution on a smaller group" {
   var records = List<Record>()
   for at, (first, second) in [(12.0, 5.0), (-8.0, 2.0), (2.0, -1.0), (2.0, -2.0)] {
     block = block_names[at]

@@ -98,7 +98,7 @@ test "a block that all went to one group is left out, and gets a warning" {
     and warning.strata.map(stratum => stratum.name) == ["5"]
 }
 
-test "with one usable block it fails, saying so, and the failure has the warning" {
+test "with one usable block a comparison fails, saying so, and the failure has the warning" {
   totals = totals_of(harvests()[..2] + values("a", List.filled(30, 9.0), "5"))
   _ = totals.compare_by_blocks("a", "b") catch error {
     expect error.reason is :too_few_blocks
@@ -110,7 +110,7 @@ test "with one usable block it fails, saying so, and the failure has the warning
   panic("one block shows no noise")
 }
 
-test "an unknown group, the same group and no participants are refused" {
+test "by blocks, an unknown group, the same group and no participants are refused" {
   totals = totals_of([])
   expect totals.compare_by_blocks("x", "b") fails CompareError { reason: :unknown_group("x"), .. }
   expect totals.compare_by_blocks("a", "x") fails CompareError { reason: :unknown_group("x"), .. }

@@ -35,13 +35,13 @@ test "rounding doesn't pass for noise in differences that are all a third" {
   expect totals_of(records).compare_by_blocks("a", "b").caution == ["a", "b"]
 }
 
-test "noise counts if it's past the margin" {
+test "by blocks, noise counts if it's past the margin" {
   (odd, named) = each((1.0 + 2e-14, 0), (1.0 + 5e-15, 2))
   records = plots("a", [1.0, 0.5, 1.0]) + plots("b", [1.0, 0.5, odd])
   expect totals_of(records).compare_by_blocks("a", "b").caution.size == named
 }
 
-test "that's the margin of its own block's numbers, however large another's are" {
+test "noise is judged by the margin of its own block's numbers, however large another's are" {
   records = plots("a", [0.0, 1e300, 0.0]) + plots("b", [0.0, 1e300, 5e-324])
   expect totals_of(records).compare_by_blocks("a", "b").caution.is_empty()
 }
@@ -61,14 +61,14 @@ test "the smaller group is named once swapping the groups' noise would double th
   expect over.compare_by_blocks(baseline, other).caution == ["b"]
 }
 
-test "participants who were left out don't count toward that" {
+test "participants who were left out don't count toward the caution on the smaller group" {
   tied = totals_of(three_to_one(5.0) + values("a", [1.0, 2.0], "lost"), [3, 1])
   over = totals_of(three_to_one(5.001) + values("b", [1.0, 2.0], "lost"), [3, 1])
   expect tied.compare_by_blocks("a", "b").caution.is_empty()
   expect over.compare_by_blocks("a", "b").caution == ["b"]
 }
 
-test "both are named if the correction accounts for their differences, with a slope in sevenths" {
+test "both groups are named if the correction accounts for their differences, with a slope of 3/7" {
   effect = each(0.0, 1.0, 1e15)
   records = plots("a", [6.0, 8.0, 10.0, 3.0], [0.0, 7.0, 0.0, 14.0])
     + plots("b", [9.0, 5.0, 22.0, 3.0].map(value => some(value + effect)), [7.0, 0.0, 28.0, 14.0])
@@ -77,7 +77,7 @@ test "both are named if the correction accounts for their differences, with a sl
   expect result.caution == ["a", "b"]
 }
 
-test "and if it lends noise to differences that have none" {
+test "both groups are named if the correction lends noise to differences that have none" {
   records = plots("a", [6.0, 8.0, 10.0], [1.0, 0.0, 0.0])
     + plots("b", [7.0, 9.0, 11.0], [0.0, 0.0, 1.0])
     + plots("c", [1.0, 9.0, 5.0], [0.0, 5.0, 0.0])

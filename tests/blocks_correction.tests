@@ -18,7 +18,7 @@ fn has_degrees_of_freedom(result: Comparison, degrees: F64) -> Bool {
   reach.is_near(tails.critical_t(0.95, degrees), 1e-4)
 }
 
-test "with two groups, it's the analysis of covariance" {
+test "with two groups, the correction by blocks is the analysis of covariance" {
   result = totals_of(two_groups()).compare_by_blocks("a", "b")
   expect result.correction is :applied(coefficient) and coefficient.is_near(1.0385, 5e-5)
   expect result.baseline.corrected_ratio.is_near(8.3115, 5e-5)
@@ -46,21 +46,21 @@ test "with three groups, every pair has the same coefficient and gives up its sh
   expect has_degrees_of_freedom(first, 3.6833) and has_degrees_of_freedom(second, 2.6667)
 }
 
-test "it's skipped with under three complete blocks" {
+test "the correction is skipped with under three complete blocks" {
   result = totals_of(two_groups() + third_group()[..2], [1, 1, 1]).compare_by_blocks("a", "b")
   expect result.correction is :skipped_too_little_data
   expect rounded(result.absolute) == "1.2 -0.29516 2.6952"
   expect "{result}".contains("skipped, since fewer than three blocks have every planned group\n")
 }
 
-test "it's skipped if the groups' gap is the same in every block" {
+test "the correction is skipped if the groups' gap is the same in every block" {
   result = totals_of(two_groups([6.0, 9.0, 10.0, 8.0, 9.0])).compare_by_blocks("a", "b")
   expect result.correction is :skipped_no_variation
   expect rounded(result.absolute) == "1.2 -0.29516 2.6952"
   expect "{result}".contains("gap in the earlier measurement doesn't vary across complete blocks\n")
 }
 
-test "it's skipped as not varying if no block holds two measurements, even with none complete" {
+test "if no block holds two measurements, the correction is skipped as not varying" {
   weights: List<u32> = each([1, 1], [1, 1, 1])
   result = totals_of(two_groups([5.0, 8.0, none, 7.0, 8.0]), weights).compare_by_blocks("a", "b")
   expect result.correction is :skipped_no_variation
@@ -69,7 +69,7 @@ test "it's skipped as not varying if no block holds two measurements, even with 
   )
 }
 
-test "two measurements count even if they're one group's, in a block that isn't used" {
+test "two earlier measurements count as varying even if they're one group's, in an unused block" {
   records = two_groups([5.0, 8.0, 9.0, 7.0, 8.0]) + measured("c", [(1.0, 0.0), (2.0, 0.0)], "6")
   result = totals_of(records, [1, 1, 1]).compare_by_blocks("a", "b")
   expect result.correction is :skipped_too_little_data

@@ -78,7 +78,7 @@ fn Distribution.draw(self, soil: F64, edit rng: Rng) -> (F64, F64, F64?) {
   }
 }
 
-test "with rare or skewed data, at most about 5 results in 100 miss with no caution" {
+test "by blocks, with rare or skewed data, at most about 5 results in 100 miss with no caution" {
   set_time_limit(120s)
   sizes: List<u32> = each([1, 1], [3, 1], [1, 19])
   distribution = each(Distribution.all)
@@ -86,7 +86,7 @@ test "with rare or skewed data, at most about 5 results in 100 miss with no caut
   expect found.missed_silently <= 0.07
 }
 
-test "but uneven soil hides a small group's rare outcome from the caution, as README.md says" {
+test "uneven soil hides a small group's rare outcome from the caution, as README.md says" {
   set_time_limit(120s)
   found = Design { blocks: 20, sizes: [3, 1] }.rates((soil, edit rng) => {
     (5.0 * soil + if rng.chance(0.1) { 1.0 } else { 0.0 }, 1.0, none)
@@ -116,7 +116,7 @@ fn Habit.draw(self, edit rng: Rng) -> (F64, F64, F64?) {
   }
 }
 
-test "nor do more miss with none when unequal numbers in a block bias the groups' ratios" {
+test "if unequal numbers in a block bias the ratios, at most about 5 in 100 miss with no caution" {
   set_time_limit(120s)
   (blocks, first, second) = each((10, 2, 1), (40, 1, 3), (20, 9, 1))
   habit = each(Habit.all)
@@ -125,7 +125,7 @@ test "nor do more miss with none when unequal numbers in a block bias the groups
   expect found.missed_silently <= 0.07
 }
 
-test "that bias can make most intervals miss, and an even split doesn't have it" {
+test "the bias from unequal numbers can make most intervals miss, and an even split has none" {
   set_time_limit(120s)
   (first, held, cautioned) = each((2, 0.42, 1.0), (1, 0.95, 0.0))
   found = Design { blocks: 100, sizes: [u32(first), 1] }.rates(

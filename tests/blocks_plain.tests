@@ -243,7 +243,7 @@ test "a comparison by blocks agrees with the plain version" {
   expect results.any(result => not result.caution.is_empty())
 }
 
-test "so does one whose ratios follow their denominators, with a caution for bias or without" {
+test "by blocks, the plain version agrees on ratios that follow their denominators, biased or not" {
   (baseline, other) = each(("a", "b"), ("b", "a"))
   var cautions = 0
   for seed in 0..100 {

@@ -31,7 +31,7 @@ test "a small group with no buyers is named, even if the correction lends it noi
   expect result.correction is :applied(_) and result.caution == ["b"]
 }
 
-test "so is one that only shows too little noise once it's corrected" {
+test "a small group is named if it only shows too little noise once it's corrected" {
   // The slope is 10, and what it leaves is 3 either way in a, and 0.5 in b.
   (noisy, quiet) = (
     [(0.0, -3.0), (0.0, 3.0), (1.0, 7.0), (1.0, 13.0)],

@@ -28,7 +28,7 @@ test "groups with different slopes are all corrected by one coefficient" {
   expect result.other.corrected_ratio == result.other.ratio - 3.0 * (earlier_mean - 3.0)
 }
 
-test "it's skipped when the earlier measurement is missing or constant" {
+test "the correction is skipped when the earlier measurement is missing or constant" {
   (usual, odd_one): (F64?, F64?) = each((none, none), (0.1, 0.1), (0.1, none), (none, 7.0))
   records = List.filled_by(30, i => Record {
     group: if i % 2 == 0 { "a" } else { "b" },
@@ -41,7 +41,7 @@ test "it's skipped when the earlier measurement is missing or constant" {
   expect result.absolute == result.uncorrected and result.noise_removed == 0.0
 }
 
-test "it's skipped when the earlier measurement only repeats the stratum" {
+test "the correction is skipped when the earlier measurement only repeats the stratum" {
   var records = List<Record>()
   for group in ["a", "b"] {
     records += measured(group, [(0.1, 1.0), (0.1, 2.0), (0.1, 4.0)], "low")
@@ -51,7 +51,7 @@ test "it's skipped when the earlier measurement only repeats the stratum" {
   expect totals_of(records).compare("a", "b").correction == :skipped_no_variation
 }
 
-test "it's skipped when one pair has all the variation" {
+test "the correction is skipped when one pair has all the variation" {
   records = measured("a", [(1.0, 1.0), (2.0, 5.0)]) + values("b", [1.0, 2.0, 3.0])
   expect totals_of(records).compare("a", "b").correction == :skipped_too_little_data
 }

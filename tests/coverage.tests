@@ -87,13 +87,13 @@ test "95% intervals hold purchases per visit 95% of the time, and the noise is r
   expect found.mean_removed > 0.3 and found.mean_removed.is_near(found.really_removed, 0.06)
 }
 
-test "they hold as often with only six plots for each fertilizer" {
+test "95% intervals hold the truth 95% of the time with only six plots for each fertilizer" {
   set_time_limit(120s)
   found = score(12, [1, 1], plot)
   expect found.rates.held.is_near(0.95, 0.02) and found.rates.held_relative.is_near(0.95, 0.02)
 }
 
-test "they hold as often with an uneven split of many thin strata" {
+test "95% intervals hold the truth 95% of the time with an uneven split of many thin strata" {
   set_time_limit(120s)
   found = score(400, [9, 1], villager)
   expect found.rates.held.is_near(0.95, 0.02) and found.rates.held_relative.is_near(0.95, 0.02)

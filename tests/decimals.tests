@@ -16,7 +16,7 @@ test "by blocks, the correction is skipped if the gap in the earlier measurement
   expect rounded(result.absolute) == "1.2 -0.29516 2.6952"
 }
 
-test "it's skipped if 0.1 + 0.2 is all that differs from 0.3" {
+test "the correction is skipped if 0.1 + 0.2 is all that differs from 0.3" {
   records = measured("a", [(0.3, 1.0), (0.1 + 0.2, 2.0), (0.3, 4.0)])
     + measured("b", [(0.5, 3.0), (0.5, 5.0), (0.5, 6.0)])
   result = totals_of(records).compare("a", "b")
@@ -32,7 +32,7 @@ test "a pair has all the variation, if a measurement beside a missing one is jus
   expect totals_of(records).compare("a", "b").correction == :skipped_too_little_data
 }
 
-test "but not if many beside a missing one are off the average by more than the margin" {
+test "a pair lacks some of the variation if many beside a missing one are off the average" {
   // The average is above a's measurements by 3.7 parts in 10^14, or else by 0.9.
   (count, is_applied) = each((25, true), (109, false))
   records = measured("a", List.filled(count, (1e12, 0.0)))
@@ -99,14 +99,14 @@ test "by blocks, differences that are all 0.4 show no noise" {
   expect result.caution == ["a", "b"] and result.noise_removed is none
 }
 
-test "nor do orders that are all at 9.99" {
+test "orders that are all at 9.99 show no noise" {
   records = ratios("a", [(29.97, 3.0), (9.99, 1.0), (69.93, 7.0)])
     + ratios("b", [(12.0, 1.0), (19.0, 2.0), (33.0, 3.0)])
   result = totals_of(records).compare("a", "b")
   expect result.caution == ["a"] and rounded(result.absolute) == "0.67667 -2.7763 4.1296"
 }
 
-test "nor do harvests that are all 0.4 or 1.1 above last year's" {
+test "harvests that are all 0.4 or 1.1 above last year's show no noise" {
   records = measured("a", [(6.1, 6.5), (7.8, 8.2), (10.3, 10.7)])
     + measured("b", [(5.2, 6.3), (8.4, 9.5), (9.7, 10.8)])
   result = totals_of(records).compare("a", "b")
@@ -114,13 +114,13 @@ test "nor do harvests that are all 0.4 or 1.1 above last year's" {
   expect result.absolute.value.is_near(0.7, 1e-14) and result.caution == ["a", "b"]
 }
 
-test "nor does a group that's only off the line by its own earlier measurements' rounding" {
+test "a group shows no noise if it's only off the line by its own earlier measurements' rounding" {
   records = measured("a", [(-1e6, -1e6), (0.0, 0.0), (1e6, 1e6)])
     + measured("b", [(1_000_000.1, 0.1), (1_000_000.2, 0.2), (1_000_000.4, 0.4)])
   expect totals_of(records).compare("a", "b").caution == ["a", "b"]
 }
 
-test "or by that of a noisy group's, which tilts the line" {
+test "a group shows no noise if it's only off the line because another group's rounding tilts it" {
   // a's noise is unrelated to its earlier measurements, so the slope is 1.
   records = measured("a", [(100_000.1, 1000.1), (100_000.2, -1999.8), (100_000.3, 1000.3)])
     + measured("b", [(100_000.1, 0.1), (100_000.2, 0.2), (100_000.4, 0.4)])

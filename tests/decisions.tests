@@ -91,7 +91,7 @@ test "a thousand experiments keep the rules, and reach each of their outcomes" {
   }
 }
 
-test "one odd measurement among three or more is enough, wherever it is, if it's past the margin" {
+test "one odd earlier measurement among three or more starts a correction, if it's past the margin" {
   (odd_group, odd_stratum, size) = (each(group_names), each("x", "y"), each(2..9))
   (usual, odd, counts) = each(
     (0.0, 5e-324, true),

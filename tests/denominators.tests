@@ -27,7 +27,7 @@ fn is_like(found: Estimate, other: Estimate) -> Bool {
   found.value == other.value and found.low.is_near(other.low, tolerance)
 }
 
-test "participants with nothing to count change neither an interval nor a refusal" (
+test "blank participants change neither an interval nor a refusal" (
   first: List<(i8, u8)>,
   second: List<(i8, u8)>,
   blank_counts: (u8, u8),

@@ -58,7 +58,7 @@ test "a compared group that shows no noise is named in a caution, whatever the c
   expect not totals.compare("a", "c").caution.has("b")
 }
 
-test "so it is in decimals, even if far larger numbers in another group go into the slope" (
+test "in decimals, a group with no noise is named, even if far larger numbers go into the slope" (
   seed: Int,
 ) {
   (cause, level) = (each(Cause.all), each(0.0, 1e7))

@@ -89,14 +89,14 @@ fn harvest_and_area(edit rng: Rng, sigma: F64) -> (F64, F64) {
   (area * (40.0 + 4.0 * rng.normal()), area)
 }
 
-test "plots of very different areas fall a little short" {
+test "intervals fall a little short of 95% for plots of very different areas" {
   set_time_limit(120s)
   (sigma, plots, rate) = each((0.3, 6, 0.95), (0.8, 6, 0.95), (0.8, 20, 0.94), (0.8, 100, 0.945))
   found = rates_of(plots, plots, (_, edit rng) => harvest_and_area(edit rng, sigma))
   expect is_near(found, rate, 0.0, 1.0 - rate, 0.012)
 }
 
-test "their intervals are too wide if a large plot's harvest is no noisier than a small one's" {
+test "intervals are too wide if a large plot's harvest is no noisier than a small one's" {
   set_time_limit(120s)
   found = rates_of(6, 6, (_, edit rng) => {
     area = (0.8 * rng.normal()).exp()

@@ -275,13 +275,13 @@ test "a comparison agrees with the plain version" {
   check(records, result)
 }
 
-test "so does one with pooled strata, tiny cells, a skipped correction or a negative baseline" {
+test "the plain version agrees on pooled strata, tiny cells, skips and negative baselines" {
   sign = each(1.0, -1.0)
   records = sparse_records(each(0..200)).map(r => Record { ..r, numerator: sign * r.numerator })
   check(records, totals_of(records, [1, 1, 1]).compare("c", "b", 0.9) catch _ { return })
 }
 
-test "so does one in which most of a quiet group have 0 over 0" {
+test "the plain version agrees when most of a quiet group have 0 over 0" {
   set_time_limit(120s)
   var cautions = 0
   for seed in 0..20 {
@@ -303,7 +303,7 @@ test "so does one in which most of a quiet group have 0 over 0" {
   expect 4 <= cautions <= 16
 }
 
-test "so does one of a small group with a large one, with a caution or without" {
+test "the plain version agrees on a small group against a large one, with a caution or without" {
   set_time_limit(120s)
   (baseline, other) = each(("a", "b"), ("b", "a"))
   var cautions = 0

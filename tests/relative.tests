@@ -13,7 +13,7 @@ test "against a baseline with no noise, the relative interval is the absolute on
   expect found.low.is_near(0.2 - 1.2706205, 1e-7) and found.high.is_near(0.2 + 1.2706205, 1e-7)
 }
 
-test "a noisy baseline makes the interval lopsided" {
+test "a noisy baseline makes the relative interval lopsided" {
   // The baseline is 20, give or take 12.706205, and the other group is exactly 30.
   found = relative([19.0, 21.0], [30.0, 30.0]) else panic("the baseline is above 7")
   expect found.value == 0.5
@@ -33,7 +33,7 @@ test "there's no relative difference from a baseline that might be 0" {
   expect relative(baseline, [5.0, 6.0, 7.0]) is none
 }
 
-test "nor from a baseline whose strata cancel out" {
+test "there's no relative difference from a baseline whose strata cancel out" {
   // Two thirds of the participants are in x, so the baseline is 2/3 * 1 - 1/3 * 2.
   first = values("a", [1.0, 1.0, 1.0], "x") + values("a", [-2.0, -2.0], "y")
   second = values("b", [2.0, 3.0, 4.0, 4.0, 4.0], "x") + values("b", [1.0, 2.0], "y")
@@ -41,7 +41,10 @@ test "nor from a baseline whose strata cancel out" {
   expect result.relative is none and result.baseline.ratio == 0.0
 }
 
-test "the two intervals agree on whether there's a difference" (first: [u8; 6], second: [u8; 4]) {
+test "the absolute and relative intervals agree on whether there's a difference" (
+  first: [u8; 6],
+  second: [u8; 4],
+) {
   records = values("a", first.map(n => F64(n))) + values("b", second.map(n => F64(n)))
   result = totals_of(records).compare("a", "b")
   found = result.relative else return
@@ -69,7 +72,7 @@ test "a baseline is told from 0 on its own degrees of freedom, however many the 
 
 // Here the degrees of freedom go from 1 to nearly 20 within an interval, and the fractions that
 // can't be told from the difference have gaps in them.
-test "with a pair against many, the intervals still agree and grow with the confidence" {
+test "with a pair against many, the two intervals agree, and grow with the confidence" {
   set_time_limit(120s)
   (baseline, other) = each(("a", "b"), ("b", "a"))
   for seed in 0..300 {
@@ -92,7 +95,7 @@ test "with a pair against many, the intervals still agree and grow with the conf
   }
 }
 
-test "they agree even where the absolute interval only just reaches 0" {
+test "the relative interval agrees with an absolute one that only just reaches 0" {
   totals = totals_of(values("a", [96.0, 98.0, 102.0, 105.0]) + values("b", [80.0, 90.0, 97.0]))
   var least = 0.5, most = 0.99
   for _ in 0..60 {

@@ -30,7 +30,7 @@ fn Design.rates(self, runs: Int) -> Rates {
   tally.rates()
 }
 
-test "it holds a large fall or rise in small groups about 95 times in 100" {
+test "the relative interval holds a large fall or rise in small groups about 95 times in 100" {
   set_time_limit(120s)
   (design, least) = each(
     (Design { first: (6, 100.0), second: (3, 10.0) }, 0.93),
@@ -43,7 +43,7 @@ test "it holds a large fall or rise in small groups about 95 times in 100" {
 }
 
 // Over 3,000 runs, a rate of 0.95 is measured with a standard error of 0.004.
-test "so it does for any effect, with the correction or without" {
+test "the relative interval holds any effect about 95 times in 100, corrected or not" {
   set_time_limit(120s)
   (first, second) = each((6, 3), (3, 6), (12, 4))
   (baseline, other) = each((100.0, -100.0), (100.0, 5.0), (100.0, 105.0), (-100.0, -1000.0))
@@ -51,7 +51,7 @@ test "so it does for any effect, with the correction or without" {
   expect 0.925 <= design.rates(3000).held_relative <= 0.97
 }
 
-test "it falls a little short if the baseline can only just be told from 0, as README.md says" {
+test "the relative interval falls a little short if the baseline can only just be told from 0" {
   set_time_limit(120s)
   found = Design { first: (3, 10.0), second: (6, 40.0) }.rates(10_000)
   expect found.given_relative.is_near(0.8, 0.02) and found.held_if_given().is_near(0.92, 0.01)

@@ -9,7 +9,7 @@ test "a warning comes first in the text" {
   ]
 }
 
-test "a caution comes next, and names its groups" {
+test "a caution comes after any warning in the text, and names its groups" {
   expect "{totals_of(bought("a", 0, 300) + bought("b", 0, 150)).compare("a", "b")}".lines()[..3]
     == [
       "WARNING: the groups didn't fill as planned (a has 300, expected 225.0; b has 150, expected 225.0)",
@@ -104,7 +104,7 @@ test "the text says that it's by blocks, and how many it used" {
   expect lines.last() == "  blocks used: 4"
 }
 
-test "it shows the first three blocks that were left out, and how many more there are" {
+test "the text shows the first three blocks that were left out, and how many more there are" {
   (more, ending) = each((0, ""), (1, ", and 1 more"), (4, ", and 4 more"))
   records = plots("a", [6.0, 8.0, 1.0, none, 1.0])
     + plots("b", [7.0, 8.5, none, 1.0])
@@ -132,7 +132,7 @@ test "the text of README.md's blocked trial has each number in its place" {
   expect "{totals_of(records).compare("a", "b")}".contains("difference: 0.5 (-2.2649 to 3.2649)")
 }
 
-test "it shows the first three strata that were set aside, and how many more there are" {
+test "the text shows the first three strata that were set aside, and how many more there are" {
   (more, ending) = each((0, ""), (1, ", and 1 more"), (2, ", and 2 more"))
   records = values("a", [1.0, 2.0], "kept")
     + values("b", [3.0, 5.0], "kept")

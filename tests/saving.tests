@@ -14,12 +14,12 @@ const saved_totals = `[{"name":"a","weight":1,"strata":{"north":`
 const saved_hex = "a203f71cdf3019ce62456e6f7274688133a76f62413101624135206242313721624131016241"
   + "3520624131016241310262423133206241310262413501624131016241352062413101624131026241310141610160416201"
 
-test "the saved form stays the same" {
+test "the saved form in JSON stays the same" {
   expect json.encode(totals_of(measured("a", [(1.0, 0.5), (3.0, 2.0)], "north"))) == saved_totals
   expect json.decode<Totals>(saved_totals).participants_in("a", "north") == 2
 }
 
-test "so does the form in bytes" {
+test "the saved form in bytes stays the same" {
   totals = totals_of(measured("a", [(1.0, 0.5), (3.0, 2.0)], "north"))
   expect codec.hex(bytes.encode(totals)) == saved_hex
   expect json.encode(reloaded(totals, as_json: false)) == saved_totals
@@ -40,7 +40,7 @@ test "the number of participants with 0 over 0 is saved last" {
   expect json.encode(back) == saved_half_blank(`,["1",1]`)
 }
 
-test "totals from before that number was saved still open and merge" {
+test "totals from before 0 over 0 was counted still open and merge" {
   var totals = json.decode<Totals>(saved_half_blank())
   expect json.encode(totals) == saved_half_blank()
   totals.merge(half_blank())
@@ -61,12 +61,12 @@ test "in totals from before 0 over 0 was counted, every participant counts towar
   expect rounded(result.absolute) == "-23 -41.597 -4.4028" and result.caution.is_empty()
 }
 
-test "it's refused if it's negative, a fraction or repeated, or leaves too few for the sums" {
+test "a saved count of blanks is refused if it's negative, a fraction, repeated or too large" {
   more = each(`,["-1",0]`, `,["1",-1]`, `,["1",1],["1",1]`, `,["3",0]`, `,["1",2]`, `,["5",0]`)
   expect json.decode<Totals>(saved_half_blank(more)) fails json.Error { .. }
 }
 
-test "a count needn't be written with odd units" {
+test "a saved count needn't be written with odd units" {
   respelled = saved_totals.replace(`[["1",1]`, each(`[["2",0]`, `[["8",-2]`))
   expect json.encode(json.decode<Totals>(respelled)) == saved_totals
 }

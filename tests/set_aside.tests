@@ -32,7 +32,7 @@ test "a stratum that's set aside isn't pooled, and its participants are still co
   expect result.set_aside == [SetAsideStratum { name: "", baseline: 1, other: 0 }]
 }
 
-test "it fails if the other strata have too few of a group" {
+test "a comparison fails if the strata that aren't set aside have too few of a group" {
   totals = totals_of(north_and_south() + values("a", [0.0]))
   names: List<Text> = each(["north", "south"], ["north", "south", ""])
   expect totals.compare("a", "b", set_aside: names) fails CompareError {
@@ -50,7 +50,7 @@ test "a stratum with only a third group can be set aside, and is listed" {
   expect result.set_aside == [SetAsideStratum { name: "west", baseline: 0, other: 0 }]
 }
 
-test "the correction and the caution go by the other strata" {
+test "the correction and the caution go by the strata that aren't set aside" {
   totals = totals_of(east_and_west())
   whole = totals.compare("a", "b")
   expect whole.correction is :applied(before) and before.is_near(0.9375, 1e-12)
@@ -61,7 +61,7 @@ test "the correction and the caution go by the other strata" {
   expect rounded(result.absolute) == "2.6667 0.33029 5.003" and result.caution == ["b"]
 }
 
-test "the earliest name that has nobody is refused, after any fault in the groups" {
+test "the earliest stratum to set aside that has nobody is refused, after any fault in the groups" {
   totals = totals_of(east_and_west())
   names: List<Text> = ["west", "north", "East"]
   expect totals.compare("a", "b", set_aside: names) fails CompareError {
@@ -98,7 +98,7 @@ test "a broken split gets its warning, even in a stratum that's set aside" {
   }
 }
 
-test "nor does setting a stratum aside start a warning, though the others would get one alone" {
+test "setting a stratum aside starts no warning, though the others would get one alone" {
   tilted =
     block_names[..10].flat_map(name => around("a", 10.0, 115, name) + around("b", 10.0, 85, name))
   large = around("a", 10.0, 20_000, "large") + around("b", 10.0, 20_000, "large")
@@ -136,7 +136,7 @@ test "a block that's set aside is listed once, and not among those left out" {
   ]
 }
 
-test "the correction goes by the other blocks, and is skipped if they're too few" {
+test "the correction goes by the blocks that aren't set aside, and is skipped if they're too few" {
   totals = totals_of(
     plots("a", [6.0, 8.0, 10.0, 7.0, 9.0, 2.0], [5.0, 8.0, 9.0, 7.0, 8.0, 9.0])
       + plots("b", [8.0, 7.5, 12.5, 7.5, 10.5, 3.0], [6.0, 7.0, 11.0, 7.0, 9.0, 6.0])
@@ -156,7 +156,7 @@ test "the correction goes by the other blocks, and is skipped if they're too few
     == `  set aside: "3" (a has 1; b has 1), "4" (a has 1; b has 1), "5" (a has 1; b has 1), and 1 more`
 }
 
-test "by blocks too, the earliest name that has nobody is refused, after any fault in the groups" {
+test "the earliest block to set aside that has nobody is refused, after any fault in the groups" {
   totals = totals_of(east_and_west())
   names: List<Text> = ["west", "north", "East"]
   expect totals.compare_by_blocks("a", "b", set_aside: names) fails CompareError {

@@ -54,7 +54,7 @@ fn Trial.plain_outcome(self, method: Method) -> Outcome {
   }
 }
 
-test "the answer is that of the other records by themselves, to the last bit, whatever the merges" {
+test "setting strata aside gives the other records' answer, to the last bit, whatever the merges" {
   set_time_limit(120s)
   method = each(Method.all)
   var results = List<Comparison>(), refusals = 0
@@ -98,7 +98,10 @@ test "no number in a stratum that's set aside moves anything" (method: Method, s
     == outcome(method, trial.totals(), trial.set_aside)
 }
 
-test "a later comparison, merge or save is as it would have been" (method: Method, seed: Int) {
+test "after strata are set aside, a later comparison, merge or save is as it would have been" (
+  method: Method,
+  seed: Int,
+) {
   trial = drawn_trial(seed)
   var totals = trial.totals(), untouched = trial.totals()
   _ = outcome(method, totals, trial.set_aside)
@@ -109,7 +112,7 @@ test "a later comparison, merge or save is as it would have been" (method: Metho
   expect json.encode(totals) == json.encode(untouched)
 }
 
-test "by blocks, each participant is in a used block or in just one of the two lists" {
+test "by blocks, each participant is in just one of a used, a left-out and a set-aside block" {
   trial = drawn_trial(each(0..100))
   :compared(result) = outcome(:by_blocks, trial.totals(), trial.set_aside) else return
   blocks = result.blocks else panic("it's by blocks")

@@ -113,7 +113,7 @@ test "a split of two to five groups gets the warning that adding up its chances 
   }
 }
 
-test "the default rate is one in a thousand" {
+test "the default false alarm rate is one in a thousand" {
   // These come up once in 999 tries and once in 1001, counting both tails.
   expect grown([(1997, 0), (1, 1)]).split_warning() is none
   expect grown([(2001, 0), (1, 1)]).split_warning() is not none

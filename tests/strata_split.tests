@@ -59,7 +59,7 @@ test "the overall sizes get the whole rate with one stratum, and half of it with
   expect together.p_value.is_near(0.00033010, 1e-8) and together.strata.is_empty()
 }
 
-test "the text shows three strata, and counts the rest" {
+test "a warning's text shows three strata, and counts the rest" {
   (count, ending) = each((3, ""), (4, ", and 1 more"), (5, ", and 2 more"))
   warning = warning_of(["y", "", "x", "zz", "z"][..count].map(name => (name, 0, 20)))
   sizes = "(a has 0, expected 10.0; b has 20, expected 10.0)"
@@ -146,7 +146,7 @@ test "over every way that two strata could fall, false alarms keep to their rate
   expect rate / 5.0 < alarms <= rate
 }
 
-test "so do they in many strata" {
+test "sound splits in many strata keep to the rate of false alarms" {
   set_time_limit(120s)
   weights: List<u32> = each([1, 1], [9, 1], [2, 1, 1])
   rate = each(0.05, 0.5)
@@ -212,7 +212,7 @@ test "each stratum is checked as if it were alone, and they share the rate" (see
   expect warning.sizes.map(size => size.participants) == overall.sizes
 }
 
-test "so is a huge stratum, on either side of where it's too near its plan to need working out" {
+test "a huge stratum is checked as if it were alone, on either side of where it's plainly sound" {
   (weight, variance) = (each(u32(1), 999), each(9000, 11_000, 1 << 40))
   per_weight = variance * (weight + 1) / weight
   excess = variance.isqrt() * each(-30..=30) / 20
