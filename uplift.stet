@@ -1,8 +1,8 @@
 // Mergeable totals for comparing averages and ratios between the groups of an experiment.
 //
 // Make `Totals` from a plan, `add` a record for each participant, `merge` totals that were kept
-// apart, and then `compare` two groups, or `compare_by_blocks`. README.md has examples, and
-// describes the methods.
+// apart, and then `compare` two groups, or `compare_by_blocks`. README.md has an example, and
+// METHODS.md describes the methods.
 
 pub module
 

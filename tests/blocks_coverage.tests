@@ -57,7 +57,7 @@ test "95% intervals hold a yield's gain 95% of the time, with lost plots and the
   expect found.held.is_near(0.95, 0.02) and found.cautioned == 0.0
 
   // The relative interval also takes in the baseline's spread over the blocks. It's too wide if
-  // that is judged by the one degree of freedom that three corrected blocks leave, as README.md
+  // that is judged by the one degree of freedom that three corrected blocks leave, as METHODS.md
   // says.
   (rate, tolerance) = if blocks == 3 and is_measured { (0.99, 0.005) } else { (0.95, 0.02) }
   expect found.held_if_given().is_near(rate, tolerance)
@@ -86,7 +86,7 @@ test "by blocks, with rare or skewed data, at most about 5 results in 100 miss w
   expect found.missed_silently <= 0.07
 }
 
-test "uneven soil hides a small group's rare outcome from the caution, as README.md says" {
+test "uneven soil hides a small group's rare outcome from the caution, as METHODS.md says" {
   set_time_limit(120s)
   found = Design { blocks: 20, sizes: [3, 1] }.rates((soil, edit rng) => {
     (5.0 * soil + if rng.chance(0.1) { 1.0 } else { 0.0 }, 1.0, none)

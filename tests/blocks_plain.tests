@@ -1,5 +1,5 @@
 // Checks comparisons by blocks against a plain version, which keeps the records, works in floats
-// and follows README.md's formulas as they're written.
+// and follows METHODS.md's formulas as they're written.
 
 import random
 import uplift { CompareError, Comparison, Correction, Estimate, LeftOutBlock, Record }

@@ -1,4 +1,4 @@
-// Checks what's refused, pooled and corrected against README.md's rules, worked out from the
+// Checks what's refused, pooled and corrected against METHODS.md's rules, worked out from the
 // records.
 
 import random

@@ -1,5 +1,5 @@
 // Measures where 95% intervals stop holding the truth 95% of the time, and how much of that the
-// caution catches. The true difference is always 0. README.md quotes these rates, so if one
+// caution catches. The true difference is always 0. METHODS.md quotes these rates, so if one
 // changes, even for the better, change it there.
 
 import random { Rng }

@@ -51,6 +51,7 @@ test "the relative interval holds any effect about 95 times in 100, corrected or
   expect 0.925 <= design.rates(3000).held_relative <= 0.97
 }
 
+// METHODS.md quotes these rates.
 test "the relative interval falls a little short if the baseline can only just be told from 0" {
   set_time_limit(120s)
   found = Design { first: (3, 10.0), second: (6, 40.0) }.rates(10_000)

@@ -117,7 +117,7 @@ test "the text shows the first three blocks that were left out, and how many mor
   ]
 }
 
-test "the text of README.md's blocked trial has each number in its place" {
+test "the text of METHODS.md's blocked trial has each number in its place" {
   records = plots("a", [6.0, 8.0, 10.0, 7.0, 9.0]) + plots("b", [7.0, 8.5, 11.0, 7.5])
   expect "{totals_of(records).compare_by_blocks("a", "b")}" == """
     b against a by blocks, with 95% intervals
@@ -144,7 +144,7 @@ test "the text shows the first three strata that were set aside, and how many mo
     == `  set aside: "" (b has 0; a has 1), "Z" (b has 2; a has 0), "x" (b has 1; a has 0)` + ending
 }
 
-test "the text of README.md's flooded block has each number in its place" {
+test "the text of METHODS.md's flooded block has each number in its place" {
   totals =
     totals_of(plots("a", [6.0, 8.0, 10.0, 7.0, 3.0]) + plots("b", [7.0, 8.5, 11.0, 7.5, 0.5]))
   expect "{totals.compare_by_blocks("a", "b", set_aside: ["5"])}" == """
