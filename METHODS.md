@@ -1,8 +1,8 @@
 # Methods and limits
 [README.md](README.md) has the first example. This page shows [a blocked trial](#a-blocked-trial) and
-[setting strata aside](#setting-strata-aside). It then gives [the method of `compare`](#the-method-of-compare),
-[the method by blocks](#the-method-by-blocks), [the margin for rounding](#the-margin-for-rounding) and
-[the limits](#limits).
+[setting strata aside](#setting-strata-aside), and lists [the calls](#the-calls). It then gives
+[the method of `compare`](#the-method-of-compare), [the method by blocks](#the-method-by-blocks),
+[the margin for rounding](#the-margin-for-rounding) and [the limits](#limits).
 
 ## A blocked trial
 Where each block has one plot of each fertilizer, give the block as the stratum and compare by blocks.
@@ -99,6 +99,30 @@ setting that country aside would hide the harm. Nor is a result that looks odd a
 - Names are matched exactly, and "" can be one. Their order and any repeats don't matter. If nobody of
   any group is in a named stratum, the comparison fails with `unknown_stratum`, giving the earliest such
   name. An unknown group, or one that's compared with itself, is reported first.
+
+## The calls
+| Call | What it does |
+|-|-|
+| `Totals.new(plan)` | Starts with the planned groups. Each has a `weight`, so 9 and 1 plan for 90% and 10%. |
+| `add(record)` | Adds a participant. Only `group` and `numerator` are required. `stratum` and `earlier` have to be things that the trial can't have affected. It refuses an unknown group, a NaN, an infinity or a negative denominator. |
+| `merge(other)` | Adds other totals with the same plan. To send or save totals, use `json` or `bytes`. |
+| `compare(baseline, other)` | Compares any two groups. It also takes a `confidence` (0.95) and a `false_alarm_rate` (0.001), which have to be between 0 and 1, and a list of strata to `set_aside` (none). |
+| `compare_by_blocks(baseline, other)` | Takes and returns the same, with each stratum as a block. It pools nothing. |
+| `split_warning()` | Checks just the split, overall and in each stratum. A warning has the overall `sizes`, and lists the `strata` that are off, in order of name. Its text shows the first three. |
+| `participants(group)`, `participants_in(group, stratum)` | Return exact counts. A group can have up to 2^53. |
+
+A comparison has each group's ratio, the `absolute` and `relative` differences with their intervals,
+the `correction` that was used, the fraction of the variance that it removed (`noise_removed`), the
+`uncorrected` difference, the `caution` and the `warning`. `relative` is none if the baseline can't be
+told from 0.
+
+`compare` fails unless every planned group has two participants with denominators above 0, or if an
+answer is too large for a float. Its failure carries the warning too.
+
+By blocks, a comparison also has `blocks`, with the number `used`, and those `left_out` that have
+participants of either compared group, in order of name and with both counts. Each group's
+`participants` is still its whole count. It fails with `too_few_blocks` if fewer than two can be used,
+and other groups' sizes don't matter.
 
 ## The method of `compare`
 - **Ratios.** A group's ratio is its total numerator over its total denominator. Its variance is
