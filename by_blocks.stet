@@ -160,7 +160,6 @@ fn Totals.blocks(self) -> List<Block> {
   prove every at, group in @groups { found.sum(block => block.count(at)) == group.size } by {
     counted_in_order(group, names)
     prove every i, name in sorted { found[i].count(at) == group.count(name) }
-    prove found.sum(block => block.count(at)) == sorted.sum(name => group.count(name))
   }
 
   found

@@ -52,7 +52,6 @@ fn SavedGroup.restored(self) -> Group? {
   var cells = Map<Text, Cell>(), size = 0
   for stratum, saved in @strata {
     invariant size == cells.values().sum(cell => cell.count)
-    invariant every name, _ in cells { not _rest.has(name) }
     invariant size + _rest.entry_list().sum(entry => entry.value.count())
       == @strata.values().sum(cell => cell.count())
     invariant every name: Text {
